@@ -1,0 +1,15 @@
+# Notes
+
+## Open questions about the spec
+- **Where do fonts and images come from?** The spec doesn't say. The package takes bitmaps that the caller has already decoded, and has one built-in ASCII font. It doesn't read TrueType or PNG files, or shape scripts such as Arabic.
+- **May a rectangle include cells that didn't change?** That would make for fewer rectangles, but the spec says that only changed cells are redrawn, so it may not.
+
+## Rules that must always hold
+1. My buffer is always what a full redraw of my frame would give, even if two fingerprints match by chance.
+2. If I describe the same frame again, no pixel is written and I get no rectangles.
+3. A change that's hidden beneath an opaque fill of a whole cell doesn't repaint that cell.
+4. If I copy just the rectangles that I get to my display, it shows the whole buffer.
+5. Only the cells whose commands changed are repainted, and each is in just one rectangle.
+6. Nothing is drawn outside its clip, and no position, however far off the screen, crashes my kiosk.
+
+## Other rules
