@@ -1,0 +1,39 @@
+// Records what a caller wants on the screen. Nothing is painted until a Screen shows the frame.
+
+import ./color { Color }
+import ./geometry { Bounds, Rect, max_side }
+
+pub type Content = fill(Color)
+
+// `area` is the part of the content that's inside its clips, so clips need no commands of their
+// own.
+pub data Command { area: Bounds, content: Content }
+
+// A description of the whole screen. Each command is drawn over the ones before it, starting from
+// black.
+pub type Frame {
+  internal commands: List<Command> = [],
+  clip: Bounds = Bounds.of_size(max_side, max_side),
+}
+
+pub fn Frame.new() -> Frame { Frame {} }
+
+pub fn Frame.fill(edit self, rect: Rect, color: Color) {
+  area = @clip.crop(rect)
+  if area.is_empty() or color.alpha() == 0 { return }
+  @commands.push(Command { area, content: :fill(color) })
+}
+
+// Calls `draw`, whose commands only show inside `rect` and any clips around it.
+pub fn Frame.clipped<E>(edit self, rect: Rect, draw: fn(edit Frame) fails E) fails E {
+  claim @clip == old @clip
+
+  outer = @clip
+  @clip = outer.crop(rect)
+  draw(edit self) catch e {
+    @clip = outer
+    fail e
+  }
+
+  @clip = outer
+}

@@ -1,0 +1,32 @@
+const red = Color(0xff0000)
+const everywhere = Rect(0, 0, 100, 100)
+
+fn Frame.areas(self) -> List<Rect> { @commands.map(command => command.area.rect()) }
+
+test "clips nest, and each ends with its closure" {
+  var frame = Frame()
+  frame.clipped(Rect(10, 10, 50, 50), (edit outer) => {
+    outer.clipped(Rect(40, 0, 50, 20), (edit inner) => inner.fill(everywhere, red))
+    outer.fill(everywhere, red)
+  })
+
+  frame.fill(everywhere, red)
+  expect frame.areas() == [Rect(40, 10, 20, 10), Rect(10, 10, 50, 50), everywhere]
+}
+
+test "a fill that can't be seen isn't recorded" {
+  var frame = Frame()
+  frame.fill(everywhere, red.with_alpha(0))
+  frame.fill(Rect(5, 5, -1, 9), red)
+  frame.clipped(Rect(200, 200, 9, 9), (edit inside) => inside.fill(everywhere, red))
+  expect frame.commands.is_empty()
+}
+
+data NoFlights {}
+
+test "a clip also ends when its closure fails" {
+  var frame = Frame()
+  expect frame.clipped(Rect(0, 0, 1, 1), (edit _inside) => fail NoFlights {}) fails NoFlights {}
+  frame.fill(everywhere, red)
+  expect frame.areas() == [everywhere]
+}
