@@ -1,0 +1,48 @@
+// One cell's list of drawing commands, and its fingerprint.
+
+import splitmix
+import ./color { Color }
+import ./geometry { Bounds }
+
+// Says what color goes at each position on the screen.
+pub type Paint = fill(Color)
+
+// The part of a command that falls in one cell. Cropping it there means that a bar which grows
+// only changes the cells at its end.
+pub data Mark { area: Bounds, paint: Paint }
+
+// The marks are in the order that they're painted.
+pub type Cell { pub readonly marks: List<Mark> = [], pub readonly fingerprint: u64 = 0 }
+
+pub fn Cell.new() -> Cell { Cell {} }
+
+pub fn Cell.clear(edit self) {
+  @marks.clear()
+  @fingerprint = 0
+}
+
+pub inline fn Cell.add(edit self, mark: Mark) {
+  claim @marks == old @marks + [mark]
+
+  @fingerprint = combine(combine(@fingerprint, mark.area.packed()), mark.paint.fingerprint())
+  @marks.push(mark)
+}
+
+// Different fingerprints settle it at once. Equal ones could be chance, so they're confirmed.
+pub fn Cell.matches(self, other: Cell) -> Bool {
+  claim if result { @marks == other.marks }
+
+  @fingerprint == other.fingerprint and @marks == other.marks
+}
+
+inline fn Paint.fingerprint(self) -> u64 {
+  match self {
+    :fill(color) => color.argb
+  }
+}
+
+// Folds a word into a fingerprint. It can afford to be cheap, since a collision only costs a
+// comparison.
+pub fn combine(fingerprint: u64, word: u64) -> u64 {
+  (fingerprint.rotate_left(26) ^ word) *% splitmix.increment
+}
