@@ -1,12 +1,31 @@
 // Lets a program describe its whole screen in every frame, and repaints only the cells whose
 // drawing commands have changed.
+//
+//     var screen = Screen(1920, 1080)
+//
+//     // On each tick:
+//     var frame = Frame()
+//     frame.fill(Rect(0, 0, 1920, 120), Color(0x10284b))
+//     for rect in screen.show(frame) { copy_to_display(screen.pixels(), rect) }
 
 pub module
 
 import ./src/color
+import ./src/frame
 import ./src/geometry
+import ./src/grid
+import ./src/screen
 
-pub type Rgb = color.Rgb
+// Holds the pixel buffer, and keeps it up to date with each frame that it's shown.
+pub type Screen = screen.Screen
 
-pub type Color = color.Color
+// Records the drawing commands for one tick.
+pub type Frame = frame.Frame
+
 pub type Rect = geometry.Rect
+pub type Color = color.Color
+
+// The ranges of the numbers that those types are made from.
+pub type Side = geometry.Side
+pub type CellSize = grid.CellSize
+pub type Rgb = color.Rgb

@@ -1,0 +1,74 @@
+// Compares each frame with the last one, cell by cell, and repaints the cells that differ.
+
+import ./canvas { Canvas }
+import ./cell { Cell }
+import ./color { Color }
+import ./damage
+import ./frame { Frame }
+import ./geometry { Bounds, Rect, Side }
+import ./grid { CellSize, Grid }
+
+const background = Color(0x000000)
+
+pub type Screen {
+  pub readonly width: Side,
+  pub readonly height: Side,
+  canvas: Canvas,
+  // What each cell of the canvas was painted from. The lists start empty, while every frame's have
+  // at least the background, so the first frame repaints them all.
+  shown: Grid,
+  // Where a new frame is sorted. It's empty between frames, and is only kept to reuse its memory.
+  next: Grid,
+}
+
+// Smaller cells repaint fewer pixels around a change, but take longer to sort and to paint.
+pub fn Screen.new(width: Side, height: Side, cell_size: CellSize = 64) -> Screen {
+  empty = Grid(width, height, cell_size)
+  Screen { width, height, canvas: Canvas(width, height), shown: empty, next: empty }
+}
+
+// The buffer, as 0xFFRRGGBB pixels. The one at (x, y) has the index y * width + x.
+pub fn Screen.pixels(self) -> [u32] { @canvas.pixels }
+
+// Brings the buffer up to date with `frame`, and returns the rectangles that were repainted. They
+// don't overlap, and no pixel outside them was written.
+pub fn Screen.show(edit self, take frame: Frame) -> List<Rect> {
+  @sort(frame)
+  damage.merge(@repaint_changed_cells()).map(area => area.rect())
+}
+
+fn Screen.sort(edit self, frame: Frame) {
+  @next.add(@shown.screen, :fill(background))
+  for command in frame.commands {
+    match command.content {
+      :fill(color) => @next.add(command.area, :fill(color))
+    }
+  }
+}
+
+// Returns the areas of those cells, in reading order.
+fn Screen.repaint_changed_cells(edit self) -> List<Bounds> {
+  var changed = List<Bounds>()
+  for row in 0..@shown.rows {
+    for column in 0..@shown.columns {
+      edit next = @next.cell(column, row)
+      if not next.matches(@shown.cell(column, row)) {
+        paint(edit @canvas, next)
+        swap(edit next, edit @shown.cell(column, row))
+        changed.push(@shown.cell_area(column, row))
+      }
+
+      next.clear()
+    }
+  }
+
+  changed
+}
+
+fn paint(edit canvas: Canvas, cell: Cell) {
+  for mark in cell.marks {
+    match mark.paint {
+      :fill(color) => canvas.fill(mark.area, color)
+    }
+  }
+}

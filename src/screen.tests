@@ -1,0 +1,62 @@
+const red = Color(0xff0000)
+const blue = Color(0x0000ff)
+
+fn frame_of(fills: [(Rect, Color)]) -> Frame {
+  var frame = Frame()
+  for (rect, color) in fills { frame.fill(rect, color) }
+  frame
+}
+
+test "the first frame repaints the whole screen, even if it's empty" {
+  var screen = Screen(20, 10, 8)
+  expect screen.show(Frame()) == [Rect(0, 0, 20, 10)]
+  expect screen.pixels().all(pixel => pixel == 0xff00_0000)
+}
+
+test "an unchanged frame writes no pixels" {
+  frame = frame_of([(Rect(0, 0, 20, 10), red), (Rect(3, 3, 9, 9), blue.with_alpha(99))])
+  var screen = Screen(20, 10, 8)
+  _ = screen.show(frame)
+
+  // Without a buffer, any write would panic.
+  screen.canvas = Canvas(0, 0)
+  expect screen.show(frame).is_empty()
+}
+
+test "a move repaints where the shape was and where it is" {
+  var screen = Screen(32, 8, 8)
+  _ = screen.show(frame_of([(Rect(1, 0, 2, 2), red)]))
+  expect screen.show(frame_of([(Rect(25, 0, 2, 2), red)])) == [Rect(0, 0, 8, 8), Rect(24, 0, 8, 8)]
+  expect screen.pixels()[1] == 0xff00_0000 and screen.pixels()[25] == red.argb
+}
+
+test "a growing bar only repaints its end" {
+  var screen = Screen(32, 8, 8)
+  _ = screen.show(frame_of([(Rect(0, 2, 18, 3), red)]))
+  expect screen.show(frame_of([(Rect(0, 2, 19, 3), red)])) == [Rect(16, 0, 8, 8)]
+}
+
+test "a change is repainted even if its fingerprint is the same" {
+  all = Rect(0, 0, 4, 4)
+  var screen = Screen(4, 4, 4)
+  _ = screen.show(frame_of([(all, Color { argb: 0x415b1f3b }), (all, Color { argb: 0x40ffffff })]))
+  before = screen
+
+  frame = frame_of([(all, Color { argb: 0xc05b9273 }), (all, Color { argb: 0x650bcb47 })])
+  expect screen.show(frame) == [all]
+  expect screen.shown.cell(0, 0).fingerprint == before.shown.cell(0, 0).fingerprint
+  expect screen.pixels() != before.pixels()
+}
+
+test "a screen with no pixels has nothing to repaint" {
+  var screen = each(Screen(0, 9), Screen(9, 0))
+  expect screen.show(frame_of([(Rect(0, 0, 5, 5), red)])).is_empty()
+}
+
+test "the longest screens are painted to their last pixel" {
+  (width, height) = each((65_535, 1), (1, 65_535))
+  var screen = Screen(width, height, each(64, 32_768))
+  frame = frame_of([(Rect(width - 1, height - 1, 9, 9), red)])
+  expect screen.show(frame) == [Rect(0, 0, width, height)]
+  expect screen.pixels().find(red.argb) == 65_534
+}
