@@ -1,0 +1,77 @@
+// A slow, plain version of the package, which works a pixel at a time and calls none of its code.
+
+import repaint { Rect }
+
+pub type Shape = fill(Rect, u32)
+
+pub data Item { shape: Shape, clips: List<Rect> }
+
+type Look = solid(u32)
+
+// One rectangle of drawing. It reaches the pixels that are inside all of its limits.
+pub data Layer { look: Look, limits: List<Rect> }
+
+pub fn is_inside(rect: Rect, x: Int, y: Int) -> Bool {
+  rect.x <= x and rect.y <= y and x < i128(rect.x) + rect.width and y < i128(rect.y) + rect.height
+}
+
+fn Layer.reaches(self, x: Int, y: Int) -> Bool { @limits.all(limit => is_inside(limit, x, y)) }
+
+fn Layer.color_at(self, _x: Int, _y: Int) -> u32 {
+  match @look {
+    :solid(argb) => argb
+  }
+}
+
+pub fn layers_of(items: [Item], screen: Rect) -> List<Layer> {
+  var layers: List<Layer> = [Layer { look: :solid(0xff00_0000), limits: [screen] }]
+  for item in items {
+    match item.shape {
+      :fill(rect, argb) => if (argb >> 24) != 0 {
+        layers.push(Layer { look: :solid(argb), limits: item.clips + [rect] })
+      }
+    }
+  }
+
+  layers
+}
+
+pub fn full_redraw(layers: [Layer], screen: Rect) -> List<u32> {
+  points_of(screen).map(((x, y)) => {
+    var pixel: u32 = 0
+    for layer in layers {
+      if layer.reaches(x, y) { pixel = over(layer.color_at(x, y), pixel) }
+    }
+
+    pixel
+  })
+}
+
+fn over(above: u32, below: u32) -> u32 {
+  (top, bottom) = (above.le_bytes(), below.le_bytes())
+  alpha = Int(top[3])
+  var mixed = [u8(255); 4]
+  for channel in 0..3 {
+    mixed[channel] = u8((alpha * top[channel] + (255 - alpha) * bottom[channel] + 127) / 255)
+  }
+
+  mixed.load_le32(0)
+}
+
+// What one layer draws in one cell.
+pub data Entry { look: Look, points: List<(Int, Int)> }
+
+// Returns the list of commands for the cell that's made of `points`.
+pub fn cell_list(layers: [Layer], points: [(Int, Int)]) -> List<Entry> {
+  var entries = List<Entry>()
+  for layer in layers {
+    reached = points.filter(((x, y)) => layer.reaches(x, y))
+    if not reached.is_empty() { entries.push(Entry { look: layer.look, points: reached }) }
+  }
+
+  entries
+}
+
+pub fn points_of(rect: Rect) -> List<(Int, Int)> {
+  List.filled_by(rect.width * rect.height, i => (rect.x + i % rect.width, rect.y + i / rect.width))
+}

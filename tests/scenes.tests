@@ -1,0 +1,81 @@
+// Makes random scenes that change a little from each frame to the next, as a kiosk's do.
+
+import random { Rng }
+import repaint { Color, Frame, Rect }
+import ./model { Item, Shape }
+
+pub fn record(items: [Item]) -> Frame {
+  var frame = Frame()
+  for item in items { draw(edit frame, item.shape, item.clips) }
+  frame
+}
+
+fn draw(edit frame: Frame, shape: Shape, clips: [Rect]) {
+  if clips.first() is some(clip) {
+    frame.clipped(clip, (edit inside) => draw(edit inside, shape, clips[1..]))
+    return
+  }
+
+  match shape {
+    :fill(rect, argb) => frame.fill(rect, Color { argb })
+  }
+}
+
+pub fn change(edit items: List<Item>, edit rng: Rng) {
+  if items.size < 3 or rng.below(5) == 0 {
+    at = rng.below(items.size + 1)
+    items.insert(at, Item { shape: random_shape(edit rng), clips: random_clips(edit rng) })
+    return
+  }
+
+  at = rng.below(items.size)
+  match rng.below(5) {
+    0 => items.remove(at)
+    1 => items.swap(at, rng.below(items.size))
+    2 => items[at].clips = random_clips(edit rng)
+    else => items[at].shape = nudged(items[at].shape, edit rng)
+  }
+}
+
+// Changes just one thing about a shape, since that's the hardest change to notice.
+fn nudged(shape: Shape, edit rng: Rng) -> Shape {
+  step = pick(edit rng, [-1, 1])
+  choices: List<Shape> = match shape {
+    :fill(rect, argb) => [
+      :fill(Rect { ..rect, x: rect.x +% step }, argb),
+      :fill(Rect { ..rect, y: rect.y +% step }, argb),
+      :fill(Rect { ..rect, width: rect.width +% step }, argb),
+      :fill(Rect { ..rect, height: rect.height +% step }, argb),
+      :fill(rect, random_color(edit rng)),
+    ]
+  }
+
+  pick(edit rng, choices)
+}
+
+fn random_shape(edit rng: Rng) -> Shape { :fill(random_rect(edit rng), random_color(edit rng)) }
+
+fn random_clips(edit rng: Rng) -> List<Rect> {
+  count = pick(edit rng, [0, 0, 0, 1, 1, 2])
+  List.filled_by(count, _ => random_rect(edit rng))
+}
+
+fn random_rect(edit rng: Rng) -> Rect {
+  Rect(position(edit rng), position(edit rng), length(edit rng), length(edit rng))
+}
+
+fn position(edit rng: Rng) -> Int { usually_between(edit rng, -6, 18) }
+
+fn length(edit rng: Rng) -> Int { usually_between(edit rng, -1, 24) }
+
+fn usually_between(edit rng: Rng, low: Int, high: Int) -> Int {
+  if rng.below(30) > 0 { return low + rng.below(high - low) }
+  pick(edit rng, [Int.min_value(), -(1 << 32), -65_536, 65_535, 65_536, 1 << 32, Int.max_value()])
+}
+
+fn random_color(edit rng: Rng) -> u32 {
+  alpha = pick(edit rng, [0, 1, 128, 254, 255, 255, 255])
+  u32((alpha << 24) | pick(edit rng, [0x000000, 0xffffff, 0x20c040, 0x20c041, 0xe01090]))
+}
+
+pub fn pick<T: Copy + Owned>(edit rng: Rng, choices: [T]) -> T { choices[rng.below(choices.size)] }
