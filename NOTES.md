@@ -13,3 +13,6 @@
 6. Nothing is drawn outside its clip, and no position, however far off the screen, crashes my kiosk.
 
 ## Other rules
+- A cell at the right or bottom edge counts as covered when the part of it that's on the screen is.
+- Several fills that only cover a cell together don't hide what's beneath them.
+- A command whose color is fully transparent, or whose area is empty, is left out of the cells' lists.

@@ -21,9 +21,14 @@ pub fn Cell.clear(edit self) {
   @fingerprint = 0
 }
 
-pub inline fn Cell.add(edit self, mark: Mark) {
-  claim @marks == old @marks + [mark]
+// Adds a mark on top. If it hides the whole cell, the marks beneath it are forgotten, so that
+// changes to them aren't noticed.
+pub inline fn Cell.add(edit self, mark: Mark, cell_area: Bounds) {
+  spec hides_cell = mark.area == cell_area and mark.paint.is_opaque()
 
+  claim @marks == if hides_cell { [mark] } else { old @marks + [mark] }
+
+  if mark.paint.is_opaque() and mark.area == cell_area { @clear() }
   @fingerprint = combine(combine(@fingerprint, mark.area.packed()), mark.paint.fingerprint())
   @marks.push(mark)
 }
@@ -33,6 +38,12 @@ pub fn Cell.matches(self, other: Cell) -> Bool {
   claim if result { @marks == other.marks }
 
   @fingerprint == other.fingerprint and @marks == other.marks
+}
+
+inline fn Paint.is_opaque(self) -> Bool {
+  match self {
+    :fill(color) => color.is_opaque()
+  }
 }
 
 inline fn Paint.fingerprint(self) -> u64 {

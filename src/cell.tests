@@ -1,7 +1,10 @@
+const whole = Bounds.of_size(8, 8)
+
+// Each color fills one corner, so none of them hides the cell.
 fn cell_of(colors: [u32]) -> Cell {
   var cell = Cell()
   for argb in colors {
-    cell.add(Mark { area: Bounds.of_size(4, 4), paint: :fill(Color { argb }) })
+    cell.add(Mark { area: Bounds.of_size(4, 4), paint: :fill(Color { argb }) }, whole)
   }
 
   cell
@@ -28,4 +31,13 @@ test "different lists with the same fingerprint don't match" {
   second = cell_of([0xff000000, 0xc05b9273, 0x650bcb47])
   expect first.fingerprint == second.fingerprint
   expect not first.matches(second)
+}
+
+test "cells match under the same opaque fill" (first: List<u32>, second: List<u32>) {
+  var cells = [cell_of(first), cell_of(second)]
+  for edit cell in cells {
+    cell.add(Mark { area: whole, paint: :fill(Color(0x123456)) }, whole)
+  }
+
+  expect cells[0].matches(cells[1])
 }

@@ -46,8 +46,8 @@ pub inline fn Grid.add(edit self, area: Bounds, paint: Paint) {
 
   for row in (Int(visible.top) >> @shift)..=((Int(visible.bottom) - 1) >> @shift) {
     for column in (Int(visible.left) >> @shift)..=((Int(visible.right) - 1) >> @shift) {
-      part = visible.intersection(@cell_area(column, row))
-      @cell(column, row).add(Mark { area: part, paint })
+      cell_area = @cell_area(column, row)
+      @cell(column, row).add(Mark { area: visible.intersection(cell_area), paint }, cell_area)
     }
   }
 }

@@ -60,3 +60,22 @@ test "the longest screens are painted to their last pixel" {
   expect screen.show(frame) == [Rect(0, 0, width, height)]
   expect screen.pixels().find(red.argb) == 65_534
 }
+
+// Changes the color of a whole 20 by 8 screen beneath a cover, and returns what's repainted.
+fn repainted_beneath(cover: Rect, color: Color) -> List<Rect> {
+  var screen = Screen(20, 8, 8)
+  _ = screen.show(frame_of([(Rect(0, 0, 20, 8), red), (cover, color)]))
+  screen.show(frame_of([(Rect(0, 0, 20, 8), Color(0x00ff00)), (cover, color)]))
+}
+
+test "a change beneath an opaque fill of a whole cell doesn't repaint that cell" {
+  expect repainted_beneath(Rect(8, 0, 8, 8), blue) == [Rect(0, 0, 8, 8), Rect(16, 0, 4, 8)]
+  expect repainted_beneath(Rect(0, 0, 20, 8), blue).is_empty()
+}
+
+test "a fill that's translucent, or a pixel short on any side, hides nothing" {
+  expect repainted_beneath(Rect(8, 0, 8, 8), blue.with_alpha(254)) == [Rect(0, 0, 20, 8)]
+
+  short = each(Rect(9, 0, 7, 8), Rect(8, 1, 8, 7), Rect(8, 0, 7, 8), Rect(8, 0, 8, 7))
+  expect repainted_beneath(short, blue) == [Rect(0, 0, 20, 8)]
+}

@@ -23,6 +23,12 @@ fn Layer.color_at(self, _x: Int, _y: Int) -> u32 {
   }
 }
 
+fn Layer.is_opaque(self) -> Bool {
+  match @look {
+    :solid(argb) => (argb >> 24) == 255
+  }
+}
+
 pub fn layers_of(items: [Item], screen: Rect) -> List<Layer> {
   var layers: List<Layer> = [Layer { look: :solid(0xff00_0000), limits: [screen] }]
   for item in items {
@@ -66,6 +72,7 @@ pub fn cell_list(layers: [Layer], points: [(Int, Int)]) -> List<Entry> {
   var entries = List<Entry>()
   for layer in layers {
     reached = points.filter(((x, y)) => layer.reaches(x, y))
+    if reached == points and layer.is_opaque() { entries.clear() }
     if not reached.is_empty() { entries.push(Entry { look: layer.look, points: reached }) }
   }
 
