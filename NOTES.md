@@ -16,3 +16,4 @@
 - A cell at the right or bottom edge counts as covered when the part of it that's on the screen is.
 - Several fills that only cover a cell together don't hide what's beneath them.
 - A command whose color is fully transparent, or whose area is empty, is left out of the cells' lists.
+- An image hides what's beneath it only if every one of its pixels is opaque.

@@ -14,6 +14,7 @@ import ./src/color
 import ./src/frame
 import ./src/geometry
 import ./src/grid
+import ./src/image
 import ./src/screen
 
 // Holds the pixel buffer, and keeps it up to date with each frame that it's shown.
@@ -24,6 +25,8 @@ pub type Frame = frame.Frame
 
 pub type Rect = geometry.Rect
 pub type Color = color.Color
+pub type Image = image.Image
+pub type WrongSize = image.WrongSize
 
 // The ranges of the numbers that those types are made from.
 pub type Side = geometry.Side

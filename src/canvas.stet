@@ -1,7 +1,10 @@
 // The pixel buffer, and the loops that write to it.
 
+import ./assets { Assets }
+import ./cell { Cell }
 import ./color { Color, blend, opaque_alpha }
 import ./geometry { Bounds, Side }
+import ./image { Image }
 
 pub type Canvas { width: Side, pub readonly pixels: List<u32> }
 
@@ -9,13 +12,35 @@ pub fn Canvas.new(width: Side, height: Side) -> Canvas {
   Canvas { width, pixels: List.filled(width * height, opaque_alpha) }
 }
 
-pub simd fn Canvas.fill(edit self, area: Bounds, color: Color) {
+pub fn Canvas.paint(edit self, cell: Cell, assets: Assets) {
+  for mark in cell.marks {
+    match mark.paint {
+      :fill(color) => @fill(mark.area, color)
+      :image(paint) => @draw_image(mark.area, assets.images.get(paint.image), paint.x, paint.y)
+    }
+  }
+}
+
+simd fn Canvas.fill(edit self, area: Bounds, color: Color) {
   for y in area.top..area.bottom {
     edit row = @row(area, y)
     if color.is_opaque() {
       for edit pixel in row { pixel = color.argb }
     } else {
       for edit pixel in row { pixel = blend(pixel, color.argb, color.alpha()) }
+    }
+  }
+}
+
+simd fn Canvas.draw_image(edit self, area: Bounds, image: Image, left: i32, top: i32) {
+  for y in area.top..area.bottom {
+    edit row = @row(area, y)
+    start = (Int(y) - top) * image.width + (Int(area.left) - left)
+    source = image.pixels()[start..][..row.size]
+    if image.is_opaque {
+      row.copy_from(source)
+    } else {
+      for x in 0..row.size { row[x] = blend(row[x], source[x], u8(source[x] >> 24)) }
     }
   }
 }

@@ -1,11 +1,15 @@
 // One cell's list of drawing commands, and its fingerprint.
 
-import splitmix
+import ./catalog { Id }
 import ./color { Color }
+import ./fingerprint { combine, pair }
 import ./geometry { Bounds }
 
 // Says what color goes at each position on the screen.
-pub type Paint = fill(Color)
+pub type Paint = fill(Color) | image(ImagePaint)
+
+// (x, y) is the position of the whole image's top left corner.
+pub data ImagePaint { image: Id, x: i32, y: i32, is_opaque: Bool }
 
 // The part of a command that falls in one cell. Cropping it there means that a bar which grows
 // only changes the cells at its end.
@@ -43,17 +47,13 @@ pub fn Cell.matches(self, other: Cell) -> Bool {
 inline fn Paint.is_opaque(self) -> Bool {
   match self {
     :fill(color) => color.is_opaque()
+    :image(paint) => paint.is_opaque
   }
 }
 
 inline fn Paint.fingerprint(self) -> u64 {
   match self {
     :fill(color) => color.argb
+    :image(paint) => combine(paint.image, pair(u32.wrap(paint.x), u32.wrap(paint.y)))
   }
-}
-
-// Folds a word into a fingerprint. It can afford to be cheap, since a collision only costs a
-// comparison.
-pub fn combine(fingerprint: u64, word: u64) -> u64 {
-  (fingerprint.rotate_left(26) ^ word) *% splitmix.increment
 }

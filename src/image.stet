@@ -1,7 +1,7 @@
 // Pictures that a frame can draw.
 
-import ./cell { combine }
 import ./color { opaque_alpha }
+import ./fingerprint { combine }
 import ./geometry { Side }
 
 // An image never changes, and its copies share its pixels. Comparing two copies is just as quick,

@@ -1,19 +1,18 @@
 // Compares each frame with the last one, cell by cell, and repaints the cells that differ.
 
+import ./assets { Assets }
 import ./canvas { Canvas }
-import ./cell { Cell }
-import ./color { Color }
 import ./damage
 import ./frame { Frame }
 import ./geometry { Bounds, Rect, Side }
 import ./grid { CellSize, Grid }
-
-const background = Color(0x000000)
+import ./scene { Scene }
 
 pub type Screen {
   pub readonly width: Side,
   pub readonly height: Side,
   canvas: Canvas,
+  assets: Assets,
   // What each cell of the canvas was painted from. The lists start empty, while every frame's have
   // at least the background, so the first frame repaints them all.
   shown: Grid,
@@ -24,7 +23,14 @@ pub type Screen {
 // Smaller cells repaint fewer pixels around a change, but take longer to sort and to paint.
 pub fn Screen.new(width: Side, height: Side, cell_size: CellSize = 64) -> Screen {
   empty = Grid(width, height, cell_size)
-  Screen { width, height, canvas: Canvas(width, height), shown: empty, next: empty }
+  Screen {
+    width,
+    height,
+    canvas: Canvas(width, height),
+    assets: Assets(),
+    shown: empty,
+    next: empty,
+  }
 }
 
 // The buffer, as 0xFFRRGGBB pixels. The one at (x, y) has the index y * width + x.
@@ -33,17 +39,12 @@ pub fn Screen.pixels(self) -> [u32] { @canvas.pixels }
 // Brings the buffer up to date with `frame`, and returns the rectangles that were repainted. They
 // don't overlap, and no pixel outside them was written.
 pub fn Screen.show(edit self, take frame: Frame) -> List<Rect> {
-  @sort(frame)
-  damage.merge(@repaint_changed_cells()).map(area => area.rect())
-}
+  Scene(frame, edit @assets).sort_into(edit @next)
+  changed = @repaint_changed_cells()
 
-fn Screen.sort(edit self, frame: Frame) {
-  @next.add(@shown.screen, :fill(background))
-  for command in frame.commands {
-    match command.content {
-      :fill(color) => @next.add(command.area, :fill(color))
-    }
-  }
+  // This has to come after the comparison, or a new image could get an id from the last frame.
+  @assets.drop_unused()
+  damage.merge(changed).map(area => area.rect())
 }
 
 // Returns the areas of those cells, in reading order.
@@ -53,7 +54,7 @@ fn Screen.repaint_changed_cells(edit self) -> List<Bounds> {
     for column in 0..@shown.columns {
       edit next = @next.cell(column, row)
       if not next.matches(@shown.cell(column, row)) {
-        paint(edit @canvas, next)
+        @canvas.paint(next, @assets)
         swap(edit next, edit @shown.cell(column, row))
         changed.push(@shown.cell_area(column, row))
       }
@@ -63,12 +64,4 @@ fn Screen.repaint_changed_cells(edit self) -> List<Bounds> {
   }
 
   changed
-}
-
-fn paint(edit canvas: Canvas, cell: Cell) {
-  for mark in cell.marks {
-    match mark.paint {
-      :fill(color) => canvas.fill(mark.area, color)
-    }
-  }
 }

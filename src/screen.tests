@@ -1,3 +1,6 @@
+import ./color { Color }
+import ./image { Image }
+
 const red = Color(0xff0000)
 const blue = Color(0x0000ff)
 
@@ -78,4 +81,24 @@ test "a fill that's translucent, or a pixel short on any side, hides nothing" {
 
   short = each(Rect(9, 0, 7, 8), Rect(8, 1, 8, 7), Rect(8, 0, 7, 8), Rect(8, 0, 8, 7))
   expect repainted_beneath(short, blue) == [Rect(0, 0, 20, 8)]
+}
+
+fn frame_with(image: Image, x: Int) -> Frame {
+  var frame = frame_of([(Rect(0, 0, 99, 99), blue)])
+  frame.image(image, x, 0)
+  frame
+}
+
+test "an image is blended by the alpha of each pixel" {
+  var screen = Screen(4, 1, 2)
+  _ = screen.show(frame_with(Image(4, 1, [0xffff_ffff, 0xffff_0000, 0x33ff_0000, 0x00ff_0000]), -1))
+  expect screen.pixels() == [red.argb, 0xff33_00cc, blue.argb, blue.argb]
+}
+
+test "an image is repainted when its pixels change, and not when it's just made again" {
+  var screen = Screen(16, 8, 8)
+  _ = screen.show(frame_with(Image(1, 1, [red.argb]), 9))
+  expect screen.show(frame_with(Image(1, 1, [red.argb]), 9)).is_empty()
+  expect screen.show(frame_with(Image(1, 1, [0xffff_0001]), 9)) == [Rect(8, 0, 8, 8)]
+  expect screen.pixels()[9] == 0xffff_0001
 }

@@ -2,11 +2,13 @@
 
 import repaint { Rect }
 
-pub type Shape = fill(Rect, u32)
+pub type Shape = fill(Rect, u32) | image(Picture, Int, Int)
+
+pub data Picture { width: Int, height: Int, pixels: List<u32> }
 
 pub data Item { shape: Shape, clips: List<Rect> }
 
-type Look = solid(u32)
+type Look = solid(u32) | picture(Picture, Int, Int)
 
 // One rectangle of drawing. It reaches the pixels that are inside all of its limits.
 pub data Layer { look: Look, limits: List<Rect> }
@@ -17,15 +19,17 @@ pub fn is_inside(rect: Rect, x: Int, y: Int) -> Bool {
 
 fn Layer.reaches(self, x: Int, y: Int) -> Bool { @limits.all(limit => is_inside(limit, x, y)) }
 
-fn Layer.color_at(self, _x: Int, _y: Int) -> u32 {
+fn Layer.color_at(self, x: Int, y: Int) -> u32 {
   match @look {
     :solid(argb) => argb
+    :picture(picture, left, top) => picture.pixels[(y - top) * picture.width + x - left]
   }
 }
 
 fn Layer.is_opaque(self) -> Bool {
   match @look {
     :solid(argb) => (argb >> 24) == 255
+    :picture(picture, _, _) => picture.pixels.all(argb => (argb >> 24) == 255)
   }
 }
 
@@ -35,6 +39,10 @@ pub fn layers_of(items: [Item], screen: Rect) -> List<Layer> {
     match item.shape {
       :fill(rect, argb) => if (argb >> 24) != 0 {
         layers.push(Layer { look: :solid(argb), limits: item.clips + [rect] })
+      }
+      :image(picture, x, y) => {
+        limits = item.clips + [Rect { x, y, width: picture.width, height: picture.height }]
+        layers.push(Layer { look: :picture(picture, x, y), limits })
       }
     }
   }

@@ -1,8 +1,8 @@
 // Makes random scenes that change a little from each frame to the next, as a kiosk's do.
 
 import random { Rng }
-import repaint { Color, Frame, Rect }
-import ./model { Item, Shape }
+import repaint { Color, Frame, Image, Rect }
+import ./model { Item, Picture, Shape }
 
 pub fn record(items: [Item]) -> Frame {
   var frame = Frame()
@@ -18,6 +18,7 @@ fn draw(edit frame: Frame, shape: Shape, clips: [Rect]) {
 
   match shape {
     :fill(rect, argb) => frame.fill(rect, Color { argb })
+    :image(picture, x, y) => frame.image(Image(picture.width, picture.height, picture.pixels), x, y)
   }
 }
 
@@ -48,12 +49,36 @@ fn nudged(shape: Shape, edit rng: Rng) -> Shape {
       :fill(Rect { ..rect, height: rect.height +% step }, argb),
       :fill(rect, random_color(edit rng)),
     ]
+    :image(picture, x, y) => [
+      :image(picture, x +% step, y),
+      :image(picture, x, y +% step),
+      :image(Picture { ..picture, width: picture.height, height: picture.width }, x, y),
+      :image(retouched(picture, edit rng), x, y),
+    ]
   }
 
   pick(edit rng, choices)
 }
 
-fn random_shape(edit rng: Rng) -> Shape { :fill(random_rect(edit rng), random_color(edit rng)) }
+fn retouched(take picture: Picture, edit rng: Rng) -> Picture {
+  at = rng.below(picture.pixels.size)
+  picture.pixels[at] = random_color(edit rng)
+  picture
+}
+
+fn random_shape(edit rng: Rng) -> Shape {
+  match rng.below(2) {
+    0 => :image(random_picture(edit rng), position(edit rng), position(edit rng))
+    else => :fill(random_rect(edit rng), random_color(edit rng))
+  }
+}
+
+fn random_picture(edit rng: Rng) -> Picture {
+  (width, height) = (1 + rng.below(20), 1 + rng.below(20))
+  least_alpha = pick(edit rng, [u32(0), 0xff00_0000])
+  pixels = List.filled_by(width * height, _ => random_color(edit rng) | least_alpha)
+  Picture { width, height, pixels }
+}
 
 fn random_clips(edit rng: Rng) -> List<Rect> {
   count = pick(edit rng, [0, 0, 0, 1, 1, 2])
