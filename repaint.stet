@@ -11,6 +11,7 @@
 pub module
 
 import ./src/color
+import ./src/font
 import ./src/frame
 import ./src/geometry
 import ./src/grid
@@ -26,6 +27,8 @@ pub type Frame = frame.Frame
 pub type Rect = geometry.Rect
 pub type Color = color.Color
 pub type Image = image.Image
+pub type Font = font.Font
+pub type Glyph = font.Glyph
 pub type WrongSize = image.WrongSize
 
 // The ranges of the numbers that those types are made from.

@@ -1,8 +1,9 @@
 // The pixel buffer, and the loops that write to it.
 
 import ./assets { Assets }
-import ./cell { Cell }
-import ./color { Color, blend, opaque_alpha }
+import ./cell { Cell, GlyphPaint }
+import ./color { Color, blend, opaque_alpha, scale_alpha }
+import ./font { Glyph }
 import ./geometry { Bounds, Side }
 import ./image { Image }
 
@@ -17,6 +18,8 @@ pub fn Canvas.paint(edit self, cell: Cell, assets: Assets) {
     match mark.paint {
       :fill(color) => @fill(mark.area, color)
       :image(paint) => @draw_image(mark.area, assets.images.get(paint.image), paint.x, paint.y)
+      :glyph(paint) =>
+        @draw_glyph(mark.area, assets.fonts.get(paint.font).glyph(paint.glyph), paint)
     }
   }
 }
@@ -41,6 +44,17 @@ simd fn Canvas.draw_image(edit self, area: Bounds, image: Image, left: i32, top:
       row.copy_from(source)
     } else {
       for x in 0..row.size { row[x] = blend(row[x], source[x], u8(source[x] >> 24)) }
+    }
+  }
+}
+
+simd fn Canvas.draw_glyph(edit self, area: Bounds, glyph: Glyph, paint: GlyphPaint) {
+  for y in area.top..area.bottom {
+    edit row = @row(area, y)
+    start = (Int(y) - paint.y) * glyph.width + (Int(area.left) - paint.x)
+    coverage = glyph.coverage[start..][..row.size]
+    for x in 0..row.size {
+      row[x] = blend(row[x], paint.color.argb, scale_alpha(paint.color.alpha(), coverage[x]))
     }
   }
 }

@@ -35,3 +35,11 @@ pub inline fn blend(below: u32, above: u32, alpha: u8) -> u32 {
     | (((red_blue + ((red_blue >> 8) & 0xff_00ff)) >> 8) & 0xff_00ff)
     | (((green + ((green >> 8) & 0xff00)) >> 8) & 0xff00)
 }
+
+// Returns `coverage` 255ths of `alpha`, to the nearest value.
+pub inline fn scale_alpha(alpha: u8, coverage: u8) -> u8 {
+  claim result == (alpha * coverage + 127) / 255
+
+  product = u32(alpha) * coverage + 128
+  u8((product + (product >> 8)) >> 8)
+}

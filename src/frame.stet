@@ -1,13 +1,17 @@
 // Records what a caller wants on the screen. Nothing is painted until a Screen shows the frame.
 
 import ./color { Color }
+import ./font { Font }
 import ./geometry { Bounds, Rect, max_side }
 import ./image { Image }
 
-pub type Content = fill(Color) | image(PlacedImage)
+pub type Content = fill(Color) | image(PlacedImage) | line(Line)
 
 // `image` is an index into the frame's images.
 pub data PlacedImage { image: Size, x: Int, y: Int }
+
+// One line of text. `font` is an index into the frame's fonts, and `start..end` into its letters.
+pub data Line { font: Size, x: Int, y: Int, color: Color, start: Size, end: Size }
 
 // `area` is the part of the content that's inside its clips, so clips need no commands of their
 // own.
@@ -18,6 +22,9 @@ pub data Command { area: Bounds, content: Content }
 pub type Frame {
   internal commands: List<Command> = [],
   internal images: List<Image> = [],
+  internal fonts: List<Font> = [],
+  // All the lines share this, so that recording one doesn't need an allocation of its own.
+  letters: Text = "",
   clip: Bounds = Bounds.of_size(max_side, max_side),
 }
 
@@ -36,6 +43,40 @@ pub fn Frame.image(edit self, image: Image, x: Int, y: Int) {
   @commands.push(Command { area, content: :image(PlacedImage { image: @images.size, x, y }) })
   @images.push(image)
 }
+
+// Draws text with the top left of its first line at (x, y). LF or CR LF starts a new line.
+pub fn Frame.text(edit self, text: Str, x: Int, y: Int, font: Font, color: Color) {
+  if color.alpha() == 0 { return }
+
+  var rest = text, top = y
+  while rest.cut('\n') is (line, some(after)) {
+    @add_line(line.trim_suffix("\r"), x, top, font, color)
+    rest = after
+    top = top.saturating_add(font.line_height)  // This only saturates far below every screen.
+  }
+
+  @add_line(rest, x, top, font, color)
+}
+
+// The line isn't measured yet, so its area takes the whole width of the clip.
+fn Frame.add_line(edit self, text: Str, x: Int, y: Int, font: Font, color: Color) {
+  ink_height = font.ink_bottom - font.ink_top
+  area = @clip.crop(Rect(0, y.saturating_add(font.ink_top), max_side, ink_height))
+  if area.is_empty() { return }
+
+  start = @letters.size
+  @letters.add(text)
+  line = Line { font: @index_of_font(font), x, y, color, start, end: @letters.size }
+  @commands.push(Command { area, content: :line(line) })
+}
+
+fn Frame.index_of_font(edit self, font: Font) -> Size {
+  if @fonts.find_last(font) is some(index) { return index }
+  @fonts.push(font)
+  @fonts.size - 1
+}
+
+internal fn Frame.text_of(self, line: Line) -> Str { @letters[line.start..line.end] }
 
 // Calls `draw`, whose commands only show inside `rect` and any clips around it.
 pub fn Frame.clipped<E>(edit self, rect: Rect, draw: fn(edit Frame) fails E) fails E {

@@ -1,4 +1,5 @@
 import ./color { Color }
+import ./font { Font, Glyph }
 import ./image { Image }
 
 const red = Color(0xff0000)
@@ -101,4 +102,25 @@ test "an image is repainted when its pixels change, and not when it's just made 
   expect screen.show(frame_with(Image(1, 1, [red.argb]), 9)).is_empty()
   expect screen.show(frame_with(Image(1, 1, [0xffff_0001]), 9)) == [Rect(8, 0, 8, 8)]
   expect screen.pixels()[9] == 0xffff_0001
+}
+
+// Draws in a font whose x is a solid pixel, and whose other characters are faint ones.
+fn frame_saying(text: Str) -> Frame {
+  solid = Glyph { width: 1, height: 1, coverage: [255], advance: 2 }
+  font = Font(1, Map.of_pairs([('x', solid)]), Glyph { ..solid, coverage: [51] })
+  var frame = Frame()
+  frame.text(text, 0, 0, font, red)
+  frame
+}
+
+test "text is blended by its coverage, a line at a time" {
+  var screen = Screen(3, 2, 2)
+  _ = screen.show(frame_saying(each("x?\né", "x?\r\né")))
+  expect screen.pixels().map(pixel => (pixel >> 16) & 0xff) == [255, 0, 51, 51, 0, 0]
+}
+
+test "changing one letter only repaints its cell" {
+  var screen = Screen(16, 4, 4)
+  _ = screen.show(frame_saying("xxxxxxxx"))
+  expect screen.show(frame_saying("xxxxx?xx")) == [Rect(8, 0, 4, 4)]
 }

@@ -1,14 +1,19 @@
 // A slow, plain version of the package, which works a pixel at a time and calls none of its code.
 
-import repaint { Rect }
+import repaint { Glyph, Rect }
 
-pub type Shape = fill(Rect, u32) | image(Picture, Int, Int)
+pub type Shape = fill(Rect, u32) | image(Picture, Int, Int) | text(Label)
 
 pub data Picture { width: Int, height: Int, pixels: List<u32> }
+pub data Typeface { line_height: Int, glyphs: Map<Char, Glyph>, fallback: Glyph }
+pub data Label { text: Text, x: Int, y: Int, typeface: Typeface, argb: u32 }
 
 pub data Item { shape: Shape, clips: List<Rect> }
 
-type Look = solid(u32) | picture(Picture, Int, Int)
+type Look = solid(u32) | picture(Picture, Int, Int) | letter(Letter)
+
+// `char` is none for the fallback glyph.
+data Letter { x: Int, y: Int, argb: u32, char: Char?, glyph: Glyph, typeface: Frozen<Typeface> }
 
 // One rectangle of drawing. It reaches the pixels that are inside all of its limits.
 pub data Layer { look: Look, limits: List<Rect> }
@@ -23,6 +28,11 @@ fn Layer.color_at(self, x: Int, y: Int) -> u32 {
   match @look {
     :solid(argb) => argb
     :picture(picture, left, top) => picture.pixels[(y - top) * picture.width + x - left]
+    :letter(letter) => {
+      coverage = letter.glyph.coverage[(y - letter.y) * letter.glyph.width + x - letter.x]
+      alpha = ((letter.argb >> 24) * coverage + 127) / 255
+      (alpha << 24) | (letter.argb & 0xff_ffff)
+    }
   }
 }
 
@@ -30,6 +40,7 @@ fn Layer.is_opaque(self) -> Bool {
   match @look {
     :solid(argb) => (argb >> 24) == 255
     :picture(picture, _, _) => picture.pixels.all(argb => (argb >> 24) == 255)
+    :letter(_) => false
   }
 }
 
@@ -44,6 +55,31 @@ pub fn layers_of(items: [Item], screen: Rect) -> List<Layer> {
         limits = item.clips + [Rect { x, y, width: picture.width, height: picture.height }]
         layers.push(Layer { look: :picture(picture, x, y), limits })
       }
+      :text(label) => if (label.argb >> 24) != 0 { layers.append(letters_of(label, item.clips)) }
+    }
+  }
+
+  layers
+}
+
+fn letters_of(label: Label, clips: [Rect]) -> List<Layer> {
+  typeface = Frozen.of(label.typeface)
+  var layers = List<Layer>()
+  for number, line in label.text.lines() {
+    var pen = i128(label.x)
+    for char in line.chars {
+      glyph = typeface.glyphs.get(char) else typeface.fallback
+      left = pen + glyph.left
+      pen += glyph.advance
+
+      // A glyph whose position doesn't even fit an Int is nowhere near the screen.
+      x = Int.of(left) else continue
+      y = Int.of(i128(label.y) + number * typeface.line_height + glyph.top) else continue
+      known: Char? = if typeface.glyphs.has(char) { char } else { none }
+      layers.push(Layer {
+        look: :letter(Letter { x, y, argb: label.argb, char: known, glyph, typeface }),
+        limits: clips + [Rect { x, y, width: glyph.width, height: glyph.height }],
+      })
     }
   }
 

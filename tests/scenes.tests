@@ -1,8 +1,8 @@
 // Makes random scenes that change a little from each frame to the next, as a kiosk's do.
 
 import random { Rng }
-import repaint { Color, Frame, Image, Rect }
-import ./model { Item, Picture, Shape }
+import repaint { Color, Font, Frame, Glyph, Image, Rect }
+import ./model { Item, Label, Picture, Shape, Typeface }
 
 pub fn record(items: [Item]) -> Frame {
   var frame = Frame()
@@ -19,6 +19,10 @@ fn draw(edit frame: Frame, shape: Shape, clips: [Rect]) {
   match shape {
     :fill(rect, argb) => frame.fill(rect, Color { argb })
     :image(picture, x, y) => frame.image(Image(picture.width, picture.height, picture.pixels), x, y)
+    :text(label) => {
+      font = Font(label.typeface.line_height, label.typeface.glyphs, label.typeface.fallback)
+      frame.text(label.text, label.x, label.y, font, Color { argb: label.argb })
+    }
   }
 }
 
@@ -55,6 +59,13 @@ fn nudged(shape: Shape, edit rng: Rng) -> Shape {
       :image(Picture { ..picture, width: picture.height, height: picture.width }, x, y),
       :image(retouched(picture, edit rng), x, y),
     ]
+    :text(label) => [
+      :text(Label { ..label, x: label.x +% step }),
+      :text(Label { ..label, y: label.y +% step }),
+      :text(Label { ..label, text: retyped(label.text, edit rng) }),
+      :text(Label { ..label, argb: random_color(edit rng) }),
+      :text(Label { ..label, typeface: in_negative(label.typeface) }),
+    ]
   }
 
   pick(edit rng, choices)
@@ -66,9 +77,25 @@ fn retouched(take picture: Picture, edit rng: Rng) -> Picture {
   picture
 }
 
+fn retyped(text: Str, edit rng: Rng) -> Text {
+  var chars = text.char_list()
+  at = rng.below(chars.size)
+  chars[at] = random_char(edit rng)
+  chars.map(char => "{char}").join("")
+}
+
+fn in_negative(take typeface: Typeface) -> Typeface {
+  for _, edit glyph in typeface.glyphs {
+    for edit coverage in glyph.coverage { coverage = 255 - coverage }
+  }
+
+  typeface
+}
+
 fn random_shape(edit rng: Rng) -> Shape {
-  match rng.below(2) {
+  match rng.below(4) {
     0 => :image(random_picture(edit rng), position(edit rng), position(edit rng))
+    1 => :text(random_label(edit rng))
     else => :fill(random_rect(edit rng), random_color(edit rng))
   }
 }
@@ -78,6 +105,32 @@ fn random_picture(edit rng: Rng) -> Picture {
   least_alpha = pick(edit rng, [u32(0), 0xff00_0000])
   pixels = List.filled_by(width * height, _ => random_color(edit rng) | least_alpha)
   Picture { width, height, pixels }
+}
+
+fn random_label(edit rng: Rng) -> Label {
+  var glyphs = Map<Char, Glyph>(), text = ""
+  for char in "abé東".chars { glyphs[char] = random_glyph(edit rng) }
+  for _ in 0..=rng.below(8) { text.push_char(random_char(edit rng)) }
+
+  typeface = Typeface { line_height: rng.below(9), glyphs, fallback: random_glyph(edit rng) }
+  Label {
+    text,
+    x: position(edit rng),
+    y: position(edit rng),
+    typeface,
+    argb: random_color(edit rng),
+  }
+}
+
+fn random_char(edit rng: Rng) -> Char { pick(edit rng, "aabbé東z✈\r\n\n".char_list()) }
+
+// Glyphs may be empty, overlap each other, and reach outside their line.
+fn random_glyph(edit rng: Rng) -> Glyph {
+  widest = pick(edit rng, [6, 20])
+  (width, height) = (rng.below(widest), rng.below(8))
+  coverage = List.filled_by(width * height, _ => pick(edit rng, [u8(0), 1, 100, 254, 255]))
+  (left, top) = (i16(rng.below(7) - 3), i16(rng.below(7) - 3))
+  Glyph { width, height, coverage, advance: rng.below(6), left, top }
 }
 
 fn random_clips(edit rng: Rng) -> List<Rect> {
