@@ -10,6 +10,7 @@
 
 pub module
 
+import ./src/builtin_font as builtin
 import ./src/color
 import ./src/font
 import ./src/frame
@@ -35,3 +36,8 @@ pub type WrongSize = image.WrongSize
 pub type Side = geometry.Side
 pub type CellSize = grid.CellSize
 pub type Rgb = color.Rgb
+pub type FontScale = builtin.FontScale
+
+// Makes a fixed-width ASCII font, whose characters are 6 * scale pixels wide and whose lines are
+// 10 * scale high. Any other character is drawn as a box.
+pub fn builtin_font(scale: FontScale = 1) -> Font { builtin.at_scale(scale) }
