@@ -14,6 +14,8 @@ pub type Grid {
   pub readonly rows: Side,
   shift: Shift,
   cells: List<Cell>,
+  // Only an open row takes marks. A row stays closed if nothing in it can have changed.
+  is_row_open: List<Bool>,
 }
 
 pub fn Grid.new(width: Side, height: Side, cell_size: CellSize) -> Grid {
@@ -24,6 +26,7 @@ pub fn Grid.new(width: Side, height: Side, cell_size: CellSize) -> Grid {
     rows,
     shift: cell_size.trailing_zeros(),
     cells: List.filled(columns * rows, Cell()),
+    is_row_open: List.filled(rows, false),
   }
 }
 
@@ -39,13 +42,37 @@ pub fn Grid.cell_area(self, column: Side, row: Side) -> Bounds {
   }
 }
 
-// Adds a mark to each cell that `area` touches.
+pub fn Grid.is_open(self, row: Side) -> Bool { @is_row_open[row] }
+
+pub fn Grid.open_rows(edit self, area: Bounds) { @rows_touching(area).fill(true) }
+
+pub fn Grid.has_open_row(self, area: Bounds) -> Bool { @rows_touching(area).has(true) }
+
+// Empties a row's cells, and closes it.
+pub fn Grid.close_row(edit self, row: Side) {
+  for column in 0..@columns { @cell(column, row).clear() }
+  @is_row_open[row] = false
+}
+
+fn Grid.rows_touching(self, area: Bounds) -> edit [Bool] {
+  (first, end) = @span(area.top, min(area.bottom, @screen.bottom))
+  @is_row_open[first..end]
+}
+
+// Turns a range of pixels into the range of rows or columns that it touches.
+fn Grid.span(self, start: u16, end: u16) -> (Int, Int) {
+  if start >= end { return (0, 0) }
+  (Int(start) >> @shift, ((Int(end) - 1) >> @shift) + 1)
+}
+
+// Adds a mark to each cell that `area` touches in an open row.
 pub inline fn Grid.add(edit self, area: Bounds, paint: Paint) {
   visible = area.intersection(@screen)
-  if visible.is_empty() { return }
-
-  for row in (Int(visible.top) >> @shift)..=((Int(visible.bottom) - 1) >> @shift) {
-    for column in (Int(visible.left) >> @shift)..=((Int(visible.right) - 1) >> @shift) {
+  (first_row, end_row) = @span(visible.top, visible.bottom)
+  (first_column, end_column) = @span(visible.left, visible.right)
+  for row in first_row..end_row {
+    if not @is_open(row) { continue }
+    for column in first_column..end_column {
       cell_area = @cell_area(column, row)
       @cell(column, row).add(Mark { area: visible.intersection(cell_area), paint }, cell_area)
     }

@@ -13,6 +13,7 @@ pub type Screen {
   pub readonly height: Side,
   canvas: Canvas,
   assets: Assets,
+  last_scene: Scene? = none,
   // What each cell of the canvas was painted from. The lists start empty, while every frame's have
   // at least the background, so the first frame repaints them all.
   shown: Grid,
@@ -39,7 +40,14 @@ pub fn Screen.pixels(self) -> [u32] { @canvas.pixels }
 // Brings the buffer up to date with `frame`, and returns the rectangles that were repainted. They
 // don't overlap, and no pixel outside them was written.
 pub fn Screen.show(edit self, take frame: Frame) -> List<Rect> {
-  Scene(frame, edit @assets).sort_into(edit @next)
+  scene = Scene(frame, edit @assets)
+  match @last_scene {
+    some(last) => scene.open_changed_rows(last, edit @next)
+    none => @next.open_rows(@next.screen)
+  }
+
+  scene.sort_into(edit @next)
+  @last_scene = scene
   changed = @repaint_changed_cells()
 
   // This has to come after the comparison, or a new image could get an id from the last frame.
@@ -51,6 +59,7 @@ pub fn Screen.show(edit self, take frame: Frame) -> List<Rect> {
 fn Screen.repaint_changed_cells(edit self) -> List<Bounds> {
   var changed = List<Bounds>()
   for row in 0..@shown.rows {
+    if not @next.is_open(row) { continue }
     for column in 0..@shown.columns {
       edit next = @next.cell(column, row)
       if not next.matches(@shown.cell(column, row)) {
@@ -58,9 +67,9 @@ fn Screen.repaint_changed_cells(edit self) -> List<Bounds> {
         swap(edit next, edit @shown.cell(column, row))
         changed.push(@shown.cell_area(column, row))
       }
-
-      next.clear()
     }
+
+    @next.close_row(row)
   }
 
   changed
