@@ -3,7 +3,7 @@
 import ./assets { Assets }
 import ./cell { Cell, GlyphPaint }
 import ./color { Color, blend, opaque_alpha, scale_alpha }
-import ./font { Glyph }
+import ./font { Font }
 import ./geometry { Bounds, Side }
 import ./image { Image }
 
@@ -18,8 +18,7 @@ pub fn Canvas.paint(edit self, cell: Cell, assets: Assets) {
     match mark.paint {
       :fill(color) => @fill(mark.area, color)
       :image(paint) => @draw_image(mark.area, assets.images.get(paint.image), paint.x, paint.y)
-      :glyph(paint) =>
-        @draw_glyph(mark.area, assets.fonts.get(paint.font).glyph(paint.glyph), paint)
+      :glyph(paint) => @draw_glyph(mark.area, assets.fonts.get(paint.font), paint)
     }
   }
 }
@@ -48,11 +47,12 @@ simd fn Canvas.draw_image(edit self, area: Bounds, image: Image, left: i32, top:
   }
 }
 
-simd fn Canvas.draw_glyph(edit self, area: Bounds, glyph: Glyph, paint: GlyphPaint) {
+simd fn Canvas.draw_glyph(edit self, area: Bounds, font: Font, paint: GlyphPaint) {
+  glyph = font.metrics(paint.glyph)
   for y in area.top..area.bottom {
     edit row = @row(area, y)
-    start = (Int(y) - paint.y) * glyph.width + (Int(area.left) - paint.x)
-    coverage = glyph.coverage[start..][..row.size]
+    start = glyph.start + (Int(y) - paint.y) * glyph.width + (Int(area.left) - paint.x)
+    coverage = font.coverage()[start..][..row.size]
     for x in 0..row.size {
       row[x] = blend(row[x], paint.color.argb, scale_alpha(paint.color.alpha(), coverage[x]))
     }

@@ -1,7 +1,6 @@
 // Bitmap fonts. A font has one size, and one glyph for each character.
 
 import xxh
-import ./fingerprint { combine, pair }
 import ./geometry { Side }
 import ./image { WrongSize }
 
@@ -20,10 +19,21 @@ pub data Glyph {
 // The position of a glyph in its font.
 pub type GlyphId = u32
 
-const fallback_id: GlyphId = 0
 const ascii_size = 128
 
-data Glyphs { all: List<Glyph>, ascii: [GlyphId; ascii_size], others: Map<Char, GlyphId> }
+// A glyph as a font keeps it. `start` is where its rows begin in the font's coverage.
+pub data Metrics { start: Size, width: Side, height: Side, advance: Side, left: Int, top: Int }
+
+// Fonts are compared in every frame. These are flat lists of numbers because `==` skips such a list
+// when both sides share its memory, while it would walk a Map, an array or a list of Glyphs.
+data Tables {
+  // These are in order, so a character's position is its GlyphId. The fallback's is one past the
+  // end.
+  chars: List<Char>,
+  ascii_ids: List<GlyphId>,
+  metrics: List<Metrics>,
+  coverage: List<u8>,
+}
 
 // Like an Image, a font never changes, and is quick to copy and to compare with its copies.
 pub type Font {
@@ -33,41 +43,46 @@ pub type Font {
   internal ink_left: Int,
   internal ink_top: Int,
   internal ink_bottom: Int,
-  glyphs: Frozen<Glyphs>,
+  tables: Frozen<Tables>,
 }
 
 pub Font is Equal
 
 // `fallback` is drawn for each character that isn't in `by_char`.
-pub fn Font.new(line_height: Side, by_char: Map<Char, Glyph>, take fallback: Glyph) -> Font
+pub fn Font.new(line_height: Side, by_char: Map<Char, Glyph>, fallback: Glyph) -> Font
     fails WrongSize {
-  var glyphs = Glyphs { all: [fallback], ascii: [fallback_id; ascii_size], others: Map() }
+  entries = by_char.entry_list().sorted_by(entry => entry.key)
+  chars = entries.map(entry => entry.key)
+  ascii_ids = List.filled_by(ascii_size, code => search(chars, Char(u8(code))))
 
-  // They're sorted so that the order of the map doesn't affect which fonts are equal.
-  for entry in take by_char.entry_list().sorted_by(entry => entry.key) {
-    id = u32(glyphs.all.size)
-    if Int(entry.key) < ascii_size {
-      glyphs.ascii[Int(entry.key)] = id
-    } else {
-      glyphs.others[entry.key] = id
-    }
+  var tables = Tables { chars, ascii_ids, metrics: [], coverage: [] }
+  for entry in entries { tables.add(entry.value) }
+  tables.add(fallback)
 
-    glyphs.all.push(entry.value)
-  }
-
-  var fingerprint = u64(line_height), ink_left = 0, ink_top = 0, ink_bottom = 0
-  for glyph in glyphs.all {
-    expected = glyph.width * glyph.height
-    if glyph.coverage.size != expected { fail WrongSize { expected, found: glyph.coverage.size } }
-
-    fingerprint =
-      combine(fingerprint, xxh.xxh64(glyph.coverage, pair(u32(glyph.width), u32(glyph.advance))))
+  var ink_left = 0, ink_top = 0, ink_bottom = 0
+  for glyph in tables.metrics {
     ink_left = min(ink_left, glyph.left)
     ink_top = min(ink_top, glyph.top)
-    ink_bottom = max(ink_bottom, glyph.height + glyph.top)
+    ink_bottom = max(ink_bottom, glyph.top + glyph.height)
   }
 
-  Font { fingerprint, line_height, ink_left, ink_top, ink_bottom, glyphs: Frozen.of(glyphs) }
+  fingerprint = xxh.xxh64(tables.coverage, u64(line_height))
+  Font { fingerprint, line_height, ink_left, ink_top, ink_bottom, tables: Frozen.of(tables) }
+}
+
+fn Tables.add(edit self, glyph: Glyph) {
+  Glyph { width, height, coverage, advance, left, top } = glyph
+  if coverage.size != width * height {
+    fail WrongSize { expected: width * height, found: coverage.size }
+  }
+
+  @metrics.push(Metrics { start: @coverage.size, width, height, advance, left, top })
+  @coverage.extend(coverage)
+}
+
+fn search(chars: [Char], char: Char) -> GlyphId {
+  at = chars.partition_point(other => other < char)
+  u32(if chars.get(at) == char { at } else { chars.size })
 }
 
 // Returns how far the pen moves over the widest line of `text`, for centering or aligning it.
@@ -75,7 +90,7 @@ pub fn Font.width_of(self, text: Str) -> Int {
   var widest = 0
   for line in text.lines() {
     var width = 0
-    for char in line.chars { width += @glyph(@glyph_id(char)).advance }
+    for char in line.chars { width += @metrics(@glyph_id(char)).advance }
     widest = max(widest, width)
   }
 
@@ -83,11 +98,9 @@ pub fn Font.width_of(self, text: Str) -> Int {
 }
 
 internal fn Font.glyph_id(self, char: Char) -> GlyphId {
-  if Int(char) < ascii_size {
-    @glyphs.ascii[Int(char)]
-  } else {
-    @glyphs.others.get(char) else fallback_id
-  }
+  if Int(char) < ascii_size { @tables.ascii_ids[Int(char)] } else { search(@tables.chars, char) }
 }
 
-internal fn Font.glyph(self, id: GlyphId) -> read Glyph { @glyphs.all[id] }
+internal fn Font.metrics(self, id: GlyphId) -> Metrics { @tables.metrics[id] }
+
+internal fn Font.coverage(self) -> [u8] { @tables.coverage }

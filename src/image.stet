@@ -5,7 +5,7 @@ import ./fingerprint { combine }
 import ./geometry { Side }
 
 // An image never changes, and its copies share its pixels. Comparing two copies is just as quick,
-// since `==` doesn't look inside a Frozen that both sides share.
+// since `==` skips a list of numbers when both sides share its memory.
 pub type Image {
   pub readonly width: Side,
   pub readonly height: Side,

@@ -91,7 +91,7 @@ fn Scene.sort_line(self, line: Line, area: Bounds, edit grid: Grid) {
     if pen >= pen_limit { return }
 
     id = font.glyph_id(char)
-    glyph = font.glyph(id)
+    glyph = font.metrics(id)
     x = pen.saturating_add(glyph.left)  // This only saturates far to the left of the screen.
     y = line.y + glyph.top
     pen += glyph.advance
