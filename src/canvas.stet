@@ -27,7 +27,7 @@ simd fn Canvas.fill(edit self, area: Bounds, color: Color) {
   for y in area.top..area.bottom {
     edit row = @row(area, y)
     if color.is_opaque() {
-      for edit pixel in row { pixel = color.argb }
+      row.fill(color.argb)
     } else {
       for edit pixel in row { pixel = blend(pixel, color.argb, color.alpha()) }
     }

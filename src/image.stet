@@ -1,7 +1,7 @@
 // Pictures that a frame can draw.
 
 import ./color { opaque_alpha }
-import ./fingerprint { combine }
+import ./fingerprint
 import ./geometry { Side }
 
 // An image never changes, and its copies share its pixels. Comparing two copies is just as quick,
@@ -33,14 +33,27 @@ pub fn Image.new(width: Side, height: Side, take pixels: List<u32>) -> Image fai
     fail WrongSize { expected: width * height, found: pixels.size }
   }
 
-  var fingerprint = combine(0, u64(width)), common_alpha = opaque_alpha
-  for pixel in pixels {
-    fingerprint = combine(fingerprint, pixel)
-    common_alpha &= pixel
+  is_opaque = are_opaque(pixels)
+  Image {
+    width,
+    height,
+    is_opaque,
+    fingerprint: fingerprint.of_pixels(pixels),
+    shared_pixels: Frozen.of(pixels),
+  }
+}
+
+simd fn are_opaque(pixels: [u32]) -> Bool {
+  claim result == pixels.all(pixel => (pixel >> 24) == 255)
+
+  var least = opaque_alpha
+  for at, pixel in pixels {
+    invariant (least >= opaque_alpha) == pixels[..at].all(each => (each >> 24) == 255)
+
+    least = min(least, pixel)
   }
 
-  is_opaque = common_alpha == opaque_alpha
-  Image { width, height, is_opaque, fingerprint, shared_pixels: Frozen.of(pixels) }
+  least >= opaque_alpha
 }
 
 pub fn Image.pixels(self) -> [u32] { @shared_pixels.value }
