@@ -40,7 +40,7 @@ fn main() -> u8 {
 }
 
 fn requested_cell_size() -> CellSize? {
-  argument = Env.args().first() else return 64
+  argument = Env.args().first() else return 32
   CellSize.of(try argument.to_int())
 }
 

@@ -21,8 +21,8 @@ pub type Screen {
   next: Grid,
 }
 
-// Smaller cells repaint fewer pixels around a change, but take longer to sort and to paint.
-pub fn Screen.new(width: Side, height: Side, cell_size: CellSize = 64) -> Screen {
+// Smaller cells repaint fewer pixels around a change, but take longer to sort.
+pub fn Screen.new(width: Side, height: Side, cell_size: CellSize = 32) -> Screen {
   empty = Grid(width, height, cell_size)
   Screen {
     width,
