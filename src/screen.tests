@@ -124,3 +124,36 @@ test "changing one letter only repaints its cell" {
   _ = screen.show(frame_saying("xxxxxxxx"))
   expect screen.show(frame_saying("xxxxx?xx")) == [Rect(8, 0, 4, 4)]
 }
+
+// Its one glyph is a column that gets darker going down, and that starts above and left of the pen.
+fn overhanging_font() -> Font {
+  Font(3, Map(), Glyph {
+    width: 1,
+    height: 3,
+    coverage: [255, 51, 1],
+    advance: 1,
+    left: -1,
+    top: -1,
+  })
+}
+
+test "text that scrolls up behind a slit is repainted, though its area stays the same" {
+  var screen = Screen(1, 1)
+  for (y, expected) in [(1, red.argb), (0, u32(0xff33_0000))] {
+    var frame = Frame()
+    frame.clipped(Rect(0, 0, 1, 1), (edit slit) => slit.text("x", 1, y, overhanging_font(), red))
+    expect screen.show(frame) == [Rect(0, 0, 1, 1)] and screen.pixels() == [expected]
+  }
+}
+
+test "nothing far off the screen panics, or wraps around onto it" {
+  far = each(Int.min_value(), -(1 << 32), -65_536, 65_534, 65_536, 1 << 32, Int.max_value())
+  (x, y) = each((far, 1), (1, far), (far, far))
+  var frame = Frame(), screen = Screen(8, 8)
+  frame.fill(Rect(x, y, 4, 4), red)
+  frame.image(Image(1, 1, [red.argb]), x, y)
+  frame.text("xx\nxx", x, y, overhanging_font(), red)
+
+  _ = screen.show(Frame())
+  expect screen.show(frame).is_empty()
+}
