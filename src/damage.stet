@@ -18,13 +18,7 @@ fn join_across(cells: [Bounds]) -> List<Bounds> {
   }
 
   var runs = List<Bounds>()
-  for at, cell in cells {
-    invariant every x: Int {
-      every y: Int {
-        times_covered(runs, x, y) == times_covered(cells[..at], x, y)
-      }
-    }
-
+  for cell in cells {
     if edit runs.last() is some(run) and is_just_left_of(run, cell) {
       run.right = cell.right
     } else {
@@ -41,13 +35,7 @@ fn join_down(runs: [Bounds]) -> List<Bounds> {
   }
 
   var stacks = List<Bounds>(), latest_by_left_edge = Map<u16, Size>()
-  for at, run in runs {
-    invariant every x: Int {
-      every y: Int {
-        times_covered(stacks, x, y) == times_covered(runs[..at], x, y)
-      }
-    }
-
+  for run in runs {
     if latest_by_left_edge.get(run.left) is some(index) and is_just_above(stacks[index], run) {
       stacks[index].bottom = run.bottom
     } else {

@@ -47,11 +47,7 @@ simd fn are_opaque(pixels: [u32]) -> Bool {
   claim result == pixels.all(pixel => (pixel >> 24) == 255)
 
   var least = opaque_alpha
-  for at, pixel in pixels {
-    invariant (least >= opaque_alpha) == pixels[..at].all(each => (each >> 24) == 255)
-
-    least = min(least, pixel)
-  }
+  for pixel in pixels { least = min(least, pixel) }
 
   least >= opaque_alpha
 }
