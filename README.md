@@ -65,7 +65,7 @@ These are typical times for a whole tick on one core of a Xeon server, from benc
 ## What's proved, and what's tested
 These parts are proved for every input:
 - Two cells' lists are never judged the same unless they are, whatever their fingerprints.
-- Adding to a cell's list drops the earlier commands just when the new one is marked opaque and has the cell's whole area. Finding that area is only tested.
+- Adding to a cell's list drops the earlier commands just when the new one is marked opaque and has the cell's whole area. Deciding what is opaque, and finding that area, are only tested.
 - Merging cells into rectangles adds no pixel, loses none and repeats none.
 - Cropping a rectangle to a clip keeps exactly the pixels that are in both, and can't panic, wherever the rectangle is.
 - Blending with an alpha of 255 gives the new color, and with 0 it keeps the old one.
