@@ -26,10 +26,15 @@ fn draw(edit frame: Frame, shape: Shape, clips: [Rect]) {
   }
 }
 
-pub fn change(edit items: List<Item>, edit rng: Rng) {
+// `scale` multiplies the sizes and positions of new shapes.
+pub fn change(edit items: List<Item>, edit rng: Rng, scale: Int = 1) {
   if items.size < 3 or rng.below(5) == 0 {
     at = rng.below(items.size + 1)
-    items.insert(at, Item { shape: random_shape(edit rng), clips: random_clips(edit rng) })
+    items.insert(at, Item {
+      shape: random_shape(edit rng, scale),
+      clips: random_clips(edit rng, scale),
+    })
+
     return
   }
 
@@ -37,8 +42,38 @@ pub fn change(edit items: List<Item>, edit rng: Rng) {
   match rng.below(5) {
     0 => items.remove(at)
     1 => items.swap(at, rng.below(items.size))
-    2 => items[at].clips = random_clips(edit rng)
+    2 => items[at].clips = random_clips(edit rng, scale)
     else => items[at].shape = nudged(items[at].shape, edit rng)
+  }
+}
+
+// Makes rows of text on stripes, over a picture that covers the screen.
+pub fn striped_list(edit rng: Rng, width: Int, height: Int) -> List<Item> {
+  pixels = List.filled_by(width * height, _ => 0xff00_0000 | u32(rng.below(1 << 24)))
+  var items: List<Item> = [
+    Item { shape: :image(Picture { width, height, pixels }, 0, 0), clips: [] },
+  ]
+
+  clips: List<Rect> = [Rect(rng.below(20) - 5, rng.below(20), width - rng.below(20), height - 10)]
+  (pitch, gap) = (8 + rng.below(40), rng.below(5) - 2)
+  label = random_label(edit rng, 2)
+  for y in 0..height by pitch {
+    items.push(Item { shape: :fill(Rect(0, y, width, pitch - gap), random_color(edit rng)), clips })
+    items.push(Item { shape: :text(Label { ..label, x: rng.below(width), y }), clips })
+  }
+
+  items
+}
+
+// Moves the items from some point on up or down together, inside their clips.
+pub fn scroll(edit items: [Item], edit rng: Rng) {
+  step = rng.below(13) - 6
+  for edit item in items[min(rng.below(4), items.size)..] {
+    item.shape = match item.shape {
+      :fill(rect, argb) => :fill(Rect { ..rect, y: rect.y +% step }, argb)
+      :image(picture, x, y) => :image(picture, x, y +% step)
+      :text(label) => :text(Label { ..label, y: label.y +% step })
+    }
   }
 }
 
@@ -92,31 +127,40 @@ fn in_negative(take typeface: Typeface) -> Typeface {
   typeface
 }
 
-fn random_shape(edit rng: Rng) -> Shape {
+fn random_shape(edit rng: Rng, scale: Int) -> Shape {
   match rng.below(4) {
-    0 => :image(random_picture(edit rng), position(edit rng), position(edit rng))
-    1 => :text(random_label(edit rng))
-    else => :fill(random_rect(edit rng), random_color(edit rng))
+    0 => :image(
+      random_picture(edit rng, scale),
+      position(edit rng, scale),
+      position(edit rng, scale),
+    )
+    1 => :text(random_label(edit rng, scale))
+    else => :fill(random_rect(edit rng, scale), random_color(edit rng))
   }
 }
 
-fn random_picture(edit rng: Rng) -> Picture {
-  (width, height) = (1 + rng.below(20), 1 + rng.below(20))
+fn random_picture(edit rng: Rng, scale: Int) -> Picture {
+  (width, height) = (1 + rng.below(20 * scale), 1 + rng.below(20 * scale))
   least_alpha = pick(edit rng, [u32(0), 0xff00_0000])
   pixels = List.filled_by(width * height, _ => random_color(edit rng) | least_alpha)
   Picture { width, height, pixels }
 }
 
-fn random_label(edit rng: Rng) -> Label {
+fn random_label(edit rng: Rng, scale: Int) -> Label {
   var glyphs = Map<Char, Glyph>(), text = ""
-  for char in "abé東".chars { glyphs[char] = random_glyph(edit rng) }
+  for char in "abé東".chars { glyphs[char] = random_glyph(edit rng, scale) }
   for _ in 0..=rng.below(8) { text.push_char(random_char(edit rng)) }
 
-  typeface = Typeface { line_height: rng.below(9), glyphs, fallback: random_glyph(edit rng) }
+  typeface = Typeface {
+    line_height: rng.below(9 * scale),
+    glyphs,
+    fallback: random_glyph(edit rng, scale),
+  }
+
   Label {
     text,
-    x: position(edit rng),
-    y: position(edit rng),
+    x: position(edit rng, scale),
+    y: position(edit rng, scale),
     typeface,
     argb: random_color(edit rng),
   }
@@ -125,26 +169,31 @@ fn random_label(edit rng: Rng) -> Label {
 fn random_char(edit rng: Rng) -> Char { pick(edit rng, "aabbé東z✈\r\n\n".char_list()) }
 
 // Glyphs may be empty, overlap each other, and reach outside their line.
-fn random_glyph(edit rng: Rng) -> Glyph {
+fn random_glyph(edit rng: Rng, scale: Int) -> Glyph {
   widest = pick(edit rng, [6, 20])
-  (width, height) = (rng.below(widest), rng.below(8))
+  (width, height) = (rng.below(widest * scale), rng.below(8 * scale))
   coverage = List.filled_by(width * height, _ => pick(edit rng, [u8(0), 1, 100, 254, 255]))
   (left, top) = (i16(rng.below(7) - 3), i16(rng.below(7) - 3))
-  Glyph { width, height, coverage, advance: rng.below(6), left, top }
+  Glyph { width, height, coverage, advance: rng.below(6 * scale), left, top }
 }
 
-fn random_clips(edit rng: Rng) -> List<Rect> {
+fn random_clips(edit rng: Rng, scale: Int) -> List<Rect> {
   count = pick(edit rng, [0, 0, 0, 1, 1, 2])
-  List.filled_by(count, _ => random_rect(edit rng))
+  List.filled_by(count, _ => random_rect(edit rng, scale))
 }
 
-fn random_rect(edit rng: Rng) -> Rect {
-  Rect(position(edit rng), position(edit rng), length(edit rng), length(edit rng))
+fn random_rect(edit rng: Rng, scale: Int) -> Rect {
+  Rect(
+    position(edit rng, scale),
+    position(edit rng, scale),
+    length(edit rng, scale),
+    length(edit rng, scale),
+  )
 }
 
-fn position(edit rng: Rng) -> Int { usually_between(edit rng, -6, 18) }
+fn position(edit rng: Rng, scale: Int) -> Int { usually_between(edit rng, -6 * scale, 18 * scale) }
 
-fn length(edit rng: Rng) -> Int { usually_between(edit rng, -1, 24) }
+fn length(edit rng: Rng, scale: Int) -> Int { usually_between(edit rng, -1, 24 * scale) }
 
 fn usually_between(edit rng: Rng, low: Int, high: Int) -> Int {
   if rng.below(30) > 0 { return low + rng.below(high - low) }
