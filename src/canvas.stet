@@ -1,11 +1,10 @@
-// The pixel buffer, and the loops that write to it.
+// The pixel buffer, which paints the marks of a cell.
 
 import ./assets { Assets }
-import ./cell { Cell, GlyphPaint }
-import ./color { Color, blend, opaque_alpha, scale_alpha }
-import ./font { Font }
+import ./cell { Cell }
+import ./color { opaque_alpha }
 import ./geometry { Bounds, Side }
-import ./image { Image }
+import ./patch { Patch, Rows }
 
 pub type Canvas { width: Side, pub readonly pixels: List<u32> }
 
@@ -13,53 +12,40 @@ pub fn Canvas.new(width: Side, height: Side) -> Canvas {
   Canvas { width, pixels: List.filled(width * height, opaque_alpha) }
 }
 
-pub fn Canvas.paint(edit self, cell: Cell, assets: Assets) {
+pub fn Canvas.paint(edit self, cell: Cell, cell_area: Bounds, assets: Assets) {
   for mark in cell.marks {
+    area = mark.area
+    target = Patch {
+      rows: rows_of(area, 0, 0, @width),
+      width: area.right - area.left,
+      height: area.bottom - area.top,
+      left_margin: area.left - cell_area.left,
+      right_margin: cell_area.right - area.right,
+    }
+
     match mark.paint {
-      :fill(color) => @fill(mark.area, color)
-      :image(paint) => @draw_image(mark.area, assets.images.get(paint.image), paint.x, paint.y)
-      :glyph(paint) => @draw_glyph(mark.area, assets.fonts.get(paint.font), paint)
+      :fill(color) if color.is_opaque() => patch.fill(edit @pixels, target, color)
+      :fill(color) => patch.tint(edit @pixels, target, color)
+      :image(paint) => {
+        image = assets.images.get(paint.image)
+        from = rows_of(area, paint.x, paint.y, image.width)
+        if paint.is_opaque {
+          patch.copy_image(edit @pixels, target, image.pixels(), from)
+        } else {
+          patch.blend_image(edit @pixels, target, image.pixels(), from)
+        }
+      }
+      :glyph(paint) => {
+        font = assets.fonts.get(paint.font)
+        glyph = font.metrics(paint.glyph)
+        from = rows_of(area, paint.x, paint.y, glyph.width, glyph.start)
+        patch.blend_glyph(edit @pixels, target, paint.color, font.coverage(), from)
+      }
     }
   }
 }
 
-simd fn Canvas.fill(edit self, area: Bounds, color: Color) {
-  for y in area.top..area.bottom {
-    edit row = @row(area, y)
-    if color.is_opaque() {
-      row.fill(color.argb)
-    } else {
-      for edit pixel in row { pixel = blend(pixel, color.argb, color.alpha()) }
-    }
-  }
-}
-
-simd fn Canvas.draw_image(edit self, area: Bounds, image: Image, left: i32, top: i32) {
-  for y in area.top..area.bottom {
-    edit row = @row(area, y)
-    start = (Int(y) - top) * image.width + (Int(area.left) - left)
-    source = image.pixels()[start..][..row.size]
-    if image.is_opaque {
-      row.copy_from(source)
-    } else {
-      for x in 0..row.size { row[x] = blend(row[x], source[x], u8(source[x] >> 24)) }
-    }
-  }
-}
-
-simd fn Canvas.draw_glyph(edit self, area: Bounds, font: Font, paint: GlyphPaint) {
-  glyph = font.metrics(paint.glyph)
-  for y in area.top..area.bottom {
-    edit row = @row(area, y)
-    start = glyph.start + (Int(y) - paint.y) * glyph.width + (Int(area.left) - paint.x)
-    coverage = font.coverage()[start..][..row.size]
-    for x in 0..row.size {
-      row[x] = blend(row[x], paint.color.argb, scale_alpha(paint.color.alpha(), coverage[x]))
-    }
-  }
-}
-
-inline fn Canvas.row(self, area: Bounds, y: u16) -> edit [u32] {
-  start = Int(y) * @width
-  @pixels[start + area.left..start + area.right]
+// Finds `area` in a bitmap that begins at `start`, and has its top left corner at (x, y).
+inline fn rows_of(area: Bounds, x: i32, y: i32, width: Side, start: Size = 0) -> Rows {
+  Rows { start: start + (Int(area.top) - y) * width + (Int(area.left) - x), stride: u16(width) }
 }

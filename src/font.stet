@@ -1,6 +1,7 @@
 // Bitmap fonts. A font has one size, and one glyph for each character.
 
 import xxh
+import ./block { block_size }
 import ./geometry { Side }
 import ./image { WrongSize }
 
@@ -32,6 +33,7 @@ data Tables {
   chars: List<Char>,
   ascii_ids: List<GlyphId>,
   metrics: List<Metrics>,
+  // This is padded at both ends, since a block that's read from it may overhang its glyph.
   coverage: List<u8>,
 }
 
@@ -55,9 +57,10 @@ pub fn Font.new(line_height: Side, by_char: Map<Char, Glyph>, fallback: Glyph) -
   chars = entries.map(entry => entry.key)
   ascii_ids = List.filled_by(ascii_size, code => search(chars, Char(u8(code))))
 
-  var tables = Tables { chars, ascii_ids, metrics: [], coverage: [] }
+  var tables = Tables { chars, ascii_ids, metrics: [], coverage: List.filled(block_size, 0) }
   for entry in entries { tables.add(entry.value) }
   tables.add(fallback)
+  tables.coverage.grow_by(block_size, 0)
 
   var ink_left = 0, ink_top = 0, ink_bottom = 0
   for glyph in tables.metrics {

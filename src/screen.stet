@@ -63,7 +63,7 @@ fn Screen.repaint_changed_cells(edit self) -> List<Bounds> {
     for column in 0..@shown.columns {
       edit next = @next.cell(column, row)
       if not next.matches(@shown.cell(column, row)) {
-        @canvas.paint(next, @assets)
+        @canvas.paint(next, @shown.cell_area(column, row), @assets)
         swap(edit next, edit @shown.cell(column, row))
         changed.push(@shown.cell_area(column, row))
       }

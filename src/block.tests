@@ -1,0 +1,24 @@
+import arrays
+import ./color { scale_alpha }
+
+test "a block is blended just as its pixels would be" (pixels: Block, colors: Block) {
+  below = arrays.map(pixels, pixel => pixel | opaque_alpha)
+  mixed = blend(below, channels_of(colors), alphas_of(colors))
+  for k in 0..block_size {
+    expect mixed[k] == color.blend(below[k], colors[k], u8(colors[k] >> 24))
+  }
+}
+
+type Lane = u32 where it <= block_size
+
+test "coverage is scaled, and only counts inside the mask" (
+  coverage: [u8; block_size],
+  alpha: u8,
+  start: Lane,
+  end: Lane,
+) {
+  alphas = scaled(masked(load_alphas(coverage, 0), mask_of(start, end)), alpha)
+  for k in 0..2 * block_size {
+    expect alphas[k] == if start <= k / 2 < end { scale_alpha(alpha, coverage[k / 2]) } else { 0 }
+  }
+}
