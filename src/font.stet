@@ -20,18 +20,19 @@ pub data Glyph {
 // The position of a glyph in its font.
 pub type GlyphId = u32
 
-const ascii_size = 128
+const page_size = 128
+const shared_page_start = page_size
 
 // A glyph as a font keeps it. `start` is where its rows begin in the font's coverage.
-pub data Metrics { start: Size, width: Side, height: Side, advance: Side, left: Int, top: Int }
+pub data Metrics { start: Size, width: u16, height: u16, advance: u16, left: i16, top: i16 }
 
 // Fonts are compared in every frame. These are flat lists of numbers because `==` skips such a list
 // when both sides share its memory, while it would walk a Map, an array or a list of Glyphs.
 data Tables {
-  // These are in order, so a character's position is its GlyphId. The fallback's is one past the
-  // end.
-  chars: List<Char>,
-  ascii_ids: List<GlyphId>,
+  // Each page of Unicode has its glyphs' ids together. The pages that have none share a page of
+  // fallbacks.
+  page_starts: List<u32>,
+  ids: List<GlyphId>,
   metrics: List<Metrics>,
   // This is padded at both ends, since a block that's read from it may overhang its glyph.
   coverage: List<u8>,
@@ -42,9 +43,9 @@ pub type Font {
   internal fingerprint: u64,
   pub readonly line_height: Side,
   // No glyph reaches past these, which are measured as a Glyph's `left` and `top` are.
-  internal ink_left: Int,
-  internal ink_top: Int,
-  internal ink_bottom: Int,
+  internal ink_left: i32,
+  internal ink_top: i32,
+  internal ink_bottom: i32,
   tables: Frozen<Tables>,
 }
 
@@ -53,20 +54,34 @@ pub Font is Equal
 // `fallback` is drawn for each character that isn't in `by_char`.
 pub fn Font.new(line_height: Side, by_char: Map<Char, Glyph>, fallback: Glyph) -> Font
     fails WrongSize {
-  entries = by_char.entry_list().sorted_by(entry => entry.key)
-  chars = entries.map(entry => entry.key)
-  ascii_ids = List.filled_by(ascii_size, code => search(chars, Char(u8(code))))
+  fallback_id = u32(by_char.size)
 
-  var tables = Tables { chars, ascii_ids, metrics: [], coverage: List.filled(block_size, 0) }
-  for entry in entries { tables.add(entry.value) }
+  // ASCII's page comes first, so that it needs no lookup, and the shared page is next.
+  var tables = Tables {
+    page_starts: [0],
+    ids: List.filled(2 * page_size, fallback_id),
+    metrics: [],
+    coverage: List.filled(block_size, 0),
+  }
+
+  coverage_size = by_char.map((_, glyph) => glyph.coverage.size).sum() + fallback.coverage.size
+  tables.coverage.reserve_exact(coverage_size + block_size)
+  tables.metrics.reserve_exact(by_char.size + 1)
+
+  // Sorting makes the tables the same whatever order the glyphs came in.
+  for char in by_char.keys().sorted() {
+    tables.set_id(char, u32(tables.metrics.size))
+    tables.add(by_char.get(char) else panic("it's one of the keys"))
+  }
+
   tables.add(fallback)
   tables.coverage.grow_by(block_size, 0)
 
-  var ink_left = 0, ink_top = 0, ink_bottom = 0
+  var ink_left = i32(0), ink_top = i32(0), ink_bottom = i32(0)
   for glyph in tables.metrics {
     ink_left = min(ink_left, glyph.left)
     ink_top = min(ink_top, glyph.top)
-    ink_bottom = max(ink_bottom, glyph.top + glyph.height)
+    ink_bottom = max(ink_bottom, i32(glyph.top) + glyph.height)
   }
 
   fingerprint = xxh.xxh64(tables.coverage, u64(line_height))
@@ -79,13 +94,27 @@ fn Tables.add(edit self, glyph: Glyph) {
     fail WrongSize { expected: width * height, found: coverage.size }
   }
 
-  @metrics.push(Metrics { start: @coverage.size, width, height, advance, left, top })
+  @metrics.push(Metrics {
+    start: @coverage.size,
+    width: u16(width),
+    height: u16(height),
+    advance: u16(advance),
+    left,
+    top,
+  })
+
   @coverage.extend(coverage)
 }
 
-fn search(chars: [Char], char: Char) -> GlyphId {
-  at = chars.partition_point(other => other < char)
-  u32(if chars.get(at) == char { at } else { chars.size })
+fn Tables.set_id(edit self, char: Char, id: GlyphId) {
+  page = Int(char) / page_size
+  @page_starts.grow_to(page + 1, shared_page_start)
+  if @page_starts[page] == shared_page_start {
+    @page_starts[page] = u32(@ids.size)
+    @ids.grow_by(page_size, @ids[shared_page_start])
+  }
+
+  @ids[@page_starts[page] + Int(char) % page_size] = id
 }
 
 // Returns how far the pen moves over the widest line of `text`, for centering or aligning it.
@@ -101,7 +130,9 @@ pub fn Font.width_of(self, text: Str) -> Int {
 }
 
 internal fn Font.glyph_id(self, char: Char) -> GlyphId {
-  if Int(char) < ascii_size { @tables.ascii_ids[Int(char)] } else { search(@tables.chars, char) }
+  if Int(char) < page_size { return @tables.ids[Int(char)] }
+  page_start = @tables.page_starts.get(Int(char) / page_size) else shared_page_start
+  @tables.ids[page_start + Int(char) % page_size]
 }
 
 internal fn Font.metrics(self, id: GlyphId) -> Metrics { @tables.metrics[id] }

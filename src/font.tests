@@ -18,3 +18,17 @@ test "a glyph needs a coverage for each of its pixels" {
   expect Font(9, Map.of_pairs([('a', short)]), dot(1)) fails WrongSize { expected: 2, found: 1 }
   expect Font(9, Map(), short) fails WrongSize { expected: 2, found: 1 }
 }
+
+test "each character finds its own glyph, wherever it is in Unicode" (
+  chars: Set<Char>,
+  other: Char,
+) {
+  font = Font(9, Map.of(chars.keys(), char => (char, dot(Int(char) % 1000))), dot(1000))
+  for char in chars.keys() + [other] {
+    for code in max(Int(char) - 1, 0)..=Int(char) + 1 {
+      near = Char.of(u32(code)) else continue
+      expect font.metrics(font.glyph_id(near)).advance
+        == if chars.has(near) { code % 1000 } else { 1000 }
+    }
+  }
+}

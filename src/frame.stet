@@ -1,5 +1,6 @@
 // Records what a caller wants on the screen. Nothing is painted until a Screen shows the frame.
 
+import hint
 import ./color { Color }
 import ./font { Font }
 import ./geometry { Bounds, Rect, max_side }
@@ -28,26 +29,60 @@ pub type Frame {
   clip: Bounds = Bounds.of_size(max_side, max_side),
 }
 
-pub fn Frame.new() -> Frame { Frame {} }
+pub fn Frame.new() -> Frame {
+  // This is room for a typical screen, which saves growing the lists a step at a time.
+  var frame = Frame {}
+  frame.commands.reserve(256)
+  frame.letters.reserve(2048)
+  frame
+}
 
-pub fn Frame.fill(edit self, rect: Rect, color: Color) {
+// Most of a long list is above or below its clip. So each command starts with a quick test for
+// that, which is inlined in the caller.
+pub inline fn Frame.fill(edit self, rect: Rect, color: Color) {
+  if @clip.may_reach(rect.y, rect.height) { @add_fill(rect, color) }
+}
+
+// Draws an image with its top left corner at (x, y). To draw a part of one, clip it.
+pub inline fn Frame.image(edit self, image: Image, x: Int, y: Int) {
+  if @clip.may_reach(y, image.height) { @add_image(image, x, y) }
+}
+
+// Draws text with the top left of its first line at (x, y). LF or CR LF starts a new line.
+pub inline fn Frame.text(edit self, text: Str, x: Int, y: Int, font: Font, color: Color) {
+  if y >= Int(@clip.bottom) - font.ink_top { return }
+
+  // A text has no more line breaks than bytes, so one that's far above the clip needn't be read.
+  if text.size > max_side or y > Int(@clip.top) - font.ink_bottom - text.size * font.line_height {
+    @add_text(text, x, y, font, color)
+  }
+}
+
+fn Frame.add_fill(edit self, rect: Rect, color: Color) {
   area = @clip.crop(rect)
   if area.is_empty() or color.alpha() == 0 { return }
   @commands.push(Command { area, content: :fill(color) })
 }
 
-// Draws an image with its top left corner at (x, y). To draw a part of one, clip it.
-pub fn Frame.image(edit self, image: Image, x: Int, y: Int) {
+fn Frame.add_image(edit self, image: Image, x: Int, y: Int) {
   area = @clip.crop(Rect(x, y, image.width, image.height))
   if area.is_empty() { return }
   @commands.push(Command { area, content: :image(PlacedImage { image: @images.size, x, y }) })
   @images.push(image)
 }
 
-// Draws text with the top left of its first line at (x, y). LF or CR LF starts a new line.
-pub fn Frame.text(edit self, text: Str, x: Int, y: Int, font: Font, color: Color) {
+fn Frame.add_text(edit self, text: Str, x: Int, y: Int, font: Font, color: Color) {
+  hint.no_inline()
   if color.alpha() == 0 { return }
+  if text.has('\n') {
+    @add_lines(text, x, y, font, color)
+  } else {
+    @add_line(text, x, y, font, color)
+  }
+}
 
+fn Frame.add_lines(edit self, text: Str, x: Int, y: Int, font: Font, color: Color) {
+  hint.no_inline()
   var rest = text, top = y
   while rest.cut('\n') is (line, some(after)) {
     @add_line(line.trim_suffix("\r"), x, top, font, color)
@@ -59,9 +94,11 @@ pub fn Frame.text(edit self, text: Str, x: Int, y: Int, font: Font, color: Color
 }
 
 // The line isn't measured yet, so its area takes the whole width of the clip.
-fn Frame.add_line(edit self, text: Str, x: Int, y: Int, font: Font, color: Color) {
-  ink_height = font.ink_bottom - font.ink_top
-  area = @clip.crop(Rect(0, y.saturating_add(font.ink_top), max_side, ink_height))
+inline fn Frame.add_line(edit self, text: Str, x: Int, y: Int, font: Font, color: Color) {
+  if y >= Int(@clip.bottom) - font.ink_top or y <= Int(@clip.top) - font.ink_bottom { return }
+  top = u16(max(y + font.ink_top, Int(@clip.top)))
+  bottom = u16(min(y + font.ink_bottom, Int(@clip.bottom)))
+  area = Bounds { ..@clip, top, bottom }
   if area.is_empty() { return }
 
   start = @letters.size

@@ -66,6 +66,11 @@ pub fn Bounds.crop(self, rect: Rect) -> Bounds {
   })
 }
 
+// Returns false if a rectangle with this top and height has no row in the bounds.
+pub inline fn Bounds.may_reach(self, y: Int, height: Int) -> Bool {
+  y < @bottom and height > 0 and y > @top - height
+}
+
 fn nearest_edge(position: Int) -> u16 { u16(position.clamp(0, max_side)) }
 
 // Returns all four edges in one word.

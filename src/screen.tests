@@ -119,6 +119,14 @@ test "text is blended by its coverage, a line at a time" {
   expect screen.pixels().map(pixel => (pixel >> 16) & 0xff) == [255, 0, 51, 51, 0, 0]
 }
 
+test "text that starts far above the screen reaches it by its line breaks" {
+  breaks = each(1, 9, 70_000)
+  var frame = Frame(), screen = Screen(1, 1)
+  frame.text("\n".repeat(breaks) + "x", 1, 1 - 3 * breaks, overhanging_font(), red)
+  _ = screen.show(frame)
+  expect screen.pixels() == [red.argb]
+}
+
 test "changing one letter only repaints its cell" {
   var screen = Screen(16, 4, 4)
   _ = screen.show(frame_saying("xxxxxxxx"))
