@@ -1,47 +1,45 @@
-// The pixel buffer, which paints the marks of a cell.
+// Paints parts of a row of cells.
 
 import ./assets { Assets }
-import ./cell { Cell }
-import ./color { opaque_alpha }
 import ./geometry { Bounds, Side }
+import ./grid { Grid }
+import ./mark { Paint }
 import ./patch { Patch, Rows }
 
-pub type Canvas { width: Side, pub readonly pixels: List<u32> }
+// Each method takes the row's part of the buffer, whose first line is at `top` on the screen.
+pub data Canvas { grid: Grid, top: u16, assets: read Assets }
 
-pub fn Canvas.new(width: Side, height: Side) -> Canvas {
-  Canvas { width, pixels: List.filled(width * height, opaque_alpha) }
+pub fn Canvas.paint(self, edit pixels: [u32], area: Bounds, paint: Paint) {
+  target = @patch_of(area)
+  match paint {
+    :fill(color) if color.is_opaque() => patch.fill(edit pixels, target, color)
+    :fill(color) => patch.tint(edit pixels, target, color)
+    :image(placed) => {
+      image = @assets.images.get(placed.image)
+      from = rows_of(area, placed.x, placed.y, image.width)
+      if placed.is_opaque {
+        patch.copy_image(edit pixels, target, image.pixels(), from)
+      } else {
+        patch.blend_image(edit pixels, target, image.pixels(), from)
+      }
+    }
+    :glyph(placed) => {
+      font = @assets.fonts.get(placed.font)
+      glyph = font.metrics(placed.glyph)
+      from = rows_of(area, placed.x, placed.y, glyph.width, glyph.start)
+      patch.blend_glyph(edit pixels, target, placed.color, font.coverage(), from)
+    }
+  }
 }
 
-pub fn Canvas.paint(edit self, cell: Cell, cell_area: Bounds, assets: Assets) {
-  for mark in cell.marks {
-    area = mark.area
-    target = Patch {
-      rows: rows_of(area, 0, 0, @width),
-      width: area.right - area.left,
-      height: area.bottom - area.top,
-      left_margin: area.left - cell_area.left,
-      right_margin: cell_area.right - area.right,
-    }
-
-    match mark.paint {
-      :fill(color) if color.is_opaque() => patch.fill(edit @pixels, target, color)
-      :fill(color) => patch.tint(edit @pixels, target, color)
-      :image(paint) => {
-        image = assets.images.get(paint.image)
-        from = rows_of(area, paint.x, paint.y, image.width)
-        if paint.is_opaque {
-          patch.copy_image(edit @pixels, target, image.pixels(), from)
-        } else {
-          patch.blend_image(edit @pixels, target, image.pixels(), from)
-        }
-      }
-      :glyph(paint) => {
-        font = assets.fonts.get(paint.font)
-        glyph = font.metrics(paint.glyph)
-        from = rows_of(area, paint.x, paint.y, glyph.width, glyph.start)
-        patch.blend_glyph(edit @pixels, target, paint.color, font.coverage(), from)
-      }
-    }
+inline fn Canvas.patch_of(self, area: Bounds) -> Patch {
+  cells = @grid.widen(area)
+  Patch {
+    rows: rows_of(area, 0, @top, @grid.screen.right),
+    width: area.right - area.left,
+    height: area.bottom - area.top,
+    left_margin: area.left - cells.left,
+    right_margin: cells.right - area.right,
   }
 }
 

@@ -1,66 +1,57 @@
-// One cell's list of drawing commands, and its fingerprint.
+// Sorts marks into the cells of a strip, which is some neighboring cells in one row.
 
-import ./catalog { Id }
-import ./color { Color }
-import ./fingerprint { combine, pair }
-import ./font { GlyphId }
+import ./fingerprint { combine }
 import ./geometry { Bounds }
+import ./grid { Grid }
+import ./mark { Mark }
 
-// Says what color goes at each position on the screen.
-pub type Paint = fill(Color) | image(ImagePaint) | glyph(GlyphPaint)
+// What's needed to compare and paint a cell, without building its list.
+pub data Summary {
+  fingerprint: u64 = 0,
+  // The index of the mark that the list starts with, which is the last that hides the whole cell.
+  base: Size = 0,
+}
 
-// In both of these, (x, y) is the position of the whole bitmap's top left corner.
-pub data ImagePaint { image: Id, x: i32, y: i32, is_opaque: Bool }
-pub data GlyphPaint { font: Id, glyph: GlyphId, x: i32, y: i32, color: Color }
+pub fn summarize(marks: [Mark], strip: Bounds, grid: Grid) -> List<Summary> {
+  (first, end) = grid.columns_touching(strip)
+  var summaries = List.filled(end - first, Summary {})
+  for index, mark in marks {
+    (look, is_opaque) = (mark.paint.fingerprint(), mark.paint.is_opaque())
+    grid.each_part(mark.area, (column, part) => {
+      edit summary = summaries[column - first]
+      if is_opaque and part == grid.strip_of(strip, column, column + 1) {
+        summary = Summary { base: index }
+      }
 
-// The part of a command that falls in one cell. Cropping it there means that a bar which grows
-// only changes the cells at its end.
-pub data Mark { area: Bounds, paint: Paint }
+      summary.fingerprint = combine(combine(summary.fingerprint, part.packed()), look)
+    })
+  }
 
-// The marks are in the order that they're painted.
-pub type Cell { pub readonly marks: List<Mark> = [], pub readonly fingerprint: u64 = 0 }
+  summaries
+}
 
-pub fn Cell.new() -> Cell { Cell {} }
+// One cell's list, in the order that it's painted.
+pub data Cell { marks: List<Mark> = [] }
 
-pub fn Cell.clear(edit self) {
-  @marks.clear()
-  @fingerprint = 0
+pub fn sort(marks: [Mark], strip: Bounds, grid: Grid) -> List<Cell> {
+  (first, end) = grid.columns_touching(strip)
+  var cells = List.filled(end - first, Cell {})
+  for mark in marks {
+    grid.each_part(mark.area, (column, area) => {
+      cells[column - first].add(Mark { ..mark, area }, grid.strip_of(strip, column, column + 1))
+    })
+  }
+
+  cells
 }
 
 // Adds a mark on top. If it hides the whole cell, the marks beneath it are forgotten, so that
 // changes to them aren't noticed.
-pub inline fn Cell.add(edit self, mark: Mark, cell_area: Bounds) {
+inline fn Cell.add(edit self, mark: Mark, cell_area: Bounds) {
   spec hides_cell = mark.area == cell_area and mark.paint.is_opaque()
 
-  claim @marks == if hides_cell { [mark] } else { old @marks + [mark] }
+  tested claim @marks == if hides_cell { [mark] } else { old @marks + [mark] }
 
-  if mark.paint.is_opaque() and mark.area == cell_area { @clear() }
-  @fingerprint = combine(combine(@fingerprint, mark.area.packed()), mark.paint.fingerprint())
+  if mark.paint.is_opaque() and mark.area == cell_area { @marks.clear() }
   @marks.push(mark)
-}
-
-// Different fingerprints settle it at once. Equal ones could be chance, so they're confirmed.
-pub fn Cell.matches(self, other: Cell) -> Bool {
-  claim if result { @marks == other.marks }
-
-  @fingerprint == other.fingerprint and @marks == other.marks
-}
-
-inline fn Paint.is_opaque(self) -> Bool {
-  match self {
-    :fill(color) => color.is_opaque()
-    :image(paint) => paint.is_opaque
-    :glyph(_) => false
-  }
-}
-
-inline fn Paint.fingerprint(self) -> u64 {
-  match self {
-    :fill(color) => color.argb
-    :image(paint) => combine(paint.image, pair(u32.wrap(paint.x), u32.wrap(paint.y)))
-    :glyph(paint) => {
-      look = combine(paint.font, pair(paint.glyph, paint.color.argb))
-      combine(look, pair(u32.wrap(paint.x), u32.wrap(paint.y)))
-    }
-  }
 }

@@ -2,17 +2,8 @@
 
 import ./geometry { Bounds }
 
-// Joins neighbors in a row into runs, and then stacks the runs that have the same two ends. The
-// result covers exactly the same pixels. Cells merge best when they come in reading order.
-pub fn merge(cells: [Bounds]) -> List<Bounds> {
-  claim every x: Int {
-    every y: Int { times_covered(result, x, y) == times_covered(cells, x, y) }
-  }
-
-  join_down(join_across(cells))
-}
-
-fn join_across(cells: [Bounds]) -> List<Bounds> {
+// Joins neighbors in a row into runs, which cover exactly the same pixels.
+pub fn join_across(cells: [Bounds]) -> List<Bounds> {
   claim every x: Int {
     every y: Int { times_covered(result, x, y) == times_covered(cells, x, y) }
   }
@@ -29,7 +20,8 @@ fn join_across(cells: [Bounds]) -> List<Bounds> {
   runs
 }
 
-fn join_down(runs: [Bounds]) -> List<Bounds> {
+// Stacks the runs that have the same two ends. They merge best when they come in reading order.
+pub fn join_down(runs: [Bounds]) -> List<Bounds> {
   claim every x: Int {
     every y: Int { times_covered(result, x, y) == times_covered(runs, x, y) }
   }

@@ -9,7 +9,7 @@ fn merged(rows: [Str]) -> List<Rect> {
     }
   }
 
-  merge(cells).map(area => area.rect())
+  join_down(join_across(cells)).map(area => area.rect())
 }
 
 test merged {

@@ -93,12 +93,13 @@ fn Frame.add_lines(edit self, text: Str, x: Int, y: Int, font: Font, color: Colo
   @add_line(rest, x, top, font, color)
 }
 
-// The line isn't measured yet, so its area takes the whole width of the clip.
+// The line isn't measured, so its area goes on to the clip's right edge.
 inline fn Frame.add_line(edit self, text: Str, x: Int, y: Int, font: Font, color: Color) {
   if y >= Int(@clip.bottom) - font.ink_top or y <= Int(@clip.top) - font.ink_bottom { return }
   top = u16(max(y + font.ink_top, Int(@clip.top)))
   bottom = u16(min(y + font.ink_bottom, Int(@clip.bottom)))
-  area = Bounds { ..@clip, top, bottom }
+  left = x.clamp(Int(@clip.left) - font.ink_left, max_side - font.ink_left) + font.ink_left
+  area = Bounds { left: u16(left), top, right: @clip.right, bottom }
   if area.is_empty() { return }
 
   start = @letters.size

@@ -1,6 +1,5 @@
-// Divides the screen into square cells, and sorts paint into the cells that it touches.
+// Divides the screen into square cells.
 
-import ./cell { Cell, Mark, Paint }
 import ./geometry { Bounds, Side, max_side }
 
 // The side of a cell in pixels. It's a power of two, so that finding a cell needs no division.
@@ -13,68 +12,56 @@ pub type Grid {
   pub readonly columns: Side,
   pub readonly rows: Side,
   shift: Shift,
-  cells: List<Cell>,
-  // Only an open row takes marks. A row stays closed if nothing in it can have changed.
-  is_row_open: List<Bool>,
 }
 
 pub fn Grid.new(width: Side, height: Side, cell_size: CellSize) -> Grid {
-  (columns, rows) = (width.ceil_div(cell_size), height.ceil_div(cell_size))
   Grid {
     screen: Bounds.of_size(width, height),
-    columns,
-    rows,
+    columns: width.ceil_div(cell_size),
+    rows: height.ceil_div(cell_size),
     shift: cell_size.trailing_zeros(),
-    cells: List.filled(columns * rows, Cell()),
-    is_row_open: List.filled(rows, false),
   }
 }
 
-pub fn Grid.cell(self, column: Side, row: Side) -> edit Cell { @cells[row * @columns + column] }
+// How many of the buffer's pixels are in each row of cells. The last row may have fewer.
+pub fn Grid.pixels_per_row(self) -> Size { Int(@screen.right) << @shift }
 
 // The cells in the last column and the last row stop at the edge of the screen.
-pub fn Grid.cell_area(self, column: Side, row: Side) -> Bounds {
-  Bounds {
-    left: u16(column << @shift),
-    top: u16(row << @shift),
-    right: u16(min((column + 1) << @shift, Int(@screen.right))),
-    bottom: u16(min((row + 1) << @shift, Int(@screen.bottom))),
-  }
+pub inline fn Grid.row_area(self, row: Side) -> Bounds {
+  bottom = min((row + 1) << @shift, Int(@screen.bottom))
+  Bounds { ..@screen, top: u16(row << @shift), bottom: u16(bottom) }
 }
 
-pub fn Grid.is_open(self, row: Side) -> Bool { @is_row_open[row] }
-
-pub fn Grid.open_rows(edit self, area: Bounds) { @rows_touching(area).fill(true) }
-
-pub fn Grid.has_open_row(self, area: Bounds) -> Bool { @rows_touching(area).has(true) }
-
-// Empties a row's cells, and closes it.
-pub fn Grid.close_row(edit self, row: Side) {
-  for column in 0..@columns { @cell(column, row).clear() }
-  @is_row_open[row] = false
+// Returns the cells in the columns `first..end` of the row that `strip` is a part of.
+pub inline fn Grid.strip_of(self, strip: Bounds, first: Side, end: Side) -> Bounds {
+  Bounds { ..strip, left: u16(first << @shift), right: u16(min(end << @shift, Int(@screen.right))) }
 }
 
-fn Grid.rows_touching(self, area: Bounds) -> edit [Bool] {
-  (first, end) = @span(area.top, min(area.bottom, @screen.bottom))
-  @is_row_open[first..end]
+// These two return a range, as its first number and the one after its last.
+pub inline fn Grid.rows_touching(self, area: Bounds) -> (Side, Side) {
+  if area.left >= @screen.right { return (0, 0) }
+  @span(area.top, min(area.bottom, @screen.bottom))
 }
 
-// Turns a range of pixels into the range of rows or columns that it touches.
-fn Grid.span(self, start: u16, end: u16) -> (Int, Int) {
+pub inline fn Grid.columns_touching(self, area: Bounds) -> (Side, Side) {
+  @span(area.left, min(area.right, @screen.right))
+}
+
+inline fn Grid.span(self, start: u16, end: u16) -> (Side, Side) {
   if start >= end { return (0, 0) }
   (Int(start) >> @shift, ((Int(end) - 1) >> @shift) + 1)
 }
 
-// Adds a mark to each cell that `area` touches in an open row.
-pub inline fn Grid.add(edit self, area: Bounds, paint: Paint) {
-  visible = area.intersection(@screen)
-  (first_row, end_row) = @span(visible.top, visible.bottom)
-  (first_column, end_column) = @span(visible.left, visible.right)
-  for row in first_row..end_row {
-    if not @is_open(row) { continue }
-    for column in first_column..end_column {
-      cell_area = @cell_area(column, row)
-      @cell(column, row).add(Mark { area: visible.intersection(cell_area), paint }, cell_area)
-    }
+// Widens an area to the sides of the cells that it touches.
+pub inline fn Grid.widen(self, area: Bounds) -> Bounds {
+  (first, end) = @columns_touching(area)
+  @strip_of(area, first, end)
+}
+
+// Calls `visit` with each column that an area touches, and the part of the area that's in it.
+pub inline fn Grid.each_part(self, area: Bounds, visit: fn(Side, Bounds)) {
+  (first, end) = @columns_touching(area)
+  for column in first..end {
+    visit(column, area.intersection(@strip_of(area, column, column + 1)))
   }
 }

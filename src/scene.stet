@@ -1,17 +1,24 @@
-// Sorts a frame's commands into the cells of a grid.
+// Sorts a frame's commands into rows of cells, and turns them into marks.
 
 import ./assets { Assets }
 import ./catalog { Id }
-import ./cell { GlyphPaint, ImagePaint, Paint }
 import ./color { Color }
 import ./frame { Command, Frame, Line, PlacedImage }
-import ./geometry { Bounds, Rect }
+import ./geometry { Bounds }
 import ./grid { Grid }
+import ./mark { GlyphPaint, ImagePaint, Mark, Paint }
 
 const background = Color(0x000000)
 
 // A frame, with the id of each of its images and fonts.
-pub type Scene { frame: Frame, image_ids: List<Id>, font_ids: List<Id> }
+pub type Scene {
+  frame: Frame,
+  image_ids: List<Id>,
+  font_ids: List<Id>,
+  // The indexes of the commands that reach each row, one row after another.
+  by_row: List<Size> = [],
+  row_starts: List<Size> = [],
+}
 
 pub fn Scene.new(take frame: Frame, edit assets: Assets) -> Scene {
   image_ids = frame.images.map(image => assets.images.intern(image.fingerprint, image))
@@ -19,36 +26,48 @@ pub fn Scene.new(take frame: Frame, edit assets: Assets) -> Scene {
   Scene { frame, image_ids, font_ids }
 }
 
-// Opens each row whose cells may differ from those of `last`. The two frames' commands are paired
-// up in order, so a row that only equal pairs reach would get the same lists again.
-pub fn Scene.open_changed_rows(self, last: Scene, edit grid: Grid) {
-  var before = last.frame.commands[..], after = @frame.commands[..]
+pub fn Scene.commands(self) -> [Command] { @frame.commands }
 
-  // Pairing from the end first keeps the rest in step when commands are added or removed.
-  while before.last() is some(earlier)
-      and after.last() is some(later)
-      and is_same(last, earlier, self, later) {
-    before = before[..before.size - 1]
-    after = after[..after.size - 1]
+// This is a counting sort. It's apart from `new` because an unchanged frame doesn't need it.
+pub fn Scene.sort_into_rows(edit self, grid: Grid) {
+  if not @row_starts.is_empty() { return }
+
+  var starts = List<Size>.filled(grid.rows + 1, 0)
+  for command in @frame.commands {
+    (first, end) = grid.rows_touching(command.area)
+    for edit count in starts[first..end] { count += 1 }
   }
 
-  paired = min(before.size, after.size)
-  for at in 0..paired {
-    if is_same(last, before[at], self, after[at]) { continue }
-    grid.open_rows(before[at].area)
-    grid.open_rows(after[at].area)
+  // Each row is filled from its end, which leaves its number at its start.
+  for row in 1..starts.size { starts[row] += starts[row - 1] }
+  var by_row = List<Size>.filled(starts[grid.rows], 0)
+  for index, command in reverse @frame.commands {
+    (first, end) = grid.rows_touching(command.area)
+    for edit start in starts[first..end] {
+      start -= 1
+      by_row[start] = index
+    }
   }
 
-  for removed in before[paired..] { grid.open_rows(removed.area) }
-  for added in after[paired..] { grid.open_rows(added.area) }
+  (@by_row, @row_starts) = (by_row, starts)
 }
 
+// Returns the indexes of the commands that reach a row, in order.
+pub fn Scene.row(self, row: Size) -> [Size] { @by_row[@row_starts[row]..@row_starts[row + 1]] }
+
 // Commands hold indexes into their own frames, so `==` can't compare two from different frames.
-fn is_same(scene_a: Scene, command_a: Command, scene_b: Scene, command_b: Command) -> Bool {
+pub inline fn is_same(
+  scene_a: Scene,
+  command_a: Command,
+  scene_b: Scene,
+  command_b: Command,
+) -> Bool {
   if command_a.area != command_b.area { return false }
   match command_a.content {
     :fill(a) => command_b.content is :fill(b) and a == b
-    :image(a) => command_b.content is :image(b) and scene_a.image_paint(a) == scene_b.image_paint(b)
+    :image(a) => command_b.content is :image(b)
+      and (a.x, a.y) == (b.x, b.y)
+      and scene_a.image_ids[a.image] == scene_b.image_ids[b.image]
     :line(a) => command_b.content is :line(b)
       and (a.x, a.y, a.color) == (b.x, b.y, b.color)
       and scene_a.font_ids[a.font] == scene_b.font_ids[b.font]
@@ -56,16 +75,36 @@ fn is_same(scene_a: Scene, command_a: Command, scene_b: Scene, command_b: Comman
   }
 }
 
-pub fn Scene.sort_into(self, edit grid: Grid) {
-  grid.add(grid.screen, :fill(background))
-  for command in @frame.commands {
-    if not grid.has_open_row(command.area) { continue }
+// Returns what's drawn in a strip of a row, from the last mark that hides all of the strip.
+pub fn Scene.marks_in(self, row: Size, strip: Bounds) -> List<Mark> {
+  indexes = @row(row)
+  cover = indexes.find_last_where(index => @hides(@frame.commands[index], strip))
+
+  var marks = List<Mark>()
+  marks.reserve(128)
+  if cover is none { marks.push(Mark { area: strip, paint: :fill(background) }) }
+  for index in indexes[(cover else 0)..] {
+    command = @frame.commands[index]
+    area = command.area.intersection(strip)
+    if area.is_empty() { continue }
     match command.content {
-      :fill(color) => grid.add(command.area, :fill(color))
-      :image(placed) => grid.add(command.area, @image_paint(placed))
-      :line(line) => @sort_line(line, command.area, edit grid)
+      :fill(color) => marks.push(Mark { area, paint: :fill(color) })
+      :image(placed) => marks.push(Mark { area, paint: @image_paint(placed) })
+      :line(line) => @add_glyphs(line, area, edit marks)
     }
   }
+
+  marks
+}
+
+fn Scene.hides(self, command: Command, strip: Bounds) -> Bool {
+  is_opaque = match command.content {
+    :fill(color) => color.is_opaque()
+    :image(placed) => @frame.images[placed.image].is_opaque
+    :line(_) => false
+  }
+
+  is_opaque and command.area.intersection(strip) == strip
 }
 
 // A frame only records an image that reaches the largest screen, so its position fits an i32.
@@ -78,11 +117,10 @@ fn Scene.image_paint(self, placed: PlacedImage) -> Paint {
   })
 }
 
-// Each glyph is sorted by itself, so a clock only repaints the cells of the digits that change.
-fn Scene.sort_line(self, line: Line, area: Bounds, edit grid: Grid) {
+// Each glyph is a mark of its own, so a clock only repaints the cells of the digits that change.
+fn Scene.add_glyphs(self, line: Line, visible: Bounds, edit marks: List<Mark>) {
   font = @frame.fonts[line.font]
-  visible = area.intersection(grid.screen)
-  if visible.is_empty() { return }
+  font_id = @font_ids[line.font]
 
   // A glyph can reach back from the pen, so the pen may go a little past the edge.
   pen_limit = Int(visible.right) - font.ink_left
@@ -92,20 +130,18 @@ fn Scene.sort_line(self, line: Line, area: Bounds, edit grid: Grid) {
 
     id = font.glyph_id(char)
     glyph = font.metrics(id)
-    x = pen.saturating_add(glyph.left)  // This only saturates far to the left of the screen.
-    y = line.y + glyph.top
+    origin = pen
     pen += glyph.advance
+    if origin <= Int(visible.left) - glyph.left - glyph.width { continue }
 
-    part = visible.crop(Rect(x, y, glyph.width, glyph.height))
-    if part.is_empty() { continue }
-    paint = GlyphPaint {
-      font: @font_ids[line.font],
-      glyph: id,
-      x: i32(x),
-      y: i32(y),
-      color: line.color,
-    }
+    (x, y) = (i32(origin + glyph.left), i32(line.y + glyph.top))
+    (left, right) = (max(Int(x), Int(visible.left)), min(Int(x) + glyph.width, Int(visible.right)))
+    (top, bottom) = (max(Int(y), Int(visible.top)), min(Int(y) + glyph.height, Int(visible.bottom)))
+    if left >= right or top >= bottom { continue }
 
-    grid.add(part, :glyph(paint))
+    marks.push(Mark {
+      area: Bounds { left: u16(left), top: u16(top), right: u16(right), bottom: u16(bottom) },
+      paint: :glyph(GlyphPaint { font: font_id, glyph: id, x, y, color: line.color }),
+    })
   }
 }

@@ -23,7 +23,7 @@ test "an unchanged frame writes no pixels" {
   _ = screen.show(frame)
 
   // Without a buffer, any write would panic.
-  screen.canvas = Canvas(0, 0)
+  screen.buffer = []
   expect screen.show(frame).is_empty()
 }
 
@@ -48,7 +48,7 @@ test "a change is repainted even if its fingerprint is the same" {
 
   frame = frame_of([(all, Color { argb: 0xc05b9273 }), (all, Color { argb: 0x650bcb47 })])
   expect screen.show(frame) == [all]
-  expect screen.shown.cell(0, 0).fingerprint == before.shown.cell(0, 0).fingerprint
+  expect screen.rows[0].fingerprints == before.rows[0].fingerprints
   expect screen.pixels() != before.pixels()
 }
 
