@@ -2,7 +2,7 @@
 
 import ./fingerprint { combine }
 import ./geometry { Bounds }
-import ./grid { Grid }
+import ./grid { Grid, Slices }
 import ./mark { Mark }
 
 // What's needed to compare and paint a cell, without building its list.
@@ -10,6 +10,8 @@ pub data Summary {
   fingerprint: u64 = 0,
   // The index of the mark that the list starts with, which is the last that hides the whole cell.
   base: Size = 0,
+  // The slices that the list's glyphs touch.
+  ink: Slices = 0,
 }
 
 pub fn summarize(marks: [Mark], strip: Bounds, grid: Grid) -> List<Summary> {
@@ -17,6 +19,7 @@ pub fn summarize(marks: [Mark], strip: Bounds, grid: Grid) -> List<Summary> {
   var summaries = List.filled(end - first, Summary {})
   for index, mark in marks {
     (look, is_opaque) = (mark.paint.fingerprint(), mark.paint.is_opaque())
+    ink = if mark.paint is :glyph(_) { grid.slices_touching(mark.area) } else { 0 }
     grid.each_part(mark.area, (column, part) => {
       edit summary = summaries[column - first]
       if is_opaque and part == grid.strip_of(strip, column, column + 1) {
@@ -24,6 +27,7 @@ pub fn summarize(marks: [Mark], strip: Bounds, grid: Grid) -> List<Summary> {
       }
 
       summary.fingerprint = combine(combine(summary.fingerprint, part.packed()), look)
+      summary.ink |= ink
     })
   }
 

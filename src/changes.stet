@@ -4,7 +4,7 @@
 
 import ./frame { Command }
 import ./geometry { Bounds, Side }
-import ./grid { Grid }
+import ./grid { Grid, Slices }
 import ./scene { Scene, is_same }
 
 // How far from its expected place in a row a command is looked for.
@@ -40,11 +40,36 @@ inline fn flag_rows(edit is_changed: [Bool], command: Command, grid: Grid) {
   is_changed[first..end].fill(true)
 }
 
-// Where one row may have changed. `left..right` has all of those pixels.
-pub type Changes { grid: Grid, row_area: Bounds, left: u16, right: u16 = 0 }
+// Where one row may have changed.
+pub type Changes {
+  grid: Grid,
+  row_area: Bounds,
+  // All of the changes are in `left..right`.
+  left: u16,
+  right: u16 = 0,
+  // For each column, the slices where a fill or an image has changed.
+  shapes: List<Slices>,
+  // The slices where a line of text has changed, in any column.
+  lines: Slices = 0,
+}
+
+fn Changes.new(row: Side, grid: Grid) -> Changes {
+  Changes {
+    grid,
+    row_area: grid.row_area(row),
+    left: grid.screen.right,
+    shapes: List.filled(grid.columns, 0),
+  }
+}
+
+pub fn Changes.whole_row(row: Side, grid: Grid) -> Changes {
+  var changes = Changes(row, grid)
+  changes.add_shape(grid.screen)
+  changes
+}
 
 pub fn Changes.in_row(row: Side, last: Scene, next: Scene, grid: Grid) -> Changes {
-  var changes = Changes { grid, row_area: grid.row_area(row), left: grid.screen.right }
+  var changes = Changes(row, grid)
   before = last.row(row)
 
   // The commands in `before[..done]` are dealt with. `expected` supposes that each new command
@@ -54,7 +79,7 @@ pub fn Changes.in_row(row: Side, last: Scene, next: Scene, grid: Grid) -> Change
     later = next.commands()[index]
     end = min(expected + search_distance, before.size)
     var at = max(done, expected - search_distance)
-    while at < end and not is_same(last, last.commands()[before[at]], next, later) { at += 1 }
+    while at < end and not is_pair(last, last.commands()[before[at]], next, later) { at += 1 }
     if at >= end {
       changes.add(later)
       expected += 1
@@ -62,6 +87,7 @@ pub fn Changes.in_row(row: Side, last: Scene, next: Scene, grid: Grid) -> Change
     }
 
     for removed in before[done..at] { changes.add(last.commands()[removed]) }
+    changes.add_difference(last.commands()[before[at]].area, later.area)
     (done, expected) = (at + 1, at + 1)
   }
 
@@ -69,8 +95,49 @@ pub fn Changes.in_row(row: Side, last: Scene, next: Scene, grid: Grid) -> Change
   changes
 }
 
-fn Changes.add(edit self, command: Command) {
-  (@left, @right) = (min(@left, command.area.left), max(@right, command.area.right))
+// A fill that has only moved up or down is paired too, as a list's stripes do when it scrolls.
+inline fn is_pair(last: Scene, earlier: Command, next: Scene, later: Command) -> Bool {
+  if earlier.area.left != later.area.left { return false }
+  if later.content is :fill(color) {
+    return earlier.area.right == later.area.right
+      and earlier.content is :fill(other)
+      and other == color
+  }
+
+  is_same(last, earlier, next, later)
+}
+
+inline fn Changes.add(edit self, command: Command) {
+  if command.content is not :line(_) { return @add_shape(command.area) }
+  part = command.area.intersection(@row_area)
+  @include(part)
+  @lines |= @grid.slices_touching(part)
+}
+
+// Adds at least what's in just one of two areas that have the same sides.
+fn Changes.add_difference(edit self, a: Bounds, b: Bounds) {
+  if a == b { return }
+  @add_shape(Bounds { ..a, top: min(a.top, b.top), bottom: max(a.top, b.top) })
+  @add_shape(Bounds { ..a, top: min(a.bottom, b.bottom), bottom: max(a.bottom, b.bottom) })
+}
+
+fn Changes.add_shape(edit self, area: Bounds) {
+  part = area.intersection(@row_area)
+  if part.is_empty() { return }
+  @include(part)
+  (first, end) = @grid.columns_touching(part)
+  slices = @grid.slices_touching(part)
+  for edit changed in @shapes[first..end] { changed |= slices }
+}
+
+fn Changes.include(edit self, part: Bounds) {
+  (@left, @right) = (min(@left, part.left), max(@right, part.right))
+}
+
+// Returns the slices of a cell where its two lists may differ. `ink` is the slices that the glyphs
+// of either list touch.
+pub inline fn Changes.stale_slices(self, column: Side, ink: Slices) -> Slices {
+  @shapes[column] | (@lines & ink)
 }
 
 // Returns the cells that have to be looked at, if there are any.

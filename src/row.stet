@@ -6,54 +6,62 @@ import ./cell
 import ./changes { Changes }
 import ./damage
 import ./geometry { Bounds, Side }
-import ./grid { Grid }
+import ./grid { Grid, Slices }
 import ./scene { Scene }
 
 // What every row reads as a frame is shown. `last` is none for the first frame.
 pub data Update { grid: Grid, assets: read Assets, last: read Scene?, next: read Scene }
 
-// Has the fingerprint of what each cell was painted from. The lists themselves aren't kept, since
-// they can be made again from the last frame.
-pub type Row { pub readonly fingerprints: List<u64> }
+// What a cell was painted from. Its list isn't kept, since that can be made again from the frame.
+pub data Painted { fingerprint: u64 = 0, ink: Slices = 0 }
 
-pub fn Row.new(columns: Side) -> Row { Row { fingerprints: List.filled(columns, 0) } }
+pub type Row { pub readonly cells: List<Painted> }
+
+pub fn Row.new(columns: Side) -> Row { Row { cells: List.filled(columns, Painted {}) } }
 
 // Repaints the cells whose lists have changed, and returns them as runs, from left to right.
 // `pixels` is this row's part of the buffer.
 pub fn Row.repaint(edit self, row: Side, update: Update, edit pixels: [u32]) -> List<Bounds> {
   grid = update.grid
-  strip = match update.last {
-    some(last) => Changes.in_row(row, last, update.next, grid).strip() else return []
-    none => grid.row_area(row)
+  changes = match update.last {
+    some(last) => Changes.in_row(row, last, update.next, grid)
+    none => Changes.whole_row(row, grid)
   }
 
+  strip = changes.strip() else return []
   marks = update.next.marks_in(row, strip)
   summaries = cell.summarize(marks, strip, grid)
 
   // Different fingerprints settle it at once. Equal ones could be chance, so they're confirmed.
   (first, _) = grid.columns_touching(strip)
-  var matches = List<Side>()
+  var stale = List.filled(summaries.size, u32(0)), matches = List<Side>()
   for at, summary in summaries {
-    if replace(edit @fingerprints[first + at], summary.fingerprint) == summary.fingerprint {
-      matches.push(first + at)
-    }
+    edit painted = @cells[first + at]
+    stale[at] = changes.stale_slices(first + at, painted.ink | summary.ink)
+    if painted.fingerprint == summary.fingerprint and stale[at] != 0 { matches.push(first + at) }
+    painted = Painted { fingerprint: summary.fingerprint, ink: summary.ink }
   }
 
-  var is_changed = List.filled(summaries.size, true)
-  for column in update.confirmed(row, matches) { is_changed[column - first] = false }
+  for column in update.confirmed(row, matches) { stale[column - first] = 0 }
 
   canvas = Canvas { grid, top: strip.top, assets: update.assets }
   for index, mark in marks {
-    grid.each_part(mark.area, (column, part) => {
-      if is_changed[column - first] and index >= summaries[column - first].base {
-        canvas.paint(edit pixels, part, mark.paint)
-      }
-    })
+    slices = grid.slices_touching(mark.area)
+    grid.each_selected(
+      mark.area,
+      column => if index >= summaries[column - first].base {
+        stale[column - first] & slices
+      } else {
+        0
+      },
+      area => canvas.paint(edit pixels, area, mark.paint),
+    )
   }
 
   var changed = List<Bounds>()
+  changed.reserve(stale.size)
   grid.each_part(strip, (column, area) => {
-    if is_changed[column - first] { changed.push(area) }
+    if stale[column - first] != 0 { changed.push(area) }
   })
 
   damage.join_across(changed)

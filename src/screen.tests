@@ -48,7 +48,7 @@ test "a change is repainted even if its fingerprint is the same" {
 
   frame = frame_of([(all, Color { argb: 0xc05b9273 }), (all, Color { argb: 0x650bcb47 })])
   expect screen.show(frame) == [all]
-  expect screen.rows[0].fingerprints == before.rows[0].fingerprints
+  expect screen.rows[0].cells[0].fingerprint == before.rows[0].cells[0].fingerprint
   expect screen.pixels() != before.pixels()
 }
 
