@@ -1,5 +1,6 @@
 // Compares each frame with the last one, cell by cell, and repaints the cells that differ.
 
+import parallel
 import ./assets { Assets }
 import ./changes
 import ./color { opaque_alpha }
@@ -9,6 +10,9 @@ import ./geometry { Bounds, Rect, Side }
 import ./grid { CellSize, Grid }
 import ./row { Row, Update }
 import ./scene { Scene }
+
+// With fewer pixels than this in the changed rows, waking other cores costs more than it saves.
+const parallel_pixels = 500_000
 
 pub type Screen {
   pub readonly width: Side,
@@ -61,11 +65,25 @@ pub fn Screen.show(edit self, take frame: Frame) -> List<Rect> {
 // Returns the runs of cells that were repainted, in reading order.
 fn Screen.repaint_rows(edit self, scene: Scene, is_changed: [Bool]) -> List<Bounds> {
   update = Update { grid: @grid, assets: @assets, last: @last_scene, next: scene }
-  var runs = List<Bounds>()
-  for index, edit row in @rows {
-    if not is_changed[index] { continue }
-    runs.append(row.repaint(index, update, edit @buffer.chunk_up_to(index, @grid.pixels_per_row())))
+  row_size = @grid.pixels_per_row()
+  if is_changed.count(flag => flag) * row_size < parallel_pixels {
+    var runs = List<Bounds>()
+    for index, edit row in @rows {
+      if not is_changed[index] { continue }
+      runs.append(row.repaint(index, update, edit @buffer.chunk_up_to(index, row_size)))
+    }
+
+    return runs
   }
 
-  runs
+  edit rows = @rows[..]
+  edit buffer = @buffer[..]
+  var runs_by_row = List.filled(rows.size, List<Bounds>())
+  parallel.each_index(rows.size, index => {
+    if not is_changed[index] { return }
+    runs_by_row[index] =
+      rows[index].repaint(index, update, edit buffer.chunk_up_to(index, row_size))
+  })
+
+  runs_by_row.flatten()
 }
