@@ -1,6 +1,6 @@
 // Blends 16 neighboring pixels at once. Each loop here becomes a vector instruction or a few.
 
-import ./color { opaque_alpha }
+import ./color { Color, opaque_alpha }
 
 pub const block_size = 16
 
@@ -12,16 +12,28 @@ pub type Halves = [u16; 2 * block_size]
 // The colors of a block, with 16 bits for each channel so that there's room to multiply it.
 pub data Channels { blue_red: Halves, green_alpha: Halves }
 
-pub inline fn load(pixels: [u32], at: Int) -> Block {
-  source = pixels[at..at + block_size]
+pub inline fn load(pixels: [u32]) -> Block {
+  require pixels.size == block_size
+
   var block = [u32(0); block_size]
-  for k in 0..block_size { block[k] = source[k] }
+  for k in 0..block_size { block[k] = pixels[k] }
   block
 }
 
-pub inline fn store(edit pixels: [u32], at: Int, block: Block) {
-  edit target = pixels[at..at + block_size]
-  for k in 0..block_size { target[k] = block[k] }
+pub inline fn store(edit pixels: [u32], block: Block) {
+  require pixels.size == block_size
+
+  for k in 0..block_size { pixels[k] = block[k] }
+}
+
+// Only the pixels in `start..end` are changed.
+pub inline fn store_part(edit pixels: [u32], block: Block, start: Int, end: Int) {
+  require pixels.size == block_size
+
+  (low, high) = (u32(start), u32(end))
+  for k in 0..block_size {
+    pixels[k] = if low <= u32(k) < high { block[k] } else { pixels[k] }
+  }
 }
 
 // Splits the colors into channels, as if they were opaque.
@@ -54,10 +66,11 @@ pub inline fn alphas_of(colors: Block) -> Halves {
   alphas
 }
 
-pub inline fn load_alphas(coverage: [u8], at: Int) -> Halves {
-  source = coverage[at..at + block_size]
+pub inline fn load_alphas(coverage: [u8]) -> Halves {
+  require coverage.size == block_size
+
   var wide = [u32(0); block_size]
-  for k in 0..block_size { wide[k] = source[k] }
+  for k in 0..block_size { wide[k] = coverage[k] }
 
   halves = halves_of(wide)
   var alphas = halves
@@ -92,6 +105,32 @@ pub inline fn blend(below: Block, above: Channels, alphas: Halves) -> Block {
 // one multiplication. The difference may be negative, so it's worked out modulo 2^16.
 inline fn mix(below: u16, above: u16, alpha: u16) -> u16 {
   divide((below -% above) *% (alpha ^ 255) +% (above *% 255 +% 128))
+}
+
+// A translucent color, with its share of each sum already worked out.
+pub type Tint { shares: Channels, rest: u16 }
+
+pub inline fn Tint.new(above: Color) -> Tint {
+  alpha = u16(above.alpha())
+  var shares = channels_of([above.argb; block_size])
+  for k in 0..2 * block_size {
+    shares.blue_red[k] = (shares.blue_red[k] & 255) * alpha + 128
+    shares.green_alpha[k] = (shares.green_alpha[k] & 255) * alpha + 128
+  }
+
+  Tint { shares, rest: 255 - alpha }
+}
+
+// The two weights add up to 255, so a sum is at most 255 * 255 + 128, and doesn't really wrap.
+pub inline fn Tint.over(self, below: Block) -> Block {
+  var halves = halves_of(below)
+  for k in 0..2 * block_size {
+    low = divide((halves[k] & 255) *% @rest +% @shares.blue_red[k])
+    high = divide((halves[k] >> 8) *% @rest +% @shares.green_alpha[k])
+    halves[k] = low | (high <<% 8)
+  }
+
+  block_of(halves)
 }
 
 // Divides by 255 to the nearest value, given the number plus 128.

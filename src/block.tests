@@ -17,8 +17,14 @@ test "coverage is scaled, and only counts inside the mask" (
   start: Lane,
   end: Lane,
 ) {
-  alphas = scaled(masked(load_alphas(coverage, 0), mask_of(start, end)), alpha)
+  alphas = scaled(masked(load_alphas(coverage), mask_of(start, end)), alpha)
   for k in 0..2 * block_size {
     expect alphas[k] == if start <= k / 2 < end { scale_alpha(alpha, coverage[k / 2]) } else { 0 }
   }
+}
+
+test "a tint is blended just as its color would be" (pixels: Block, above: Color) {
+  below = arrays.map(pixels, pixel => pixel | opaque_alpha)
+  expect Tint(above).over(below)
+    == arrays.map(below, pixel => color.blend(pixel, above.argb, above.alpha()))
 }

@@ -1,49 +1,190 @@
-// Paints parts of a row of cells.
+// Paints a strip's marks into the slices of its cells that are stale.
 
+import hint
 import ./assets { Assets }
-import ./geometry { Bounds, Side }
-import ./grid { Grid }
-import ./mark { Paint }
-import ./patch { Patch, Rows }
+import ./block { block_size }
+import ./color { Color, blend }
+import ./geometry { Bounds }
+import ./grid { Grid, Slices }
+import ./mark { GlyphPaint, Mark, Paint, Placement }
+import ./patch { Patch }
 
-// Each method takes the row's part of the buffer, whose first line is at `top` on the screen.
-pub data Canvas { grid: Grid, top: u16, assets: read Assets }
+// Each list has an item for each column of the screen.
+type Canvas {
+  grid: Grid,
+  assets: read Assets,
+  buffer: Placement,
+  stale: [Slices],
+  bases: [u32],
+  // The first mark is painted late, so that a translucent fill can be blended with it as it's
+  // copied.
+  backdrop: Mark,
+  // The slices that are still waiting for the backdrop.
+  bare: List<Slices>,
+  // These two are scratch space, for the slices to paint of a mark and of the backdrop.
+  of_mark: List<Slices>,
+  of_backdrop: List<Slices>,
+}
 
-pub fn Canvas.paint(self, edit pixels: [u32], area: Bounds, paint: Paint) {
-  target = @patch_of(area)
-  match paint {
-    :fill(color) if color.is_opaque() => patch.fill(edit pixels, target, color)
-    :fill(color) => patch.tint(edit pixels, target, color)
-    :image(placed) => {
-      image = @assets.images.get(placed.image)
-      from = rows_of(area, placed.x, placed.y, image.width)
-      if placed.is_opaque {
-        patch.copy_image(edit pixels, target, image.pixels(), from)
-      } else {
-        patch.blend_image(edit pixels, target, image.pixels(), from)
+// `pixels` is the row's part of the buffer. The first mark has to hide the whole strip. `bases` has
+// the index of the mark that each cell's list starts with.
+pub simd fn paint(
+  edit pixels: [u32],
+  marks: [Mark],
+  stale: [Slices],
+  bases: [u32],
+  grid: Grid,
+  assets: Assets,
+) {
+  backdrop = marks[0]
+  var canvas = Canvas {
+    grid,
+    assets,
+    buffer: Placement(0, backdrop.area.top, grid.screen.right),
+    stale,
+    bases,
+    backdrop,
+    bare: List.filled_by(stale.size, column => if bases[column] == 0 { stale[column] } else { 0 }),
+    of_mark: List.filled(stale.size, 0),
+    of_backdrop: List.filled(stale.size, 0),
+  }
+
+  var index = 1
+  while index < marks.size {
+    mark = marks[index]
+    var next = index
+    if mark.paint is :glyph(style) and style.color.is_opaque() {
+      next = canvas.paint_whole_glyphs(edit pixels, marks, index, style)
+    }
+
+    if next == index { canvas.paint_mark(edit pixels, mark, u32(index)) }
+    index = max(next, index + 1)
+  }
+
+  canvas.paint_backdrop(edit pixels, backdrop.area)
+}
+
+// Paints the marks from `start` on, for as long as they're glyphs in the same style that show in
+// full. Returns the index of the first that isn't.
+simd fn Canvas.paint_whole_glyphs(
+  self,
+  edit pixels: [u32],
+  marks: [Mark],
+  start: Size,
+  style: GlyphPaint,
+) -> Size {
+  hint.no_inline()
+  coverage = @assets.fonts.get(style.font).coverage()
+  above = block.channels_of([style.color.argb; block_size])
+  for index in start..marks.size {
+    Mark { area, paint: look } = marks[index]
+    :glyph(glyph) = look else return index
+    if glyph.font != style.font or glyph.color != style.color { return index }
+
+    (first, end) = @grid.columns_touching(area)
+    slices = @grid.slices_touching(area)
+    for column in first..end {
+      if @bases[column] > index or (@stale[column] & ~@bare[column] & slices) != slices {
+        return index
       }
     }
-    :glyph(placed) => {
-      font = @assets.fonts.get(placed.font)
-      glyph = font.metrics(placed.glyph)
-      from = rows_of(area, placed.x, placed.y, glyph.width, glyph.start)
-      patch.blend_glyph(edit pixels, target, placed.color, font.coverage(), from)
+
+    cells = @grid.strip_of(area, first, end)
+    if cells.width() < block_size { return index }
+    patch.blend_whole_glyph(
+      edit pixels,
+      @buffer,
+      area,
+      cells.right,
+      coverage,
+      glyph.placement,
+      above,
+    )
+  }
+
+  marks.size
+}
+
+simd fn Canvas.paint_mark(edit self, edit pixels: [u32], mark: Mark, index: u32) {
+  (first, end) = @grid.columns_touching(mark.area)
+  slices = @grid.slices_touching(mark.area)
+  var shown: Slices = 0, bare: Slices = 0
+  for column in first..end {
+    selected = if @bases[column] <= index { @stale[column] & slices } else { 0 }
+    @of_mark[column] = selected
+    shown |= selected
+    bare |= selected & @bare[column]
+  }
+
+  if shown == 0 { return }
+  if bare != 0 {
+    if mark.paint is :fill(color) { @paint_tinted_backdrop(edit pixels, mark.area, color) }
+
+    // One glyph on the backdrop suggests more, so then it's quickest to paint all of it.
+    @paint_backdrop(edit pixels, if mark.paint is :glyph(_) { @backdrop.area } else { mark.area })
+  }
+
+  @draw(edit pixels, @patch_of(mark.area, @of_mark), mark.paint)
+}
+
+// Paints the bare slices that a fill covers completely, and takes them out of `of_mark`.
+simd fn Canvas.paint_tinted_backdrop(edit self, edit pixels: [u32], area: Bounds, color: Color) {
+  inner = @grid.whole_slices_in(area)
+  if inner.is_empty() { return }
+
+  @take_bare(inner)
+  (first, end) = @grid.columns_touching(inner)
+  for column in first..end { @of_mark[column] &= ~@of_backdrop[column] }
+
+  target = @patch_of(inner, @of_backdrop)
+  match @backdrop.paint {
+    :image(_) if color.is_opaque() => patch.fill(edit pixels, target, color.argb)
+    :image(below) => {
+      image = @assets.images.get(below.image).pixels()
+      patch.tint_image(edit pixels, target, image, below.placement, color)
+    }
+    :fill(below) => patch.fill(edit pixels, target, blend(below.argb, color.argb, color.alpha()))
+    :glyph(_) => panic("a glyph can't hide a strip")
+  }
+}
+
+// Paints the bare slices that `area` touches.
+simd fn Canvas.paint_backdrop(edit self, edit pixels: [u32], area: Bounds) {
+  hint.no_inline()
+  @take_bare(area)
+  cells = @grid.widen(Bounds { ..@backdrop.area, left: area.left, right: area.right })
+  @draw(edit pixels, @patch_of(cells, @of_backdrop), @backdrop.paint)
+}
+
+// Moves the slices that `area` touches from `bare` to `of_backdrop`.
+inline fn Canvas.take_bare(edit self, area: Bounds) {
+  (first, end) = @grid.columns_touching(area)
+  slices = @grid.slices_touching(area)
+  for column in first..end {
+    @of_backdrop[column] = @bare[column] & slices
+    @bare[column] &= ~slices
+  }
+}
+
+inline fn Canvas.patch_of(self, area: Bounds, selected: [Slices]) -> Patch {
+  Patch { grid: @grid, buffer: @buffer, area, selected }
+}
+
+fn Canvas.draw(self, edit pixels: [u32], target: Patch, look: Paint) {
+  match look {
+    :fill(color) if color.is_opaque() => patch.fill(edit pixels, target, color.argb)
+    :fill(color) => patch.tint(edit pixels, target, color)
+    :image(picture) => {
+      image = @assets.images.get(picture.image).pixels()
+      if picture.is_opaque {
+        patch.copy_image(edit pixels, target, image, picture.placement)
+      } else {
+        patch.blend_image(edit pixels, target, image, picture.placement)
+      }
+    }
+    :glyph(glyph) => {
+      coverage = @assets.fonts.get(glyph.font).coverage()
+      patch.blend_glyph(edit pixels, target, coverage, glyph.placement, glyph.color)
     }
   }
-}
-
-inline fn Canvas.patch_of(self, area: Bounds) -> Patch {
-  cells = @grid.widen(area)
-  Patch {
-    rows: rows_of(area, 0, @top, @grid.screen.right),
-    width: area.right - area.left,
-    height: area.bottom - area.top,
-    left_margin: area.left - cells.left,
-    right_margin: cells.right - area.right,
-  }
-}
-
-// Finds `area` in a bitmap that begins at `start`, and has its top left corner at (x, y).
-inline fn rows_of(area: Bounds, x: i32, y: i32, width: Side, start: Size = 0) -> Rows {
-  Rows { start: start + (Int(area.top) - y) * width + (Int(area.left) - x), stride: u16(width) }
 }

@@ -1,37 +1,59 @@
 // Sorts marks into the cells of a strip, which is some neighboring cells in one row.
 
-import ./fingerprint { combine }
+import ./fingerprint { combine, pair }
 import ./geometry { Bounds }
 import ./grid { Grid, Slices }
 import ./mark { Mark }
 
-// What's needed to compare and paint a cell, without building its list.
+// What's needed to compare and paint cells, without building their lists. Each list here has an
+// item for each column of the screen.
 pub data Summary {
-  fingerprint: u64 = 0,
+  fingerprints: List<u32>,
   // The index of the mark that the list starts with, which is the last that hides the whole cell.
-  base: Size = 0,
+  bases: List<u32>,
   // The slices that the list's glyphs touch.
-  ink: Slices = 0,
+  inks: List<Slices>,
 }
 
-pub fn summarize(marks: [Mark], strip: Bounds, grid: Grid) -> List<Summary> {
-  (first, end) = grid.columns_touching(strip)
-  var summaries = List.filled(end - first, Summary {})
+pub simd fn summarize(marks: [Mark], strip: Bounds, grid: Grid) -> Summary {
+  var fingerprints = List.filled(grid.columns, u32(0))
+  var bases = List.filled(grid.columns, u32(0)), inks = List.filled(grid.columns, u32(0))
   for index, mark in marks {
-    (look, is_opaque) = (mark.paint.fingerprint(), mark.paint.is_opaque())
-    ink = if mark.paint is :glyph(_) { grid.slices_touching(mark.area) } else { 0 }
-    grid.each_part(mark.area, (column, part) => {
-      edit summary = summaries[column - first]
-      if is_opaque and part == grid.strip_of(strip, column, column + 1) {
-        summary = Summary { base: index }
+    area = mark.area
+    (first, end) = grid.columns_touching(area)
+    look = u32(combine(mark.paint.fingerprint(), pair(area.top, area.bottom)) >> 32)
+    if mark.paint is :glyph(_) {
+      slices = grid.slices_touching(area)
+      var column = first
+      loop {
+        fingerprints[column] = add_part(fingerprints[column], look, grid.sides_in(column, area))
+        inks[column] |= slices
+        column += 1
+        if column >= end { break }
       }
 
-      summary.fingerprint = combine(combine(summary.fingerprint, part.packed()), look)
-      summary.ink |= ink
-    })
+      continue
+    }
+
+    if mark.paint.is_opaque() and area.top == strip.top and area.bottom == strip.bottom {
+      (first_hidden, end_hidden) = grid.columns_touching(grid.whole_slices_in(area))
+      base = u32(index)
+      for column in first_hidden..end_hidden {
+        (fingerprints[column], bases[column], inks[column]) = (0, base, 0)
+      }
+    }
+
+    for column in first..end {
+      fingerprints[column] = add_part(fingerprints[column], look, grid.sides_in(column, area))
+    }
   }
 
-  summaries
+  Summary { fingerprints, bases, inks }
+}
+
+// A cell's fingerprint has 32 bits, so that a wide mark can be added to many cells at once.
+inline fn add_part(fingerprint: u32, look: u32, sides: u32) -> u32 {
+  (fingerprint.rotate_left(13) ^ look ^ sides) *% 0x9e37_79b1
 }
 
 // One cell's list, in the order that it's painted.

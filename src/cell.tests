@@ -9,7 +9,7 @@ fn corners(colors: [u32]) -> List<Mark> {
 
 fn cell_of(marks: [Mark]) -> Cell { sort(marks, whole, Grid(8, 8, 8))[0] }
 
-fn fingerprint_of(marks: [Mark]) -> u64 { summarize(marks, whole, Grid(8, 8, 8))[0].fingerprint }
+fn fingerprint_of(marks: [Mark]) -> u32 { summarize(marks, whole, Grid(8, 8, 8)).fingerprints[0] }
 
 test "two cells match just when their lists are the same" (first: List<u32>, second: List<u32>) {
   expect (cell_of(corners(first)) == cell_of(corners(second))) == (first == second)
@@ -21,8 +21,8 @@ test "a fingerprint depends on the order of the marks" {
 
 // These colors were found by searching for a collision.
 test "different lists with the same fingerprint don't match" {
-  first = corners([0xff000000, 0x415b1f3b, 0x40ffffff])
-  second = corners([0xff000000, 0xc05b9273, 0x650bcb47])
+  first = corners([0xff000000, 0x8c3afde0, 0xb86b1264])
+  second = corners([0xff000000, 0x5b7024a0, 0x69b6bf65])
   expect fingerprint_of(first) == fingerprint_of(second)
   expect cell_of(first) != cell_of(second)
 }

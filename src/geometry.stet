@@ -72,8 +72,3 @@ pub inline fn Bounds.may_reach(self, y: Int, height: Int) -> Bool {
 }
 
 fn nearest_edge(position: Int) -> u16 { u16(position.clamp(0, max_side)) }
-
-// Returns all four edges in one word.
-pub fn Bounds.packed(self) -> u64 {
-  u64(@left) | (u64(@top) << 16) | (u64(@right) << 32) | (u64(@bottom) << 48)
-}

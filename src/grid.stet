@@ -63,6 +63,12 @@ pub inline fn Grid.widen(self, area: Bounds) -> Bounds {
   @strip_of(area, first, end)
 }
 
+// Returns the left and right sides of an area's part in a column, in one word.
+pub inline fn Grid.sides_in(self, column: Side, area: Bounds) -> u32 {
+  left = u32(column) << @shift
+  max(left, u32(area.left)) | (min(left + (u32(1) << @shift), u32(area.right)) << 16)
+}
+
 // Calls `visit` with each column that an area touches, and the part of the area that's in it.
 pub inline fn Grid.each_part(self, area: Bounds, visit: fn(Side, Bounds)) {
   (first, end) = @columns_touching(area)
@@ -81,39 +87,34 @@ pub inline fn Grid.slices_touching(self, area: Bounds) -> Slices {
   u32((2 << last) - (1 << first))
 }
 
-// Calls `visit` with rectangles that make up the part of `area` in the slices that `select` returns
-// for each column. Those have to be slices that the area touches.
-pub inline fn Grid.each_selected(
-  self,
-  area: Bounds,
-  select: fn(Side) -> Slices,
-  visit: fn(Bounds),
-) {
-  (first, end) = @columns_touching(area)
-  var column = first
-  while column < end {
-    (start, slices) = (column, select(column))
-    column += 1
-    while column < end and select(column) == slices { column += 1 }
-    @each_stack(area.intersection(@strip_of(area, start, column)), slices, visit)
+// Shrinks an area that's inside one row to the slices that it covers completely. It may be empty.
+pub inline fn Grid.whole_slices_in(self, area: Bounds) -> Bounds {
+  Bounds {
+    left: round_up(area.left, @shift),
+    top: round_up(area.top, @slice_shift()),
+    right: if area.right == @screen.right { area.right } else { round_down(area.right, @shift) },
+    bottom: round_down(area.bottom, @slice_shift()),
   }
 }
 
-// Calls `visit` with the part of `area` in each unbroken stack of slices.
-pub inline fn Grid.each_stack(self, area: Bounds, slices: Slices, visit: fn(Bounds)) {
-  row_top = (Int(area.top) >> @shift) << @shift
+inline fn round_down(edge: u16, shift: Shift) -> u16 { (edge >> shift) << shift }
 
-  // A bit is set where each stack starts, and after it ends.
+// No area goes past max_side, so stopping there leaves it just as empty.
+inline fn round_up(edge: u16, shift: Shift) -> u16 {
+  u16(min(((Int(edge) + (1 << shift) - 1) >> shift) << shift, max_side))
+}
+
+// Calls `visit` with each line of `area` that's in one of `slices`.
+pub inline fn Grid.each_line(self, area: Bounds, slices: Slices, visit: fn(u16)) {
+  row_top = Int(round_down(area.top, @shift))
+
+  // A bit is set where each unbroken stack of slices starts, and after it ends.
   var edges = u64(slices) ^ (u64(slices) << 1)
   while edges != 0 {
     top = row_top + (edges.trailing_zeros() << @slice_shift())
     edges = masks.clear_first_set_bit(edges)
     bottom = row_top + (edges.trailing_zeros() << @slice_shift())
     edges = masks.clear_first_set_bit(edges)
-    visit(Bounds {
-      ..area,
-      top: u16(max(top, Int(area.top))),
-      bottom: u16(min(bottom, Int(area.bottom))),
-    })
+    for y in max(top, Int(area.top))..min(bottom, Int(area.bottom)) { visit(u16(y)) }
   }
 }

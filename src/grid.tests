@@ -23,14 +23,13 @@ test "the last cells stop at the edge of the screen" {
   expect grid.parts_of(Rect(10, 0, 2, 2)).is_empty()
 }
 
-test "selected slices are joined across equal cells, and cropped to the area" {
-  selections: [Slices; 3] = [0b1011, 0b1011, 0b0100]
-  var parts = List<Rect>()
-
-  // Each slice is two lines of the second row.
+test "in a large cell, a slice has several lines" {
   grid = Grid(192, 128, 64)
   area = grid.screen.crop(Rect(5, 65, 180, 6))
   expect grid.slices_touching(area) == 0b1111
-  grid.each_selected(area, column => selections[column], part => parts.push(part.rect()))
-  expect parts == [Rect(5, 65, 123, 3), Rect(5, 70, 123, 1), Rect(128, 68, 57, 2)]
+  expect grid.whole_slices_in(area).rect() == Rect(64, 66, 64, 4)
+
+  var lines = List<u16>()
+  grid.each_line(area, 0b1011, y => lines.push(y))
+  expect lines == [65, 66, 67, 70]
 }

@@ -1,162 +1,228 @@
 // The loops that write to the pixel buffer.
 
-import ./block { Halves, block_size }
+import ./block { Block, Channels, block_size }
 import ./color { Color, blend, scale_alpha }
+import ./geometry { Bounds }
+import ./grid { Grid, Slices }
+import ./mark { Placement }
 
-// Says where the rows of a rectangle are in a bitmap.
-pub data Rows { start: Size, stride: u16 }
+// How many pixels ahead memory is asked for. The next cell usually needs the same lines.
+const prefetch_distance = 32
 
-inline fn Rows.at(self, x: Int, y: u16) -> Int { @start + Int(y) * @stride + x }
+// The pixels to paint, which are those of `area` that are in the slices selected for their column.
+pub data Patch { grid: Grid, buffer: Placement, area: Bounds, selected: [Slices] }
 
-// A rectangle of the buffer to paint.
-pub data Patch {
-  rows: Rows,
-  width: u16,
-  height: u16,
-  // How far it is to the outer edges of the cells that the patch is in. A block may overhang the
-  // patch by this much, and writes those pixels back as they were.
-  left_margin: u16,
-  right_margin: u16,
-}
-
-inline fn Patch.has_room_for_block(self) -> Bool {
-  Int(@left_margin) + @width + @right_margin >= block_size
-}
-
-// Returns where to put a block for the columns from x on, and which of its pixels are those.
-inline fn Patch.block_from(self, x: Int) -> (Int, Halves) {
-  left = min(x, Int(@width) + @right_margin - block_size)
-  (left, block.mask_of(u32(x - left), u32(@width - left)))
-}
-
-// How much of each row is made of whole blocks.
-inline fn Patch.body_width(self) -> Int { Int(@width) / block_size * block_size }
-
-pub simd fn fill(edit pixels: [u32], patch: Patch, color: Color) {
-  for y in 0..patch.height {
-    edit row = pixels[patch.rows.at(0, y)..][..patch.width]
-    if row.size < block_size {
-      row.fill(color.argb)
-      continue
-    }
-
-    for x in 0..row.size - block_size by block_size {
-      block.store(edit row, x, [color.argb; block_size])
-    }
-
-    block.store(edit row, row.size - block_size, [color.argb; block_size])
-  }
-}
-
-pub simd fn copy_image(edit pixels: [u32], patch: Patch, image: [u32], from: Rows) {
-  for y in 0..patch.height {
-    edit row = pixels[patch.rows.at(0, y)..][..patch.width]
-    source = image[from.at(0, y)..][..patch.width]
-    if row.size < block_size {
-      row.copy_from(source)
-      continue
-    }
-
-    for x in 0..row.size - block_size by block_size {
-      block.store(edit row, x, block.load(source, x))
-    }
-
-    block.store(edit row, row.size - block_size, block.load(source, row.size - block_size))
-  }
+pub simd fn fill(edit pixels: [u32], patch: Patch, argb: u32) {
+  patch.update(edit pixels, _ => [argb; block_size], _ => argb)
 }
 
 // Blends a translucent color over the patch.
 pub simd fn tint(edit pixels: [u32], patch: Patch, color: Color) {
-  if not patch.has_room_for_block() { return blend_singly(edit pixels, patch, (_, _) => color) }
-
-  (above, alphas) =
-    (block.channels_of([color.argb; block_size]), [u16(color.alpha()); 2 * block_size])
-  body = patch.body_width()
-  for y in 0..patch.height {
-    edit row = pixels[patch.rows.at(0, y)..][..body]
-    for x in 0..body by block_size {
-      block.store(edit row, x, block.blend(block.load(row, x), above, alphas))
-    }
-  }
-
-  if body == patch.width { return }
-  (x, mask) = patch.block_from(body)
-  for y in 0..patch.height {
-    at = patch.rows.at(x, y)
-    block.store(
-      edit pixels,
-      at,
-      block.blend(block.load(pixels, at), above, block.masked(alphas, mask)),
-    )
-  }
+  wash = block.Tint(color)
+  patch.update(
+    edit pixels,
+    below => wash.over(below),
+    below => blend(below, color.argb, color.alpha()),
+  )
 }
 
-pub simd fn blend_image(edit pixels: [u32], patch: Patch, image: [u32], from: Rows) {
-  if patch.width < block_size {
-    return blend_singly(edit pixels, patch, (x, y) => Color { argb: image[from.at(x, y)] })
-  }
-
-  body = patch.body_width()
-  for y in 0..patch.height {
-    edit row = pixels[patch.rows.at(0, y)..][..body]
-    source = image[from.at(0, y)..][..body]
-    for x in 0..body by block_size {
-      colors = block.load(source, x)
-      block.store(
-        edit row,
-        x,
-        block.blend(block.load(row, x), block.channels_of(colors), block.alphas_of(colors)),
-      )
-    }
-  }
-
-  // The last block can't overhang, or it might pass the end of the image.
-  if body == patch.width { return }
-  (x, mask) = Patch { ..patch, right_margin: 0 }.block_from(body)
-  for y in 0..patch.height {
-    at = patch.rows.at(x, y)
-    colors = block.load(image, from.at(x, y))
-    alphas = block.masked(block.alphas_of(colors), mask)
-    block.store(
-      edit pixels,
-      at,
-      block.blend(block.load(pixels, at), block.channels_of(colors), alphas),
-    )
-  }
+pub simd fn copy_image(edit pixels: [u32], patch: Patch, image: [u32], from: Placement) {
+  patch.combine(edit pixels, image, from, (_, source) => block.load(source), (_, argb) => argb)
 }
 
-// `coverage` needs a block's worth of values before and after the glyph's own.
+// Does `copy_image` and then `tint`, in one pass.
+pub simd fn tint_image(
+  edit pixels: [u32],
+  patch: Patch,
+  image: [u32],
+  from: Placement,
+  color: Color,
+) {
+  wash = block.Tint(color)
+  patch.combine(
+    edit pixels,
+    image,
+    from,
+    (_, source) => wash.over(block.load(source)),
+    (_, argb) => blend(argb, color.argb, color.alpha()),
+  )
+}
+
+pub simd fn blend_image(edit pixels: [u32], patch: Patch, image: [u32], from: Placement) {
+  patch.combine(
+    edit pixels,
+    image,
+    from,
+    (below, source) => {
+      colors = block.load(source)
+      block.blend(below, block.channels_of(colors), block.alphas_of(colors))
+    },
+    (below, argb) => blend(below, argb, u8(argb >> 24)),
+  )
+}
+
 pub simd fn blend_glyph(
   edit pixels: [u32],
   patch: Patch,
-  color: Color,
   coverage: [u8],
-  from: Rows,
+  from: Placement,
+  color: Color,
 ) {
-  if not patch.has_room_for_block() {
-    return blend_singly(edit pixels, patch, (x, y) => {
-      color.with_alpha(scale_alpha(color.alpha(), coverage[from.at(x, y)]))
-    })
-  }
-
   above = block.channels_of([color.argb; block_size])
-  for column in 0..Int(patch.width) by block_size {
-    (x, mask) = patch.block_from(column)
-    for y in 0..patch.height {
-      at = patch.rows.at(x, y)
-      var alphas = block.masked(block.load_alphas(coverage, from.at(x, y)), mask)
-      if not color.is_opaque() { alphas = block.scaled(alphas, color.alpha()) }
-      block.store(edit pixels, at, block.blend(block.load(pixels, at), above, alphas))
-    }
+  patch.combine(
+    edit pixels,
+    coverage,
+    from,
+    (below, source) => block.blend(
+      below,
+      above,
+      block.scaled(block.load_alphas(source), color.alpha()),
+    ),
+    (below, ink) => blend(below, color.argb, scale_alpha(color.alpha(), ink)),
+  )
+}
+
+// Replaces each pixel, a block at a time where there's room, and otherwise singly.
+inline fn Patch.update(
+  self,
+  edit pixels: [u32],
+  of_block: fn(Block) -> Block,
+  of_pixel: fn(u32) -> u32,
+) {
+  @each_run(run => {
+    run.each_body_line(y => {
+      edit line = pixels[@buffer.at(run.left, y)..][..run.body_width()]
+      for x in 0..=line.size - block_size by block_size {
+        edit target = line[x..x + block_size]
+        block.store(edit target, of_block(block.load(target)))
+      }
+    })
+
+    run.each_tail_line(y => {
+      at = @buffer.at(0, y)
+      if run.tail_block() is some(x) {
+        edit target = pixels[at + x..][..block_size]
+        block.store_part(
+          edit target,
+          of_block(block.load(target)),
+          run.tail_start() - x,
+          run.right - x,
+        )
+      } else {
+        for edit pixel in pixels[at + run.tail_start()..at + run.right] { pixel = of_pixel(pixel) }
+      }
+    })
+  })
+}
+
+// This is like `update`, but also passes what a bitmap has in the same place.
+inline fn Patch.combine<T: Plain>(
+  self,
+  edit pixels: [u32],
+  bitmap: [T],
+  from: Placement,
+  of_block: fn(Block, [T]) -> Block,
+  of_pixel: fn(u32, T) -> u32,
+) {
+  @each_run(run => {
+    run.each_body_line(y => {
+      (at, source_at) = (@buffer.at(run.left, y), from.at(run.left, y))
+      for x in 0..run.body_width() by block_size {
+        pixels.prefetch(at + x + prefetch_distance)
+        bitmap.prefetch(source_at + x + prefetch_distance)
+        edit target = pixels[at + x..at + x + block_size]
+        block.store(
+          edit target,
+          of_block(block.load(target), bitmap[source_at + x..source_at + x + block_size]),
+        )
+      }
+    })
+
+    run.each_tail_line(y => {
+      (at, source_at) = (@buffer.at(0, y), from.at(0, y))
+      if run.tail_block() is some(x)
+          and bitmap.slice(source_at + x, source_at + x + block_size) is some(source) {
+        edit target = pixels[at + x..][..block_size]
+        block.store_part(
+          edit target,
+          of_block(block.load(target), source),
+          run.tail_start() - x,
+          run.right - x,
+        )
+      } else {
+        for x in run.tail_start()..run.right {
+          pixels[at + x] = of_pixel(pixels[at + x], bitmap[source_at + x])
+        }
+      }
+    })
+  })
+}
+
+// The part of a patch in neighboring cells that have the same slices selected. Each of its lines
+// has a body of whole blocks, and then a tail.
+type Run { left: u16, right: u16, cells: Bounds, slices: Slices, grid: Grid }
+
+inline fn Patch.each_run(self, visit: fn(Run)) {
+  (first, end) = @grid.columns_touching(@area)
+  selected = @selected[..end]
+  var column = first
+  while column < end {
+    (start, slices) = (column, selected[column])
+    column += 1
+    while column < end and selected[column] == slices { column += 1 }
+    if slices == 0 { continue }
+
+    cells = @grid.strip_of(@area, start, column)
+    visit(Run {
+      left: max(cells.left, @area.left),
+      right: min(cells.right, @area.right),
+      cells,
+      slices,
+      grid: @grid,
+    })
   }
 }
 
-// This is for a patch that's too narrow for a block.
-inline fn blend_singly(edit pixels: [u32], patch: Patch, color_at: fn(Int, u16) -> Color) {
-  for y in 0..patch.height {
-    for x, edit pixel in pixels[patch.rows.at(0, y)..][..patch.width] {
-      color = color_at(x, y)
-      pixel = blend(pixel, color.argb, color.alpha())
+inline fn Run.body_width(self) -> Int { Int(@right - @left) / block_size * block_size }
+
+inline fn Run.tail_start(self) -> Int { @left + @body_width() }
+
+// Returns where to put a block that covers the tail. It writes its other pixels back as they were,
+// but even so it has to stay in the run's cells.
+inline fn Run.tail_block(self) -> Int? {
+  x = min(@tail_start(), Int(@cells.right) - block_size)
+  if x >= @cells.left { x } else { none }
+}
+
+inline fn Run.each_body_line(self, visit: fn(u16)) {
+  if @body_width() > 0 { @grid.each_line(@cells, @slices, visit) }
+}
+
+inline fn Run.each_tail_line(self, visit: fn(u16)) {
+  if @tail_start() < @right { @grid.each_line(@cells, @slices, visit) }
+}
+
+// This is a quicker way to paint a glyph in an opaque color, when all of `area` is selected. Its
+// cells have to be as wide as a block.
+pub inline fn blend_whole_glyph(
+  edit pixels: [u32],
+  buffer: Placement,
+  area: Bounds,
+  cells_right: u16,
+  coverage: [u8],
+  from: Placement,
+  above: Channels,
+) {
+  for column in Int(area.left)..Int(area.right) by block_size {
+    x = u16(min(column, Int(cells_right) - block_size))
+    mask = block.mask_of(u32(column - x), area.right - x)
+    var at = buffer.at(x, area.top), source_at = from.at(x, area.top)
+    for _ in area.top..area.bottom {
+      edit target = pixels[at..at + block_size]
+      alphas = block.masked(block.load_alphas(coverage[source_at..source_at + block_size]), mask)
+      block.store(edit target, block.blend(block.load(target), above, alphas))
+      at += buffer.stride
+      source_at += from.stride
     }
   }
 }

@@ -1,7 +1,7 @@
 // Brings one row of cells up to date.
 
 import ./assets { Assets }
-import ./canvas { Canvas }
+import ./canvas
 import ./cell
 import ./changes { Changes }
 import ./damage
@@ -12,12 +12,13 @@ import ./scene { Scene }
 // What every row reads as a frame is shown. `last` is none for the first frame.
 pub data Update { grid: Grid, assets: read Assets, last: read Scene?, next: read Scene }
 
-// What a cell was painted from. Its list isn't kept, since that can be made again from the frame.
-pub data Painted { fingerprint: u64 = 0, ink: Slices = 0 }
+// Says what each cell was painted from. The lists aren't kept, since they can be made again from
+// the last frame.
+pub type Row { pub readonly fingerprints: List<u32>, inks: List<Slices> }
 
-pub type Row { pub readonly cells: List<Painted> }
-
-pub fn Row.new(columns: Side) -> Row { Row { cells: List.filled(columns, Painted {}) } }
+pub fn Row.new(columns: Side) -> Row {
+  Row { fingerprints: List.filled(columns, 0), inks: List.filled(columns, 0) }
+}
 
 // Repaints the cells whose lists have changed, and returns them as runs, from left to right.
 // `pixels` is this row's part of the buffer.
@@ -30,38 +31,31 @@ pub fn Row.repaint(edit self, row: Side, update: Update, edit pixels: [u32]) -> 
 
   strip = changes.strip() else return []
   marks = update.next.marks_in(row, strip)
-  summaries = cell.summarize(marks, strip, grid)
+  summary = cell.summarize(marks, strip, grid)
 
   // Different fingerprints settle it at once. Equal ones could be chance, so they're confirmed.
-  (first, _) = grid.columns_touching(strip)
-  var stale = List.filled(summaries.size, u32(0)), matches = List<Side>()
-  for at, summary in summaries {
-    edit painted = @cells[first + at]
-    stale[at] = changes.stale_slices(first + at, painted.ink | summary.ink)
-    if painted.fingerprint == summary.fingerprint and stale[at] != 0 { matches.push(first + at) }
-    painted = Painted { fingerprint: summary.fingerprint, ink: summary.ink }
+  (first, end) = grid.columns_touching(strip)
+  var stale = List<Slices>.filled(grid.columns, 0), matches = List<Side>()
+  for column in first..end {
+    stale[column] = changes.stale_slices(column, @inks[column] | summary.inks[column])
   }
 
-  for column in update.confirmed(row, matches) { stale[column - first] = 0 }
-
-  canvas = Canvas { grid, top: strip.top, assets: update.assets }
-  for index, mark in marks {
-    slices = grid.slices_touching(mark.area)
-    grid.each_selected(
-      mark.area,
-      column => if index >= summaries[column - first].base {
-        stale[column - first] & slices
-      } else {
-        0
-      },
-      area => canvas.paint(edit pixels, area, mark.paint),
-    )
+  for column in first..end {
+    if @fingerprints[column] == summary.fingerprints[column] and stale[column] != 0 {
+      matches.push(column)
+    }
   }
+
+  for column in update.confirmed(row, matches) { stale[column] = 0 }
+
+  canvas.paint(edit pixels, marks, stale, summary.bases, grid, update.assets)
+  @fingerprints[first..end].copy_from(summary.fingerprints[first..end])
+  @inks[first..end].copy_from(summary.inks[first..end])
 
   var changed = List<Bounds>()
-  changed.reserve(stale.size)
+  changed.reserve(end - first)
   grid.each_part(strip, (column, area) => {
-    if stale[column - first] != 0 { changed.push(area) }
+    if stale[column] != 0 { changed.push(area) }
   })
 
   damage.join_across(changed)

@@ -6,7 +6,7 @@ import ./color { Color }
 import ./frame { Command, Frame, Line, PlacedImage }
 import ./geometry { Bounds }
 import ./grid { Grid }
-import ./mark { GlyphPaint, ImagePaint, Mark, Paint }
+import ./mark { GlyphPaint, ImagePaint, Mark, Paint, Placement }
 
 const background = Color(0x000000)
 
@@ -109,11 +109,11 @@ fn Scene.hides(self, command: Command, strip: Bounds) -> Bool {
 
 // A frame only records an image that reaches the largest screen, so its position fits an i32.
 fn Scene.image_paint(self, placed: PlacedImage) -> Paint {
+  image = @frame.images[placed.image]
   :image(ImagePaint {
+    placement: Placement(i32(placed.x), i32(placed.y), u16(image.width)),
     image: @image_ids[placed.image],
-    x: i32(placed.x),
-    y: i32(placed.y),
-    is_opaque: @frame.images[placed.image].is_opaque,
+    is_opaque: image.is_opaque,
   })
 }
 
@@ -128,8 +128,7 @@ fn Scene.add_glyphs(self, line: Line, visible: Bounds, edit marks: List<Mark>) {
   for char in @frame.text_of(line).chars {
     if pen >= pen_limit { return }
 
-    id = font.glyph_id(char)
-    glyph = font.metrics(id)
+    glyph = font.metrics(font.glyph_id(char))
     origin = pen
     pen += glyph.advance
     if origin <= Int(visible.left) - glyph.left - glyph.width { continue }
@@ -141,7 +140,11 @@ fn Scene.add_glyphs(self, line: Line, visible: Bounds, edit marks: List<Mark>) {
 
     marks.push(Mark {
       area: Bounds { left: u16(left), top: u16(top), right: u16(right), bottom: u16(bottom) },
-      paint: :glyph(GlyphPaint { font: font_id, glyph: id, x, y, color: line.color }),
+      paint: :glyph(GlyphPaint {
+        placement: Placement(x, y, glyph.width, glyph.start),
+        font: font_id,
+        color: line.color,
+      }),
     })
   }
 }

@@ -43,12 +43,12 @@ test "a growing bar only repaints its end" {
 test "a change is repainted even if its fingerprint is the same" {
   all = Rect(0, 0, 4, 4)
   var screen = Screen(4, 4, 4)
-  _ = screen.show(frame_of([(all, Color { argb: 0x415b1f3b }), (all, Color { argb: 0x40ffffff })]))
+  _ = screen.show(frame_of([(all, Color { argb: 0x8c3afde0 }), (all, Color { argb: 0xb86b1264 })]))
   before = screen
 
-  frame = frame_of([(all, Color { argb: 0xc05b9273 }), (all, Color { argb: 0x650bcb47 })])
+  frame = frame_of([(all, Color { argb: 0x5b7024a0 }), (all, Color { argb: 0x69b6bf65 })])
   expect screen.show(frame) == [all]
-  expect screen.rows[0].cells[0].fingerprint == before.rows[0].cells[0].fingerprint
+  expect screen.rows[0].fingerprints == before.rows[0].fingerprints
   expect screen.pixels() != before.pixels()
 }
 
