@@ -116,6 +116,9 @@ fn Frame.index_of_font(edit self, font: Font) -> Size {
 
 internal fn Frame.text_of(self, line: Line) -> Str { @letters[line.start..line.end] }
 
+// This is quicker than `text_of`, which checks that it doesn't cut a character in two.
+internal fn Frame.bytes_of(self, line: Line) -> [u8] { @letters.bytes[line.start..line.end] }
+
 // Calls `draw`, whose commands only show inside `rect` and any clips around it.
 pub fn Frame.clipped<E>(edit self, rect: Rect, draw: fn(edit Frame) fails E) fails E {
   claim @clip == old @clip

@@ -48,6 +48,8 @@ pub fn Row.repaint(edit self, row: Side, update: Update, edit pixels: [u32]) -> 
 
   for column in update.confirmed(row, matches) { stale[column] = 0 }
 
+  if stale[first..end].all(slices => slices == 0) { return [] }
+
   canvas.paint(edit pixels, marks, stale, summary.bases, grid, update.assets)
   @fingerprints[first..end].copy_from(summary.fingerprints[first..end])
   @inks[first..end].copy_from(summary.inks[first..end])

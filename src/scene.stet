@@ -7,53 +7,28 @@ import ./frame { Command, Frame, Line, PlacedImage }
 import ./geometry { Bounds }
 import ./grid { Grid }
 import ./mark { GlyphPaint, ImagePaint, Mark, Paint, Placement }
+import ./row_index { RowIndex }
 
 const background = Color(0x000000)
 
 // A frame, with the id of each of its images and fonts.
-pub type Scene {
-  frame: Frame,
-  image_ids: List<Id>,
-  font_ids: List<Id>,
-  // The indexes of the commands that reach each row, one row after another.
-  by_row: List<Size> = [],
-  row_starts: List<Size> = [],
-}
+pub type Scene { frame: Frame, image_ids: List<Id>, font_ids: List<Id>, by_row: Frozen<RowIndex> }
 
-pub fn Scene.new(take frame: Frame, edit assets: Assets) -> Scene {
+pub fn Scene.new(take frame: Frame, last: Scene?, grid: Grid, edit assets: Assets) -> Scene {
   image_ids = frame.images.map(image => assets.images.intern(image.fingerprint, image))
   font_ids = frame.fonts.map(font => assets.fonts.intern(font.fingerprint, font))
-  Scene { frame, image_ids, font_ids }
+  by_row = match last {
+    some(scene) if row_index.reach_same_rows(scene.commands(), frame.commands, grid) => scene.by_row
+    else => Frozen.of(RowIndex(frame.commands, grid))
+  }
+
+  Scene { frame, image_ids, font_ids, by_row }
 }
 
 pub fn Scene.commands(self) -> [Command] { @frame.commands }
 
-// This is a counting sort. It's apart from `new` because an unchanged frame doesn't need it.
-pub fn Scene.sort_into_rows(edit self, grid: Grid) {
-  if not @row_starts.is_empty() { return }
-
-  var starts = List<Size>.filled(grid.rows + 1, 0)
-  for command in @frame.commands {
-    (first, end) = grid.rows_touching(command.area)
-    for edit count in starts[first..end] { count += 1 }
-  }
-
-  // Each row is filled from its end, which leaves its number at its start.
-  for row in 1..starts.size { starts[row] += starts[row - 1] }
-  var by_row = List<Size>.filled(starts[grid.rows], 0)
-  for index, command in reverse @frame.commands {
-    (first, end) = grid.rows_touching(command.area)
-    for edit start in starts[first..end] {
-      start -= 1
-      by_row[start] = index
-    }
-  }
-
-  (@by_row, @row_starts) = (by_row, starts)
-}
-
 // Returns the indexes of the commands that reach a row, in order.
-pub fn Scene.row(self, row: Size) -> [Size] { @by_row[@row_starts[row]..@row_starts[row + 1]] }
+pub fn Scene.row(self, row: Size) -> [Size] { @by_row.value.row(row) }
 
 // Commands hold indexes into their own frames, so `==` can't compare two from different frames.
 pub inline fn is_same(
@@ -71,7 +46,7 @@ pub inline fn is_same(
     :line(a) => command_b.content is :line(b)
       and (a.x, a.y, a.color) == (b.x, b.y, b.color)
       and scene_a.font_ids[a.font] == scene_b.font_ids[b.font]
-      and scene_a.frame.text_of(a) == scene_b.frame.text_of(b)
+      and scene_a.frame.bytes_of(a) == scene_b.frame.bytes_of(b)
   }
 }
 

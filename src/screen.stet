@@ -43,7 +43,7 @@ pub fn Screen.pixels(self) -> [u32] { @buffer }
 // Brings the buffer up to date with `frame`, and returns the rectangles that were repainted. They
 // don't overlap, and no pixel outside them was written.
 pub fn Screen.show(edit self, take frame: Frame) -> List<Rect> {
-  var scene = Scene(frame, edit @assets)
+  scene = Scene(frame, @last_scene, @grid, edit @assets)
   is_changed = match @last_scene {
     some(last) => changes.changed_rows(last, scene, @grid)
     none => List.filled(@grid.rows, @width > 0)
@@ -51,8 +51,6 @@ pub fn Screen.show(edit self, take frame: Frame) -> List<Rect> {
 
   var rects = List<Rect>()
   if is_changed.has(true) {
-    if edit @last_scene is some(last) { last.sort_into_rows(@grid) }
-    scene.sort_into_rows(@grid)
     rects = damage.join_down(@repaint_rows(scene, is_changed)).map(area => area.rect())
   }
 
