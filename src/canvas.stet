@@ -120,8 +120,9 @@ simd fn Canvas.paint_mark(edit self, edit pixels: [u32], mark: Mark, index: u32)
   if bare != 0 {
     if mark.paint is :fill(color) { @paint_tinted_backdrop(edit pixels, mark.area, color) }
 
-    // One glyph on the backdrop suggests more, so then it's quickest to paint all of it.
-    @paint_backdrop(edit pixels, if mark.paint is :glyph(_) { @backdrop.area } else { mark.area })
+    // One small mark on the backdrop suggests more, so then it's quickest to paint all of it.
+    is_small = end - first <= 2 or mark.paint is :glyph(_)
+    @paint_backdrop(edit pixels, if is_small { @backdrop.area } else { mark.area })
   }
 
   @draw(edit pixels, @patch_of(mark.area, @of_mark), mark.paint)

@@ -77,21 +77,30 @@ pub fn Changes.in_row(row: Side, last: Scene, next: Scene, grid: Grid) -> Change
   var done = 0, expected = 0
   for index in next.row(row) {
     later = next.commands()[index]
-    end = min(expected + search_distance, before.size)
-    var at = max(done, expected - search_distance)
+
+    // After many misses in a row, probably everything has moved, so searches are mostly skipped.
+    misses = expected - done
+    distance = if misses < search_distance or misses % search_distance == 0 {
+      search_distance
+    } else {
+      0
+    }
+
+    end = min(expected + distance + 1, before.size)
+    var at = max(done, expected - distance)
     while at < end and not is_pair(last, last.commands()[before[at]], next, later) { at += 1 }
     if at >= end {
-      changes.add(later)
+      changes.add(next, later)
       expected += 1
       continue
     }
 
-    for removed in before[done..at] { changes.add(last.commands()[removed]) }
+    for removed in before[done..at] { changes.add(last, last.commands()[removed]) }
     changes.add_difference(last.commands()[before[at]].area, later.area)
     (done, expected) = (at + 1, at + 1)
   }
 
-  for removed in before[done..] { changes.add(last.commands()[removed]) }
+  for removed in before[done..] { changes.add(last, last.commands()[removed]) }
   changes
 }
 
@@ -107,9 +116,10 @@ inline fn is_pair(last: Scene, earlier: Command, next: Scene, later: Command) ->
   is_same(last, earlier, next, later)
 }
 
-inline fn Changes.add(edit self, command: Command) {
+inline fn Changes.add(edit self, scene: Scene, command: Command) {
   if command.content is not :line(_) { return @add_shape(command.area) }
-  part = command.area.intersection(@row_area)
+  part = scene.frame.reach_of(command).intersection(@row_area)
+  if part.is_empty() { return }
   @include(part)
   @lines |= @grid.slices_touching(part)
 }

@@ -45,7 +45,9 @@ pub type Font {
   // No glyph reaches past these, which are measured as a Glyph's `left` and `top` are.
   internal ink_left: i32,
   internal ink_top: i32,
+  internal ink_right: i32,
   internal ink_bottom: i32,
+  internal max_advance: u16,
   tables: Frozen<Tables>,
 }
 
@@ -77,15 +79,27 @@ pub fn Font.new(line_height: Side, by_char: Map<Char, Glyph>, fallback: Glyph) -
   tables.add(fallback)
   tables.coverage.grow_by(block_size, 0)
 
-  var ink_left = i32(0), ink_top = i32(0), ink_bottom = i32(0)
+  var ink_left = i32(0), ink_top = i32(0), ink_right = i32(0), ink_bottom = i32(0)
+  var max_advance = u16(0)
   for glyph in tables.metrics {
     ink_left = min(ink_left, glyph.left)
     ink_top = min(ink_top, glyph.top)
+    ink_right = max(ink_right, i32(glyph.left) + glyph.width)
     ink_bottom = max(ink_bottom, i32(glyph.top) + glyph.height)
+    max_advance = max(max_advance, glyph.advance)
   }
 
   fingerprint = xxh.xxh64(tables.coverage, u64(line_height))
-  Font { fingerprint, line_height, ink_left, ink_top, ink_bottom, tables: Frozen.of(tables) }
+  Font {
+    fingerprint,
+    line_height,
+    ink_left,
+    ink_top,
+    ink_right,
+    ink_bottom,
+    max_advance,
+    tables: Frozen.of(tables),
+  }
 }
 
 fn Tables.add(edit self, glyph: Glyph) {

@@ -119,6 +119,14 @@ internal fn Frame.text_of(self, line: Line) -> Str { @letters[line.start..line.e
 // This is quicker than `text_of`, which checks that it doesn't cut a character in two.
 internal fn Frame.bytes_of(self, line: Line) -> [u8] { @letters.bytes[line.start..line.end] }
 
+// Returns a command's area, without the part that a line is too short to reach.
+internal fn Frame.reach_of(self, command: Command) -> Bounds {
+  :line(line) = command.content else return command.area
+  font = @fonts[line.font]
+  right = i128(line.x) + i128(line.end - line.start - 1) * font.max_advance + font.ink_right
+  Bounds { ..command.area, right: u16(max(0, min(right, i128(command.area.right)))) }
+}
+
 // Calls `draw`, whose commands only show inside `rect` and any clips around it.
 pub fn Frame.clipped<E>(edit self, rect: Rect, draw: fn(edit Frame) fails E) fails E {
   claim @clip == old @clip

@@ -93,6 +93,7 @@ inline fn Patch.update(
     run.each_body_line(y => {
       edit line = pixels[@buffer.at(run.left, y)..][..run.body_width()]
       for x in 0..=line.size - block_size by block_size {
+        line.prefetch(x + prefetch_distance)
         edit target = line[x..x + block_size]
         block.store(edit target, of_block(block.load(target)))
       }

@@ -22,7 +22,7 @@ pub fn Row.new(columns: Side) -> Row {
 
 // Repaints the cells whose lists have changed, and returns them as runs, from left to right.
 // `pixels` is this row's part of the buffer.
-pub fn Row.repaint(edit self, row: Side, update: Update, edit pixels: [u32]) -> List<Bounds> {
+pub simd fn Row.repaint(edit self, row: Side, update: Update, edit pixels: [u32]) -> List<Bounds> {
   grid = update.grid
   changes = match update.last {
     some(last) => Changes.in_row(row, last, update.next, grid)

@@ -12,7 +12,12 @@ import ./row_index { RowIndex }
 const background = Color(0x000000)
 
 // A frame, with the id of each of its images and fonts.
-pub type Scene { frame: Frame, image_ids: List<Id>, font_ids: List<Id>, by_row: Frozen<RowIndex> }
+pub type Scene {
+  pub readonly frame: Frame,
+  image_ids: List<Id>,
+  font_ids: List<Id>,
+  by_row: Frozen<RowIndex>,
+}
 
 pub fn Scene.new(take frame: Frame, last: Scene?, grid: Grid, edit assets: Assets) -> Scene {
   image_ids = frame.images.map(image => assets.images.intern(image.fingerprint, image))
@@ -56,7 +61,7 @@ pub fn Scene.marks_in(self, row: Size, strip: Bounds) -> List<Mark> {
   cover = indexes.find_last_where(index => @hides(@frame.commands[index], strip))
 
   var marks = List<Mark>()
-  marks.reserve(128)
+  marks.reserve(strip.width() / 16 + 4)  // This is about a line of text.
   if cover is none { marks.push(Mark { area: strip, paint: :fill(background) }) }
   for index in indexes[(cover else 0)..] {
     command = @frame.commands[index]

@@ -1,5 +1,5 @@
 import random
-import repaint { Frame, Screen }
+import repaint { Frame, Rect, Screen }
 import ../bench/kiosk/kiosk { Kiosk }
 import ../src/plain_screen { PlainScreen }
 import ./model { Item }
@@ -23,6 +23,23 @@ test "larger random frames give the plain screen's pixels and rectangles" (seed:
     if rng.below(3) == 0 { scenes.scroll(edit items, edit rng) }
     show_on_both(edit screen, edit plain, scenes.record(items))
   }
+}
+
+test "crowded rows that lose or gain many commands match the plain screen" (seed: u64) {
+  var rng = random.new(seed)
+  var screen = Screen(24, 16, 8), plain = PlainScreen(24, 16, 8)
+  var items = List<Item>()
+  for _ in 0..6 {
+    start = rng.below(items.size + 1)
+    end = min(start + rng.below(40), items.size)
+    items.replace_range(start, end, List.filled_by(rng.below(60), _ => speck(edit rng)))
+    show_on_both(edit screen, edit plain, scenes.record(items))
+  }
+}
+
+fn speck(edit rng: random.Rng) -> Item {
+  rect = Rect(rng.below(24), rng.below(16), 2, 2)
+  Item { shape: :fill(rect, scenes.pick(edit rng, [u32(0x80ff_0000), 0x8000_00ff])), clips: [] }
 }
 
 test "the kiosk's frames give the plain screen's pixels and rectangles" {
