@@ -1,8 +1,12 @@
-import arrays
 import ./color { scale_alpha }
 
+fn opaque(take pixels: Block) -> Block {
+  for edit pixel in pixels { pixel |= opaque_alpha }
+  pixels
+}
+
 test "a block is blended just as its pixels would be" (pixels: Block, colors: Block) {
-  below = arrays.map(pixels, pixel => pixel | opaque_alpha)
+  below = opaque(pixels)
   mixed = blend(below, channels_of(colors), alphas_of(colors))
   for k in 0..block_size {
     expect mixed[k] == color.blend(below[k], colors[k], u8(colors[k] >> 24))
@@ -24,7 +28,9 @@ test "coverage is scaled, and only counts inside the mask" (
 }
 
 test "a tint is blended just as its color would be" (pixels: Block, above: Color) {
-  below = arrays.map(pixels, pixel => pixel | opaque_alpha)
-  expect Tint(above).over(below)
-    == arrays.map(below, pixel => color.blend(pixel, above.argb, above.alpha()))
+  below = opaque(pixels)
+  mixed = Tint(above).over(below)
+  for k in 0..block_size {
+    expect mixed[k] == color.blend(below[k], above.argb, above.alpha())
+  }
 }

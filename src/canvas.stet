@@ -1,6 +1,5 @@
 // Paints a strip's marks into the slices of its cells that are stale.
 
-import hint
 import ./assets { Assets }
 import ./block { block_size }
 import ./color { Color, blend }
@@ -73,7 +72,6 @@ simd fn Canvas.paint_whole_glyphs(
   start: Size,
   style: GlyphPaint,
 ) -> Size {
-  hint.no_inline()
   coverage = @assets.fonts.get(style.font).coverage()
   above = block.channels_of([style.color.argb; block_size])
   for index in start..marks.size {
@@ -151,7 +149,6 @@ simd fn Canvas.paint_tinted_backdrop(edit self, edit pixels: [u32], area: Bounds
 
 // Paints the bare slices that `area` touches.
 simd fn Canvas.paint_backdrop(edit self, edit pixels: [u32], area: Bounds) {
-  hint.no_inline()
   @take_bare(area)
   cells = @grid.widen(Bounds { ..@backdrop.area, left: area.left, right: area.right })
   @draw(edit pixels, @patch_of(cells, @of_backdrop), @backdrop.paint)

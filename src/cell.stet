@@ -76,7 +76,7 @@ pub fn sort(marks: [Mark], strip: Bounds, grid: Grid) -> List<Cell> {
 inline fn Cell.add(edit self, mark: Mark, cell_area: Bounds) {
   spec hides_cell = mark.area == cell_area and mark.paint.is_opaque()
 
-  tested claim @marks == if hides_cell { [mark] } else { old @marks + [mark] }
+  claim @marks == if hides_cell { [mark] } else { old @marks + [mark] }
 
   if mark.paint.is_opaque() and mark.area == cell_area { @marks.clear() }
   @marks.push(mark)

@@ -1,6 +1,5 @@
 // Records what a caller wants on the screen. Nothing is painted until a Screen shows the frame.
 
-import hint
 import ./color { Color }
 import ./font { Font }
 import ./geometry { Bounds, Rect, max_side }
@@ -72,7 +71,6 @@ fn Frame.add_image(edit self, image: Image, x: Int, y: Int) {
 }
 
 fn Frame.add_text(edit self, text: Str, x: Int, y: Int, font: Font, color: Color) {
-  hint.no_inline()
   if color.alpha() == 0 { return }
   if text.has('\n') {
     @add_lines(text, x, y, font, color)
@@ -82,7 +80,6 @@ fn Frame.add_text(edit self, text: Str, x: Int, y: Int, font: Font, color: Color
 }
 
 fn Frame.add_lines(edit self, text: Str, x: Int, y: Int, font: Font, color: Color) {
-  hint.no_inline()
   var rest = text, top = y
   while rest.cut('\n') is (line, some(after)) {
     @add_line(line.trim_suffix("\r"), x, top, font, color)
