@@ -50,26 +50,38 @@ demo/ is a whole departures board to start from. This runs it, and saves a pictu
 `Image` and `Font` fail with `WrongSize` if a bitmap has the wrong number of pixels. Both are compared by their contents, so to change a picture, just draw a new one. Making either takes time in proportion to its size, and so does comparing two that were made separately, so make each once and keep it between ticks.
 
 ## How it works
-1. The commands are compared with the last frame's, to skip the rows of cells that no change reaches.
-2. In the other rows, each fill, image and glyph is cropped into the list of each cell that it touches. An opaque fill or image that covers a whole cell empties that list first.
+1. The commands are compared with the last frame's, to skip the cells that no change reaches.
+2. Each fill, image and glyph is cropped to the other cells that it touches, and added to the fingerprints of their lists. An opaque fill or image that covers a whole cell starts that list again.
 3. A cell is repainted if its list's fingerprint has changed. If it hasn't, the lists themselves decide.
-4. The repainted cells are merged into rectangles, across and then down.
+4. In a repainted cell, only the lines of pixels that can differ are written, 16 pixels at a time.
+5. The repainted cells are merged into rectangles, across and then down.
 
-These are typical times for a whole tick on one core of a Xeon server, from bench/main.stet:
+When the changed rows have half a million pixels or more, they're shared among the computer's cores. Set `STET_CORES=1` to use just one. The results are the same either way.
 
-| Screen | Unchanged | A small change | Every cell changed |
-|-|-:|-:|-:|
-| The demo's board, 1920×1080 | 2 µs | 45 µs, to scroll its notice | 0.8 ms |
-| 30,000 characters, 3840×2160 | 0.1 ms | 0.1 ms, for one number | 7 to 11 ms |
+## Speed
+bench/kiosk/ is ten minutes of a 1920×1080 airport kiosk, with 200 flights over a photograph:
+
+    stet build bench/kiosk/main.stet -o tmp/kiosk && tmp/kiosk
+
+These are its times for a whole tick, including describing the frame. They're from a shared Xeon server with AVX-512, where they vary by a third from run to run. With only AVX2 they're about 20% longer.
+
+| Tick | Four cores | One core |
+|-|-:|-:|
+| Nothing changes | 15 µs | 15 µs |
+| The notices and a marker move | 55 µs | 55 µs |
+| The list scrolls | 0.27 ms | 0.86 ms |
+| A shade fades over the whole screen | 0.44 ms | 1.5 ms |
+| All 36,000 ticks | 3.3 s | 7.7 s |
+
+It peaks at 25 MB, of which 20 MB is the buffer, the images and the font. bench/main.stet times some other screens.
 
 ## What's proved, and what's tested
 These parts are proved for every input:
-- Two cells' lists are never judged the same unless they are, whatever their fingerprints.
-- Adding to a cell's list drops the earlier commands just when the new one is marked opaque and has the cell's whole area. Deciding what is opaque, and finding that area, are only tested.
-- Merging cells into rectangles adds no pixel, loses none and repeats none.
-- Cropping a rectangle to a clip keeps exactly the pixels that are in both, and can't panic, wherever the rectangle is.
-- Blending with an alpha of 255 gives the new color, and with 0 it keeps the old one.
+- In the lists that confirm a matching fingerprint, adding a command drops the earlier ones just when the new one is marked opaque and has the cell's whole area. Deciding what is opaque, and finding that area, are only tested, as is the same rule in fingerprinting and painting.
+- Joining cells across into runs, and runs down into rectangles, adds no pixel, loses none and repeats none. Collecting the rows' runs is only tested.
+- Cropping a rectangle to a clip keeps exactly the pixels that are in both, and can't panic, wherever the rectangle is. Cropping text, and the quick test that skips commands above or below a clip, are only tested.
+- Blending a single pixel with an alpha of 255 gives the new color, and with 0 it keeps the old one. Most pixels are blended 16 at a time, and it's only tested that this gives the same colors.
 
-The rules for a whole screen are only tested: that the buffer equals a full redraw, that an unchanged frame writes no pixels, that a hidden change repaints nothing, and that the rectangles are exactly the changed cells. Random runs of frames are compared with a plain version that works a pixel at a time (tests/model.tests), and another test uses a real fingerprint collision. The layout of text, the rounding of blends and the skipping of rows are only tested too.
+The rules for a whole screen are only tested: that the buffer equals a full redraw, that a matching fingerprint is always confirmed, that an unchanged frame writes no pixels, that a hidden change repaints nothing, and that the rectangles are exactly the changed cells. Random runs of frames are compared with a model that works a pixel at a time (tests/model.tests). Larger ones, and the kiosk's frames, are compared with a plain screen that builds every cell's list (src/plain_screen.tests). Another test uses a real fingerprint collision, and test/kiosk.sh checks every pixel that the built kiosk repaints, with its vectors and threads, against a checksum. The layout of text, the rounding of blends and the skipping of cells and lines are only tested too.
 
 The ranges of sizes and colors are checked at run time, where they come in, as are the indexes that the compiler can't prove safe. One that's out of range panics.
