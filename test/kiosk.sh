@@ -1,7 +1,7 @@
 #!/bin/sh
 # Stet's tests run on one core and without vectors, so this runs the kiosk as it's really built.
 # The checksum covers every rectangle and every repainted pixel. It came from the package as it was
-# before it used either of those.
+# before it was tuned.
 set -eu
 
 folder=$(mktemp -d)
