@@ -52,6 +52,24 @@ test "a change is repainted even if its fingerprint is the same" {
   expect screen.pixels() != before.pixels()
 }
 
+// A glyph's width isn't in its fingerprint, and at this height these two have the same origin.
+test "glyphs with the same fingerprint are told apart, even beneath another command" {
+  narrow = Glyph { width: 2, height: 2, coverage: List.filled(4, 255), advance: 2 }
+  wide = Glyph { width: 3, height: 2, coverage: List.filled(6, 51), advance: 3 }
+  font = Font(2, Map.of_pairs([('a', narrow), ('b', wide)]), narrow)
+
+  var screen = Screen(2, 8, 8), fingerprints = List<u32>()
+  for (text, expected) in [("a", red.argb), ("b", u32(0xff33_0000))] {
+    var frame = Frame()
+    frame.text(text, 0, 4, font, red)
+    frame.fill(Rect(0, 0, 1, 1), blue)
+    expect screen.show(frame) == [Rect(0, 0, 2, 8)] and screen.pixels()[8] == expected
+    fingerprints.push(screen.rows[0].fingerprints[0])
+  }
+
+  expect fingerprints[0] == fingerprints[1]
+}
+
 test "a screen with no pixels has nothing to repaint" {
   var screen = each(Screen(0, 9), Screen(9, 0))
   expect screen.show(frame_of([(Rect(0, 0, 5, 5), red)])).is_empty()

@@ -19,7 +19,7 @@ test "each frame equals a full redraw, and repaints just the changed cells" (see
     expect screen.pixels() == model.full_redraw(layers, area)
 
     repainted = rects.flat_map(rect => model.points_of(rect))
-    expect repainted.sorted() == changed_points(last_layers, layers, area, cell_size).sorted()
+    expect repainted.sorted() == model.changed_points(last_layers, layers, area, cell_size).sorted()
 
     for (x, y) in repainted {
       display[y * area.width + x] = screen.pixels()[y * area.width + x]
@@ -28,20 +28,4 @@ test "each frame equals a full redraw, and repaints just the changed cells" (see
     expect display == screen.pixels()
     last_layers = layers
   }
-}
-
-// Returns every pixel of the cells whose lists differ.
-fn changed_points(before: [Layer], after: [Layer], area: Rect, cell_size: Int) -> List<(Int, Int)> {
-  var changed = List<(Int, Int)>()
-  for y in 0..area.height by cell_size {
-    for x in 0..area.width by cell_size {
-      cell = Rect(x, y, min(cell_size, area.width - x), min(cell_size, area.height - y))
-      points = model.points_of(cell)
-      if model.cell_list(before, points) != model.cell_list(after, points) {
-        changed.extend(points)
-      }
-    }
-  }
-
-  changed
 }

@@ -126,3 +126,22 @@ pub fn cell_list(layers: [Layer], points: [(Int, Int)]) -> List<Entry> {
 pub fn points_of(rect: Rect) -> List<(Int, Int)> {
   List.filled_by(rect.width * rect.height, i => (rect.x + i % rect.width, rect.y + i / rect.width))
 }
+
+// Returns every pixel of the cells whose lists differ.
+pub fn changed_points(
+  before: [Layer],
+  after: [Layer],
+  area: Rect,
+  cell_size: Int,
+) -> List<(Int, Int)> {
+  var changed = List<(Int, Int)>()
+  for y in 0..area.height by cell_size {
+    for x in 0..area.width by cell_size {
+      cell = Rect(x, y, min(cell_size, area.width - x), min(cell_size, area.height - y))
+      points = points_of(cell)
+      if cell_list(before, points) != cell_list(after, points) { changed.extend(points) }
+    }
+  }
+
+  changed
+}
