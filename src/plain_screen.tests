@@ -1,5 +1,6 @@
 // A plain Screen, which builds every cell's list in every frame, and paints a pixel at a time. It
-// shares Frame and Font with the real one, unlike tests/model.tests, but can handle a large screen.
+// shares Frame and Font with the real one, unlike tests/model.stet, but is quick enough for the
+// kiosk.
 
 import ./color { blend, opaque_alpha, scale_alpha }
 import ./font { Font, GlyphId }

@@ -12,13 +12,15 @@ pub fn record(items: [Item]) -> Frame {
 
 fn draw(edit frame: Frame, shape: Shape, clips: [Rect]) {
   if clips.first() is some(clip) {
+    // allow(may-not-terminate): each call has one clip fewer
     frame.clipped(clip, (edit inside) => draw(edit inside, shape, clips[1..]))
     return
   }
 
   match shape {
     :fill(rect, argb) => frame.fill(rect, Color { argb })
-    :image(picture, x, y) => frame.image(Image(picture.width, picture.height, picture.pixels), x, y)
+    :image(picture, x, y) =>
+      frame.image(Image(picture.width, picture.height, copy picture.pixels), x, y)
     :text(label) => {
       font = Font(label.typeface.line_height, label.typeface.glyphs, label.typeface.fallback)
       frame.text(label.text, label.x, label.y, font, Color { argb: label.argb })

@@ -16,13 +16,25 @@ type Look = solid(u32) | picture(Picture, Int, Int) | letter(Letter)
 data Letter { x: Int, y: Int, argb: u32, char: Char?, glyph: Glyph, typeface: Frozen<Typeface> }
 
 // One rectangle of drawing. It reaches the pixels that are inside all of its limits.
-pub data Layer { look: Look, limits: List<Rect> }
+pub data Layer { look: Look, limits: List<Rect>, is_opaque: Bool }
+
+fn Layer.new(take look: Look, take limits: List<Rect>) -> Layer {
+  Layer { is_opaque: look.is_opaque(), look, limits }
+}
 
 pub fn is_inside(rect: Rect, x: Int, y: Int) -> Bool {
   rect.x <= x and rect.y <= y and x < i128(rect.x) + rect.width and y < i128(rect.y) + rect.height
 }
 
 fn Layer.reaches(self, x: Int, y: Int) -> Bool { @limits.all(limit => is_inside(limit, x, y)) }
+
+// This only saves time, by ruling out the layers that are nowhere near a part of the screen.
+fn Layer.may_reach(self, part: Rect) -> Bool {
+  @limits.all(limit => {
+    (x, y) = (max(part.x, limit.x), max(part.y, limit.y))
+    is_inside(part, x, y) and is_inside(limit, x, y)
+  })
+}
 
 fn Layer.color_at(self, x: Int, y: Int) -> u32 {
   match @look {
@@ -36,8 +48,8 @@ fn Layer.color_at(self, x: Int, y: Int) -> u32 {
   }
 }
 
-fn Layer.is_opaque(self) -> Bool {
-  match @look {
+fn Look.is_opaque(self) -> Bool {
+  match self {
     :solid(argb) => (argb >> 24) == 255
     :picture(picture, _, _) => picture.pixels.all(argb => (argb >> 24) == 255)
     :letter(_) => false
@@ -45,15 +57,15 @@ fn Layer.is_opaque(self) -> Bool {
 }
 
 pub fn layers_of(items: [Item], screen: Rect) -> List<Layer> {
-  var layers: List<Layer> = [Layer { look: :solid(0xff00_0000), limits: [screen] }]
+  var layers: List<Layer> = [Layer(:solid(0xff00_0000), [screen])]
   for item in items {
     match item.shape {
       :fill(rect, argb) => if (argb >> 24) != 0 {
-        layers.push(Layer { look: :solid(argb), limits: item.clips + [rect] })
+        layers.push(Layer(:solid(argb), item.clips + [rect]))
       }
       :image(picture, x, y) => {
         limits = item.clips + [Rect { x, y, width: picture.width, height: picture.height }]
-        layers.push(Layer { look: :picture(picture, x, y), limits })
+        layers.push(Layer(:picture(picture, x, y), limits))
       }
       :text(label) => if (label.argb >> 24) != 0 { layers.append(letters_of(label, item.clips)) }
     }
@@ -76,10 +88,12 @@ fn letters_of(label: Label, clips: [Rect]) -> List<Layer> {
       x = Int.of(left) else continue
       y = Int.of(i128(label.y) + number * typeface.line_height + glyph.top) else continue
       known: Char? = if typeface.glyphs.has(char) { char } else { none }
-      layers.push(Layer {
-        look: :letter(Letter { x, y, argb: label.argb, char: known, glyph, typeface }),
-        limits: clips + [Rect { x, y, width: glyph.width, height: glyph.height }],
-      })
+      layers.push(
+        Layer(
+          :letter(Letter { x, y, argb: label.argb, char: known, glyph, typeface }),
+          clips + [Rect { x, y, width: glyph.width, height: glyph.height }],
+        )
+      )
     }
   }
 
@@ -87,14 +101,17 @@ fn letters_of(label: Label, clips: [Rect]) -> List<Layer> {
 }
 
 pub fn full_redraw(layers: [Layer], screen: Rect) -> List<u32> {
-  points_of(screen).map(((x, y)) => {
-    var pixel: u32 = 0
-    for layer in layers {
-      if layer.reaches(x, y) { pixel = over(layer.color_at(x, y), pixel) }
+  var pixels = List.filled(screen.width * screen.height, u32(0))
+  for layer in layers {
+    for y in 0..screen.height {
+      if not layer.may_reach(Rect(0, y, screen.width, 1)) { continue }
+      for x, edit pixel in pixels.chunk(y, screen.width) {
+        if layer.reaches(x, y) { pixel = over(layer.color_at(x, y), pixel) }
+      }
     }
+  }
 
-    pixel
-  })
+  pixels
 }
 
 fn over(above: u32, below: u32) -> u32 {
@@ -108,16 +125,21 @@ fn over(above: u32, below: u32) -> u32 {
   mixed.load_le32(0)
 }
 
-// What one layer draws in one cell.
-pub data Entry { look: Look, points: List<(Int, Int)> }
+// What one layer draws in one cell. Equal looks have the same number, so that a large picture isn't
+// compared again for each cell.
+data Entry { look: Size, points: List<(Int, Int)> }
 
-// Returns the list of commands for the cell that's made of `points`.
-pub fn cell_list(layers: [Layer], points: [(Int, Int)]) -> List<Entry> {
+// Returns the list of commands for a cell.
+fn cell_list(layers: [Layer], look_numbers: [Size], cell: Rect) -> List<Entry> {
+  points = points_of(cell)
   var entries = List<Entry>()
-  for layer in layers {
+  for at, layer in layers {
+    if not layer.may_reach(cell) { continue }
     reached = points.filter(((x, y)) => layer.reaches(x, y))
-    if reached == points and layer.is_opaque() { entries.clear() }
-    if not reached.is_empty() { entries.push(Entry { look: layer.look, points: reached }) }
+    if reached == points and layer.is_opaque { entries.clear() }
+    if not reached.is_empty() {
+      entries.push(Entry { look: look_numbers[at], points: reached })
+    }
   }
 
   entries
@@ -134,12 +156,17 @@ pub fn changed_points(
   area: Rect,
   cell_size: Int,
 ) -> List<(Int, Int)> {
+  looks = before.map(layer => layer.look) + after.map(layer => layer.look)
+  numbers = looks.map(look => Size(looks.find(look) else panic("it's one of the looks")))
+  (old_numbers, new_numbers) = (numbers[..before.size], numbers[before.size..])
+
   var changed = List<(Int, Int)>()
   for y in 0..area.height by cell_size {
     for x in 0..area.width by cell_size {
       cell = Rect(x, y, min(cell_size, area.width - x), min(cell_size, area.height - y))
-      points = points_of(cell)
-      if cell_list(before, points) != cell_list(after, points) { changed.extend(points) }
+      if cell_list(before, old_numbers, cell) != cell_list(after, new_numbers, cell) {
+        changed.append(points_of(cell))
+      }
     }
   }
 

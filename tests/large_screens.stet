@@ -1,0 +1,48 @@
+// Compares screens that are large enough for several cores with the model. Its arguments are a
+// seed and then the cell sizes to try. test/large_screens.sh builds and runs it.
+
+import random { Rng }
+import repaint { CellSize, Rect }
+import ./checked_screen { CheckedScreen }
+import ./model { Item }
+import ./scenes
+
+const frames = 8
+
+// README.md says that a repaint of this many pixels is shared among the cores.
+const parallel_pixels = 500_000
+
+fn main() {
+  numbers = Env.args().map(argument => argument.to_int() else panic("each argument is a number"))
+  for cell_size in numbers[1..] {
+    Log.line("seed {numbers[0]}, cells of {cell_size}")
+    var rng = random.new(u64(numbers[0] * 65_536 + cell_size))
+    check_frames(edit rng, cell_size)
+  }
+}
+
+fn check_frames(edit rng: Rng, cell_size: CellSize) {
+  width = 300 + rng.below(1500)
+  height = parallel_pixels * 5 / 4 / width
+  var screen = CheckedScreen(width, height, cell_size)
+  var items = scenes.striped_list(edit rng, width, height), large_repaints = 0
+  for frame in 0..frames {
+    for _ in 0..8 {
+      scenes.change(edit items, edit rng, scale: scenes.pick(edit rng, [5, 30]))
+    }
+
+    if frame % 4 == 1 { scenes.scroll(edit items, edit rng) }
+
+    // A shade in a new color changes most of the rows, but not all of them.
+    if frame % 4 == 2 {
+      shade = Rect(rng.below(9), rng.below(height / 8), width - 9, height * 7 / 8)
+      items.push(Item { shape: :fill(shade, 0x6010_2030 + u32(frame)), clips: [] })
+    }
+
+    if screen.show(items) >= parallel_pixels { large_repaints += 1 }
+  }
+
+  if large_repaints < 3 {
+    panic("the first frame and both shades should need several cores")
+  }
+}
