@@ -20,6 +20,13 @@ pub data Bounds { left: u16, top: u16, right: u16, bottom: u16 }
 
 pub spec fn Bounds.has(self, x: Int, y: Int) -> Bool { @left <= x < @right and @top <= y < @bottom }
 
+// Whether this has some pixels, all of which are in `outer`.
+pub spec fn Bounds.is_part_of(self, outer: Bounds) -> Bool {
+  outer.left <= @left < @right <= outer.right and outer.top <= @top < @bottom <= outer.bottom
+}
+
+pub spec fn Bounds.overlaps(self, other: Bounds) -> Bool { not @intersection(other).is_empty() }
+
 pub fn Bounds.of_size(width: Side, height: Side) -> Bounds {
   Bounds { left: 0, top: 0, right: u16(width), bottom: u16(height) }
 }

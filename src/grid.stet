@@ -1,5 +1,7 @@
 // Divides the screen into square cells.
 
+part proofs/grid
+
 import masks
 import ./geometry { Bounds, Side, max_side }
 
@@ -18,8 +20,83 @@ pub type Grid {
   pub readonly rows: Side,
   shift: Shift,
 }
+  claim @screen.left == 0, @screen.top == 0
+  claim ((@columns - 1) << @shift) < @screen.right <= (@columns << @shift)
+  claim ((@rows - 1) << @shift) < @screen.bottom <= (@rows << @shift)
+
+pub spec fn Grid.cell_size(self) -> Int { 1 << @shift }
+
+// Where a column or a row starts.
+pub spec fn Grid.edge(self, index: Int) -> Int {
+  opaque
+
+  claim if index == 0 { result == 0 }
+  claim (result >= 0) == (index >= 0)
+  claim (result < @screen.right) == (index < @columns)
+  claim (result < @screen.bottom) == (index < @rows)
+
+  index * @cell_size()
+}
+
+// The column that has an x, or the row that has a y.
+pub spec fn Grid.index_of(self, position: Int) -> Int {
+  opaque
+
+  claim @edge(result) <= position < @edge(result + 1)
+
+  if position >= 0 { position / @cell_size() } else { (position + 1) / @cell_size() - 1 }
+}
+
+// The cells in the columns `first..end` of a row.
+pub spec fn Grid.cells(self, first: Int, end: Int, row: Int) -> Bounds {
+  Bounds {
+    left: u16(max(0, min(@edge(first), @screen.right))),
+    top: u16(max(0, min(@edge(row), @screen.bottom))),
+    right: u16(max(0, min(@edge(end), @screen.right))),
+    bottom: u16(max(0, min(@edge(row + 1), @screen.bottom))),
+  }
+}
+
+pub spec fn Grid.cell(self, column: Int, row: Int) -> Bounds { @cells(column, column + 1, row) }
+
+pub spec fn Grid.whole_row(self, row: Int) -> Bounds { @cells(0, @columns, row) }
+
+pub spec fn Grid.is_in_row(self, y: Int, row: Int) -> Bool { @edge(row) <= y < @edge(row + 1) }
+
+// Whether an area starts left of the screen's right edge, and has a line in a row.
+pub spec fn Grid.reaches(self, area: Bounds, row: Int) -> Bool {
+  area.left < @screen.right
+    and max(area.top, @edge(row)) < min(min(area.bottom, @screen.bottom), @edge(row + 1))
+}
+
+// Which slice of its row a line is in.
+pub spec fn Grid.slice_of(self, y: Int) -> Int {
+  opaque
+
+  claim 0 <= result < 32
+
+  (max(y, 0) % @cell_size()) >> @slice_shift()
+}
+
+pub spec fn Grid.starts_slice(self, y: Int) -> Bool {
+  opaque
+
+  y % (1 << @slice_shift()) == 0
+}
+
+pub spec fn has_slice(slices: Slices, slice: Int) -> Bool {
+  opaque
+
+  claim if slices == 0 { not result }
+
+  has_bit32(slices, slice)
+}
+
+pub spec fn Grid.has_line(self, slices: Slices, y: Int) -> Bool { has_slice(slices, @slice_of(y)) }
 
 pub fn Grid.new(width: Side, height: Side, cell_size: CellSize) -> Grid {
+  claim result.screen == Bounds.of_size(width, height), result.cell_size() == cell_size
+
   Grid {
     screen: Bounds.of_size(width, height),
     columns: width.ceil_div(cell_size),
@@ -33,26 +110,54 @@ pub fn Grid.pixels_per_row(self) -> Size { Int(@screen.right) << @shift }
 
 // The cells in the last column and the last row stop at the edge of the screen.
 pub inline fn Grid.row_area(self, row: Side) -> Bounds {
+  claim if row < @rows { result == @whole_row(row) }
+
+  proof {
+    unfold @edge(row)
+    unfold @edge(row + 1)
+  }
+
   bottom = min((row + 1) << @shift, Int(@screen.bottom))
   Bounds { ..@screen, top: u16(row << @shift), bottom: u16(bottom) }
 }
 
 // Returns the cells in the columns `first..end` of the row that `strip` is a part of.
 pub inline fn Grid.strip_of(self, strip: Bounds, first: Side, end: Side) -> Bounds {
+  claim result.left == @edge(first), result.right == min(@edge(end), @screen.right)
+  claim result.top == strip.top, result.bottom == strip.bottom
+
   Bounds { ..strip, left: u16(first << @shift), right: u16(min(end << @shift, Int(@screen.right))) }
 }
 
 // These two return a range, as its first number and the one after its last.
 pub inline fn Grid.rows_touching(self, area: Bounds) -> (Side, Side) {
+  claim result.0 <= result.1 <= @rows
+  claim every row in 0..@rows { (result.0 <= row < result.1) == @reaches(area, row) }
+
   if area.left >= @screen.right { return (0, 0) }
   @span(area.top, min(area.bottom, @screen.bottom))
 }
 
 pub inline fn Grid.columns_touching(self, area: Bounds) -> (Side, Side) {
+  spec right = min(area.right, @screen.right)
+
+  claim result.0 <= result.1 <= @columns
+  claim if area.left < right {
+    result.0 == @index_of(area.left) and result.1 == @index_of(right - 1) + 1
+  } else {
+    result.0 == 0 and result.1 == 0
+  }
+
   @span(area.left, min(area.right, @screen.right))
 }
 
 inline fn Grid.span(self, start: u16, end: u16) -> (Side, Side) {
+  claim if start < end {
+    result.0 == @index_of(start) and result.1 == @index_of(end - 1) + 1
+  }
+
+  claim if start >= end { result.0 == 0 and result.1 == 0 }
+
   if start >= end { return (0, 0) }
   (Int(start) >> @shift, ((Int(end) - 1) >> @shift) + 1)
 }
@@ -65,6 +170,10 @@ pub inline fn Grid.widen(self, area: Bounds) -> Bounds {
 
 // Returns the left and right sides of an area's part in a column, in one word.
 pub inline fn Grid.sides_in(self, column: Side, area: Bounds) -> u32 {
+  claim if column < @columns {
+    result == max(@edge(column), area.left) + 65_536 * min(@edge(column + 1), area.right)
+  }
+
   left = u32(column) << @shift
   max(left, u32(area.left)) | (min(left + (u32(1) << @shift), u32(area.right)) << 16)
 }
@@ -81,6 +190,12 @@ inline fn Grid.slice_shift(self) -> Shift { max(@shift - 5, 0) }
 
 // `area` has to be inside one row, and not empty.
 pub inline fn Grid.slices_touching(self, area: Bounds) -> Slices {
+  claim if area.top < area.bottom {
+    every slice in 0..32 {
+      has_slice(result, slice) == (@slice_of(area.top) <= slice <= @slice_of(area.bottom - 1))
+    }
+  }
+
   in_cell = (1 << @shift) - 1
   first = (Int(area.top) & in_cell) >> @slice_shift()
   last = ((Int(area.bottom) - 1) & in_cell) >> @slice_shift()
@@ -89,6 +204,12 @@ pub inline fn Grid.slices_touching(self, area: Bounds) -> Slices {
 
 // Shrinks an area that's inside one row to the slices that it covers completely. It may be empty.
 pub inline fn Grid.whole_slices_in(self, area: Bounds) -> Bounds {
+  claim result.left == min(@edge(@index_of(area.left - 1) + 1), max_side)
+  claim result.right
+    == if area.right == @screen.right { area.right } else { @edge(@index_of(area.right)) }
+  claim area.top <= result.top, result.bottom <= area.bottom
+  claim if result.top < result.bottom { @starts_slice(result.top) and @starts_slice(result.bottom) }
+
   Bounds {
     left: round_up(area.left, @shift),
     top: round_up(area.top, @slice_shift()),

@@ -1,0 +1,31 @@
+// With these, other modules' proofs needn't know that cells and slices are found by shifting.
+
+part of grid
+
+pub proof fn edges_rise(grid: Grid, one: Int, other: Int) {
+  about grid.edge(one), grid.edge(other)
+  claim (one < other) == (grid.edge(one) < grid.edge(other))
+}
+
+pub proof fn slices_rise(grid: Grid, row: Int, upper: Int, lower: Int) {
+  require row >= 0, grid.is_in_row(upper, row), grid.is_in_row(lower, row)
+  claim if upper <= lower { grid.slice_of(upper) <= grid.slice_of(lower) }
+  claim if upper < lower and grid.starts_slice(lower) {
+    grid.slice_of(upper) < grid.slice_of(lower)
+  }
+}
+
+pub proof fn slices_of_union(a: Slices, b: Slices, slice: Int) {
+  about has_slice(a | b, slice)
+  claim has_slice(a | b, slice) == (has_slice(a, slice) or has_slice(b, slice))
+}
+
+pub proof fn slices_of_intersection(a: Slices, b: Slices, slice: Int) {
+  about has_slice(a & b, slice)
+  claim has_slice(a & b, slice) == (has_slice(a, slice) and has_slice(b, slice))
+}
+
+pub proof fn slices_of_difference(a: Slices, b: Slices, slice: Int) {
+  about has_slice(a & ~b, slice)
+  claim has_slice(a & ~b, slice) == (has_slice(a, slice) and not has_slice(b, slice))
+}
