@@ -43,13 +43,20 @@ pub type Font {
   internal fingerprint: u64,
   pub readonly line_height: Side,
   // No glyph reaches past these, which are measured as a Glyph's `left` and `top` are.
-  internal ink_left: i32,
-  internal ink_top: i32,
-  internal ink_right: i32,
-  internal ink_bottom: i32,
-  internal max_advance: u16,
+  internal readonly ink_left: i32,
+  internal readonly ink_top: i32,
+  internal readonly ink_right: i32,
+  internal readonly ink_bottom: i32,
+  internal readonly max_advance: u16,
   tables: Frozen<Tables>,
 }
+  claim @ink_left <= 0 <= @ink_right, @ink_top <= 0 <= @ink_bottom
+  claim @ink_left >= i16.min_value(), @ink_top >= i16.min_value()
+  claim every glyph in @tables.metrics {
+    @ink_left <= glyph.left <= @ink_right - glyph.width
+      and @ink_top <= glyph.top <= @ink_bottom - glyph.height
+      and glyph.advance <= @max_advance
+  }
 
 pub Font is Equal
 
@@ -143,7 +150,28 @@ pub fn Font.width_of(self, text: Str) -> Int {
   widest
 }
 
+// The glyph that's drawn for a code point.
+internal spec fn Font.glyph(self, code: Int) -> Metrics {
+  opaque
+
+  claim @ink_left <= result.left <= @ink_right - result.width
+  claim @ink_top <= result.top <= @ink_bottom - result.height
+  claim result.advance <= @max_advance
+
+  blank = Metrics { start: 0, width: 0, height: 0, advance: 0, left: 0, top: 0 }
+  page_start = if code < page_size {
+    0
+  } else {
+    @tables.page_starts.get(code / page_size) else shared_page_start
+  }
+
+  id = @tables.ids.get(page_start + code % page_size) else return blank
+  @tables.metrics.get(id) else blank
+}
+
 internal fn Font.glyph_id(self, char: Char) -> GlyphId {
+  claim if @tables.metrics.get(result) is some(glyph) { glyph == @glyph(Int(char)) }
+
   if Int(char) < page_size { return @tables.ids[Int(char)] }
   page_start = @tables.page_starts.get(Int(char) / page_size) else shared_page_start
   @tables.ids[page_start + Int(char) % page_size]

@@ -1,6 +1,7 @@
 // Records what a caller wants on the screen. Nothing is painted until a Screen shows the frame.
 
-import ./color { Color }
+import ./color { Color, blended }
+import ./drawing { Drawing, Label, Picture, Shape, redraw }
 import ./font { Font }
 import ./geometry { Bounds, Rect, max_side }
 import ./image { Image }
@@ -20,15 +21,66 @@ pub data Command { area: Bounds, content: Content }
 // A description of the whole screen. Each command is drawn over the ones before it, starting from
 // black.
 pub type Frame {
-  internal commands: List<Command> = [],
-  internal images: List<Image> = [],
-  internal fonts: List<Font> = [],
+  internal readonly commands: List<Command> = [],
+  internal readonly images: List<Image> = [],
+  internal readonly fonts: List<Font> = [],
   // All the lines share this, so that recording one doesn't need an allocation of its own.
   letters: Text = "",
   clip: Bounds = Bounds.of_size(max_side, max_side),
 }
+  claim every command in @commands {
+    match command.content {
+      :fill(_) => true
+      :image(placed) => placed.image < @images.size
+      :line(line) => line.font < @fonts.size and line.start <= line.end <= @letters.size
+    }
+  }
+
+// The color that a full redraw of this frame gives a pixel.
+pub spec fn Frame.color_at(self, x: Int, y: Int) -> u32 { redraw(@drawings(), x, y) }
+
+// Whether the next command may draw on a pixel.
+pub spec fn Frame.is_unclipped(self, x: Int, y: Int) -> Bool { @clip.has(x, y) }
+
+internal spec fn Frame.drawings(self) -> [Drawing] {
+  opaque
+
+  claim result.size == @commands.size
+  claim every at in 0..result.size { result[at] == @drawing(@commands[at]) }
+
+  @commands.map(command => @drawing(command))
+}
+
+internal spec fn Frame.drawing(self, command: Command) -> Drawing {
+  shape: Shape = match command.content {
+    :fill(color) => :fill(color)
+    :image(PlacedImage { image, x, y }) if image < @images.size =>
+      :image(Picture { image: @images[image], x, y })
+    :line(Line { font, x, y, color, start, end })
+        if font < @fonts.size and start <= end <= @letters.size => {
+      :line(Label { text: @letters.bytes[start..end], x, y, font: @fonts[font], color })
+    }
+    // Only another frame's command has an index that's out of range.
+    else => :fill(Color { argb: 0 })
+  }
+
+  Drawing { area: command.area, shape }
+}
+
+// Whether this is `earlier` with one more drawing.
+spec fn Frame.adds_to(self, earlier: Frame, top: Drawing) -> Bool {
+  claim if result {
+    every x: Int {
+      every y: Int { @color_at(x, y) == top.over(earlier.color_at(x, y), x, y) }
+    }
+  }
+
+  @drawings() == earlier.drawings() + [top]
+}
 
 pub fn Frame.new() -> Frame {
+  claim result.drawings().is_empty(), result.clip == Bounds.of_size(max_side, max_side)
+
   // This is room for a typical screen, which saves growing the lists a step at a time.
   var frame = Frame {}
   frame.commands.reserve(256)
@@ -39,16 +91,58 @@ pub fn Frame.new() -> Frame {
 // Most of a long list is above or below its clip. So each command starts with a quick test for
 // that, which is inlined in the caller.
 pub inline fn Frame.fill(edit self, rect: Rect, color: Color) {
+  claim never panics
+  claim @clip == old @clip
+  claim every px: Int {
+    every py: Int {
+      below = (old self).color_at(px, py)
+      @color_at(px, py)
+        == if @is_unclipped(px, py) and rect.has(px, py) {
+          blended(below, color.argb, color.alpha())
+        } else {
+          below
+        }
+    }
+  }
+
   if @clip.may_reach(rect.y, rect.height) { @add_fill(rect, color) }
 }
 
 // Draws an image with its top left corner at (x, y). To draw a part of one, clip it.
 pub inline fn Frame.image(edit self, image: Image, x: Int, y: Int) {
+  claim never panics
+  claim @clip == old @clip
+  claim every px: Int {
+    every py: Int {
+      below = (old self).color_at(px, py)
+      @color_at(px, py)
+        == if @is_unclipped(px, py) and Rect(x, y, image.width, image.height).has(px, py) {
+          Picture { image, x, y }.over(below, px, py)
+        } else {
+          below
+        }
+    }
+  }
+
   if @clip.may_reach(y, image.height) { @add_image(image, x, y) }
 }
 
 // Draws text with the top left of its first line at (x, y). LF or CR LF starts a new line.
 pub inline fn Frame.text(edit self, text: Str, x: Int, y: Int, font: Font, color: Color) {
+  claim never panics
+  claim @clip == old @clip
+  claim every px: Int {
+    every py: Int {
+      below = (old self).color_at(px, py)
+      @color_at(px, py)
+        == if @is_unclipped(px, py) {
+          Label { text: text.bytes, x, y, font, color }.over(below, px, py)
+        } else {
+          below
+        }
+    }
+  }
+
   if y >= Int(@clip.bottom) - font.ink_top { return }
 
   // A text has no more line breaks than bytes, so one that's far above the clip needn't be read.
@@ -61,13 +155,15 @@ fn Frame.add_fill(edit self, rect: Rect, color: Color) {
   area = @clip.crop(rect)
   if area.is_empty() or color.alpha() == 0 { return }
   @commands.push(Command { area, content: :fill(color) })
+  prove @adds_to(old self, Drawing { area, shape: :fill(color) })
 }
 
 fn Frame.add_image(edit self, image: Image, x: Int, y: Int) {
   area = @clip.crop(Rect(x, y, image.width, image.height))
   if area.is_empty() { return }
-  @commands.push(Command { area, content: :image(PlacedImage { image: @images.size, x, y }) })
   @images.push(image)
+  @commands.push(Command { area, content: :image(PlacedImage { image: @images.size - 1, x, y }) })
+  prove @adds_to(old self, Drawing { area, shape: :image(Picture { image, x, y }) })
 }
 
 fn Frame.add_text(edit self, text: Str, x: Int, y: Int, font: Font, color: Color) {
@@ -80,8 +176,37 @@ fn Frame.add_text(edit self, text: Str, x: Int, y: Int, font: Font, color: Color
 }
 
 fn Frame.add_lines(edit self, text: Str, x: Int, y: Int, font: Font, color: Color) {
+  claim @clip == old @clip
+  claim every px: Int {
+    every py: Int {
+      below = (old self).color_at(px, py)
+      @color_at(px, py)
+        == if @is_unclipped(px, py) {
+          Label { text: text.bytes, x, y, font, color }.over(below, px, py)
+        } else {
+          below
+        }
+    }
+  }
+
   var rest = text, top = y
   while rest.cut('\n') is (line, some(after)) {
+    invariant @clip == old @clip
+    invariant every px: Int {
+      every py: Int {
+        if @is_unclipped(px, py) {
+          Label { text: rest.bytes, x, y: top, font, color }.over(@color_at(px, py), px, py)
+            == Label { text: text.bytes, x, y, font, color }.over(
+              (old self).color_at(px, py),
+              px,
+              py,
+            )
+        } else {
+          @color_at(px, py) == (old self).color_at(px, py)
+        }
+      }
+    }
+
     @add_line(line.trim_suffix("\r"), x, top, font, color)
     rest = after
     top = top.saturating_add(font.line_height)  // This only saturates far below every screen.
@@ -92,6 +217,22 @@ fn Frame.add_lines(edit self, text: Str, x: Int, y: Int, font: Font, color: Colo
 
 // The line isn't measured, so its area goes on to the clip's right edge.
 inline fn Frame.add_line(edit self, text: Str, x: Int, y: Int, font: Font, color: Color) {
+  spec label = Label { text: text.bytes, x, y, font, color }
+
+  claim never panics
+  claim @clip == old @clip
+  claim every px: Int {
+    every py: Int {
+      below = (old self).color_at(px, py)
+      @color_at(px, py)
+        == if @is_unclipped(px, py) {
+          label.glyphs_over(below, label.length(), px, py)
+        } else {
+          below
+        }
+    }
+  }
+
   if y >= Int(@clip.bottom) - font.ink_top or y <= Int(@clip.top) - font.ink_bottom { return }
   top = u16(max(y + font.ink_top, Int(@clip.top)))
   bottom = u16(min(y + font.ink_bottom, Int(@clip.bottom)))
@@ -103,6 +244,7 @@ inline fn Frame.add_line(edit self, text: Str, x: Int, y: Int, font: Font, color
   @letters.add(text)
   line = Line { font: @index_of_font(font), x, y, color, start, end: @letters.size }
   @commands.push(Command { area, content: :line(line) })
+  prove @adds_to(old self, Drawing { area, shape: :line(label) })
 }
 
 fn Frame.index_of_font(edit self, font: Font) -> Size {
@@ -118,6 +260,11 @@ internal fn Frame.bytes_of(self, line: Line) -> [u8] { @letters.bytes[line.start
 
 // Returns a command's area, without the part that a line is too short to reach.
 internal fn Frame.reach_of(self, command: Command) -> Bounds {
+  claim if @drawing(command).shape is :line(label) {
+    right = label.x + (label.text.size - 1) * label.font.max_advance + label.font.ink_right
+    result == Bounds { ..command.area, right: u16(max(0, min(right, command.area.right))) }
+  }
+
   :line(line) = command.content else return command.area
   font = @fonts[line.font]
   right = i128(line.x) + i128(line.end - line.start - 1) * font.max_advance + font.ink_right

@@ -75,6 +75,8 @@ pub fn Bounds.crop(self, rect: Rect) -> Bounds {
 
 // Returns false if a rectangle with this top and height has no row in the bounds.
 pub inline fn Bounds.may_reach(self, y: Int, height: Int) -> Bool {
+  claim result == (height > 0 and y < @bottom and y + height > @top)
+
   y < @bottom and height > 0 and y > @top - height
 }
 

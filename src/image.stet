@@ -9,10 +9,12 @@ import ./geometry { Side }
 pub type Image {
   pub readonly width: Side,
   pub readonly height: Side,
-  internal is_opaque: Bool,
+  internal readonly is_opaque: Bool,
   internal fingerprint: u64,
   shared_pixels: Frozen<List<u32>>,
 }
+  claim @shared_pixels.value.size == @width * @height
+  claim @is_opaque == every pixel in @shared_pixels.value { pixel >= opaque_alpha }
 
 pub Image is Equal
 
@@ -28,6 +30,9 @@ WrongSize is Shown {
 // `pixels` has the rows from top to bottom, as 0xAARRGGBB without premultiplied alpha.
 pub fn Image.new(width: Side, height: Side, take pixels: List<u32>) -> Image fails WrongSize {
   claim fails == (old pixels.size != width * height)
+  claim if succeeds {
+    result.width == width and result.height == height and result.pixels() == old pixels
+  }
 
   if pixels.size != width * height {
     fail WrongSize { expected: width * height, found: pixels.size }

@@ -1,0 +1,80 @@
+// Says what a full redraw is, a pixel at a time. This is only for claims, and is never built.
+
+import ./color { Color, blended, mixed, opaque_alpha }
+import ./font { Font, Metrics }
+import ./geometry { Bounds }
+import ./image { Image }
+
+// A command, with its image or its font and text in place of their indexes.
+pub spec data Drawing { area: Bounds, shape: Shape }
+
+pub spec type Shape = fill(Color) | image(Picture) | line(Label)
+
+pub spec data Picture { image: Image, x: Int, y: Int }
+pub spec data Label { text: List<u8>, x: Int, y: Int, font: Font, color: Color }
+
+// The color of a pixel after each drawing has gone over it, starting from black.
+pub spec fn redraw(drawings: [Drawing], x: Int, y: Int) -> u32 {
+  claim result >= opaque_alpha
+
+  top = drawings.last() else return opaque_alpha
+  top.over(redraw(drawings[..drawings.size - 1], x, y), x, y)
+}
+
+pub spec fn Drawing.over(self, below: u32, x: Int, y: Int) -> u32 {
+  if not @area.has(x, y) { return below }
+  match @shape {
+    :fill(color) => blended(below, color.argb, color.alpha())
+    :image(picture) => picture.over(below, x, y)
+    :line(label) => label.glyphs_over(below, label.length(), x, y)
+  }
+}
+
+pub spec fn Picture.over(self, below: u32, x: Int, y: Int) -> u32 {
+  argb = @image.pixels().get((y - @y) * @image.width + x - @x) else return below
+  blended(below, argb, u8(argb >> 24))
+}
+
+// Draws a text that may have several lines.
+pub spec fn Label.over(self, below: u32, x: Int, y: Int) -> u32 {
+  decreases @text.size
+  claim if @color.alpha() == 0 and below >= opaque_alpha { result == below }
+  claim if y < @y + @font.ink_top { result == below }
+  claim if y >= @y + @text.size * @font.line_height + @font.ink_bottom { result == below }
+
+  end = @text.find_where(byte => byte == '\n') else return @glyphs_over(below, @length(), x, y)
+  first = Label {
+    ..self,
+    text: @text[..if end > 0 and @text[end - 1] == '\r' { end - 1 } else { end }],
+  }
+
+  rest = Label { ..self, text: @text[end + 1..], y: @y + @font.line_height }
+  rest.over(first.glyphs_over(below, first.length(), x, y), x, y)
+}
+
+// Draws the first `count` characters of a line.
+pub spec fn Label.glyphs_over(self, below: u32, count: Int, x: Int, y: Int) -> u32 {
+  claim if @color.alpha() == 0 and below >= opaque_alpha { result == below }
+  claim if below >= opaque_alpha { result >= opaque_alpha }
+  claim result == below or (x >= @x + @font.ink_left and @font.ink_top <= y - @y < @font.ink_bottom)
+
+  if count <= 0 { return below }
+  earlier = @glyphs_over(below, count - 1, x, y)
+  glyph = @glyph(count - 1)
+  (across, down) = (x - @pen(count - 1) - glyph.left, y - @y - glyph.top)
+  if not (0 <= across < glyph.width and 0 <= down < glyph.height) { return earlier }
+
+  coverage = @font.coverage().get(glyph.start + down * glyph.width + across) else return earlier
+  blended(earlier, @color.argb, u8(mixed(0, coverage, @color.alpha())))
+}
+
+pub spec fn Label.length(self) -> Int { utf8_chars(@text).size }
+
+pub spec fn Label.glyph(self, at: Int) -> Metrics { @font.glyph(utf8_chars(@text).get(at) else 0) }
+
+// Where the pen is after `count` characters.
+pub spec fn Label.pen(self, count: Int) -> Int {
+  claim @x <= result <= @x + max(count, 0) * @font.max_advance
+
+  if count <= 0 { @x } else { @pen(count - 1) + @glyph(count - 1).advance }
+}
