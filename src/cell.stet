@@ -1,8 +1,11 @@
 // Sorts marks into the cells of a strip, which is some neighboring cells in one row.
 
+part proofs/cell
+
+import ./cell_list { hides, is_inked, list_in, part_in }
 import ./fingerprint { combine, pair }
 import ./geometry { Bounds }
-import ./grid { Grid, Slices }
+import ./grid { Grid, Slices, has_slice }
 import ./mark { Mark }
 
 // What's needed to compare and paint cells, without building their lists. Each list here has an
@@ -15,21 +18,92 @@ pub data Summary {
   inks: List<Slices>,
 }
 
+pub spec fn Summary.has_columns(self, grid: Grid) -> Bool {
+  @fingerprints.size == grid.columns and @bases.size == grid.columns and @inks.size == grid.columns
+}
+
+// Whether a column's items agree with the list that `marks` gives its cell.
+pub spec fn Summary.describes(self, marks: [Mark], column: Int, cell: Bounds, grid: Grid) -> Bool {
+  opaque
+
+  list = list_in(marks, cell)
+  @fingerprints.get(column) == list_fingerprint(list)
+    and (@inks.get(column) is some(ink) and is_inked(list, ink, grid))
+    and @bases.get(column) is some(base)
+    and (base == 0 or (base < marks.size and hides(marks[base], cell)))
+}
+
+pub spec fn list_fingerprint(list: [Mark]) -> u32 {
+  top = list.last() else return 0
+  with_part(list_fingerprint(list[..list.size - 1]), top)
+}
+
+spec fn with_part(fingerprint: u32, part: Mark) -> u32 {
+  add_part(fingerprint, look_of(part), u32(part.area.left + 65_536 * Int(part.area.right)))
+}
+
 pub simd fn summarize(marks: [Mark], strip: Bounds, grid: Grid) -> Summary {
+  proved require grid.is_strip(strip), every mark in marks { mark.area.is_part_of(strip) }
+  claim result.has_columns(grid)
+  claim every at in 0..grid.columns {
+    if grid.has_column(strip, at) { result.describes(marks, at, grid.cell_in(strip, at), grid) }
+  }
+
   var fingerprints = List.filled(grid.columns, u32(0))
   var bases = List.filled(grid.columns, u32(0)), inks = List.filled(grid.columns, u32(0))
   for index, mark in marks {
+    invariant every at in 0..grid.columns {
+      if grid.has_column(strip, at) {
+        Summary { fingerprints, bases, inks }.describes(
+          marks[..index],
+          at,
+          grid.cell_in(strip, at),
+          grid,
+        )
+      }
+    }
+
     area = mark.area
     (first, end) = grid.columns_touching(area)
-    look = u32(combine(mark.paint.fingerprint(), pair(area.top, area.bottom)) >> 32)
+    look = look_of(mark)
+    spec before = Summary { fingerprints, bases, inks }
     if mark.paint is :glyph(_) {
       slices = grid.slices_touching(area)
       var column = first
       loop {
+        invariant first <= column < end
+        invariant every at in 0..grid.columns {
+          if first <= at < column {
+            fingerprints[at] == add_part(before.fingerprints[at], look, grid.sides_in(at, area))
+              and inks[at] == (before.inks[at] | slices)
+          } else {
+            fingerprints[at] == before.fingerprints[at] and inks[at] == before.inks[at]
+          }
+        }
+
         fingerprints[column] = add_part(fingerprints[column], look, grid.sides_in(column, area))
         inks[column] |= slices
         column += 1
         if column >= end { break }
+      }
+
+      prove every at in 0..grid.columns {
+        if grid.has_column(strip, at) {
+          Summary { fingerprints, bases, inks }.describes(
+            marks[..index + 1],
+            at,
+            grid.cell_in(strip, at),
+            grid,
+          )
+        }
+      } by {
+        if grid.has_column(strip, at) {
+          summarize_mark(marks, index, strip, at, grid, before, Summary {
+            fingerprints,
+            bases,
+            inks,
+          })
+        }
       }
 
       continue
@@ -43,12 +117,42 @@ pub simd fn summarize(marks: [Mark], strip: Bounds, grid: Grid) -> Summary {
       }
     }
 
+    prove every at in 0..grid.columns {
+      if hides(mark, grid.cell_in(strip, at)) {
+        fingerprints[at] == 0 and bases[at] == index
+      } else {
+        fingerprints[at] == before.fingerprints[at]
+          and bases[at] == before.bases[at]
+          and inks[at] == before.inks[at]
+      }
+    }
+
     for column in first..end {
       fingerprints[column] = add_part(fingerprints[column], look, grid.sides_in(column, area))
+    }
+
+    prove every at in 0..grid.columns {
+      if grid.has_column(strip, at) {
+        Summary { fingerprints, bases, inks }.describes(
+          marks[..index + 1],
+          at,
+          grid.cell_in(strip, at),
+          grid,
+        )
+      }
+    } by {
+      if grid.has_column(strip, at) {
+        summarize_mark(marks, index, strip, at, grid, before, Summary { fingerprints, bases, inks })
+      }
     }
   }
 
   Summary { fingerprints, bases, inks }
+}
+
+// Hashes what a mark's parts have in common, which is all but their sides.
+inline fn look_of(mark: Mark) -> u32 {
+  u32(combine(mark.paint.fingerprint(), pair(mark.area.top, mark.area.bottom)) >> 32)
 }
 
 // A cell's fingerprint has 32 bits, so that a wide mark can be added to many cells at once.
@@ -60,10 +164,29 @@ inline fn add_part(fingerprint: u32, look: u32, sides: u32) -> u32 {
 pub data Cell { marks: List<Mark> = [] }
 
 pub fn sort(marks: [Mark], strip: Bounds, grid: Grid) -> List<Cell> {
+  proved require grid.is_strip(strip), every mark in marks { mark.area.is_part_of(strip) }
+  claim every at, cell in result {
+    cell.marks == list_in(marks, grid.cell_in(strip, grid.index_of(strip.left) + at))
+  }
+
   (first, end) = grid.columns_touching(strip)
   var cells = List.filled(end - first, Cell {})
-  for mark in marks {
+  for index, mark in marks {
+    invariant every at in first..end {
+      cells[at - first].marks == list_in(marks[..index], grid.cell_in(strip, at))
+    }
+
+    prove marks[..index + 1][..index] == marks[..index]
     grid.each_part(mark.area, (column, area) => {
+      invariant every at in first..end {
+        cells[at - first].marks
+          == if at < column {
+            list_in(marks[..index + 1], grid.cell_in(strip, at))
+          } else {
+            list_in(marks[..index], grid.cell_in(strip, at))
+          }
+      }
+
       cells[column - first].add(Mark { ..mark, area }, grid.strip_of(strip, column, column + 1))
     })
   }

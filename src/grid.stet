@@ -61,6 +61,21 @@ pub spec fn Grid.cell(self, column: Int, row: Int) -> Bounds { @cells(column, co
 
 pub spec fn Grid.whole_row(self, row: Int) -> Bounds { @cells(0, @columns, row) }
 
+// Whether an area is some whole cells of one row.
+pub spec fn Grid.is_strip(self, area: Bounds) -> Bool {
+  not area.is_empty()
+    and area == @cells(@index_of(area.left), @index_of(area.right - 1) + 1, @index_of(area.top))
+}
+
+pub spec fn Grid.has_column(self, area: Bounds, column: Int) -> Bool {
+  @index_of(area.left) <= column <= @index_of(area.right - 1)
+}
+
+// A column's cell in the row that `strip` is a part of.
+pub spec fn Grid.cell_in(self, strip: Bounds, column: Int) -> Bounds {
+  @cell(column, @index_of(strip.top))
+}
+
 pub spec fn Grid.is_in_row(self, y: Int, row: Int) -> Bool { @edge(row) <= y < @edge(row + 1) }
 
 // Whether an area starts left of the screen's right edge, and has a line in a row.
@@ -179,7 +194,7 @@ pub inline fn Grid.sides_in(self, column: Side, area: Bounds) -> u32 {
 }
 
 // Calls `visit` with each column that an area touches, and the part of the area that's in it.
-pub inline fn Grid.each_part(self, area: Bounds, visit: fn(Side, Bounds)) {
+pub inline fn Grid.each_part(self, area: Bounds, visit: fn(Int, Bounds)) {
   (first, end) = @columns_touching(area)
   for column in first..end {
     visit(column, area.intersection(@strip_of(area, column, column + 1)))
@@ -196,6 +211,11 @@ pub inline fn Grid.slices_touching(self, area: Bounds) -> Slices {
     }
   }
 
+  claim if @is_in_row(area.bottom - 1, @index_of(area.top)) {
+    every y in Int(area.top)..Int(area.bottom) { @has_line(result, y) }
+  }
+
+  proof slices_rise(self, @index_of(area.top))
   in_cell = (1 << @shift) - 1
   first = (Int(area.top) & in_cell) >> @slice_shift()
   last = ((Int(area.bottom) - 1) & in_cell) >> @slice_shift()

@@ -7,7 +7,24 @@ pub proof fn edges_rise(grid: Grid, one: Int, other: Int) {
   claim (one < other) == (grid.edge(one) < grid.edge(other))
 }
 
-pub proof fn slices_rise(grid: Grid, row: Int, upper: Int, lower: Int) {
+pub proof fn slices_rise(grid: Grid, row: Int) {
+  require row >= 0
+  claim every lower in grid.edge(row)..grid.edge(row + 1) {
+    every upper in grid.edge(row)..lower {
+      grid.slice_of(upper) + (if grid.starts_slice(lower) { 1 } else { 0 }) <= grid.slice_of(lower)
+    }
+  }
+
+  prove every lower in grid.edge(row)..grid.edge(row + 1) {
+    every upper in grid.edge(row)..lower {
+      grid.slice_of(upper) + (if grid.starts_slice(lower) { 1 } else { 0 }) <= grid.slice_of(lower)
+    }
+  } by {
+    lower_line_has_later_slice(grid, row, upper, lower)
+  }
+}
+
+proof fn lower_line_has_later_slice(grid: Grid, row: Int, upper: Int, lower: Int) {
   require row >= 0, grid.is_in_row(upper, row), grid.is_in_row(lower, row)
   claim if upper <= lower { grid.slice_of(upper) <= grid.slice_of(lower) }
   claim if upper < lower and grid.starts_slice(lower) {
