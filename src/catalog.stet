@@ -87,6 +87,30 @@ pub fn Catalog.intern(edit self, fingerprint: u64, take value: T) -> Id {
   id
 }
 
+pub fn Catalog.intern_all<T: Owned + Equal + Copy>(
+  edit self,
+  values: [T],
+  fingerprint_of: pure fn(T) -> u64,
+) -> List<Id> {
+  claim result.size == values.size, @extends(old self)
+  claim every at, id in result {
+    @holds(id, fingerprint_of(values[at]), values[at]) and @is_used(id)
+  }
+
+  var ids = List<Id>()
+  ids.reserve(values.size)
+  for done, value in values {
+    invariant ids.size == done, @extends(old self)
+    invariant every at, id in ids {
+      @holds(id, fingerprint_of(values[at]), values[at]) and @is_used(id)
+    }
+
+    ids.push(@intern(fingerprint_of(value), value))
+  }
+
+  ids
+}
+
 pub fn Catalog.get(self, id: Id) -> read T {
   claim @value_of(id) == result
 

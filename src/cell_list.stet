@@ -1,6 +1,10 @@
 // Says what a cell's list of marks is. This is only for claims, and is never built. Any other
 // region has a list too, even a single pixel.
 
+part proofs/cell_list
+
+import ./assets { Assets }
+import ./color { opaque_alpha }
 import ./geometry { Bounds }
 import ./grid { Grid, Slices }
 import ./mark { Mark }
@@ -24,6 +28,23 @@ pub spec fn part_in(mark: Mark, region: Bounds) -> [Mark] {
   } else {
     []
   }
+}
+
+// This is like `list_in`, but keeps the hidden marks.
+pub spec fn cropped(marks: [Mark], region: Bounds) -> [Mark] {
+  claim if every mark in marks { not mark.area.overlaps(region) } { result.is_empty() }
+
+  top = marks.last() else return []
+  cropped(marks[..marks.size - 1], region) + part_in(top, region)
+}
+
+// The color of a pixel after each mark has gone over it.
+pub spec fn color_of(marks: [Mark], assets: Assets, x: Int, y: Int) -> u32 {
+  claim result >= opaque_alpha
+
+  top = marks.last() else return opaque_alpha
+  below = color_of(marks[..marks.size - 1], assets, x, y)
+  if top.area.has(x, y) { top.paint.over(below, assets, x, y) } else { below }
 }
 
 // Whether `ink` has each line that one of the glyphs is on.

@@ -31,6 +31,7 @@ pub spec fn blended(below: u32, above: u32, alpha: u8) -> u32 {
   opaque
 
   claim result >= opaque_alpha
+  claim if alpha == 255 { result == (above | opaque_alpha) }
   claim if alpha == 255 and above >= opaque_alpha { result == above }
   claim if alpha == 0 and below >= opaque_alpha { result == below }
 

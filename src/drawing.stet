@@ -31,7 +31,7 @@ pub spec fn Drawing.over(self, below: u32, x: Int, y: Int) -> u32 {
 }
 
 pub spec fn Picture.over(self, below: u32, x: Int, y: Int) -> u32 {
-  argb = @image.pixels().get((y - @y) * @image.width + x - @x) else return below
+  argb = @image.pixels().get((y - @y) * @image.width + x - @x) else opaque_alpha
   blended(below, argb, u8(argb >> 24))
 }
 

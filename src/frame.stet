@@ -32,6 +32,8 @@ pub type Frame {
     match command.content {
       :fill(_) => true
       :image(placed) => placed.image < @images.size
+        and -max_side <= placed.x <= max_side
+        and -max_side <= placed.y <= max_side
       :line(line) => line.font < @fonts.size and line.start <= line.end <= @letters.size
     }
   }
@@ -56,15 +58,23 @@ internal spec fn Frame.drawing(self, command: Command) -> Drawing {
     :fill(color) => :fill(color)
     :image(PlacedImage { image, x, y }) if image < @images.size =>
       :image(Picture { image: @images[image], x, y })
-    :line(Line { font, x, y, color, start, end })
-        if font < @fonts.size and start <= end <= @letters.size => {
-      :line(Label { text: @letters.bytes[start..end], x, y, font: @fonts[font], color })
-    }
+    :line(line) if @has_line(line) => :line(@label(line))
     // Only another frame's command has an index that's out of range.
     else => :fill(Color { argb: 0 })
   }
 
   Drawing { area: command.area, shape }
+}
+
+internal spec fn Frame.has_line(self, line: Line) -> Bool {
+  line.font < @fonts.size and line.start <= line.end <= @letters.size
+}
+
+internal spec fn Frame.label(self, line: Line) -> Label {
+  require @has_line(line)
+
+  Line { font, x, y, color, start, end } = line
+  Label { text: @letters.bytes[start..end], x, y, font: @fonts[font], color }
 }
 
 // Whether this is `earlier` with one more drawing.

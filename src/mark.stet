@@ -1,7 +1,8 @@
 // The pieces that commands are cut into.
 
+import ./assets { Assets }
 import ./catalog { Id }
-import ./color { Color }
+import ./color { Color, blended, mixed, opaque_alpha }
 import ./fingerprint { combine, pair }
 import ./geometry { Bounds }
 
@@ -23,6 +24,8 @@ pub inline fn Placement.new(x: i32, y: i32, width: u16, start: Size = 0) -> Plac
 
 pub inline fn Placement.at(self, x: u16, y: u16) -> Int { @origin + Int(y) * @stride + x }
 
+pub spec fn Placement.index_of(self, x: Int, y: Int) -> Int { @origin + y * @stride + x }
+
 // The part of a fill, an image or a glyph that falls in a strip of cells, or in just one. Cropping
 // it there means that a bar which grows only changes the cells at its end.
 pub data Mark { area: Bounds, paint: Paint }
@@ -32,6 +35,35 @@ pub inline fn Paint.is_opaque(self) -> Bool {
     :fill(color) => color.is_opaque()
     :image(paint) => paint.is_opaque
     :glyph(_) => false
+  }
+}
+
+// The color that a pixel has once it's painted.
+pub spec fn Paint.over(self, below: u32, assets: Assets, x: Int, y: Int) -> u32 {
+  opaque
+
+  claim if below >= opaque_alpha or @is_opaque() { result >= opaque_alpha }
+
+  match self {
+    :fill(color) => blended(below, color.argb, color.alpha())
+    :image(paint) => {
+      argb = assets.pixels_of(paint.image).get(paint.placement.index_of(x, y)) else opaque_alpha
+      blended(below, argb, if paint.is_opaque { 255 } else { u8(argb >> 24) })
+    }
+    :glyph(paint) => {
+      coverage =
+        assets.coverage_of(paint.font).get(paint.placement.index_of(x, y)) else return below
+      blended(below, paint.color.argb, u8(mixed(0, coverage, paint.color.alpha())))
+    }
+  }
+}
+
+// Whether an image that's marked as opaque really is.
+pub spec fn Paint.is_truthful(self, assets: Assets) -> Bool {
+  opaque
+
+  if self is :image(paint) and paint.is_opaque {
+    every argb in assets.pixels_of(paint.image) { argb >= opaque_alpha }
   }
 }
 
