@@ -32,6 +32,7 @@ pub spec fn part_in(mark: Mark, region: Bounds) -> [Mark] {
 
 // This is like `list_in`, but keeps the hidden marks.
 pub spec fn cropped(marks: [Mark], region: Bounds) -> [Mark] {
+  claim every mark in result { mark.area.is_part_of(region) }
   claim if every mark in marks { not mark.area.overlaps(region) } { result.is_empty() }
 
   top = marks.last() else return []

@@ -68,7 +68,15 @@ pub spec fn Label.glyphs_over(self, below: u32, count: Int, x: Int, y: Int) -> u
   blended(earlier, @color.argb, u8(mixed(0, coverage, @color.alpha())))
 }
 
-pub spec fn Label.length(self) -> Int { utf8_chars(@text).size }
+pub spec fn Label.length(self) -> Int {
+  claim 0 <= result <= @text.size
+
+  proof each_char_has_a_byte(@text)
+
+  utf8_chars(@text).size
+}
+
+proof fn each_char_has_a_byte(text: [u8]) { claim utf8_chars(text).size <= text.size }
 
 pub spec fn Label.glyph(self, at: Int) -> Metrics { @font.glyph(utf8_chars(@text).get(at) else 0) }
 

@@ -13,7 +13,7 @@ import ./grid { Grid }
 import ./mark { GlyphPaint, ImagePaint, Mark, Paint, Placement }
 import ./row_index { RowIndex }
 
-const background = Color(0x000000)
+pub const background = Color(0x000000)
 
 // A frame, with the id of each of its images and fonts.
 pub type Scene {
@@ -41,6 +41,23 @@ pub spec fn Scene.is_in(self, assets: Assets) -> Bool {
 pub spec fn Scene.is_kept_by(self, assets: Assets) -> Bool {
   (every id in @image_ids { assets.images.is_used(id) })
     and every id in @font_ids { assets.fonts.is_used(id) }
+}
+
+// Whether an image or a font of one scene has the same id as one of another just if they're equal.
+pub spec fn Scene.shares_ids_with(self, other: Scene) -> Bool {
+  opaque
+
+  has_same_images = every i, one in @frame.images {
+    every j, another in other.frame.images {
+      (@image_ids[i] == other.image_ids[j]) == (one == another)
+    }
+  }
+
+  has_same_images and every i, one in @frame.fonts {
+    every j, another in other.frame.fonts {
+      (@font_ids[i] == other.font_ids[j]) == (one == another)
+    }
+  }
 }
 
 // The list of a cell, or of any other region.
@@ -76,6 +93,14 @@ pub spec fn cut(whole: Drawing, id: Id) -> [Mark] {
   opaque
 
   claim every mark in result { mark.area == whole.area or mark.area.is_part_of(whole.area) }
+  claim if whole.shape is :line(label) {
+    every mark in result {
+      mark.paint is :glyph(_)
+        and mark.area.is_part_of(whole.area)
+        and mark.area.right
+          <= label.x + (label.length() - 1) * label.font.max_advance + label.font.ink_right
+    }
+  }
 
   paint: Paint = match whole.shape {
     :fill(color) => :fill(color)
@@ -153,6 +178,11 @@ pub inline fn is_same(
   scene_b: Scene,
   command_b: Command,
 ) -> Bool {
+  claim if result { command_a.area == command_b.area }
+  claim if result and scene_a.shares_ids_with(scene_b) {
+    scene_a.marks_of(command_a) == scene_b.marks_of(command_b)
+  }
+
   if command_a.area != command_b.area { return false }
   match command_a.content {
     :fill(a) => command_b.content is :fill(b) and a == b

@@ -2,6 +2,8 @@ part of scene
 
 // What some of the commands draw in a region.
 pub spec fn Scene.parts_at(self, indexes: [Int], region: Bounds) -> [Mark] {
+  claim every mark in result { mark.area.is_part_of(region) }
+
   index = indexes.last() else return []
   beneath = @parts_at(indexes[..indexes.size - 1], region)
   command = @frame.commands.get(index) else return beneath
