@@ -111,6 +111,12 @@ pub spec fn Changes.is_between(self, last: Scene, next: Scene) -> Bool {
     and @has_differences(last, last.reaching(@row).size, next, next.reaching(@row).size)
 }
 
+pub spec fn Changes.is_whole_row(self) -> Bool {
+  every column, slices in @shapes {
+    @includes(column) and slices == @grid.slices_touching(@row_area)
+  }
+}
+
 pub spec fn Changes.includes(self, column: Int) -> Bool {
   @left < @right and @left < @grid.edge(column + 1) and @grid.edge(column) < @right
 }
@@ -130,9 +136,7 @@ fn Changes.new(row: Side, grid: Grid) -> Changes {
 pub fn Changes.whole_row(row: Side, grid: Grid) -> Changes {
   proved require row < grid.rows
   claim result.grid == grid, result.row == row
-  claim every column in 0..grid.columns {
-    result.includes(column) and result.shapes[column] == grid.slices_touching(grid.whole_row(row))
-  }
+  claim result.is_whole_row()
 
   var changes = Changes(row, grid)
   changes.add_shape(grid.screen)

@@ -27,6 +27,12 @@ pub spec fn Bounds.is_part_of(self, outer: Bounds) -> Bool {
 
 pub spec fn Bounds.overlaps(self, other: Bounds) -> Bool { not @intersection(other).is_empty() }
 
+pub spec fn Bounds.of_pixel(x: Int, y: Int) -> Bounds {
+  require 0 <= x < max_side, 0 <= y < max_side
+
+  Bounds { left: u16(x), top: u16(y), right: u16(x + 1), bottom: u16(y + 1) }
+}
+
 pub fn Bounds.of_size(width: Side, height: Side) -> Bounds {
   Bounds { left: 0, top: 0, right: u16(width), bottom: u16(height) }
 }

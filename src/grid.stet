@@ -59,6 +59,8 @@ pub spec fn Grid.cells(self, first: Int, end: Int, row: Int) -> Bounds {
 
 pub spec fn Grid.cell(self, column: Int, row: Int) -> Bounds { @cells(column, column + 1, row) }
 
+pub spec fn Grid.cell_at(self, x: Int, y: Int) -> Bounds { @cell(@index_of(x), @index_of(y)) }
+
 pub spec fn Grid.whole_row(self, row: Int) -> Bounds { @cells(0, @columns, row) }
 
 // Whether an area is some whole cells of one row.

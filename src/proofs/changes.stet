@@ -106,6 +106,21 @@ pub proof fn skipped_lines_are_same(
   view_ignores_nothing(view, next, cell, ink)
 }
 
+pub proof fn whole_row_is_stale(changes: Changes, column: Int, ink: Slices) {
+  spec area = changes.grid.whole_row(changes.row)
+
+  require changes.is_whole_row(), 0 <= column < changes.grid.columns
+
+  claim every y in Int(area.top)..Int(area.bottom) {
+    changes.grid.has_line(changes.stale_slices(column, ink), y)
+  }
+
+  prove changes.grid.index_of(area.top) == changes.row
+  prove every y in Int(area.top)..Int(area.bottom) {
+    changes.grid.has_line(changes.shapes[column], y)
+  }
+}
+
 // A view doesn't see a line of text if it ignores all that it has of the line's reach.
 proof fn line_is_unseen(scene: Scene, command: Command, reach: Bounds) {
   require command.content is :line(line) and scene.frame.has_line(line)
