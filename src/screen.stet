@@ -1,5 +1,7 @@
 // Compares each frame with the last one, cell by cell, and repaints the cells that differ.
 
+part proofs/screen
+
 import parallel
 import ./assets { Assets }
 import ./changes
@@ -8,8 +10,9 @@ import ./damage
 import ./frame { Frame }
 import ./geometry { Bounds, Rect, Side }
 import ./grid { CellSize, Grid }
-import ./row { Row, Update }
-import ./scene { Scene }
+import ./mark { Mark }
+import ./row { Row, Update, part_is_unchanged }
+import ./scene { Scene, ids_are_shared, outlasts_drop }
 
 // With fewer pixels than this in the changed rows, waking other cores costs more than it saves.
 const parallel_pixels = 500_000
@@ -22,6 +25,22 @@ pub type Screen {
   rows: List<Row>,
   assets: Assets,
   last_scene: Scene? = none,
+}
+  claim @grid.screen == Bounds.of_size(@width, @height)
+  claim @rows.size == @grid.rows
+  claim if @last_scene is some(last) {
+    last.grid == @grid
+      and last.is_in(@assets)
+      and every index, row in @rows { row.describes(last, index) }
+  }
+
+// The list of the cell that a pixel is in. There's none off the screen, or before the first frame.
+spec fn Screen.list_at(self, x: Int, y: Int) -> [Mark]? {
+  if @last_scene is some(last) and @grid.screen.has(x, y) {
+    last.list_in(@grid.cell_at(x, y))
+  } else {
+    none
+  }
 }
 
 // Smaller cells repaint fewer pixels around a change, but take longer to sort.
@@ -43,45 +62,89 @@ pub fn Screen.pixels(self) -> [u32] { @buffer }
 // Brings the buffer up to date with `frame`, and returns the rectangles that were repainted. They
 // don't overlap, and no pixel outside them was written.
 pub fn Screen.show(edit self, take frame: Frame) -> List<Rect> {
+  // Each cell whose list has changed is in one rectangle, and nothing else is in any.
+  claim every x: Int {
+    every y: Int {
+      result.count(rect => rect.has(x, y))
+        == if @list_at(x, y) == (old self).list_at(x, y) { 0 } else { 1 }
+    }
+  }
+
   scene = Scene(frame, @last_scene, @grid, edit @assets)
+  proof if @last_scene is some(last) { ids_are_shared(last, scene, @assets) }
   is_changed = match @last_scene {
     some(last) => changes.changed_rows(last, scene, @grid)
     none => List.filled(@grid.rows, @width > 0)
   }
 
   var rects = List<Rect>()
+  update = Update { grid: @grid, assets: @assets, last: @last_scene, next: scene }
+  proof skipped_rows_are_current(update, @rows, is_changed)
   if is_changed.has(true) {
-    rects = damage.join_down(@repaint_rows(scene, is_changed)).map(area => area.rect())
+    stacks = damage.join_down(repaint_rows(edit @rows, edit @buffer, update, is_changed))
+    rects = rects_of(stacks)
   }
 
   // This has to come after the comparison, or a new image could get an id from the last frame.
+  spec before_drop = @assets
   @assets.drop_unused()
+  proof outlasts_drop(scene, before_drop, @assets)
   @last_scene = scene
   rects
 }
 
 // Returns the runs of cells that were repainted, in reading order.
-fn Screen.repaint_rows(edit self, scene: Scene, is_changed: [Bool]) -> List<Bounds> {
-  update = Update { grid: @grid, assets: @assets, last: @last_scene, next: scene }
-  row_size = @grid.pixels_per_row()
+fn repaint_rows(
+  edit rows: [Row],
+  edit buffer: [u32],
+  update: Update,
+  is_changed: [Bool],
+) -> List<Bounds> {
+  proved require update.is_valid(), are_ready(rows, update, is_changed)
+  claim every index, row in rows { row.describes(update.next, index) }
+  claim update.is_covered_by(result, 0, rows.size)
+
+  row_size = update.grid.pixels_per_row()
   if is_changed.count(flag => flag) * row_size < parallel_pixels {
     var runs = List<Bounds>()
-    for index, edit row in @rows {
+    for index in 0..rows.size {
+      invariant every done in 0..index { rows[done].describes(update.next, done) }
+      invariant every left in index..rows.size { rows[left] == (old rows)[left] }
+      invariant update.is_covered_by(runs, 0, index)
+
       if not is_changed[index] { continue }
-      runs.append(row.repaint(index, update, edit @buffer.chunk_up_to(index, row_size)))
+      runs.append(rows[index].repaint(index, update, edit buffer.chunk_up_to(index, row_size)))
     }
 
     return runs
   }
 
-  edit rows = @rows[..]
-  edit buffer = @buffer[..]
   var runs_by_row = List.filled(rows.size, List<Bounds>())
   parallel.each_index(rows.size, index => {
+    invariant every done in 0..index {
+      rows[done].describes(update.next, done)
+        and update.is_covered_by(runs_by_row[done], done, done + 1)
+    }
+
+    invariant every left in index..rows.size {
+      rows[left] == (old rows)[left] and runs_by_row[left].is_empty()
+    }
+
     if not is_changed[index] { return }
     runs_by_row[index] =
       rows[index].repaint(index, update, edit buffer.chunk_up_to(index, row_size))
   })
 
+  proof rows_are_joined(update, runs_by_row)
   runs_by_row.flatten()
+}
+
+fn rects_of(areas: [Bounds]) -> List<Rect> {
+  claim every x: Int {
+    every y: Int {
+      result.count(rect => rect.has(x, y)) == damage.times_covered(areas, x, y)
+    }
+  }
+
+  areas.map(area => area.rect())
 }

@@ -22,6 +22,16 @@ spec fn has_changed_lines(slices: Slices, update: Update, area: Bounds) -> Bool 
   }
 }
 
+pub proof fn part_is_unchanged(update: Update, outer: Bounds, inner: Bounds) {
+  require inner.is_part_of(outer), not update.changes(outer)
+  claim not update.changes(inner)
+
+  cell_list.list_in_part(update.next.marks(update.next.frame.commands.size), outer, inner)
+  if update.last is some(last) {
+    cell_list.list_in_part(last.marks(last.frame.commands.size), outer, inner)
+  }
+}
+
 proof fn changes_are_in_strip(changes: Changes, update: Update) {
   require has_changes(changes, update)
   claim every column in 0..update.grid.columns {

@@ -25,6 +25,24 @@ pub spec fn Scene.may_paint(self, paint: Paint) -> Bool {
   }
 }
 
+pub proof fn ids_are_shared(one: Scene, other: Scene, assets: Assets) {
+  require one.is_in(assets), other.is_in(assets)
+  claim one.shares_ids_with(other)
+}
+
+pub proof fn outlasts_drop(scene: Scene, before: Assets, after: Assets) {
+  require scene.is_in(before), scene.is_kept_by(before)
+  require every id: Id {
+    if before.images.is_used(id) { after.images.agrees_on(id, before.images) }
+  }
+
+  require every id: Id {
+    if before.fonts.is_used(id) { after.fonts.agrees_on(id, before.fonts) }
+  }
+
+  claim scene.is_in(after)
+}
+
 pub proof fn parts_joined(scene: Scene, indexes: [Int], at: Int, region: Bounds) {
   require 0 <= at <= indexes.size
   claim scene.parts_at(indexes, region)
