@@ -4,15 +4,16 @@ import ./assets { Assets }
 import ./block { block_size }
 import ./color { Color, blend }
 import ./geometry { Bounds }
-import ./grid { Grid, Slices }
-import ./mark { GlyphPaint, Mark, Paint, Placement }
-import ./patch { Patch }
+import ./grid { Grid, Slices, is_subset }
+import ./layout { Layout }
+import ./mark { GlyphPaint, ImagePaint, Mark, Paint }
+import ./patch { Bitmap, Patch }
 
 // Each list has an item for each column of the screen.
 type Canvas {
   grid: Grid,
   assets: read Assets,
-  buffer: Placement,
+  buffer: Layout,
   stale: [Slices],
   bases: [u32],
   // The first mark is painted late, so that a translucent fill can be blended with it as it's
@@ -24,6 +25,11 @@ type Canvas {
   of_mark: List<Slices>,
   of_backdrop: List<Slices>,
 }
+  claim @grid.is_strip(@backdrop.area)
+  claim @buffer.grid == @grid, @buffer.top == @backdrop.area.top, @buffer.stale == @stale
+  claim @stale.size == @grid.columns, @bases.size == @grid.columns, @bare.size == @grid.columns
+  claim @of_mark.size == @grid.columns, @of_backdrop.size == @grid.columns
+  claim every column, slices in @bare { is_subset(slices, @stale[column]) }
 
 // `pixels` is the row's part of the buffer. The first mark has to hide the whole strip. `bases` has
 // the index of the mark that each cell's list starts with.
@@ -35,11 +41,15 @@ pub simd fn paint(
   grid: Grid,
   assets: Assets,
 ) {
+  proved require marks.size > 0 and grid.is_strip(marks[0].area)
+  proved require every mark in marks { mark.area.is_part_of(marks[0].area) }
+  proved require stale.size == grid.columns, bases.size == grid.columns
+
   backdrop = marks[0]
   var canvas = Canvas {
     grid,
     assets,
-    buffer: Placement(0, backdrop.area.top, grid.screen.right),
+    buffer: Layout(grid, backdrop.area.top, proof_only(stale)),
     stale,
     bases,
     backdrop,
@@ -72,6 +82,8 @@ simd fn Canvas.paint_whole_glyphs(
   start: Size,
   style: GlyphPaint,
 ) -> Size {
+  proved require every mark in marks { mark.area.is_part_of(@backdrop.area) }
+
   coverage = @assets.fonts.get(style.font).coverage()
   above = block.channels_of([style.color.argb; block_size])
   for index in start..marks.size {
@@ -93,9 +105,8 @@ simd fn Canvas.paint_whole_glyphs(
       edit pixels,
       @buffer,
       area,
-      cells.right,
-      coverage,
-      glyph.placement,
+      cells,
+      Bitmap { values: coverage, placement: glyph.placement },
       above,
     )
   }
@@ -104,6 +115,8 @@ simd fn Canvas.paint_whole_glyphs(
 }
 
 simd fn Canvas.paint_mark(edit self, edit pixels: [u32], mark: Mark, index: u32) {
+  proved require mark.area.is_part_of(@backdrop.area)
+
   (first, end) = @grid.columns_touching(mark.area)
   slices = @grid.slices_touching(mark.area)
   var shown: Slices = 0, bare: Slices = 0
@@ -128,6 +141,9 @@ simd fn Canvas.paint_mark(edit self, edit pixels: [u32], mark: Mark, index: u32)
 
 // Paints the bare slices that a fill covers completely, and takes them out of `of_mark`.
 simd fn Canvas.paint_tinted_backdrop(edit self, edit pixels: [u32], area: Bounds, color: Color) {
+  proved require area.is_part_of(@backdrop.area)
+  claim every column, slices in @of_mark { is_subset(slices, (old @of_mark)[column]) }
+
   inner = @grid.whole_slices_in(area)
   if inner.is_empty() { return }
 
@@ -138,10 +154,7 @@ simd fn Canvas.paint_tinted_backdrop(edit self, edit pixels: [u32], area: Bounds
   target = @patch_of(inner, @of_backdrop)
   match @backdrop.paint {
     :image(_) if color.is_opaque() => patch.fill(edit pixels, target, color.argb)
-    :image(below) => {
-      image = @assets.images.get(below.image).pixels()
-      patch.tint_image(edit pixels, target, image, below.placement, color)
-    }
+    :image(below) => patch.tint_image(edit pixels, target, @bitmap_of(below), color)
     :fill(below) => patch.fill(edit pixels, target, blend(below.argb, color.argb, color.alpha()))
     :glyph(_) => panic("a glyph can't hide a strip")
   }
@@ -149,6 +162,8 @@ simd fn Canvas.paint_tinted_backdrop(edit self, edit pixels: [u32], area: Bounds
 
 // Paints the bare slices that `area` touches.
 simd fn Canvas.paint_backdrop(edit self, edit pixels: [u32], area: Bounds) {
+  proved require area.is_part_of(@backdrop.area)
+
   @take_bare(area)
   cells = @grid.widen(Bounds { ..@backdrop.area, left: area.left, right: area.right })
   @draw(edit pixels, @patch_of(cells, @of_backdrop), @backdrop.paint)
@@ -156,6 +171,16 @@ simd fn Canvas.paint_backdrop(edit self, edit pixels: [u32], area: Bounds) {
 
 // Moves the slices that `area` touches from `bare` to `of_backdrop`.
 inline fn Canvas.take_bare(edit self, area: Bounds) {
+  proved require area.is_part_of(@backdrop.area)
+  claim every column, was_bare in old @bare {
+    if @grid.has_column(area, column) {
+      @of_backdrop[column] == (was_bare & @grid.slices_touching(area))
+        and @bare[column] == (was_bare & ~@grid.slices_touching(area))
+    } else {
+      @bare[column] == was_bare
+    }
+  }
+
   (first, end) = @grid.columns_touching(area)
   slices = @grid.slices_touching(area)
   for column in first..end {
@@ -165,24 +190,30 @@ inline fn Canvas.take_bare(edit self, area: Bounds) {
 }
 
 inline fn Canvas.patch_of(self, area: Bounds, selected: [Slices]) -> Patch {
-  Patch { grid: @grid, buffer: @buffer, area, selected }
+  proved require patch.can_paint(@buffer, area, selected)
+
+  Patch(@grid, @buffer, area, selected)
+}
+
+inline fn Canvas.bitmap_of(self, picture: ImagePaint) -> Bitmap<u32> {
+  Bitmap { values: @assets.images.get(picture.image).pixels(), placement: picture.placement }
 }
 
 fn Canvas.draw(self, edit pixels: [u32], target: Patch, look: Paint) {
   match look {
     :fill(color) if color.is_opaque() => patch.fill(edit pixels, target, color.argb)
     :fill(color) => patch.tint(edit pixels, target, color)
-    :image(picture) => {
-      image = @assets.images.get(picture.image).pixels()
-      if picture.is_opaque {
-        patch.copy_image(edit pixels, target, image, picture.placement)
-      } else {
-        patch.blend_image(edit pixels, target, image, picture.placement)
-      }
-    }
+    :image(picture) if picture.is_opaque =>
+      patch.copy_image(edit pixels, target, @bitmap_of(picture))
+    :image(picture) => patch.blend_image(edit pixels, target, @bitmap_of(picture))
     :glyph(glyph) => {
       coverage = @assets.fonts.get(glyph.font).coverage()
-      patch.blend_glyph(edit pixels, target, coverage, glyph.placement, glyph.color)
+      patch.blend_glyph(
+        edit pixels,
+        target,
+        Bitmap { values: coverage, placement: glyph.placement },
+        glyph.color,
+      )
     }
   }
 }

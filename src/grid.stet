@@ -2,7 +2,6 @@
 
 part proofs/grid
 
-import masks
 import ./geometry { Bounds, Side, max_side }
 
 // The side of a cell in pixels. It's a power of two, so that finding a cell needs no division.
@@ -107,6 +106,15 @@ pub spec fn has_slice(slices: Slices, slice: Int) -> Bool {
   claim if slices == 0 { not result }
 
   has_bit32(slices, slice)
+}
+
+pub spec fn is_subset(part: Slices, whole: Slices) -> Bool {
+  claim if result and whole == 0 { part == 0 }
+  claim if result {
+    every slice in 0..32 { has_slice(whole, slice) or not has_slice(part, slice) }
+  }
+
+  (part & whole) == part
 }
 
 pub spec fn Grid.has_line(self, slices: Slices, y: Int) -> Bool { has_slice(slices, @slice_of(y)) }
@@ -247,17 +255,17 @@ inline fn round_up(edge: u16, shift: Shift) -> u16 {
   u16(min(((Int(edge) + (1 << shift) - 1) >> shift) << shift, max_side))
 }
 
-// Calls `visit` with each line of `area` that's in one of `slices`.
-pub inline fn Grid.each_line(self, area: Bounds, slices: Slices, visit: fn(u16)) {
-  row_top = Int(round_down(area.top, @shift))
+// Removes the first unbroken stack from `slices`, and returns the lines of `area` that are in it.
+// There may be none.
+pub inline fn Grid.take_lines(self, area: Bounds, edit slices: Slices) -> (u16, u16) {
+  first = slices.trailing_zeros()
 
-  // A bit is set where each unbroken stack of slices starts, and after it ends.
-  var edges = u64(slices) ^ (u64(slices) << 1)
-  while edges != 0 {
-    top = row_top + (edges.trailing_zeros() << @slice_shift())
-    edges = masks.clear_first_set_bit(edges)
-    bottom = row_top + (edges.trailing_zeros() << @slice_shift())
-    edges = masks.clear_first_set_bit(edges)
-    for y in max(top, Int(area.top))..min(bottom, Int(area.bottom)) { visit(u16(y)) }
-  }
+  // Adding to the stack's first bit clears all of it, and sets the bit after it.
+  carried = u64(slices) + (u64(1) << first)
+  slices &= u32.wrap(carried)
+
+  row_top = Int(round_down(area.top, @shift))
+  top = row_top + (first << @slice_shift())
+  bottom = row_top + (carried.trailing_zeros() << @slice_shift())
+  (u16(max(top, Int(area.top))), u16(min(bottom, Int(area.bottom))))
 }

@@ -29,7 +29,11 @@ test "in a large cell, a slice has several lines" {
   expect grid.slices_touching(area) == 0b1111
   expect grid.whole_slices_in(area).rect() == Rect(64, 66, 64, 4)
 
-  var lines = List<u16>()
-  grid.each_line(area, 0b1011, y => lines.push(y))
+  var lines = List<u16>(), slices: Slices = 0b1011
+  while slices != 0 {
+    (top, bottom) = grid.take_lines(area, edit slices)
+    for y in top..bottom { lines.push(y) }
+  }
+
   expect lines == [65, 66, 67, 70]
 }

@@ -27,6 +27,16 @@ test "an unchanged frame writes no pixels" {
   expect screen.show(frame).is_empty()
 }
 
+test "a hidden change writes no pixels, though its cells are compared" {
+  cover = (Rect(0, 0, 20, 8), blue)
+  var screen = Screen(20, 8, 8)
+  _ = screen.show(frame_of([(Rect(1, 1, 18, 3), red), cover]))
+
+  // The one row is given an empty buffer, so here too any write would panic.
+  screen.buffer = []
+  expect screen.show(frame_of([(Rect(2, 4, 17, 3), red), cover])).is_empty()
+}
+
 test "a move repaints where the shape was and where it is" {
   var screen = Screen(32, 8, 8)
   _ = screen.show(frame_of([(Rect(1, 0, 2, 2), red)]))
