@@ -2,12 +2,13 @@
 
 import ./assets { Assets }
 import ./block { block_size }
+import ./brush { Bitmap }
 import ./color { Color, blend }
 import ./geometry { Bounds }
 import ./grid { Grid, Slices, is_subset }
 import ./layout { Layout }
 import ./mark { GlyphPaint, ImagePaint, Mark, Paint }
-import ./patch { Bitmap, Patch }
+import ./patch { Patch }
 
 // Each list has an item for each column of the screen.
 type Canvas {
@@ -107,6 +108,7 @@ simd fn Canvas.paint_whole_glyphs(
       area,
       cells,
       Bitmap { values: coverage, placement: glyph.placement },
+      proof_only(style.color),
       above,
     )
   }

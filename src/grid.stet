@@ -85,6 +85,23 @@ pub spec fn Grid.reaches(self, area: Bounds, row: Int) -> Bool {
     and max(area.top, @edge(row)) < min(min(area.bottom, @screen.bottom), @edge(row + 1))
 }
 
+// The position of the buffer's pixel `at`.
+pub spec fn Grid.x_of(self, at: Int) -> Int {
+  opaque
+
+  claim if at >= 0 and @screen.right > 0 { 0 <= result < @screen.right }
+
+  at % max(@screen.right, 1)
+}
+
+pub spec fn Grid.y_of(self, at: Int) -> Int {
+  opaque
+
+  claim if at >= 0 { result >= 0 }
+
+  at / max(@screen.right, 1)
+}
+
 // Which slice of its row a line is in.
 pub spec fn Grid.slice_of(self, y: Int) -> Int {
   opaque
@@ -258,14 +275,35 @@ inline fn round_up(edge: u16, shift: Shift) -> u16 {
 // Removes the first unbroken stack from `slices`, and returns the lines of `area` that are in it.
 // There may be none.
 pub inline fn Grid.take_lines(self, area: Bounds, edit slices: Slices) -> (u16, u16) {
+  proved require slices != 0,
+    area.top < area.bottom,
+    @is_in_row(area.bottom - 1, @index_of(area.top))
+  claim area.top <= result.0, result.1 <= area.bottom
+  claim every y in Int(area.top)..Int(area.bottom) {
+    if result.0 <= y < result.1 {
+      @has_line(old slices, y) and not @has_line(slices, y)
+    } else {
+      @has_line(slices, y) == @has_line(old slices, y)
+    }
+  }
+
   first = slices.trailing_zeros()
 
   // Adding to the stack's first bit clears all of it, and sets the bit after it.
   carried = u64(slices) + (u64(1) << first)
   slices &= u32.wrap(carried)
+  proof first_stack_is_cleared(old slices)
 
   row_top = Int(round_down(area.top, @shift))
+  prove row_top == @edge(@index_of(area.top))
   top = row_top + (first << @slice_shift())
   bottom = row_top + (carried.trailing_zeros() << @slice_shift())
+  prove every y in Int(area.top)..Int(area.bottom) {
+    (top <= y < bottom) == (first <= @slice_of(y) < carried.trailing_zeros())
+  } by {
+    slice_starts_at(self, @index_of(area.top), first, y)
+    slice_starts_at(self, @index_of(area.top), carried.trailing_zeros(), y)
+  }
+
   (u16(max(top, Int(area.top))), u16(min(bottom, Int(area.bottom))))
 }

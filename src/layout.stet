@@ -23,6 +23,11 @@ pub inline fn Layout.new(grid: Grid, top: u16, stale: ProofOnly<List<Slices>>) -
   }
 }
 
+// The position on the screen of the row's pixel `at`.
+pub spec fn Layout.x_of(self, at: Int) -> Int { @grid.x_of(at) }
+
+pub spec fn Layout.y_of(self, at: Int) -> Int { @top + @grid.y_of(at) }
+
 // Whether all of `left..right` is in stale cells.
 pub spec fn Layout.may_write(self, left: Int, right: Int) -> Bool {
   0 <= left <= right <= @grid.screen.right and every column, slices in @stale {
@@ -36,6 +41,14 @@ pub type Span { pub readonly start: Int, pub readonly width: Int }
 // A claim about pixels can't see a write of the same value, but this rules that out too.
 pub inline fn Layout.span(self, x: Int, y: u16, width: Int) -> Span {
   proved require @may_write(x, x + width)
+  claim result.width == width
+  claim every at: Size {
+    if result.start <= at < result.start + width {
+      @y_of(at) == y and @x_of(at) == x + at - result.start
+    } else {
+      @y_of(at) != y or not (x <= @x_of(at) < x + width)
+    }
+  }
 
   Span { start: @placement.at(0, y) + x, width }
 }

@@ -1,14 +1,11 @@
 // The loops that write to the pixel buffer.
 
 import ./block { Block, Channels, block_size }
-import ./color { Color, blend, scale_alpha }
+import ./brush { Bitmap, Brush, prefetch_distance }
+import ./color { Color, blend, opaque_alpha, scale_alpha }
 import ./geometry { Bounds }
 import ./grid { Grid, Slices }
 import ./layout { Layout, lend }
-import ./mark { Placement }
-
-// How many pixels ahead memory is asked for. The next cell usually needs the same lines.
-const prefetch_distance = 32
 
 // The pixels to paint, which are those of `area` that are in the slices selected for their column.
 pub type Patch {
@@ -29,105 +26,143 @@ pub spec fn can_paint(buffer: Layout, area: Bounds, selected: [Slices]) -> Bool 
     }
 }
 
+pub spec fn Patch.has(self, x: Int, y: Int) -> Bool {
+  @area.has(x, y) and @selected.get(@grid.index_of(x)) is some(slices) and @grid.has_line(slices, y)
+}
+
+// Whether a brush has gone over each pixel of the patch once, and over no other.
+pub spec fn Patch.is_painted(self, before: [u32], after: [u32], brush: Brush) -> Bool {
+  is_brushed(before, after, @buffer, brush, (x, y) => @has(x, y))
+}
+
+pub spec fn is_brushed(
+  before: [u32],
+  after: [u32],
+  buffer: Layout,
+  brush: Brush,
+  is_chosen: fn(Int, Int) -> Bool,
+) -> Bool {
+  before.size == after.size and every at in 0..after.size {
+    (x, y) = (buffer.x_of(at), buffer.y_of(at))
+    if is_chosen(x, y) { brush.turns(before[at], after[at], x, y) } else { after[at] == before[at] }
+  }
+}
+
 pub inline fn Patch.new(grid: Grid, buffer: Layout, area: Bounds, selected: [Slices]) -> Patch {
   proved require buffer.grid == grid, can_paint(buffer, area, selected)
 
   Patch { grid, buffer, area, selected }
 }
 
-// An image's pixels or a font's coverage, and where that is on the screen.
-pub data Bitmap<T: Plain> { values: [T], placement: Placement }
-
-inline fn Bitmap.value_at(self, x: Int, y: u16) -> T { @values[@placement.at(0, y) + x] }
-
-// A block that overhangs the bitmap's sides may also go past its ends.
-inline fn Bitmap.has_block_at(self, x: Int, y: u16) -> Bool {
-  0 <= @placement.at(0, y) + x <= @values.size - block_size
-}
-
-inline fn Bitmap.block_at(self, x: Int, y: u16) -> [T] {
-  at = @placement.at(0, y) + x
-  @values.prefetch(at + prefetch_distance)
-  @values[at..at + block_size]
-}
-
 pub simd fn fill(edit pixels: [u32], patch: Patch, argb: u32) {
-  patch.update(edit pixels, (_, _) => true, (_, _, _) => [argb; block_size], (_, _, _) => argb)
+  claim patch.is_painted(old pixels, pixels, :fill(argb))
+
+  patch.update(
+    edit pixels,
+    proof_only(Brush.fill(argb)),
+    (_, _, _) => [argb; block_size],
+    (_, _, _) => argb,
+  )
 }
 
 // Blends a translucent color over the patch.
 pub simd fn tint(edit pixels: [u32], patch: Patch, color: Color) {
+  claim patch.is_painted(old pixels, pixels, :tint(color))
+
   wash = block.Tint(color)
   patch.update(
     edit pixels,
-    (_, _) => true,
+    proof_only(Brush.tint(color)),
     (below, _, _) => wash.over(below),
     (below, _, _) => blend(below, color.argb, color.alpha()),
   )
 }
 
 pub simd fn copy_image(edit pixels: [u32], patch: Patch, image: Bitmap<u32>) {
+  claim patch.is_painted(old pixels, pixels, :opaque_image(image))
+
   patch.update(
     edit pixels,
-    (x, y) => image.has_block_at(x, y),
-    (_, x, y) => block.load(image.block_at(x, y)),
+    proof_only(Brush.opaque_image(image)),
+    (_, x, y) => block.load(try image.block_at(x, y)),
     (_, x, y) => image.value_at(x, y),
   )
 }
 
 // Does `copy_image` and then `tint`, in one pass.
 pub simd fn tint_image(edit pixels: [u32], patch: Patch, image: Bitmap<u32>, color: Color) {
+  proved require every argb in image.values { argb >= opaque_alpha }
+  claim patch.is_painted(old pixels, pixels, :tinted_image(image, color))
+
   wash = block.Tint(color)
   patch.update(
     edit pixels,
-    (x, y) => image.has_block_at(x, y),
-    (_, x, y) => wash.over(block.load(image.block_at(x, y))),
-    (_, x, y) => blend(image.value_at(x, y), color.argb, color.alpha()),
+    proof_only(Brush.tinted_image(image, color)),
+    (_, x, y) => wash.over(block.load(try image.block_at(x, y))),
+    (_, x, y) => blend(try image.value_at(x, y), color.argb, color.alpha()),
   )
 }
 
 pub simd fn blend_image(edit pixels: [u32], patch: Patch, image: Bitmap<u32>) {
+  claim patch.is_painted(old pixels, pixels, :image(image))
+
   patch.update(
     edit pixels,
-    (x, y) => image.has_block_at(x, y),
+    proof_only(Brush.image(image)),
     (below, x, y) => {
-      colors = block.load(image.block_at(x, y))
+      colors = block.load(try image.block_at(x, y))
       block.blend(below, block.channels_of(colors), block.alphas_of(colors))
     },
     (below, x, y) => {
-      argb = image.value_at(x, y)
+      argb = try image.value_at(x, y)
       blend(below, argb, u8(argb >> 24))
     },
   )
 }
 
 pub simd fn blend_glyph(edit pixels: [u32], patch: Patch, coverage: Bitmap<u8>, color: Color) {
+  claim patch.is_painted(old pixels, pixels, :glyph(coverage, color))
+
   above = block.channels_of([color.argb; block_size])
   patch.update(
     edit pixels,
-    (x, y) => coverage.has_block_at(x, y),
+    proof_only(Brush.glyph(coverage, color)),
     (below, x, y) => {
-      alphas = block.scaled(block.load_alphas(coverage.block_at(x, y)), color.alpha())
+      alphas = block.scaled(block.load_alphas(try coverage.block_at(x, y)), color.alpha())
       block.blend(below, above, alphas)
     },
-    (below, x, y) => blend(below, color.argb, scale_alpha(color.alpha(), coverage.value_at(x, y))),
+    (below, x, y) => blend(
+      below,
+      color.argb,
+      scale_alpha(color.alpha(), try coverage.value_at(x, y)),
+    ),
   )
 }
 
 // Replaces each pixel, a block at a time where there's room, and otherwise singly. Each function is
-// given a position, and `has_block` says whether `of_block` can start there.
+// given a position, and returns none if that's outside its bitmap.
 inline fn Patch.update(
   self,
   edit pixels: [u32],
-  has_block: fn(Int, u16) -> Bool,
-  of_block: fn(Block, Int, u16) -> Block,
-  of_pixel: fn(u32, Int, u16) -> u32,
+  brush: ProofOnly<Brush>,
+  of_block: fn(Block, u16, u16) -> Block?,
+  of_pixel: fn(u32, u16, u16) -> u32?,
 ) {
+  proved require brush.is_done_by_block(of_block), brush.is_done_by_pixel(of_pixel)
+  claim @is_painted(old pixels, pixels, brush)
+
   (first, end) = @grid.columns_touching(@area)
   selected = @selected[..end]
   var column = first
   while column < end {
     invariant first <= column <= end
+    invariant is_brushed(
+      old pixels,
+      pixels,
+      @buffer,
+      brush,
+      (x, y) => @has(x, y) and x < @grid.edge(column),
+    )
 
     start = column
     var slices = selected[column]
@@ -143,10 +178,22 @@ inline fn Patch.update(
     cells = @grid.strip_of(@area, start, column)
     (left, right) = (max(cells.left, @area.left), min(cells.right, @area.right))
     while slices != 0 {
+      invariant every y in Int(@area.top)..Int(@area.bottom) {
+        @grid.has_line(selected[start], y) or not @grid.has_line(slices, y)
+      }
+
+      invariant is_brushed(
+        old pixels,
+        pixels,
+        @buffer,
+        brush,
+        (x, y) => @has(x, y) and (x < left or (x < right and not @grid.has_line(slices, y))),
+      )
+
       (top, bottom) = @grid.take_lines(@area, edit slices)
       run = Run { buffer: @buffer, area: Bounds { left, top, right, bottom }, cells }
-      run.update_body(edit pixels, of_block)
-      run.update_tail(edit pixels, has_block, of_block, of_pixel)
+      run.update_body(edit pixels, brush, of_block)
+      run.update_tail(edit pixels, brush, of_block, of_pixel)
     }
   }
 }
@@ -161,35 +208,116 @@ inline fn Run.body_width(self) -> Int { Int(@area.right - @area.left) / block_si
 
 inline fn Run.tail_start(self) -> Int { @area.left + @body_width() }
 
-inline fn Run.update_body(self, edit pixels: [u32], of_block: fn(Block, Int, u16) -> Block) {
+inline fn Run.update_body(
+  self,
+  edit pixels: [u32],
+  brush: ProofOnly<Brush>,
+  of_block: fn(Block, u16, u16) -> Block?,
+) {
+  proved require brush.is_done_by_block(of_block)
+  claim is_brushed(
+    old pixels,
+    pixels,
+    @buffer,
+    brush,
+    (x, y) => @area.has(x, y) and x < @tail_start(),
+  )
+
   if @body_width() == 0 { return }
   for y in @area.top..@area.bottom {
+    invariant is_brushed(
+      old pixels,
+      pixels,
+      @buffer,
+      brush,
+      (px, py) => @area.has(px, py) and px < @tail_start() and py < y,
+    )
+
     edit line = lend(edit pixels, @buffer.span(@area.left, y, @body_width()))
-    for x in 0..=line.size - block_size by block_size {
-      line.prefetch(x + prefetch_distance)
-      edit target = line[x..x + block_size]
-      block.store(edit target, of_block(block.load(target), @area.left + x, y))
-    }
+    update_blocks(edit line, @area.left, y, brush, of_block)
   }
 }
+
+inline fn update_blocks(
+  edit line: [u32],
+  left: Int,
+  y: u16,
+  brush: ProofOnly<Brush>,
+  of_block: fn(Block, u16, u16) -> Block?,
+) {
+  proved require brush.is_done_by_block(of_block), line.size % block_size == 0
+  claim every at in 0..line.size { brush.turns((old line)[at], line[at], left + at, y) }
+
+  for x in 0..line.size by block_size {
+    invariant every at in 0..line.size {
+      if at < x {
+        brush.turns((old line)[at], line[at], left + at, y)
+      } else {
+        line[at] == (old line)[at]
+      }
+    }
+
+    line.prefetch(x + prefetch_distance)
+    update_block(edit line[x..x + block_size], u16(left + x), y, brush, of_block)
+  }
+}
+
+inline fn update_block(
+  edit target: [u32],
+  x: u16,
+  y: u16,
+  brush: ProofOnly<Brush>,
+  of_block: fn(Block, u16, u16) -> Block?,
+) {
+  proved require brush.is_done_by_block(of_block)
+  claim every k in 0..target.size { brush.turns((old target)[k], target[k], x + k, y) }
+
+  below = block.load(target)
+  prove brush.is_done_at(of_block, below, x, y)
+  block.store(edit target, of_block(below, x, y) else is_outside_bitmap())
+}
+
+fn is_outside_bitmap() -> never { panic("a mark is never larger than its bitmap") }
 
 inline fn Run.update_tail(
   self,
   edit pixels: [u32],
-  has_block: fn(Int, u16) -> Bool,
-  of_block: fn(Block, Int, u16) -> Block,
-  of_pixel: fn(u32, Int, u16) -> u32,
+  brush: ProofOnly<Brush>,
+  of_block: fn(Block, u16, u16) -> Block?,
+  of_pixel: fn(u32, u16, u16) -> u32?,
 ) {
+  proved require brush.is_done_by_block(of_block), brush.is_done_by_pixel(of_pixel)
+  claim is_brushed(
+    old pixels,
+    pixels,
+    @buffer,
+    brush,
+    (x, y) => @area.has(x, y) and x >= @tail_start(),
+  )
+
   (start, end) = (@tail_start(), Int(@area.right))
   if start == end { return }
   for y in @area.top..@area.bottom {
-    if @tail_block() is some(x) and has_block(x, y) {
+    invariant is_brushed(
+      old pixels,
+      pixels,
+      @buffer,
+      brush,
+      (px, py) => @area.has(px, py) and px >= start and py < y,
+    )
+
+    if @tail_block() is some(x) {
       edit target = lend(edit pixels, @buffer.span(x, y, block_size))
-      block.store_part(edit target, of_block(block.load(target), x, y), start - x, end - x)
-    } else {
-      for at, edit pixel in lend(edit pixels, @buffer.span(start, y, end - start)) {
-        pixel = of_pixel(pixel, start + at, y)
+      below = block.load(target)
+      prove brush.is_done_at(of_block, below, u16(x), y)
+      if of_block(below, u16(x), y) is some(above) {
+        block.store_part(edit target, above, start - x, end - x)
+        continue
       }
+    }
+
+    for at, edit pixel in lend(edit pixels, @buffer.span(start, y, end - start)) {
+      pixel = of_pixel(pixel, u16(start + at), y) else is_outside_bitmap()
     }
   }
 }
@@ -209,22 +337,83 @@ pub inline fn blend_whole_glyph(
   area: Bounds,
   cells: Bounds,
   coverage: Bitmap<u8>,
+  color: ProofOnly<Color>,
   above: Channels,
 ) {
   proved require area.is_part_of(cells),
     cells.width() >= block_size,
     buffer.may_write(cells.left, cells.right)
+  proved require color.is_opaque(), every k in 0..block_size { above.has(k, color.argb) }
+  proved require every pixel in pixels { pixel >= opaque_alpha }
+  spec brush = Brush.glyph(coverage, color)
+
+  claim is_brushed(old pixels, pixels, buffer, brush, (x, y) => area.has(x, y))
 
   for column in Int(area.left)..Int(area.right) by block_size {
-    x = u16(min(column, Int(cells.right) - block_size))
-    mask = block.mask_of(u32(column - x), area.right - x)
-    var source_at = coverage.placement.at(x, area.top)
-    for y in area.top..area.bottom {
-      edit target = lend(edit pixels, buffer.span(x, y, block_size))
-      alphas =
-        block.masked(block.load_alphas(coverage.values[source_at..source_at + block_size]), mask)
-      block.store(edit target, block.blend(block.load(target), above, alphas))
-      source_at += coverage.placement.stride
+    invariant every pixel in pixels { pixel >= opaque_alpha }
+    invariant is_brushed(
+      old pixels,
+      pixels,
+      buffer,
+      brush,
+      (px, py) => area.has(px, py) and px < column,
+    )
+
+    part = Bounds {
+      ..area,
+      left: u16(column),
+      right: u16(min(column + block_size, Int(area.right))),
     }
+
+    x = u16(min(column, Int(cells.right) - block_size))
+    blend_glyph_part(edit pixels, buffer, part, x, coverage, color, above)
+  }
+}
+
+// Paints a part of a glyph that fits in the blocks that start at `x`.
+inline fn blend_glyph_part(
+  edit pixels: [u32],
+  buffer: Layout,
+  part: Bounds,
+  x: u16,
+  coverage: Bitmap<u8>,
+  color: ProofOnly<Color>,
+  above: Channels,
+) {
+  spec brush = Brush.glyph(coverage, color)
+
+  proved require x <= part.left <= part.right <= x + block_size, buffer.may_write(x, x + block_size)
+  proved require color.is_opaque(), every k in 0..block_size { above.has(k, color.argb) }
+  proved require every pixel in pixels { pixel >= opaque_alpha }
+  claim every pixel in pixels { pixel >= opaque_alpha }
+  claim is_brushed(old pixels, pixels, buffer, brush, (px, py) => part.has(px, py))
+
+  mask = block.mask_of(part.left - x, part.right - x)
+  var source_at = coverage.placement.at(x, part.top)
+  for y in part.top..part.bottom {
+    invariant source_at == coverage.placement.index_of(x, y),
+      every pixel in pixels { pixel >= opaque_alpha }
+    invariant is_brushed(old pixels, pixels, buffer, brush, (px, py) => part.has(px, py) and py < y)
+
+    edit target = lend(edit pixels, buffer.span(x, y, block_size))
+    inks = coverage.values[source_at..source_at + block_size]
+    alphas = block.masked(block.load_alphas(inks), mask)
+    painted = block.blend(block.load(target), above, alphas)
+    prove every k in 0..block_size {
+      painted[k] >= opaque_alpha
+        and painted[k]
+          == if part.left <= x + k < part.right {
+            brush.over(target[k], x + k, y)
+          } else {
+            target[k]
+          }
+    } by {
+      prove block.has_alpha(alphas, k, if part.left <= x + k < part.right { inks[k] } else { 0 })
+      prove above.has(k, color.argb), target[k] >= opaque_alpha, coverage.get(x + k, y) == inks[k]
+      unfold brush.over(target[k], x + k, y)
+    }
+
+    block.store(edit target, painted)
+    source_at += coverage.placement.stride
   }
 }

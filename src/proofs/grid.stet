@@ -32,6 +32,26 @@ proof fn lower_line_has_later_slice(grid: Grid, row: Int, upper: Int, lower: Int
   }
 }
 
+proof fn slice_starts_at(grid: Grid, row: Int, slice: Int, y: Int) {
+  require row >= 0, grid.is_in_row(y, row)
+  claim (slice <= grid.slice_of(y)) == (grid.edge(row) + (slice << grid.slice_shift()) <= y)
+}
+
+proof fn first_stack_is_cleared(slices: Slices) {
+  require slices != 0
+
+  spec first = slices.trailing_zeros()
+  spec carried = u64(u64(slices) + (u64(1) << first))
+  spec rest = slices & u32.wrap(carried)
+  claim every slice in 0..32 {
+    if first <= slice < carried.trailing_zeros() {
+      has_slice(slices, slice) and not has_slice(rest, slice)
+    } else {
+      has_slice(rest, slice) == has_slice(slices, slice)
+    }
+  }
+}
+
 pub proof fn slices_of_union(a: Slices, b: Slices, slice: Int) {
   about has_slice(a | b, slice)
   claim has_slice(a | b, slice) == (has_slice(a, slice) or has_slice(b, slice))
