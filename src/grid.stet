@@ -134,6 +134,26 @@ pub spec fn is_subset(part: Slices, whole: Slices) -> Bool {
   (part & whole) == part
 }
 
+pub spec fn is_intersection(set: Slices, a: Slices, b: Slices) -> Bool {
+  claim if result {
+    every slice in 0..32 {
+      has_slice(set, slice) == (has_slice(a, slice) and has_slice(b, slice))
+    }
+  }
+
+  set == (a & b)
+}
+
+pub spec fn is_difference(set: Slices, a: Slices, b: Slices) -> Bool {
+  claim if result {
+    every slice in 0..32 {
+      has_slice(set, slice) == (has_slice(a, slice) and not has_slice(b, slice))
+    }
+  }
+
+  set == (a & ~b)
+}
+
 pub spec fn Grid.has_line(self, slices: Slices, y: Int) -> Bool { has_slice(slices, @slice_of(y)) }
 
 pub fn Grid.new(width: Side, height: Side, cell_size: CellSize) -> Grid {
@@ -246,7 +266,7 @@ pub inline fn Grid.slices_touching(self, area: Bounds) -> Slices {
   in_cell = (1 << @shift) - 1
   first = (Int(area.top) & in_cell) >> @slice_shift()
   last = ((Int(area.bottom) - 1) & in_cell) >> @slice_shift()
-  u32((2 << last) - (1 << first))
+  (u32.max_value() <<% first) & (u32.max_value() >> (31 - last))
 }
 
 // Shrinks an area that's inside one row to the slices that it covers completely. It may be empty.

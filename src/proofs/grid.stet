@@ -32,6 +32,36 @@ proof fn lower_line_has_later_slice(grid: Grid, row: Int, upper: Int, lower: Int
   }
 }
 
+// An area's whole slices are all of the slices and columns that they touch.
+pub proof fn whole_slices_fit(grid: Grid, area: Bounds, strip: Bounds) {
+  spec inner = grid.whole_slices_in(area)
+
+  require grid.is_strip(strip), area.is_part_of(strip), not inner.is_empty()
+
+  claim inner.is_part_of(area)
+  claim every x in 0..Int(grid.screen.right) {
+    grid.has_column(inner, grid.index_of(x)) == (inner.left <= x < inner.right)
+  }
+
+  claim every y in Int(strip.top)..Int(strip.bottom) {
+    grid.has_line(grid.slices_touching(inner), y) == (inner.top <= y < inner.bottom)
+  }
+
+  row = grid.index_of(strip.top)
+  prove every y in Int(strip.top)..Int(strip.bottom) {
+    (grid.slice_of(inner.top) <= grid.slice_of(y) <= grid.slice_of(inner.bottom - 1))
+      == (inner.top <= y < inner.bottom)
+  } by {
+    lower_line_has_later_slice(grid, row, y, inner.top)
+    lower_line_has_later_slice(grid, row, inner.top, y)
+    lower_line_has_later_slice(grid, row, y, inner.bottom - 1)
+    if y >= inner.bottom {
+      lower_line_has_later_slice(grid, row, inner.bottom - 1, inner.bottom)
+      lower_line_has_later_slice(grid, row, inner.bottom, y)
+    }
+  }
+}
+
 proof fn slice_starts_at(grid: Grid, row: Int, slice: Int, y: Int) {
   require row >= 0, grid.is_in_row(y, row)
   claim (slice <= grid.slice_of(y)) == (grid.edge(row) + (slice << grid.slice_shift()) <= y)
