@@ -85,6 +85,15 @@ pub spec fn Grid.reaches(self, area: Bounds, row: Int) -> Bool {
     and max(area.top, @edge(row)) < min(min(area.bottom, @screen.bottom), @edge(row + 1))
 }
 
+// Where a row starts in the buffer.
+pub spec fn Grid.start_of(self, row: Int) -> Int {
+  opaque
+
+  claim if row >= 0 { result >= 0 }
+
+  @edge(row) * @screen.right
+}
+
 // The position of the buffer's pixel `at`.
 pub spec fn Grid.x_of(self, at: Int) -> Int {
   opaque

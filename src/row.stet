@@ -3,15 +3,16 @@
 part proofs/row
 
 import ./assets { Assets }
-import ./canvas
+import ./canvas { are_bases }
 import ./cell { Summary, list_fingerprint }
 import ./cell_list { is_inked }
 import ./changes { Changes, skipped_cell_is_same, skipped_lines_are_same, whole_row_is_stale }
+import ./color { opaque_alpha }
 import ./damage { times_covered }
 import ./geometry { Bounds, Side }
 import ./grid { Grid, Slices }
 import ./mark { Mark }
-import ./scene { Scene }
+import ./scene { Scene, list_redraws_frame }
 
 // What every row reads as a frame is shown. `last` is none for the first frame.
 pub data Update { grid: Grid, assets: read Assets, last: read Scene?, next: read Scene }
@@ -26,6 +27,26 @@ pub spec fn Update.is_valid(self) -> Bool {
 
 pub spec fn Update.changes(self, region: Bounds) -> Bool {
   not (@last is some(last) and last.list_in(region) == @next.list_in(region))
+}
+
+pub spec fn Update.old_color(self, x: Int, y: Int) -> u32 {
+  if @last is some(last) { last.frame.color_at(x, y) } else { opaque_alpha }
+}
+
+// Whether these are pixels of a row, as the last frame draws them.
+pub spec fn Update.is_old_row(self, pixels: [u32], row: Int) -> Bool {
+  opaque
+
+  every at in 0..pixels.size {
+    (x, y) = (@grid.x_of(at), @grid.edge(row) + @grid.y_of(at))
+    @grid.whole_row(row).has(x, y) and pixels[at] == @old_color(x, y)
+  }
+}
+
+pub spec fn Update.is_new_row(self, pixels: [u32], row: Int) -> Bool {
+  every at in 0..pixels.size {
+    pixels[at] == @next.frame.color_at(@grid.x_of(at), @grid.edge(row) + @grid.y_of(at))
+  }
 }
 
 // Whether some runs have each pixel of the changed cells in the rows `first..end` once, and no
@@ -56,6 +77,12 @@ pub spec fn Row.describes(self, shown: Scene, row: Int) -> Bool {
   }
 }
 
+pub spec fn Row.is_old(self, update: Update, row: Int) -> Bool {
+  opaque
+
+  if update.last is some(last) { @describes(last, row) }
+}
+
 pub fn Row.new(columns: Side) -> Row {
   Row { fingerprints: List.filled(columns, 0), inks: List.filled(columns, 0) }
 }
@@ -64,17 +91,23 @@ pub fn Row.new(columns: Side) -> Row {
 // `pixels` is this row's part of the buffer.
 pub simd fn Row.repaint(edit self, row: Side, update: Update, edit pixels: [u32]) -> List<Bounds> {
   proved require update.is_valid(), row < update.grid.rows
-  proved require if update.last is some(last) { @describes(last, row) }
+  proved require @is_old(update, row), update.is_old_row(pixels, row)
+  claim update.is_new_row(pixels, row)
   claim @describes(update.next, row)
   claim update.is_covered_by(result, row, row + 1)
 
+  prove if update.last is some(last) { @describes(last, row) }
   grid = update.grid
   changes = match update.last {
     some(last) => Changes.in_row(row, last, update.next, grid)
     none => Changes.whole_row(row, grid)
   }
 
-  proof changes_are_in_strip(changes, update)
+  proof {
+    changes_are_in_strip(changes, update)
+    unchanged_row_is_new(update, row, pixels)
+  }
+
   strip = changes.strip() else return []
   marks = update.next.marks_in(row, strip)
   summary = cell.summarize(marks, strip, grid)
@@ -84,7 +117,10 @@ pub simd fn Row.repaint(edit self, row: Side, update: Update, edit pixels: [u32]
   (first, end) = grid.columns_touching(strip)
   if stale[first..end].all(slices => slices == 0) { return [] }
 
+  proof unfold update.is_old_row(pixels, row)
+  prove are_bases(summary.bases, stale, marks, grid)
   canvas.paint(edit pixels, marks, stale, summary.bases, grid, update.assets)
+  proof painted_row_is_new(update, row, strip, marks, stale, old pixels, pixels)
   @fingerprints[first..end].copy_from(summary.fingerprints[first..end])
   @inks[first..end].copy_from(summary.inks[first..end])
   damage.join_across(stale_cells(stale, strip, grid))

@@ -8,7 +8,7 @@ test "just the changed cells are repainted, even if every fingerprint matches" (
   cell_size = scenes.pick(edit rng, [4, 8, 16])
   (area, grid) = (Rect(0, 0, 24, cell_size), Grid(24, cell_size, cell_size))
 
-  var row = Row(grid.columns), assets = Assets(), pixels = List.filled(24 * cell_size, u32(0))
+  var row = Row(grid.columns), assets = Assets(), pixels = List.filled(24 * cell_size, opaque_alpha)
   var items = List<Item>(), last_layers = List<Layer>(), last: Scene? = none
   for _ in 0..30 {
     for _ in 0..rng.below(4) { scenes.change(edit items, edit rng) }

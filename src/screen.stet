@@ -9,9 +9,9 @@ import ./color { opaque_alpha }
 import ./damage
 import ./frame { Frame }
 import ./geometry { Bounds, Rect, Side }
-import ./grid { CellSize, Grid }
+import ./grid { CellSize, Grid, chunk_is_row }
 import ./mark { Mark }
-import ./row { Row, Update, part_is_unchanged }
+import ./row { Row, Update, color_is_unchanged, part_is_unchanged }
 import ./scene { Scene, ids_are_shared, outlasts_drop }
 
 // With fewer pixels than this in the changed rows, waking other cores costs more than it saves.
@@ -28,6 +28,16 @@ pub type Screen {
 }
   claim @grid.screen == Bounds.of_size(@width, @height)
   claim @rows.size == @grid.rows
+  // The buffer always equals a full redraw.
+  claim @buffer.size == @width * @height
+  claim every at in 0..@buffer.size {
+    @buffer[at]
+      == if @last_scene is some(last) {
+        last.frame.color_at(@grid.x_of(at), @grid.y_of(at))
+      } else {
+        opaque_alpha
+      }
+  }
   claim if @last_scene is some(last) {
     last.grid == @grid
       and last.is_in(@assets)
@@ -62,6 +72,10 @@ pub fn Screen.pixels(self) -> [u32] { @buffer }
 // Brings the buffer up to date with `frame`, and returns the rectangles that were repainted. They
 // don't overlap, and no pixel outside them was written.
 pub fn Screen.show(edit self, take frame: Frame) -> List<Rect> {
+  // The buffer equals a full redraw of the frame, whatever was shown before.
+  claim @pixels().size == @width * @height
+  claim every at, pixel in @pixels() { pixel == frame.color_at(at % @width, at / @width) }
+
   // Each cell whose list has changed is in one rectangle, and nothing else is in any.
   claim every x: Int {
     every y: Int {
@@ -80,6 +94,7 @@ pub fn Screen.show(edit self, take frame: Frame) -> List<Rect> {
   var rects = List<Rect>()
   update = Update { grid: @grid, assets: @assets, last: @last_scene, next: scene }
   proof skipped_rows_are_current(update, @rows, is_changed)
+  proof if not is_changed.has(true) { nothing_to_paint(@grid.rows, @buffer, update) }
   if is_changed.has(true) {
     stacks = damage.join_down(repaint_rows(edit @rows, edit @buffer, update, is_changed))
     rects = rects_of(stacks)
@@ -101,24 +116,54 @@ fn repaint_rows(
   is_changed: [Bool],
 ) -> List<Bounds> {
   proved require update.is_valid(), are_ready(rows, update, is_changed)
+  proved require is_done_above(0, buffer, update)
+  claim is_done_above(rows.size, buffer, update)
   claim every index, row in rows { row.describes(update.next, index) }
   claim update.is_covered_by(result, 0, rows.size)
 
   row_size = update.grid.pixels_per_row()
   if is_changed.count(flag => flag) * row_size < parallel_pixels {
+    original: ProofOnly<List<u32>> = proof_only(buffer)
     var runs = List<Bounds>()
     for index in 0..rows.size {
       invariant every done in 0..index { rows[done].describes(update.next, done) }
       invariant every left in index..rows.size { rows[left] == (old rows)[left] }
       invariant update.is_covered_by(runs, 0, index)
+      invariant is_done_above(index, buffer, update)
 
+      proof row_comes_next(index, buffer, update)
       if not is_changed[index] { continue }
-      runs.append(rows[index].repaint(index, update, edit buffer.chunk_up_to(index, row_size)))
+      runs.append(
+        repaint_chunk(
+          edit rows[index],
+          index,
+          update,
+          edit buffer.chunk_up_to(index, row_size),
+          original,
+        )
+      )
     }
 
     return runs
   }
 
+  repaint_on_cores(edit rows, edit buffer, update, is_changed)
+}
+
+fn repaint_on_cores(
+  edit rows: [Row],
+  edit buffer: [u32],
+  update: Update,
+  is_changed: [Bool],
+) -> List<Bounds> {
+  proved require update.is_valid(), are_ready(rows, update, is_changed)
+  proved require is_done_above(0, buffer, update)
+  claim is_done_above(rows.size, buffer, update)
+  claim every index, row in rows { row.describes(update.next, index) }
+  claim update.is_covered_by(result, 0, rows.size)
+
+  row_size = update.grid.pixels_per_row()
+  original: ProofOnly<List<u32>> = proof_only(buffer)
   var runs_by_row = List.filled(rows.size, List<Bounds>())
   parallel.each_index(rows.size, index => {
     invariant every done in 0..index {
@@ -130,13 +175,51 @@ fn repaint_rows(
       rows[left] == (old rows)[left] and runs_by_row[left].is_empty()
     }
 
+    invariant is_done_above(index, buffer, update)
+
+    proof row_comes_next(index, buffer, update)
     if not is_changed[index] { return }
-    runs_by_row[index] =
-      rows[index].repaint(index, update, edit buffer.chunk_up_to(index, row_size))
+    runs_by_row[index] = repaint_chunk(
+      edit rows[index],
+      index,
+      update,
+      edit buffer.chunk_up_to(index, row_size),
+      original,
+    )
   })
 
   proof rows_are_joined(update, runs_by_row)
   runs_by_row.flatten()
+}
+
+// A pass may run before the earlier ones, so all that it can rely on is that its own chunk of the
+// buffer is still as it was in `original`.
+inline fn repaint_chunk(
+  edit row: Row,
+  index: Side,
+  update: Update,
+  edit pixels: [u32],
+  original: ProofOnly<List<u32>>,
+) -> List<Bounds> {
+  spec row_size = update.grid.pixels_per_row()
+
+  proved require update.is_valid(), index < update.grid.rows, row.is_old(update, index)
+  proved require is_done_above(0, original, update), pixels.size <= row_size
+  proved require every at in 0..pixels.size { original.get(index * row_size + at) == pixels[at] }
+  claim every at in index * row_size..index * row_size + pixels.size {
+    pixels[at - index * row_size]
+      == update.next.frame.color_at(update.grid.x_of(at), update.grid.y_of(at))
+  }
+
+  claim row.describes(update.next, index)
+  claim update.is_covered_by(result, index, index + 1)
+
+  proof {
+    row_starts_old(index, original, pixels, update)
+    chunk_is_row(update.grid, index)
+  }
+
+  row.repaint(index, update, edit pixels)
 }
 
 fn rects_of(areas: [Bounds]) -> List<Rect> {

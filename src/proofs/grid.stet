@@ -7,6 +7,26 @@ pub proof fn edges_rise(grid: Grid, one: Int, other: Int) {
   claim (one < other) == (grid.edge(one) < grid.edge(other))
 }
 
+// A row's chunk of the buffer has just that row's pixels.
+pub proof fn chunk_is_row(grid: Grid, row: Int) {
+  spec (start, end) = (grid.start_of(row), grid.start_of(row + 1))
+  spec size = grid.screen.right * grid.screen.bottom
+
+  require 0 <= row < grid.rows
+
+  claim start == row * grid.pixels_per_row(), end == start + grid.pixels_per_row(), start <= size
+  claim every at in 0..size {
+    grid.screen.has(grid.x_of(at), grid.y_of(at))
+      and (start <= at) == (grid.edge(row) <= grid.y_of(at))
+      and (end <= at) == (grid.edge(row + 1) <= grid.y_of(at))
+  }
+
+  claim every at in 0..size - start {
+    grid.x_of(start + at) == grid.x_of(at)
+      and grid.y_of(start + at) == grid.edge(row) + grid.y_of(at)
+  }
+}
+
 pub proof fn slices_rise(grid: Grid, row: Int) {
   require row >= 0
   claim every lower in grid.edge(row)..grid.edge(row + 1) {

@@ -32,6 +32,88 @@ pub proof fn part_is_unchanged(update: Update, outer: Bounds, inner: Bounds) {
   }
 }
 
+pub proof fn color_is_unchanged(update: Update, region: Bounds, x: Int, y: Int) {
+  require update.is_valid(), region.has(x, y), not update.changes(region)
+  claim update.old_color(x, y) == update.next.frame.color_at(x, y)
+
+  list_redraws_frame(update.next, update.assets, region, x, y)
+  if update.last is some(last) { list_redraws_frame(last, update.assets, region, x, y) }
+}
+
+proof fn unchanged_row_is_new(update: Update, row: Int, pixels: [u32]) {
+  spec grid = update.grid
+
+  require update.is_valid(), 0 <= row < grid.rows, update.is_old_row(pixels, row)
+
+  claim if every column in 0..grid.columns { not update.changes(grid.cell(column, row)) } {
+    update.is_new_row(pixels, row)
+  }
+
+  prove every at in 0..pixels.size {
+    (x, y) = (grid.x_of(at), grid.edge(row) + grid.y_of(at))
+    update.changes(grid.cell(grid.index_of(x), row))
+      or pixels[at] == update.next.frame.color_at(x, y)
+  } by {
+    (x, y) = (grid.x_of(at), grid.edge(row) + grid.y_of(at))
+    color_is_unchanged(update, grid.cell(grid.index_of(x), row), x, y)
+  }
+}
+
+proof fn painted_row_is_new(
+  update: Update,
+  row: Int,
+  strip: Bounds,
+  marks: [Mark],
+  stale: [Slices],
+  before: [u32],
+  after: [u32],
+) {
+  spec grid = update.grid
+
+  require update.is_valid(), 0 <= row < grid.rows, update.is_old_row(before, row)
+  require cell_list.list_in(marks, strip) == update.next.list_in(strip)
+  require stale.size == grid.columns, before.size == after.size
+  require every column, slices in stale {
+    area = grid.cell(column, row)
+    if slices == 0 {
+      not update.changes(area)
+    } else {
+      area.is_part_of(strip) and has_changed_lines(slices, update, area)
+    }
+  }
+
+  require every at in 0..after.size {
+    (x, y) = (grid.x_of(at), grid.edge(row) + grid.y_of(at))
+    after[at]
+      == if grid.has_line(stale[grid.index_of(x)], y) {
+        cell_list.color_of(marks, update.assets, x, y)
+      } else {
+        before[at]
+      }
+  }
+
+  claim update.is_new_row(after, row)
+
+  prove every at in 0..after.size {
+    after[at] == update.next.frame.color_at(grid.x_of(at), grid.edge(row) + grid.y_of(at))
+  } by {
+    (x, y) = (grid.x_of(at), grid.edge(row) + grid.y_of(at))
+    (area, slices) = (grid.cell(grid.index_of(x), row), stale[grid.index_of(x)])
+    prove area.has(x, y)
+    if slices == 0 {
+      color_is_unchanged(update, area, x, y)
+    } else {
+      if grid.has_line(slices, y) {
+        cell_list.list_has_colors(marks, strip, update.assets, x, y)
+        list_redraws_frame(update.next, update.assets, strip, x, y)
+      } else {
+        unfold has_changed_lines(slices, update, area)
+        color_is_unchanged(update, Bounds.of_pixel(x, y), x, y)
+      }
+    }
+  }
+}
+
 proof fn changes_are_in_strip(changes: Changes, update: Update) {
   require has_changes(changes, update)
   claim every column in 0..update.grid.columns {
