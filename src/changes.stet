@@ -297,6 +297,9 @@ fn Changes.include(edit self, part: Bounds) {
 // Returns the slices of a cell where its two lists may differ. `ink` is the slices that the glyphs
 // of either list touch.
 pub inline fn Changes.stale_slices(self, column: Side, ink: Slices) -> Slices {
+  require column < @shapes.size
+  claim never panics
+
   @shapes[column] | (@lines & ink)
 }
 

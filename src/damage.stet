@@ -4,6 +4,7 @@ import ./geometry { Bounds }
 
 // Joins neighbors in a row into runs, which cover exactly the same pixels.
 pub fn join_across(cells: [Bounds]) -> List<Bounds> {
+  claim if are_nonempty(cells) { are_nonempty(result) }
   claim every x: Int {
     every y: Int { times_covered(result, x, y) == times_covered(cells, x, y) }
   }
@@ -22,6 +23,7 @@ pub fn join_across(cells: [Bounds]) -> List<Bounds> {
 
 // Stacks the runs that have the same two ends. They merge best when they come in reading order.
 pub fn join_down(runs: [Bounds]) -> List<Bounds> {
+  claim if are_nonempty(runs) { are_nonempty(result) }
   claim every x: Int {
     every y: Int { times_covered(result, x, y) == times_covered(runs, x, y) }
   }
@@ -49,4 +51,8 @@ fn is_just_above(a: Bounds, b: Bounds) -> Bool {
 
 pub spec fn times_covered(areas: [Bounds], x: Int, y: Int) -> Int {
   areas.count(area => area.has(x, y))
+}
+
+pub spec fn are_nonempty(areas: [Bounds]) -> Bool {
+  every area in areas { not area.is_empty() }
 }

@@ -21,6 +21,18 @@ pub spec fn redraw(drawings: [Drawing], x: Int, y: Int) -> u32 {
   top.over(redraw(drawings[..drawings.size - 1], x, y), x, y)
 }
 
+// The drawings that reach a cell, from the last opaque fill of all of it.
+pub spec fn unhidden(drawings: [Drawing], cell: Bounds) -> [Drawing] {
+  top = drawings.last() else return []
+  if top.covers(cell) { return [top] }
+  beneath = unhidden(drawings[..drawings.size - 1], cell)
+  if top.area.overlaps(cell) { beneath + [top] } else { beneath }
+}
+
+pub spec fn Drawing.covers(self, cell: Bounds) -> Bool {
+  @shape is :fill(color) and color.argb >= opaque_alpha and cell.is_part_of(@area)
+}
+
 pub spec fn Drawing.over(self, below: u32, x: Int, y: Int) -> u32 {
   if not @area.has(x, y) { return below }
   match @shape {

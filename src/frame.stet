@@ -287,6 +287,14 @@ pub fn Frame.clipped<E>(edit self, rect: Rect, draw: fn(edit Frame) fails E) fai
 
   outer = @clip
   @clip = outer.crop(rect)
+
+  // This is the clip that the closure draws in.
+  prove every x: Int {
+    every y: Int {
+      @is_unclipped(x, y) == ((old self).is_unclipped(x, y) and rect.has(x, y))
+    }
+  }
+
   draw(edit self) catch e {
     @clip = outer
     fail e

@@ -11,6 +11,7 @@ import ./color { opaque_alpha }
 import ./damage { times_covered }
 import ./geometry { Bounds, Side }
 import ./grid { Grid, Slices }
+import ./layout { Layout }
 import ./mark { Mark }
 import ./scene { Scene, list_redraws_frame }
 
@@ -52,7 +53,7 @@ pub spec fn Update.is_new_row(self, pixels: [u32], row: Int) -> Bool {
 // Whether some runs have each pixel of the changed cells in the rows `first..end` once, and no
 // other pixel.
 pub spec fn Update.is_covered_by(self, runs: [Bounds], first: Int, end: Int) -> Bool {
-  every x: Int {
+  damage.are_nonempty(runs) and every x: Int {
     every y: Int {
       is_changed = @grid.screen.has(x, y)
         and first <= @grid.index_of(y) < end
@@ -95,6 +96,13 @@ pub simd fn Row.repaint(edit self, row: Side, update: Update, edit pixels: [u32]
   claim update.is_new_row(pixels, row)
   claim @describes(update.next, row)
   claim update.is_covered_by(result, row, row + 1)
+
+  // Only the changed cells may be written.
+  claim before Layout.new(cells, _, writable) {
+    cells == update.grid and every column, slices in writable {
+      slices == 0 or update.changes(cells.cell(column, row))
+    }
+  }
 
   prove if update.last is some(last) { @describes(last, row) }
   grid = update.grid
@@ -206,6 +214,7 @@ inline fn Row.find_stale(
 
 inline fn stale_cells(stale: [Slices], strip: Bounds, grid: Grid) -> List<Bounds> {
   proved require grid.is_strip(strip), stale.size == grid.columns
+  claim damage.are_nonempty(result)
   claim every x: Int {
     every y: Int {
       times_covered(result, x, y)
@@ -217,6 +226,7 @@ inline fn stale_cells(stale: [Slices], strip: Bounds, grid: Grid) -> List<Bounds
   var cells = List<Bounds>()
   cells.reserve(end - first)
   grid.each_part(strip, (column, area) => {
+    invariant damage.are_nonempty(cells)
     invariant every x: Int {
       every y: Int {
         times_covered(cells, x, y)

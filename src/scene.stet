@@ -6,7 +6,7 @@ import ./assets { Assets }
 import ./catalog { Id }
 import ./cell_list { color_of, cropped, list_in }
 import ./color { Color }
-import ./drawing { Drawing, Label }
+import ./drawing { Drawing, Label, unhidden }
 import ./frame { Command, Frame, Line, PlacedImage }
 import ./geometry { Bounds, max_side }
 import ./grid { Grid }

@@ -7,12 +7,13 @@ import ./assets { Assets }
 import ./changes
 import ./color { opaque_alpha }
 import ./damage
+import ./drawing { unhidden }
 import ./frame { Frame }
 import ./geometry { Bounds, Rect, Side }
 import ./grid { CellSize, Grid, chunk_is_row }
 import ./mark { Mark }
 import ./row { Row, Update, color_is_unchanged, part_is_unchanged }
-import ./scene { Scene, ids_are_shared, outlasts_drop }
+import ./scene { Scene, ids_are_shared, outlasts_drop, same_drawings_same_list }
 
 // With fewer pixels than this in the changed rows, waking other cores costs more than it saves.
 const parallel_pixels = 500_000
@@ -55,6 +56,9 @@ spec fn Screen.list_at(self, x: Int, y: Int) -> [Mark]? {
 
 // Smaller cells repaint fewer pixels around a change, but take longer to sort.
 pub fn Screen.new(width: Side, height: Side, cell_size: CellSize = 32) -> Screen {
+  claim result.width == width, result.height == height, result.grid.cell_size() == cell_size
+  claim result.last_scene is none
+
   grid = Grid(width, height, cell_size)
   Screen {
     width,
@@ -84,6 +88,34 @@ pub fn Screen.show(edit self, take frame: Frame) -> List<Rect> {
     }
   }
 
+  // Copying just the rectangles brings a display up to date.
+  claim every at, pixel in @pixels() {
+    pixel == (old self).pixels()[at] or result.any(rect => rect.has(@grid.x_of(at), @grid.y_of(at)))
+  }
+
+  // An unchanged frame repaints nothing.
+  claim if (old @last_scene) is some(last) and last.frame.drawings() == frame.drawings() {
+    result.is_empty()
+  }
+
+  // Nor is a cell repainted for a change that's outside it, or beneath an opaque fill of all of it.
+  claim if (old @last_scene) is some(last) {
+    every x: Int {
+      every y: Int {
+        cell = @grid.cell_at(x, y)
+        if unhidden(last.frame.drawings(), cell) == unhidden(frame.drawings(), cell) {
+          not result.any(rect => rect.has(x, y))
+        }
+      }
+    }
+  }
+
+  // The lists are this frame's, and their images and fonts are compared by their contents.
+  claim @last_scene is some(next)
+    and next.frame == frame
+    and if (old @last_scene) is some(last) { last.shares_ids_with(next) }
+  claim @grid == old @grid
+
   scene = Scene(frame, @last_scene, @grid, edit @assets)
   proof if @last_scene is some(last) { ids_are_shared(last, scene, @assets) }
   is_changed = match @last_scene {
@@ -98,6 +130,15 @@ pub fn Screen.show(edit self, take frame: Frame) -> List<Rect> {
   if is_changed.has(true) {
     stacks = damage.join_down(repaint_rows(edit @rows, edit @buffer, update, is_changed))
     rects = rects_of(stacks)
+  }
+
+  proof {
+    changed_pixels_are_in_changed_cells(update)
+    hidden_changes_are_ignored(update)
+  }
+
+  prove if rects.first() is some(rect) {
+    rect.has(rect.x, rect.y) and update.changes(@grid.cell_at(rect.x, rect.y))
   }
 
   // This has to come after the comparison, or a new image could get an id from the last frame.
@@ -223,6 +264,10 @@ inline fn repaint_chunk(
 }
 
 fn rects_of(areas: [Bounds]) -> List<Rect> {
+  claim if damage.are_nonempty(areas) {
+    every rect in result { rect.has(rect.x, rect.y) }
+  }
+
   claim every x: Int {
     every y: Int {
       result.count(rect => rect.has(x, y)) == damage.times_covered(areas, x, y)

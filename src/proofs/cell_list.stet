@@ -39,6 +39,27 @@ pub proof fn cover_hides(beneath: [Mark], above: [Mark], region: Bounds) {
   }
 }
 
+pub proof fn add_elsewhere(beneath: [Mark], above: [Mark], region: Bounds) {
+  require every mark in above { not mark.area.overlaps(region) }
+  claim list_in(beneath + above, region) == list_in(beneath, region)
+
+  if above.size > 0 {
+    prove (beneath + above)[..beneath.size + above.size - 1] == beneath + above[..above.size - 1]
+    add_elsewhere(beneath, above[..above.size - 1], region)
+  }
+}
+
+pub proof fn add_to_same_lists(one: [Mark], other: [Mark], above: [Mark], region: Bounds) {
+  require list_in(one, region) == list_in(other, region)
+  claim list_in(one + above, region) == list_in(other + above, region)
+
+  if above.size > 0 {
+    prove (one + above)[..one.size + above.size - 1] == one + above[..above.size - 1]
+    prove (other + above)[..other.size + above.size - 1] == other + above[..above.size - 1]
+    add_to_same_lists(one, other, above[..above.size - 1], region)
+  }
+}
+
 // A region's list decides its pixels.
 pub proof fn list_has_colors(marks: [Mark], region: Bounds, assets: Assets, x: Int, y: Int) {
   require region.has(x, y)

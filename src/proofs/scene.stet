@@ -149,6 +149,73 @@ proof fn marks_draw_glyphs(
   }
 }
 
+// A cell's list depends only on the drawings that aren't hidden there.
+pub proof fn same_drawings_same_list(
+  one: Scene,
+  count: Int,
+  other: Scene,
+  other_count: Int,
+  cell: Bounds,
+) {
+  require one.shares_ids_with(other)
+  require 0 <= count <= one.frame.commands.size, 0 <= other_count <= other.frame.commands.size
+  require unhidden(one.frame.drawings()[..count], cell)
+    == unhidden(other.frame.drawings()[..other_count], cell)
+  decreases count + other_count
+  claim list_in(one.marks(count), cell) == list_in(other.marks(other_count), cell)
+
+  if count > 0 { add_command(one, count - 1, cell) }
+  if other_count > 0 { add_command(other, other_count - 1, cell) }
+  if count > 0 and not one.frame.commands[count - 1].area.overlaps(cell) {
+    same_drawings_same_list(one, count - 1, other, other_count, cell)
+    return
+  }
+
+  if other_count > 0 and not other.frame.commands[other_count - 1].area.overlaps(cell) {
+    same_drawings_same_list(one, count, other, other_count - 1, cell)
+    return
+  }
+
+  if count > 0 and other_count > 0 {
+    (top, other_top) = (one.frame.commands[count - 1], other.frame.commands[other_count - 1])
+    prove one.frame.drawing(top) == other.frame.drawing(other_top)
+    prove one.id_of(top) == other.id_of(other_top)
+    if not one.frame.drawing(top).covers(cell) {
+      same_drawings_same_list(one, count - 1, other, other_count - 1, cell)
+      cell_list.add_to_same_lists(
+        one.marks(count - 1),
+        other.marks(other_count - 1),
+        one.marks_of(top),
+        cell,
+      )
+    }
+  }
+}
+
+proof fn add_command(scene: Scene, at: Int, cell: Bounds) {
+  require 0 <= at < scene.frame.commands.size
+
+  spec (command, drawings) = (scene.frame.commands[at], scene.frame.drawings())
+  spec beneath = if drawings[at].covers(cell) { [] } else { unhidden(drawings[..at], cell) }
+  claim unhidden(drawings[..at + 1], cell)
+    == if command.area.overlaps(cell) { beneath + [drawings[at]] } else { beneath }
+  claim if drawings[at].covers(cell) {
+    list_in(scene.marks(at + 1), cell) == list_in(scene.marks_of(command), cell)
+  }
+
+  claim command.area.overlaps(cell)
+    or list_in(scene.marks(at + 1), cell) == list_in(scene.marks(at), cell)
+
+  prove drawings[..at + 1][..at] == drawings[..at]
+  if drawings[at].covers(cell) {
+    cell_list.cover_hides(scene.marks(at), scene.marks_of(command), cell)
+  }
+
+  if not command.area.overlaps(cell) {
+    cell_list.add_elsewhere(scene.marks(at), scene.marks_of(command), cell)
+  }
+}
+
 proof fn crop_command(scene: Scene, index: Int, region: Bounds) {
   require 0 <= index < scene.frame.commands.size
 

@@ -107,3 +107,36 @@ proof fn rows_are_joined(update: Update, runs_by_row: [List<Bounds>]) {
 
   if runs_by_row.size > 0 { rows_are_joined(update, runs_by_row[..runs_by_row.size - 1]) }
 }
+
+proof fn changed_pixels_are_in_changed_cells(update: Update) {
+  spec grid = update.grid
+
+  require update.is_valid()
+
+  claim every at in 0..grid.screen.right * grid.screen.bottom {
+    (x, y) = (grid.x_of(at), grid.y_of(at))
+    grid.screen.has(x, y)
+      and (update.changes(grid.cell_at(x, y))
+        or update.old_color(x, y) == update.next.frame.color_at(x, y))
+  } by {
+    (x, y) = (grid.x_of(at), grid.y_of(at))
+    prove grid.screen.has(x, y)
+    color_is_unchanged(update, grid.cell_at(x, y), x, y)
+  }
+}
+
+proof fn hidden_changes_are_ignored(update: Update) {
+  require update.is_valid()
+  claim every cell: Bounds {
+    if update.last is some(last)
+        and unhidden(last.frame.drawings(), cell) == unhidden(update.next.frame.drawings(), cell) {
+      not update.changes(cell)
+    }
+  } by {
+    if update.last is some(last) {
+      same_drawings_same_list(
+        last, last.frame.commands.size, update.next, update.next.frame.commands.size, cell,
+      )
+    }
+  }
+}
