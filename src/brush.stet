@@ -12,19 +12,20 @@ pub data Bitmap<T: Plain> { values: [T], placement: Placement }
 
 pub spec fn Bitmap.get(self, x: Int, y: Int) -> T? { @values.get(@placement.index_of(x, y)) }
 
-pub inline fn Bitmap.value_at(self, x: u16, y: u16) -> T? {
+// With a u16 for `x`, the loops that blend images lose their AVX-512 versions (`stet build -v`).
+pub inline fn Bitmap.value_at(self, x: Size, y: u16) -> T? {
   claim result == @get(x, y)
 
-  @values.get(@placement.at(x, y))
+  @values.get(@placement.at(0, y) + x)
 }
 
 // A block that overhangs the bitmap's sides may also go past its ends, and then there's none.
-pub inline fn Bitmap.block_at(self, x: u16, y: u16) -> [T]? {
+pub inline fn Bitmap.block_at(self, x: Size, y: u16) -> [T]? {
   claim if result is some(values) {
     values.size == block_size and every k in 0..block_size { @get(x + k, y) == values[k] }
   }
 
-  at = @placement.at(x, y)
+  at = @placement.at(0, y) + x
   @values.prefetch(at + prefetch_distance)
   @values.slice(at, at + block_size)
 }
@@ -62,9 +63,9 @@ pub spec fn Brush.turns(self, below: u32, above: u32, x: Int, y: Int) -> Bool {
   below < opaque_alpha or above == @over(below, x, y)
 }
 
-pub spec fn Brush.is_done_by_block(self, of_block: fn(Block, u16, u16) -> Block?) -> Bool {
+pub spec fn Brush.is_done_by_block(self, of_block: fn(Block, Size, u16) -> Block?) -> Bool {
   every below: Block {
-    every x: u16 {
+    every x: Size {
       every y: u16 { @is_done_at(of_block, below, x, y) }
     }
   }
@@ -72,9 +73,9 @@ pub spec fn Brush.is_done_by_block(self, of_block: fn(Block, u16, u16) -> Block?
 
 pub spec fn Brush.is_done_at(
   self,
-  of_block: fn(Block, u16, u16) -> Block?,
+  of_block: fn(Block, Size, u16) -> Block?,
   below: Block,
-  x: u16,
+  x: Size,
   y: u16,
 ) -> Bool {
   opaque
@@ -84,9 +85,9 @@ pub spec fn Brush.is_done_at(
   }
 }
 
-pub spec fn Brush.is_done_by_pixel(self, of_pixel: fn(u32, u16, u16) -> u32?) -> Bool {
+pub spec fn Brush.is_done_by_pixel(self, of_pixel: fn(u32, Size, u16) -> u32?) -> Bool {
   every below: u32 {
-    every x: u16 {
+    every x: Size {
       every y: u16 {
         if of_pixel(below, x, y) is some(above) { @turns(below, above, x, y) }
       }

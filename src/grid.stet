@@ -307,7 +307,7 @@ pub inline fn Grid.take_lines(self, area: Bounds, edit slices: Slices) -> (u16, 
   proved require slices != 0,
     area.top < area.bottom,
     @is_in_row(area.bottom - 1, @index_of(area.top))
-  claim area.top <= result.0, result.1 <= area.bottom
+  claim slices < old slices, area.top <= result.0, result.1 <= area.bottom
   claim every y in Int(area.top)..Int(area.bottom) {
     if result.0 <= y < result.1 {
       @has_line(old slices, y) and not @has_line(slices, y)

@@ -145,8 +145,8 @@ inline fn Patch.update(
   self,
   edit pixels: [u32],
   brush: ProofOnly<Brush>,
-  of_block: fn(Block, u16, u16) -> Block?,
-  of_pixel: fn(u32, u16, u16) -> u32?,
+  of_block: fn(Block, Size, u16) -> Block?,
+  of_pixel: fn(u32, Size, u16) -> u32?,
 ) {
   proved require brush.is_done_by_block(of_block), brush.is_done_by_pixel(of_pixel)
   claim @is_painted(old pixels, pixels, brush)
@@ -177,6 +177,8 @@ inline fn Patch.update(
 
     cells = @grid.strip_of(@area, start, column)
     (left, right) = (max(cells.left, @area.left), min(cells.right, @area.right))
+
+    // allow(may-not-terminate): take_lines is proved to make `slices` smaller
     while slices != 0 {
       invariant every y in Int(@area.top)..Int(@area.bottom) {
         @grid.has_line(selected[start], y) or not @grid.has_line(slices, y)
@@ -212,7 +214,7 @@ inline fn Run.update_body(
   self,
   edit pixels: [u32],
   brush: ProofOnly<Brush>,
-  of_block: fn(Block, u16, u16) -> Block?,
+  of_block: fn(Block, Size, u16) -> Block?,
 ) {
   proved require brush.is_done_by_block(of_block)
   claim is_brushed(
@@ -243,7 +245,7 @@ inline fn update_blocks(
   left: Int,
   y: u16,
   brush: ProofOnly<Brush>,
-  of_block: fn(Block, u16, u16) -> Block?,
+  of_block: fn(Block, Size, u16) -> Block?,
 ) {
   proved require brush.is_done_by_block(of_block), line.size % block_size == 0
   claim every at in 0..line.size { brush.turns((old line)[at], line[at], left + at, y) }
@@ -258,16 +260,16 @@ inline fn update_blocks(
     }
 
     line.prefetch(x + prefetch_distance)
-    update_block(edit line[x..x + block_size], u16(left + x), y, brush, of_block)
+    update_block(edit line[x..x + block_size], left + x, y, brush, of_block)
   }
 }
 
 inline fn update_block(
   edit target: [u32],
-  x: u16,
+  x: Size,
   y: u16,
   brush: ProofOnly<Brush>,
-  of_block: fn(Block, u16, u16) -> Block?,
+  of_block: fn(Block, Size, u16) -> Block?,
 ) {
   proved require brush.is_done_by_block(of_block)
   claim every k in 0..target.size { brush.turns((old target)[k], target[k], x + k, y) }
@@ -283,8 +285,8 @@ inline fn Run.update_tail(
   self,
   edit pixels: [u32],
   brush: ProofOnly<Brush>,
-  of_block: fn(Block, u16, u16) -> Block?,
-  of_pixel: fn(u32, u16, u16) -> u32?,
+  of_block: fn(Block, Size, u16) -> Block?,
+  of_pixel: fn(u32, Size, u16) -> u32?,
 ) {
   proved require brush.is_done_by_block(of_block), brush.is_done_by_pixel(of_pixel)
   claim is_brushed(
@@ -309,15 +311,15 @@ inline fn Run.update_tail(
     if @tail_block() is some(x) {
       edit target = lend(edit pixels, @buffer.span(x, y, block_size))
       below = block.load(target)
-      prove brush.is_done_at(of_block, below, u16(x), y)
-      if of_block(below, u16(x), y) is some(above) {
+      prove brush.is_done_at(of_block, below, x, y)
+      if of_block(below, x, y) is some(above) {
         block.store_part(edit target, above, start - x, end - x)
         continue
       }
     }
 
     for at, edit pixel in lend(edit pixels, @buffer.span(start, y, end - start)) {
-      pixel = of_pixel(pixel, u16(start + at), y) else is_outside_bitmap()
+      pixel = of_pixel(pixel, start + at, y) else is_outside_bitmap()
     }
   }
 }
