@@ -193,3 +193,15 @@ test "nothing far off the screen panics, or wraps around onto it" {
   _ = screen.show(Frame())
   expect screen.show(frame).is_empty()
 }
+
+test "a glyph is drawn even if it's as far from its pen as it can be" {
+  (left, top) = (each(i16.min_value(), i16.max_value()), each(i16.min_value(), i16.max_value()))
+  dot = Glyph { width: 1, height: 1, coverage: [255], advance: 65_535, left, top }
+  var screen = Screen(16, 1, 8)
+  _ = screen.show(Frame())
+
+  // Only the second glyph of the second line is on the screen.
+  var frame = Frame()
+  frame.text("xxx\nxxx", 9 - 65_535 - Int(left), -65_535 - Int(top), Font(65_535, Map(), dot), red)
+  expect screen.show(frame) == [Rect(8, 0, 8, 1)] and screen.pixels().find(red.argb) == 9
+}

@@ -1,8 +1,9 @@
-// Compares screens that are large enough for several cores with the model. Its arguments are a
-// seed and then the cell sizes to try. test/large_screens.sh builds and runs it.
+// Compares the model with screens that are large enough for several cores, and with the longest
+// ones. Its arguments are a seed and then the cell sizes to try. test/large_screens.sh builds and
+// runs it.
 
 import random { Rng }
-import repaint { CellSize, Rect }
+import repaint { CellSize, Rect, Side }
 import ./checked_screen { CheckedScreen }
 import ./model { Item }
 import ./scenes
@@ -18,6 +19,8 @@ fn main() {
     Log.line("seed {numbers[0]}, cells of {cell_size}")
     var rng = random.new(u64(numbers[0] * 65_536 + cell_size))
     check_frames(edit rng, cell_size)
+    check_far_end(edit rng, 65_535, 3, cell_size)
+    check_far_end(edit rng, 3, 65_535, cell_size)
   }
 }
 
@@ -44,5 +47,14 @@ fn check_frames(edit rng: Rng, cell_size: CellSize) {
 
   if large_repaints < 3 {
     panic("the first frame and both shades should need several cores")
+  }
+}
+
+// It isn't proved that showing a frame can't panic, and here positions only just fit in 16 bits.
+fn check_far_end(edit rng: Rng, width: Side, height: Side, cell_size: CellSize) {
+  var screen = CheckedScreen(width, height, cell_size), items = List<Item>()
+  for _ in 0..2 * frames {
+    for _ in 0..8 { scenes.change(edit items, edit rng, scale: 2) }
+    _ = screen.show(items.map(item => scenes.moved(item, width - 24, height - 24)))
   }
 }

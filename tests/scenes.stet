@@ -71,12 +71,26 @@ pub fn striped_list(edit rng: Rng, width: Int, height: Int) -> List<Item> {
 pub fn scroll(edit items: [Item], edit rng: Rng) {
   step = rng.below(13) - 6
   for edit item in items[min(rng.below(4), items.size)..] {
-    item.shape = match item.shape {
-      :fill(rect, argb) => :fill(Rect { ..rect, y: rect.y +% step }, argb)
-      :image(picture, x, y) => :image(picture, x, y +% step)
-      :text(label) => :text(Label { ..label, y: label.y +% step })
-    }
+    item.shape = moved_shape(item.shape, 0, step)
   }
+}
+
+// Moves an item along with its clips.
+pub fn moved(item: Item, across: Int, down: Int) -> Item {
+  clips = item.clips.map(clip => moved_rect(clip, across, down))
+  Item { shape: moved_shape(item.shape, across, down), clips }
+}
+
+fn moved_shape(shape: Shape, across: Int, down: Int) -> Shape {
+  match shape {
+    :fill(rect, argb) => :fill(moved_rect(rect, across, down), argb)
+    :image(picture, x, y) => :image(picture, x +% across, y +% down)
+    :text(label) => :text(Label { ..label, x: label.x +% across, y: label.y +% down })
+  }
+}
+
+fn moved_rect(rect: Rect, across: Int, down: Int) -> Rect {
+  Rect { ..rect, x: rect.x +% across, y: rect.y +% down }
 }
 
 // Changes just one thing about a shape, since that's the hardest change to notice.
