@@ -149,13 +149,6 @@ inline fn mix(below: u16, above: u16, alpha: u16) -> u16 {
   claim if below <= 255 and above <= 255 and alpha <= 255 { result == mixed(below, above, alpha) }
 
   prove if alpha <= 255 { (alpha ^ 255) == 255 - alpha }
-  prove (below -% above) == below - above + if below < above { 65_536 } else { 0 }
-  prove if below <= 255 and above <= 255 and alpha <= 255 {
-    (below -% above) *% (alpha ^ 255) +% (above *% 255 +% 128)
-      == above * alpha + below * (255 - alpha) + 128
-  } by {
-    cases below < above
-  }
 
   divide((below -% above) *% (alpha ^ 255) +% (above *% 255 +% 128))
 }
@@ -200,8 +193,6 @@ pub inline fn Tint.over(self, below: Block) -> Block {
           + 256 * @mix(before[j] >> 8, @shares.green_alpha[j])
     }
 
-    invariant every j in k..2 * block_size { halves[j] == before[j] }
-
     low = @mix(halves[k] & 255, @shares.blue_red[k])
     high = @mix(halves[k] >> 8, @shares.green_alpha[k])
     halves[k] = low | (high <<% 8)
@@ -211,8 +202,6 @@ pub inline fn Tint.over(self, below: Block) -> Block {
     halves[2 * k]
       == mixed(below[k] & 255, @color.argb & 255, @color.alpha())
         + 256 * mixed((below[k] >> 8) & 255, (@color.argb >> 8) & 255, @color.alpha())
-  } by {
-    prove (before[2 * k] & 255) == (below[k] & 255), (before[2 * k] >> 8) == ((below[k] >> 8) & 255)
   }
 
   prove every k in 0..block_size {

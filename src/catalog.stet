@@ -101,9 +101,6 @@ pub fn Catalog.intern_all<T: Owned + Equal + Copy>(
   ids.reserve(values.size)
   for done, value in values {
     invariant ids.size == done, @extends(old self)
-    invariant every at, id in ids {
-      @holds(id, fingerprint_of(values[at]), values[at]) and @is_used(id)
-    }
 
     ids.push(@intern(fingerprint_of(value), value))
   }

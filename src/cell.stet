@@ -22,6 +22,14 @@ pub spec fn Summary.has_columns(self, grid: Grid) -> Bool {
   @fingerprints.size == grid.columns and @bases.size == grid.columns and @inks.size == grid.columns
 }
 
+pub spec fn Summary.is_of(self, marks: [Mark], strip: Bounds, grid: Grid) -> Bool {
+  every column in 0..grid.columns {
+    if grid.has_column(strip, column) {
+      @describes(marks, column, grid.cell_in(strip, column), grid)
+    }
+  }
+}
+
 // Whether a column's items agree with the list that `marks` gives its cell.
 pub spec fn Summary.describes(self, marks: [Mark], column: Int, cell: Bounds, grid: Grid) -> Bool {
   opaque
@@ -44,24 +52,12 @@ spec fn with_part(fingerprint: u32, part: Mark) -> u32 {
 
 pub simd fn summarize(marks: [Mark], strip: Bounds, grid: Grid) -> Summary {
   proved require grid.is_strip(strip), every mark in marks { mark.area.is_part_of(strip) }
-  claim result.has_columns(grid)
-  claim every at in 0..grid.columns {
-    if grid.has_column(strip, at) { result.describes(marks, at, grid.cell_in(strip, at), grid) }
-  }
+  claim result.has_columns(grid), result.is_of(marks, strip, grid)
 
   var fingerprints = List.filled(grid.columns, u32(0))
   var bases = List.filled(grid.columns, u32(0)), inks = List.filled(grid.columns, u32(0))
   for index, mark in marks {
-    invariant every at in 0..grid.columns {
-      if grid.has_column(strip, at) {
-        Summary { fingerprints, bases, inks }.describes(
-          marks[..index],
-          at,
-          grid.cell_in(strip, at),
-          grid,
-        )
-      }
-    }
+    invariant Summary { fingerprints, bases, inks }.is_of(marks[..index], strip, grid)
 
     area = mark.area
     (first, end) = grid.columns_touching(area)
@@ -87,24 +83,8 @@ pub simd fn summarize(marks: [Mark], strip: Bounds, grid: Grid) -> Summary {
         if column >= end { break }
       }
 
-      prove every at in 0..grid.columns {
-        if grid.has_column(strip, at) {
-          Summary { fingerprints, bases, inks }.describes(
-            marks[..index + 1],
-            at,
-            grid.cell_in(strip, at),
-            grid,
-          )
-        }
-      } by {
-        if grid.has_column(strip, at) {
-          summarize_mark(marks, index, strip, at, grid, before, Summary {
-            fingerprints,
-            bases,
-            inks,
-          })
-        }
-      }
+      spec after = Summary { fingerprints, bases, inks }
+      proof summarize_mark(marks, index, strip, grid, before, after)
 
       continue
     }
@@ -131,20 +111,8 @@ pub simd fn summarize(marks: [Mark], strip: Bounds, grid: Grid) -> Summary {
       fingerprints[column] = add_part(fingerprints[column], look, grid.sides_in(column, area))
     }
 
-    prove every at in 0..grid.columns {
-      if grid.has_column(strip, at) {
-        Summary { fingerprints, bases, inks }.describes(
-          marks[..index + 1],
-          at,
-          grid.cell_in(strip, at),
-          grid,
-        )
-      }
-    } by {
-      if grid.has_column(strip, at) {
-        summarize_mark(marks, index, strip, at, grid, before, Summary { fingerprints, bases, inks })
-      }
-    }
+    spec after = Summary { fingerprints, bases, inks }
+    proof summarize_mark(marks, index, strip, grid, before, after)
   }
 
   Summary { fingerprints, bases, inks }

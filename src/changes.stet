@@ -7,7 +7,7 @@ part proofs/changes
 import ./cell_list { cropped, is_inked, list_in }
 import ./frame { Command }
 import ./geometry { Bounds, Side }
-import ./grid { Grid, Slices, has_slice }
+import ./grid { Grid, Slices, has_slice, is_subset }
 import ./mark { Mark }
 import ./scene { Scene, background, is_same, list_from_row }
 
@@ -29,11 +29,13 @@ pub fn changed_rows(last: Scene, next: Scene, grid: Grid) -> List<Bool> {
       and after.last() is some(later)
       and is_same(last, earlier, next, later) {
     invariant before.is_prefix_of(last.commands()), after.is_prefix_of(next.commands())
+
+    // The commands that have been cut off are the same in both frames.
     invariant last.commands().size - before.size == next.commands().size - after.size
-    invariant every at in before.size..last.commands().size {
-      last.marks_of(last.commands()[at])
-        == next.marks_of(next.commands()[at - before.size + after.size])
-    }
+      and every at in before.size..last.commands().size {
+        last.marks_of(last.commands()[at])
+          == next.marks_of(next.commands()[at - before.size + after.size])
+      }
 
     before = before[..before.size - 1]
     after = after[..after.size - 1]
@@ -220,16 +222,7 @@ inline fn Changes.add_all(edit self, scene: Scene, indexes: [Size], first: Size,
     }
   }
 
-  for at in first..end {
-    invariant every view: View {
-      if @spares(view) {
-        (old self).spares(view)
-          and view.of_commands(scene, indexes, at) == view.of_commands(scene, indexes, first)
-      }
-    }
-
-    @add(scene, scene.commands()[indexes[at]])
-  }
+  for at in first..end { @add(scene, scene.commands()[indexes[at]]) }
 }
 
 inline fn Changes.add(edit self, scene: Scene, command: Command) {
@@ -280,6 +273,8 @@ fn Changes.add_shape(edit self, area: Bounds) {
       == if first <= column < end { (old @shapes)[column] | slices } else { (old @shapes)[column] }
   }
 
+  // No slice is lost.
+  prove every column in 0..@grid.columns { is_subset((old @shapes)[column], @shapes[column]) }
   prove every view: View {
     if @spares(view) { not area.overlaps(view.region) }
   } by {

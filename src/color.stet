@@ -59,8 +59,6 @@ pub inline fn blend(below: u32, above: u32, alpha: u8) -> u32 {
   spec blue_sum = (above & 255) * weight + (below & 255) * rest
   prove (above & 0xff_00ff) == ((above >> 16) & 255) * 65_536 + (above & 255)
   prove (below & 0xff_00ff) == ((below >> 16) & 255) * 65_536 + (below & 255)
-  prove (above & 0xff00) == ((above >> 8) & 255) * 256
-  prove (below & 0xff00) == ((below >> 8) & 255) * 256
   proof divides_each_sum(red_blue, green, red_sum, green_sum, blue_sum)
 
   // With 128 added to n above, (n + n / 256) / 256 divides by 255 and rounds.
@@ -79,11 +77,6 @@ proof fn divides_each_sum(red_blue: u32, green: u32, red_sum: Int, green_sum: In
   claim inner == ((green_sum + 127) / 255) << 8
   claim (opaque_alpha | outer | inner) == opaque_alpha + outer + inner
 
-  prove every word: u32 {
-    ((word >> 8) & 0xff_00ff) == word / (1 << 24) * 65_536 + word / 256 % 256
-  }
-
-  prove every word: u32 { ((word >> 8) & 0xff00) == word / 65_536 % 256 * 256 }
   prove ((red_blue >> 8) & 0xff_00ff) == (red_sum + 128) / 256 * 65_536 + (blue_sum + 128) / 256
 }
 

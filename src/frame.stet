@@ -201,7 +201,6 @@ fn Frame.add_lines(edit self, text: Str, x: Int, y: Int, font: Font, color: Colo
 
   var rest = text, top = y
   while rest.cut('\n') is (line, some(after)) {
-    invariant @clip == old @clip
     invariant every px: Int {
       every py: Int {
         if @is_unclipped(px, py) {

@@ -183,11 +183,6 @@ pub fn Grid.pixels_per_row(self) -> Size { Int(@screen.right) << @shift }
 pub inline fn Grid.row_area(self, row: Side) -> Bounds {
   claim if row < @rows { result == @whole_row(row) }
 
-  proof {
-    unfold @edge(row)
-    unfold @edge(row + 1)
-  }
-
   bottom = min((row + 1) << @shift, Int(@screen.bottom))
   Bounds { ..@screen, top: u16(row << @shift), bottom: u16(bottom) }
 }

@@ -275,7 +275,6 @@ inline fn update_block(
   claim every k in 0..target.size { brush.turns((old target)[k], target[k], x + k, y) }
 
   below = block.load(target)
-  prove brush.is_done_at(of_block, below, x, y)
   block.store(edit target, of_block(below, x, y) else is_outside_bitmap())
 }
 
@@ -352,7 +351,6 @@ pub inline fn blend_whole_glyph(
   claim is_brushed(old pixels, pixels, buffer, brush, (x, y) => area.has(x, y))
 
   for column in Int(area.left)..Int(area.right) by block_size {
-    invariant every pixel in pixels { pixel >= opaque_alpha }
     invariant is_brushed(
       old pixels,
       pixels,
@@ -412,7 +410,6 @@ inline fn blend_glyph_part(
     } by {
       prove block.has_alpha(alphas, k, if part.left <= x + k < part.right { inks[k] } else { 0 })
       prove above.has(k, color.argb), target[k] >= opaque_alpha, coverage.get(x + k, y) == inks[k]
-      unfold brush.over(target[k], x + k, y)
     }
 
     block.store(edit target, painted)

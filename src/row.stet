@@ -226,7 +226,6 @@ inline fn stale_cells(stale: [Slices], strip: Bounds, grid: Grid) -> List<Bounds
   var cells = List<Bounds>()
   cells.reserve(end - first)
   grid.each_part(strip, (column, area) => {
-    invariant damage.are_nonempty(cells)
     invariant every x: Int {
       every y: Int {
         times_covered(cells, x, y)

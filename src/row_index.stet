@@ -64,13 +64,6 @@ pub fn RowIndex.new(commands: [Command], grid: Grid) -> RowIndex {
     }
 
     (first, end) = grid.rows_touching(command.area)
-    prove every row in 0..=grid.rows {
-      first <= row < end or is_filled(indexes, starts[row], commands, index, row, grid)
-    } by {
-      if not (first <= row < end) {
-        skip_command(indexes, starts[row], commands, index, row, grid)
-      }
-    }
 
     for at in first..end {
       invariant every row in 0..=grid.rows {
@@ -90,9 +83,6 @@ pub fn RowIndex.new(commands: [Command], grid: Grid) -> RowIndex {
   prove every row in 0..grid.rows {
     starts[row] <= starts[row + 1] <= indexes.size
       and indexes[starts[row]..starts[row + 1]] == reaching(commands, commands.size, row, grid)
-  } by {
-    unfold is_filled(indexes, starts[row], commands, 0, row, grid)
-    unfold is_filled(indexes, starts[row + 1], commands, 0, row + 1, grid)
   }
 
   RowIndex { indexes, starts }

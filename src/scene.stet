@@ -290,7 +290,6 @@ fn Scene.add_glyphs(self, line: Line, visible: Bounds, edit marks: List<Mark>) {
     if pen >= pen_limit { return }
 
     glyph = font.metrics(font.glyph_id(char))
-    prove glyph == label.glyph(done)
     spec done += 1
     origin = pen
     pen += glyph.advance

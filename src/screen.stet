@@ -117,6 +117,8 @@ pub fn Screen.show(edit self, take frame: Frame) -> List<Rect> {
   claim @grid == old @grid
 
   scene = Scene(frame, @last_scene, @grid, edit @assets)
+
+  // Both frames' images and fonts are now in one catalog, so their ids can be compared.
   proof if @last_scene is some(last) { ids_are_shared(last, scene, @assets) }
   is_changed = match @last_scene {
     some(last) => changes.changed_rows(last, scene, @grid)
@@ -144,7 +146,7 @@ pub fn Screen.show(edit self, take frame: Frame) -> List<Rect> {
   // This has to come after the comparison, or a new image could get an id from the last frame.
   spec before_drop = @assets
   @assets.drop_unused()
-  proof outlasts_drop(scene, before_drop, @assets)
+  proof outlasts_drop(scene, before_drop, @assets)  // The new frame's ids are kept.
   @last_scene = scene
   rects
 }
@@ -171,6 +173,9 @@ fn repaint_rows(
       invariant every left in index..rows.size { rows[left] == (old rows)[left] }
       invariant update.is_covered_by(runs, 0, index)
       invariant is_done_above(index, buffer, update)
+
+      // The rows that are left are untouched.
+      invariant every at in index * row_size..buffer.size { buffer[at] == original[at] }
 
       proof row_comes_next(index, buffer, update)
       if not is_changed[index] { continue }
@@ -255,11 +260,7 @@ inline fn repaint_chunk(
   claim row.describes(update.next, index)
   claim update.is_covered_by(result, index, index + 1)
 
-  proof {
-    row_starts_old(index, original, pixels, update)
-    chunk_is_row(update.grid, index)
-  }
-
+  proof chunk_is_row(update.grid, index)
   row.repaint(index, update, edit pixels)
 }
 

@@ -81,8 +81,8 @@ pub fn moved(item: Item, across: Int, down: Int) -> Item {
   Item { shape: moved_shape(item.shape, across, down), clips }
 }
 
-fn moved_shape(shape: Shape, across: Int, down: Int) -> Shape {
-  match shape {
+fn moved_shape(take shape: Shape, across: Int, down: Int) -> Shape {
+  match take shape {
     :fill(rect, argb) => :fill(moved_rect(rect, across, down), argb)
     :image(picture, x, y) => :image(picture, x +% across, y +% down)
     :text(label) => :text(Label { ..label, x: label.x +% across, y: label.y +% down })

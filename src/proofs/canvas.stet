@@ -56,8 +56,6 @@ proof fn area_is_in_its_slices(canvas: Canvas, area: Bounds) {
   }
 
   claim every y in Int(area.top)..Int(area.bottom) { grid.has_line(grid.slices_touching(area), y) }
-
-  prove grid.index_of(area.top) == grid.index_of(canvas.backdrop.area.top)
 }
 
 proof fn one_more_mark(
@@ -81,7 +79,6 @@ proof fn one_more_mark(
 
   claim after.is_up_to(index + 1, marks, original, now)
 
-  unfold before.is_up_to(index, marks, original, was)
   prove marks[..index + 1][..index] == marks[..index]
   prove every at in 0..now.size {
     (x, y) = (before.buffer.x_of(at), before.buffer.y_of(at))
@@ -90,10 +87,8 @@ proof fn one_more_mark(
     }
   } by {
     (x, y) = (before.buffer.x_of(at), before.buffer.y_of(at))
-    unfold color_of(marks[..index + 1], before.assets, x, y)
     if before.bases[before.grid.index_of(x)] == index {
       prove hides(marks[index], before.grid.cell_in(marks[0].area, before.grid.index_of(x)))
-      prove marks[index].area.has(x, y)
       opaque_paint_hides(
         marks[index].paint,
         before.shown(was, at),

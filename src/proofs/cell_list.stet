@@ -3,10 +3,7 @@ part of cell_list
 pub proof fn crop_joined(beneath: [Mark], above: [Mark], region: Bounds) {
   claim cropped(beneath + above, region) == cropped(beneath, region) + cropped(above, region)
 
-  if above.size > 0 {
-    prove (beneath + above)[..beneath.size + above.size - 1] == beneath + above[..above.size - 1]
-    crop_joined(beneath, above[..above.size - 1], region)
-  }
+  if above.size > 0 { crop_joined(beneath, above[..above.size - 1], region) }
 }
 
 // What a region shows follows from what any larger one does.
@@ -33,20 +30,14 @@ pub proof fn cover_hides(beneath: [Mark], above: [Mark], region: Bounds) {
   require above.size > 0, hides(above[0], region)
   claim list_in(beneath + above, region) == list_in(above, region)
 
-  if above.size > 1 {
-    prove (beneath + above)[..beneath.size + above.size - 1] == beneath + above[..above.size - 1]
-    cover_hides(beneath, above[..above.size - 1], region)
-  }
+  if above.size > 1 { cover_hides(beneath, above[..above.size - 1], region) }
 }
 
 pub proof fn add_elsewhere(beneath: [Mark], above: [Mark], region: Bounds) {
   require every mark in above { not mark.area.overlaps(region) }
   claim list_in(beneath + above, region) == list_in(beneath, region)
 
-  if above.size > 0 {
-    prove (beneath + above)[..beneath.size + above.size - 1] == beneath + above[..above.size - 1]
-    add_elsewhere(beneath, above[..above.size - 1], region)
-  }
+  if above.size > 0 { add_elsewhere(beneath, above[..above.size - 1], region) }
 }
 
 pub proof fn add_to_same_lists(one: [Mark], other: [Mark], above: [Mark], region: Bounds) {
@@ -54,8 +45,6 @@ pub proof fn add_to_same_lists(one: [Mark], other: [Mark], above: [Mark], region
   claim list_in(one + above, region) == list_in(other + above, region)
 
   if above.size > 0 {
-    prove (one + above)[..one.size + above.size - 1] == one + above[..above.size - 1]
-    prove (other + above)[..other.size + above.size - 1] == other + above[..above.size - 1]
     add_to_same_lists(one, other, above[..above.size - 1], region)
   }
 }

@@ -115,7 +115,6 @@ pub proof fn whole_row_is_stale(changes: Changes, column: Int, ink: Slices) {
     changes.grid.has_line(changes.stale_slices(column, ink), y)
   }
 
-  prove changes.grid.index_of(area.top) == changes.row
   prove every y in Int(area.top)..Int(area.bottom) {
     changes.grid.has_line(changes.shapes[column], y)
   }
@@ -130,7 +129,6 @@ proof fn line_is_unseen(scene: Scene, command: Command, reach: Bounds) {
   }
 
   marks = scene.marks_of(command)
-  prove every mark in marks { mark.paint is :glyph(_) and mark.area.is_part_of(reach) }
   prove every view: View {
     view.of_command(scene, command).is_empty() or view.heeds(reach, scene.grid)
   } by {
@@ -157,7 +155,6 @@ proof fn view_ignores_nothing(view: View, scene: Scene, cell: Bounds, ink: Slice
 
   cell_list.list_in_part(scene.marks(scene.frame.commands.size), cell, view.region)
   part_is_inked(scene.list_in(cell), view.region, ink, scene.grid)
-  prove is_inked(scene.list_in(view.region), ink, scene.grid)
   prove every mark in scene.list_in(view.region) {
     if mark.paint is :glyph(_) {
       mark.area.is_part_of(view.region) and scene.grid.has_line(ink, mark.area.top)
@@ -183,8 +180,6 @@ proof fn view_shows_list(view: View, shown: Scene, row: Int) {
   list_from_row(shown, row, view.region)
   view_of_parts(view, shown, indexes, indexes.size)
   view_of_list(view, [black] + shown.parts_at(indexes, view.region), shown.grid)
-  prove view.of_marks([black] + shown.parts_at(indexes, view.region), shown.grid)
-    == [black] + view.of_commands(shown, indexes, indexes.size)
 }
 
 proof fn view_of_parts(view: View, scene: Scene, indexes: [Int], count: Int) {
@@ -192,10 +187,7 @@ proof fn view_of_parts(view: View, scene: Scene, indexes: [Int], count: Int) {
   claim view.of_commands(scene, indexes, count)
     == view.of_marks(scene.parts_at(indexes[..count], view.region), scene.grid)
 
-  if count > 0 {
-    prove indexes[..count][..count - 1] == indexes[..count - 1]
-    view_of_parts(view, scene, indexes, count - 1)
-  }
+  if count > 0 { view_of_parts(view, scene, indexes, count - 1) }
 }
 
 // A glyph hides nothing, so ignoring one uncovers nothing.

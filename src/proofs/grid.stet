@@ -34,14 +34,6 @@ pub proof fn slices_rise(grid: Grid, row: Int) {
       grid.slice_of(upper) + (if grid.starts_slice(lower) { 1 } else { 0 }) <= grid.slice_of(lower)
     }
   }
-
-  prove every lower in grid.edge(row)..grid.edge(row + 1) {
-    every upper in grid.edge(row)..lower {
-      grid.slice_of(upper) + (if grid.starts_slice(lower) { 1 } else { 0 }) <= grid.slice_of(lower)
-    }
-  } by {
-    lower_line_has_later_slice(grid, row, upper, lower)
-  }
 }
 
 proof fn lower_line_has_later_slice(grid: Grid, row: Int, upper: Int, lower: Int) {

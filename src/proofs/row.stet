@@ -37,6 +37,8 @@ pub proof fn color_is_unchanged(update: Update, region: Bounds, x: Int, y: Int) 
   claim update.old_color(x, y) == update.next.frame.color_at(x, y)
 
   list_redraws_frame(update.next, update.assets, region, x, y)
+
+  // The same list gives the last frame's color too.
   if update.last is some(last) { list_redraws_frame(last, update.assets, region, x, y) }
 }
 
@@ -101,13 +103,13 @@ proof fn painted_row_is_new(
     (area, slices) = (grid.cell(grid.index_of(x), row), stale[grid.index_of(x)])
     prove area.has(x, y)
     if slices == 0 {
+      // The whole cell was skipped.
       color_is_unchanged(update, area, x, y)
     } else {
       if grid.has_line(slices, y) {
         cell_list.list_has_colors(marks, strip, update.assets, x, y)
         list_redraws_frame(update.next, update.assets, strip, x, y)
       } else {
-        unfold has_changed_lines(slices, update, area)
         color_is_unchanged(update, Bounds.of_pixel(x, y), x, y)
       }
     }

@@ -33,19 +33,6 @@ proof fn starts_rise(commands: [Command], upper: Int, lower: Int, grid: Grid) {
   }
 }
 
-proof fn skip_command(
-  indexes: [Int],
-  start: Int,
-  commands: [Command],
-  index: Int,
-  row: Int,
-  grid: Grid,
-) {
-  require 0 <= index < commands.size, not grid.reaches(commands[index].area, row)
-  require is_filled(indexes, start, commands, index + 1, row, grid)
-  claim is_filled(indexes, start, commands, index, row, grid)
-}
-
 // Putting a command in one row leaves the other rows alone.
 proof fn place_command(
   indexes: [Int],

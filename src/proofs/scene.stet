@@ -50,7 +50,6 @@ pub proof fn parts_joined(scene: Scene, indexes: [Int], at: Int, region: Bounds)
 
   if at < indexes.size {
     rest = indexes[..indexes.size - 1]
-    prove rest[..at] == indexes[..at], indexes[at..][..rest.size - at] == rest[at..]
     parts_joined(scene, rest, at, region)
   }
 }
@@ -102,7 +101,6 @@ proof fn marks_redraw_commands(scene: Scene, assets: Assets, count: Int, x: Int,
     marks_redraw_commands(scene, assets, count - 1, x, y)
     command = scene.frame.commands[count - 1]
     beneath = scene.marks(count - 1)
-    prove scene.frame.drawings()[..count][..count - 1] == scene.frame.drawings()[..count - 1]
     marks_draw_shape(beneath, scene.frame.drawing(command), scene.id_of(command), assets, x, y)
   }
 }
@@ -119,7 +117,6 @@ proof fn marks_draw_shape(beneath: [Mark], top: Drawing, id: Id, assets: Assets,
   claim color_of(beneath + cut(top, id), assets, x, y)
     == top.over(color_of(beneath, assets, x, y), x, y)
 
-  unfold cut(top, id)
   if top.shape is :line(label) {
     marks_draw_glyphs(beneath, label, id, label.length(), top.area, assets, x, y)
   }
@@ -206,11 +203,6 @@ proof fn add_command(scene: Scene, at: Int, cell: Bounds) {
   claim command.area.overlaps(cell)
     or list_in(scene.marks(at + 1), cell) == list_in(scene.marks(at), cell)
 
-  prove drawings[..at + 1][..at] == drawings[..at]
-  if drawings[at].covers(cell) {
-    cell_list.cover_hides(scene.marks(at), scene.marks_of(command), cell)
-  }
-
   if not command.area.overlaps(cell) {
     cell_list.add_elsewhere(scene.marks(at), scene.marks_of(command), cell)
   }
@@ -238,7 +230,6 @@ proof fn crop_command(scene: Scene, index: Int, region: Bounds) {
     }
   }
 
-  unfold cut(scene.frame.drawing(command), scene.id_of(command))
   if scene.frame.drawing(command).shape is :line(label) {
     crop_glyphs(label, scene.id_of(command), label.length(), command.area, region)
   }

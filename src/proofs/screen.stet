@@ -51,17 +51,6 @@ spec fn is_done_above(row: Int, buffer: [u32], update: Update) -> Bool {
   }
 }
 
-proof fn row_starts_old(row: Int, original: [u32], pixels: [u32], update: Update) {
-  spec row_size = update.grid.pixels_per_row()
-
-  require 0 <= row < update.grid.rows, is_done_above(0, original, update), pixels.size <= row_size
-  require every at in 0..pixels.size { original.get(row * row_size + at) == pixels[at] }
-
-  claim update.is_old_row(pixels, row)
-
-  chunk_is_row(update.grid, row)
-}
-
 proof fn row_comes_next(row: Int, buffer: [u32], update: Update) {
   spec grid = update.grid
   spec (start, end) = (grid.start_of(row), min(grid.start_of(row + 1), buffer.size))
@@ -120,7 +109,6 @@ proof fn changed_pixels_are_in_changed_cells(update: Update) {
         or update.old_color(x, y) == update.next.frame.color_at(x, y))
   } by {
     (x, y) = (grid.x_of(at), grid.y_of(at))
-    prove grid.screen.has(x, y)
     color_is_unchanged(update, grid.cell_at(x, y), x, y)
   }
 }
