@@ -76,12 +76,24 @@ These are its times for a whole tick, including describing the frame. They're fr
 It peaks at 25 MB, of which 20 MB is the buffer, the images and the font. bench/main.stet times some other screens.
 
 ## What's proved, and what's tested
-These parts are proved for every input:
-- In the lists that confirm a matching fingerprint, adding a command drops the earlier ones just when the new one is marked opaque and has the cell's whole area. Deciding what is opaque, and finding that area, are only tested, as is the same rule in fingerprinting and painting.
-- Joining cells across into runs, and runs down into rectangles, adds no pixel, loses none and repeats none. Collecting the rows' runs is only tested.
-- Cropping a rectangle to a clip keeps exactly the pixels that are in both, and can't panic, wherever the rectangle is. Cropping text, and the quick test that skips commands above or below a clip, are only tested.
-- Blending a single pixel with an alpha of 255 gives the new color, and with 0 it keeps the old one. Most pixels are blended 16 at a time, and it's only tested that this gives the same colors.
+These are proved for every screen, cell size and run of frames, on one core or several. The claims are on `Screen.show`, in src/screen.stet.
+- The buffer equals a full redraw of the frame, even if two fingerprints match by chance. Each blend rounds to the nearest value, whether it's of one pixel or of 16 at a time.
+- Each cell whose list has changed is in exactly one rectangle, and nothing else is in any.
+- Every pixel that changes is in a rectangle, and the first frame's rectangles cover the screen.
+- An unchanged frame gives no rectangles.
+- A cell isn't repainted for a change that's beneath an opaque fill of all of it.
 
-The rules for a whole screen are only tested: that the buffer equals a full redraw, that a matching fingerprint is always confirmed, that an unchanged frame writes no pixels, that a hidden change repaints nothing, and that the rectangles are exactly the changed cells. Random runs of frames are compared with a model that works a pixel at a time (tests/model.tests). Larger ones, and the kiosk's frames, are compared with a plain screen that builds every cell's list (src/plain_screen.tests). Another test uses a real fingerprint collision, and test/kiosk.sh checks every pixel that the built kiosk repaints, with its vectors and threads, against a checksum. The layout of text, the rounding of blends and the skipping of cells and lines are only tested too.
+These are proved too:
+- Each fill, image and text is drawn over what came before it, wherever it's inside its clip and nowhere else. Recording one can't panic, wherever it is (src/frame.stet).
+- The painting code is only lent pixels of the cells that have changed (src/layout.stet). So no other pixel is written, even with the value that it already has.
+
+Where the proofs stop:
+- They cover the calls of `show` that return. That it never panics or hangs, even for a position far off the screen, is only tested.
+- They take a font's tables as they are. That `Font` and `builtin_font` store the right glyph for each character is only tested, as are `font.width_of`, `Color` and `color.with_alpha`.
+- They can't see a write of a pixel's own value that goes around `layout.lend`. No code does that today, and tests look for such writes with a buffer that's too small for them.
+- They're about the source code, and not the vectors and threads that it's compiled to. Nothing about time or memory is proved.
+- They rely on two definitions, which a reader has to check. src/drawing.stet says what a full redraw is. `Scene.list_in` and src/cell_list.stet say what a cell's list is. The lemmas in src/proofs/ needn't be read.
+
+The tests compare random runs of frames with a model that works a pixel at a time, and shares no code with the package (tests/model.stet). One of them makes every fingerprint match, and two other tests use real collisions. test/large_screens.sh compares the built package with that model at seven cell sizes, on screens that are large enough for several cores, and at the far ends of the longest ones. Some of the kiosk's frames, and more random ones, are compared with a plain screen that builds every cell's list (src/plain_screen.tests). test/kiosk.sh checks every pixel that the built kiosk repaints against a checksum. That neighboring cells are merged into few rectangles is only tested.
 
 The ranges of sizes and colors are checked at run time, where they come in, as are the indexes that the compiler can't prove safe. One that's out of range panics.
