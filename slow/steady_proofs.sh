@@ -1,7 +1,7 @@
 #!/bin/sh
 # Importers prove the package's claims again, each with their own code around them, and without the
 # searches in proofs/found/. So a proof that only just passes here may stop their release. Run this
-# from the project's top after changing a proof. It takes about three minutes.
+# from the project's top after changing a proof. It takes a minute or two.
 set -eu
 
 package=$PWD

@@ -223,7 +223,12 @@ fn repaint_on_cores(
 
     invariant is_done_above(index, buffer, update)
 
-    proof row_comes_next(index, buffer, update)
+    // The rows that are left are untouched. Unlike `is_done_above`, this holds even if the earlier
+    // passes haven't run yet, so it's what meets `repaint_chunk`'s needs.
+    invariant every at in index * row_size..buffer.size { buffer[at] == original[at] }
+
+    // For the same reason, this step mustn't take `is_done_above` for granted.
+    proof if is_done_above(index, buffer, update) { row_comes_next(index, buffer, update) }
     if not is_changed[index] { return }
     runs_by_row[index] = repaint_chunk(
       edit rows[index],

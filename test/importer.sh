@@ -16,4 +16,4 @@ stet add "$package" kiosk/repaint
 readme_block stet > src/main.stet
 stet release
 
-[ "$(out/kiosk)" = "$(readme_block text)" ]
+[ "$(out/main)" = "$(readme_block text)" ]
