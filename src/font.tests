@@ -7,6 +7,11 @@ test "a text is as wide as its widest line, and a missing character uses the fal
   expect font.width_of("a\r\naaa\naa") == 3
 }
 
+test "a byte order mark is measured, since it's drawn like any other character" {
+  font = Font(9, Map.of_pairs([('a', dot(1))]), dot(100))
+  expect font.width_of("\u{feff}aa") == 102
+}
+
 test "fonts with the same glyphs are equal, whatever their order" {
   font = Font(9, Map.of_pairs([('a', dot(1)), ('b', dot(2))]), dot(3))
   expect font == Font(9, Map.of_pairs([('b', dot(2)), ('a', dot(1))]), dot(3))
