@@ -19,4 +19,4 @@
 - An image hides what's beneath it only if every one of its pixels is opaque.
 - Lists are compared, and not pixels. So a cell is repainted if its commands change, even when they'd give the same colors, and one new pixel in an image repaints every cell where that image shows.
 - Colors are blended on their stored values, with no gamma correction, and each blend rounds to the nearest value.
-- Text isn't wrapped or kerned. A tab or another control character is drawn like any character that the font lacks.
+- Text isn't wrapped or kerned. A tab, a byte order mark or another control character is drawn and measured like any character that the font lacks.

@@ -140,14 +140,20 @@ fn Tables.set_id(edit self, char: Char, id: GlyphId) {
 
 // Returns how far the pen moves over the widest line of `text`, for centering or aligning it.
 pub fn Font.width_of(self, text: Str) -> Int {
-  var widest = 0
-  for line in text.lines() {
-    var width = 0
-    for char in line.chars { width += @metrics(@glyph_id(char)).advance }
-    widest = max(widest, width)
+  // `text.lines()` would drop a byte order mark, which a frame draws like any other character.
+  var rest = text, widest = 0
+  while rest.cut('\n') is (line, some(after)) {
+    widest = max(widest, @line_width(line.trim_suffix("\r")))
+    rest = after
   }
 
-  widest
+  max(widest, @line_width(rest))
+}
+
+fn Font.line_width(self, line: Str) -> Int {
+  var width = 0
+  for char in line.chars { width += @metrics(@glyph_id(char)).advance }
+  width
 }
 
 // The glyph that's drawn for a code point.

@@ -77,7 +77,7 @@ pub fn layers_of(items: [Item], screen: Rect) -> List<Layer> {
 fn letters_of(label: Label, clips: [Rect]) -> List<Layer> {
   typeface = Frozen.of(label.typeface)
   var layers = List<Layer>()
-  for number, line in label.text.lines() {
+  for number, line in label.text.replace("\r\n", "\n").split('\n').list() {
     var pen = i128(label.x)
     for char in line.chars {
       glyph = typeface.glyphs.get(char) else typeface.fallback

@@ -182,7 +182,7 @@ fn random_label(edit rng: Rng, scale: Int) -> Label {
   }
 }
 
-fn random_char(edit rng: Rng) -> Char { pick(edit rng, "aabbé東z✈\r\n\n".char_list()) }
+fn random_char(edit rng: Rng) -> Char { pick(edit rng, "aabbé東z✈\u{feff}\r\n\n".char_list()) }
 
 // Glyphs may be empty, overlap each other, and reach outside their line.
 fn random_glyph(edit rng: Rng, scale: Int) -> Glyph {
