@@ -90,7 +90,7 @@ These are proved too:
 Where the proofs stop:
 - They cover the calls of `show` that return. That it never panics or hangs, even for a position far off the screen, is only tested.
 - They take a font's tables as they are. That `Font` and `builtin_font` store the right glyph for each character is only tested, as are `font.width_of`, `Color` and `color.with_alpha`.
-- `frame.clipped` is proved to narrow the clip and then restore it, for the closures in this project. That it calls its closure just once is only tested.
+- `frame.clipped` is proved to call its closure once with the narrower clip, and then restore the old one. That it keeps what the closure drew is only tested.
 - They can't see a write of a pixel's own value that goes around `layout.lend`. No code does that today, and tests look for such writes with a buffer that's too small for them.
 - They're about the source code, and not the vectors and threads that it's compiled to. Nothing about time or memory is proved.
 - They rely on two definitions, which a reader has to check. src/drawing.stet says what a full redraw is. `Scene.list_in` and src/cell_list.stet say what a cell's list is. The lemmas in src/proofs/ needn't be read.

@@ -282,22 +282,27 @@ internal fn Frame.reach_of(self, command: Command) -> Bounds {
 
 // Calls `draw`, whose commands only show inside `rect` and any clips around it.
 pub fn Frame.clipped<E>(edit self, rect: Rect, draw: fn(edit Frame) fails E) fails E {
+  // The closure is called once, on what's been drawn so far, with the narrower clip.
+  claim call_draw.calls.size == 1 except [draw]
+  claim before call_draw(inside, _) {
+    inside.drawings() == (old self).drawings() and every x: Int {
+      every y: Int {
+        inside.is_unclipped(x, y) == ((old self).is_unclipped(x, y) and rect.has(x, y))
+      }
+    }
+  } except [draw]
+
   claim @clip == old @clip
 
   outer = @clip
   @clip = outer.crop(rect)
-
-  // This is the clip that the closure draws in.
-  prove every x: Int {
-    every y: Int {
-      @is_unclipped(x, y) == ((old self).is_unclipped(x, y) and rect.has(x, y))
-    }
-  }
-
-  draw(edit self) catch e {
+  call_draw(edit self, draw) catch e {
     @clip = outer
     fail e
   }
 
   @clip = outer
 }
+
+// A claim can name this function's calls, and can't name a closure's.
+fn call_draw<E>(edit frame: Frame, draw: fn(edit Frame) fails E) fails E { draw(edit frame) }
