@@ -1,6 +1,6 @@
 // Records what a caller wants on the screen. Nothing is painted until a Screen shows the frame.
 
-import ./color { Color, blended }
+import ./color { Color, blended, opaque_alpha }
 import ./drawing { Drawing, Label, Picture, Shape, redraw }
 import ./font { Font }
 import ./geometry { Bounds, Rect, max_side }
@@ -112,6 +112,13 @@ pub inline fn Frame.fill(edit self, rect: Rect, color: Color) {
         } else {
           below
         }
+    }
+  }
+
+  // An opaque fill hides each cell that it covers, in the sense that `Screen.show`'s claim needs.
+  claim every cell: Bounds {
+    if color.argb >= opaque_alpha and cell.is_part_of(@clip.crop(rect)) {
+      @drawings().last() is some(top) and top.covers(cell)
     }
   }
 
