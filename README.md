@@ -85,11 +85,12 @@ These are proved for every screen, cell size and run of frames, on one core or s
 
 These are proved too:
 - Each fill, image and text is drawn over what came before it, wherever it's inside its clip and nowhere else. Recording one can't panic, wherever it is (src/frame.stet).
+- `Color` and `color.with_alpha` give just the channels that you ask for (src/color.stet).
 - The painting code is only lent pixels of the cells that have changed (src/layout.stet). So no other pixel is written, even with the value that it already has.
 
 Where the proofs stop:
 - They cover the calls of `show` that return. That it never panics or hangs, even for a position far off the screen, is only tested.
-- They take a font's tables as they are. That `Font` and `builtin_font` store the right glyph for each character is only tested, as are `font.width_of`, `Color` and `color.with_alpha`.
+- They take a font's tables as they are. That `Font` and `builtin_font` store the right glyph for each character is only tested, as is `font.width_of`.
 - `frame.clipped` is proved to call its closure once with the narrower clip, and then restore the old one. That it keeps what the closure drew is only tested.
 - They can't see a write of a pixel's own value that goes around `layout.lend`. No code does that today, and tests look for such writes with a buffer that's too small for them.
 - They're about the source code, and not the vectors and threads that it's compiled to. Nothing about time or memory is proved.

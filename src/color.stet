@@ -8,14 +8,25 @@ pub data Color { argb: u32 }
 pub type Rgb = u32 where it <= 0xff_ffff
 
 // Makes an opaque color from 0xRRGGBB.
-pub fn Color.new(rgb: Rgb) -> Color { Color { argb: opaque_alpha | rgb } }
+pub fn Color.new(rgb: Rgb) -> Color {
+  claim result.alpha() == 255, result.argb % 0x100_0000 == rgb
+
+  Color { argb: opaque_alpha | rgb }
+}
 
 // An alpha of 0 is invisible, and 255 is opaque.
 pub fn Color.with_alpha(self, alpha: u8) -> Color {
+  claim result.alpha() == alpha, result.argb % 0x100_0000 == @argb % 0x100_0000
+
   Color { argb: (u32(alpha) << 24) | (@argb & 0xff_ffff) }
 }
 
-pub fn Color.alpha(self) -> u8 { u8(@argb >> 24) }
+pub fn Color.alpha(self) -> u8 {
+  // The claims about blending share this with the code.
+  claim result == @argb / 0x100_0000
+
+  u8(@argb >> 24)
+}
 
 pub fn Color.is_opaque(self) -> Bool { @alpha() == 255 }
 

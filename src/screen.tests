@@ -132,6 +132,21 @@ test "an image is repainted when its pixels change, and not when it's just made 
   expect screen.pixels()[9] == 0xffff_0001
 }
 
+test "images and fonts that are no longer drawn aren't kept" {
+  dot = Glyph { width: 1, height: 1, coverage: [255], advance: 1 }
+  var screen = Screen(8, 8)
+  for tick in 0..100 {
+    (image, font) = (Image(1, 1, [u32(tick)]), Font(tick, Map(), dot))
+    var frame = frame_with(image, 0)
+    frame.text("x", 0, 0, font, red)
+    _ = screen.show(frame)
+
+    // An id is only used again once its value is dropped, and just two frames' are ever needed.
+    expect screen.assets.images.get(u32(tick % 2)) == image
+    expect screen.assets.fonts.get(u32(tick % 2)) == font
+  }
+}
+
 // Draws in a font whose x is a solid pixel, and whose other characters are faint ones.
 fn frame_saying(text: Str) -> Frame {
   solid = Glyph { width: 1, height: 1, coverage: [255], advance: 2 }
