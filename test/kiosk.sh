@@ -7,7 +7,21 @@ set -eu
 folder=$(mktemp -d)
 trap 'rm -rf "$folder"' EXIT
 
-stet build bench/kiosk/main.stet -o "$folder/kiosk"
+stet build bench/kiosk/main.stet -v -o "$folder/kiosk" > "$folder/notes" 2>&1 || {
+  cat "$folder/notes"
+  exit 1
+}
+
+# A small edit can cost a loop its AVX-512 version, with no warning and the same results.
+if [ "$(uname -m)" = x86_64 ]; then
+  for name in fill tint copy_image blend_image blend_glyph paint Canvas.paint_tinted_backdrop; do
+    grep -q "^a version for AVX-512:.* $name (" "$folder/notes" || {
+      echo "$name has no version for AVX-512"
+      exit 1
+    }
+  done
+fi
+
 answer=$("$folder/kiosk" check)
 echo "$answer"
 [ "$answer" = "checksum 9425793721491157398" ]
