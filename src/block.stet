@@ -198,12 +198,14 @@ pub inline fn Tint.over(self, below: Block) -> Block {
     halves[k] = low | (high <<% 8)
   }
 
+  // A pixel's low half has its blue and green.
   prove every k in 0..block_size {
     halves[2 * k]
       == mixed(below[k] & 255, @color.argb & 255, @color.alpha())
         + 256 * mixed((below[k] >> 8) & 255, (@color.argb >> 8) & 255, @color.alpha())
   }
 
+  // Its high half has its red and alpha.
   prove every k in 0..block_size {
     halves[2 * k + 1]
       == mixed((below[k] >> 16) & 255, (@color.argb >> 16) & 255, @color.alpha())

@@ -88,6 +88,7 @@ proof fn divides_each_sum(red_blue: u32, green: u32, red_sum: Int, green_sum: In
   claim inner == ((green_sum + 127) / 255) << 8
   claim (opaque_alpha | outer | inner) == opaque_alpha + outer + inner
 
+  // Red and blue are each divided by 256, and neither spills into the other.
   prove ((red_blue >> 8) & 0xff_00ff) == (red_sum + 128) / 256 * 65_536 + (blue_sum + 128) / 256
 }
 

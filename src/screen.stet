@@ -212,6 +212,7 @@ fn repaint_on_cores(
   original: ProofOnly<List<u32>> = proof_only(buffer)
   var runs_by_row = List.filled(rows.size, List<Bounds>())
   parallel.each_index(rows.size, index => {
+    // The earlier rows are done, and each has its own runs.
     invariant every done in 0..index {
       rows[done].describes(update.next, done)
         and update.is_covered_by(runs_by_row[done], done, done + 1)
@@ -221,6 +222,7 @@ fn repaint_on_cores(
       rows[left] == (old rows)[left] and runs_by_row[left].is_empty()
     }
 
+    // The buffer shows the new frame down to this row.
     invariant is_done_above(index, buffer, update)
 
     // The rows that are left are untouched. Unlike `is_done_above`, this holds even if the earlier
