@@ -96,7 +96,7 @@ Where the proofs stop:
 - They're about the source code, and not the vectors and threads that it's compiled to. Nothing about time or memory is proved.
 - They rely on definitions, which a reader has to check along with the helpers that they call. src/drawing.stet and `color.blended` say what a full redraw is. `Grid.cell_at` says where a cell is, and `Scene.list_in` and src/cell_list.stet say what its list is. The lemmas in src/proofs/ needn't be read.
 
-The tests compare random runs of frames with a model that works a pixel at a time, and shares no code with the package (tests/model.stet). One of them makes every fingerprint match, and two other tests use real collisions. test/large_screens.sh compares the built package with that model at seven cell sizes, on screens that are large enough for several cores, and at the far ends of the longest ones. test/extremes.sh does so with the largest and the smallest bitmaps and every cell size, both with and without AVX-512. Some of the kiosk's frames, and more random ones, are compared with a plain screen that builds every cell's list (src/plain_screen.tests). test/kiosk.sh checks every pixel that the built kiosk repaints against a checksum. That neighboring cells are merged into few rectangles is only tested, and so is dropping the images and fonts that are no longer drawn.
+The tests compare random runs of frames with a model that works a pixel at a time, and shares no code with the package (tests/model.stet). One of them makes every fingerprint match, and two other tests use real collisions. test/large_screens.sh compares the built package with that model at seven cell sizes, on screens that are large enough for several cores, and at the far ends of the longest ones. test/extremes.sh does so with bitmaps that are empty or 65,535 pixels long, at every cell size, both with and without AVX-512. Some of the kiosk's frames, and more random ones, are compared with a plain screen that builds every cell's list (src/plain_screen.tests). test/kiosk.sh checks every pixel that the built kiosk repaints against a checksum. That neighboring cells are merged into few rectangles is only tested, and so is dropping the images and fonts that are no longer drawn.
 
 A program that adds the package proves some of its claims again when it's released, so they mustn't depend on proofs/found/. test/importer.sh releases the example above. After changing a proof, run slow/steady_proofs.sh too, which fails if any proof only just passes.
 
