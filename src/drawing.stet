@@ -29,6 +29,14 @@ pub spec fn unhidden(drawings: [Drawing], cell: Bounds) -> [Drawing] {
   if top.area.overlaps(cell) { beneath + [top] } else { beneath }
 }
 
+// What's left of the drawings inside a clip.
+pub spec fn limited_to(drawings: [Drawing], clip: Bounds) -> [Drawing] {
+  top = drawings.last() else return []
+  beneath = limited_to(drawings[..drawings.size - 1], clip)
+  area = top.area.intersection(clip)
+  if area.is_empty() { beneath } else { beneath + [Drawing { ..top, area }] }
+}
+
 pub spec fn Drawing.covers(self, cell: Bounds) -> Bool {
   @shape is :fill(color) and color.argb >= opaque_alpha and cell.is_part_of(@area)
 }

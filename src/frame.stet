@@ -1,7 +1,7 @@
 // Records what a caller wants on the screen. Nothing is painted until a Screen shows the frame.
 
 import ./color { Color, blended, opaque_alpha }
-import ./drawing { Drawing, Label, Picture, Shape, redraw }
+import ./drawing { Drawing, Label, Picture, Shape, limited_to, redraw }
 import ./font { Font }
 import ./geometry { Bounds, Rect, max_side }
 import ./image { Image }
@@ -289,6 +289,27 @@ internal fn Frame.reach_of(self, command: Command) -> Bounds {
 
 // Calls `draw`, whose commands only show inside `rect` and any clips around it.
 pub fn Frame.clipped<E>(edit self, rect: Rect, draw: fn(edit Frame) fails E) fails E {
+  spec narrower = (old @clip).crop(rect)
+
+  // Whatever the closure does, the earlier commands stay, and nothing outside the clip changes.
+  claim @drawings().size >= (old self).drawings().size
+    and @drawings()[..(old self).drawings().size] == (old self).drawings()
+  claim every x: Int {
+    every y: Int {
+      ((old self).is_unclipped(x, y) and rect.has(x, y))
+        or @color_at(x, y) == (old self).color_at(x, y)
+    }
+  }
+
+  // What the closure leaves is drawn on top, inside the clip, whether it returns or fails.
+  claim every call_draw(inside, _) returned _ {
+    @drawings() == (old self).drawings() + limited_to(inside.drawings(), narrower)
+  } except [draw]
+
+  claim every call_draw(inside, _) failed _ {
+    @drawings() == (old self).drawings() + limited_to(inside.drawings(), narrower)
+  } except [draw]
+
   // The closure is called once, on what's been drawn so far, with the narrower clip.
   claim call_draw.calls.size == 1 except [draw]
   claim before call_draw(inside, _) {

@@ -1,6 +1,6 @@
 // A Screen that compares all that it does with the model.
 
-import repaint { CellSize, Rect, Screen, Side }
+import repaint { CellSize, Frame, Rect, Screen, Side }
 import ./model { Item, Layer }
 import ./scenes
 
@@ -21,8 +21,13 @@ pub fn CheckedScreen.new(width: Side, height: Side, cell_size: CellSize) -> Chec
 
 // Returns how many pixels were repainted.
 pub fn CheckedScreen.show(edit self, items: [Item]) -> Size {
+  @show_frame(scenes.record(items), items)
+}
+
+// Shows a frame that should draw just these items.
+pub fn CheckedScreen.show_frame(edit self, take frame: Frame, items: [Item]) -> Size {
   area = Rect(0, 0, @screen.width, @screen.height)
-  rects = @screen.show(scenes.record(items))
+  rects = @screen.show(frame)
 
   layers = model.layers_of(items, area)
   if @screen.pixels() != model.full_redraw(layers, area) { fail Mismatch.wrong_pixels }

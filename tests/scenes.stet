@@ -10,7 +10,7 @@ pub fn record(items: [Item]) -> Frame {
   frame
 }
 
-fn draw(edit frame: Frame, shape: Shape, clips: [Rect]) {
+pub fn draw(edit frame: Frame, shape: Shape, clips: [Rect]) {
   if clips.first() is some(clip) {
     // allow(may-not-terminate): each call has one clip fewer
     frame.clipped(clip, (edit inside) => draw(edit inside, shape, clips[1..]))
@@ -143,7 +143,7 @@ fn in_negative(take typeface: Typeface) -> Typeface {
   typeface
 }
 
-fn random_shape(edit rng: Rng, scale: Int) -> Shape {
+pub fn random_shape(edit rng: Rng, scale: Int) -> Shape {
   match rng.below(4) {
     0 => :image(
       random_picture(edit rng, scale),
@@ -198,7 +198,7 @@ fn random_clips(edit rng: Rng, scale: Int) -> List<Rect> {
   List.filled_by(count, _ => random_rect(edit rng, scale))
 }
 
-fn random_rect(edit rng: Rng, scale: Int) -> Rect {
+pub fn random_rect(edit rng: Rng, scale: Int) -> Rect {
   Rect(
     position(edit rng, scale),
     position(edit rng, scale),
