@@ -37,6 +37,20 @@ pub spec fn limited_to(drawings: [Drawing], clip: Bounds) -> [Drawing] {
   if area.is_empty() { beneath } else { beneath + [Drawing { ..top, area }] }
 }
 
+pub proof fn outside_is_unchanged(
+  beneath: [Drawing],
+  above: [Drawing],
+  clip: Bounds,
+  x: Int,
+  y: Int,
+) {
+  claim clip.has(x, y) or redraw(beneath + limited_to(above, clip), x, y) == redraw(beneath, x, y)
+
+  if above.size > 0 {
+    outside_is_unchanged(beneath, above[..above.size - 1], clip, x, y)
+  }
+}
+
 pub spec fn Drawing.covers(self, cell: Bounds) -> Bool {
   @shape is :fill(color) and color.argb >= opaque_alpha and cell.is_part_of(@area)
 }

@@ -1,7 +1,7 @@
 // Records what a caller wants on the screen. Nothing is painted until a Screen shows the frame.
 
 import ./color { Color, blended, opaque_alpha }
-import ./drawing { Drawing, Label, Picture, Shape, limited_to, redraw }
+import ./drawing { Drawing, Label, Picture, Shape, limited_to, outside_is_unchanged, redraw }
 import ./font { Font }
 import ./geometry { Bounds, Rect, max_side }
 import ./image { Image }
@@ -310,10 +310,10 @@ pub fn Frame.clipped<E>(edit self, rect: Rect, draw: fn(edit Frame) fails E) fai
     @drawings() == (old self).drawings() + limited_to(inside.drawings(), narrower)
   } except [draw]
 
-  // The closure is called once, on what's been drawn so far, with the narrower clip.
+  // The closure is called once, on an empty frame with the narrower clip.
   claim call_draw.calls.size == 1 except [draw]
   claim before call_draw(inside, _) {
-    inside.drawings() == (old self).drawings() and every x: Int {
+    inside.drawings().is_empty() and every x: Int {
       every y: Int {
         inside.is_unclipped(x, y) == ((old self).is_unclipped(x, y) and rect.has(x, y))
       }
@@ -322,14 +322,58 @@ pub fn Frame.clipped<E>(edit self, rect: Rect, draw: fn(edit Frame) fails E) fai
 
   claim @clip == old @clip
 
-  outer = @clip
-  @clip = outer.crop(rect)
-  call_draw(edit self, draw) catch e {
-    @clip = outer
+  // The closure may replace its whole frame, clip and all, so it gets one of its own.
+  clip = @clip.crop(rect)
+  var inside = Frame { clip }
+  call_draw(edit inside, draw) catch e {
+    @add_frame(inside, clip)
     fail e
   }
 
-  @clip = outer
+  @add_frame(inside, clip)
+}
+
+// Draws another frame's commands over this one's, wherever they're inside `clip`.
+fn Frame.add_frame(edit self, top: Frame, clip: Bounds) {
+  claim @clip == old @clip
+  claim @drawings() == (old self).drawings() + limited_to(top.drawings(), clip)
+  claim every x: Int {
+    every y: Int {
+      clip.has(x, y) or @color_at(x, y) == (old self).color_at(x, y)
+    }
+  } by {
+    outside_is_unchanged((old self).drawings(), top.drawings(), clip, x, y)
+  }
+
+  var font_indexes = List<Size>()
+  for done, font in top.fonts {
+    invariant @drawings() == (old self).drawings(), font_indexes.size == done
+    invariant every at, index in font_indexes { @fonts.get(index) == top.fonts[at] }
+
+    font_indexes.push(@index_of_font(font))
+  }
+
+  (first_image, first_letter) = (@images.size, @letters.size)
+  @images.extend(top.images)
+  @letters.add(top.letters)
+  for done, command in top.commands {
+    invariant @drawings() == (old self).drawings() + limited_to(top.drawings()[..done], clip)
+
+    area = command.area.intersection(clip)
+    if area.is_empty() { continue }
+    content: Content = match command.content {
+      :fill(color) => :fill(color)
+      :image(placed) => :image(PlacedImage { ..placed, image: first_image + placed.image })
+      :line(line) => :line(Line {
+        ..line,
+        font: font_indexes[line.font],
+        start: first_letter + line.start,
+        end: first_letter + line.end,
+      })
+    }
+
+    @commands.push(Command { area, content })
+  }
 }
 
 // A claim can name this function's calls, and can't name a closure's.
