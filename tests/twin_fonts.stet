@@ -2,13 +2,21 @@
 // test/twin_fonts.sh builds and runs this. Each limit is a number of full comparisons, timed in the
 // same run, so it doesn't depend on the machine's speed.
 
-import repaint { Color, Font, Frame, Glyph, Rect, Screen, Side }
+import random { Rng }
+import repaint { Color, Font, Frame, Glyph, Image, Rect, Screen, Side }
+import ./scenes { pick }
 
 const white = Color(0xffffff)
+const large_count = 3094
 
 fn main() {
-  (heading, labels) = (large_font(26), large_font(26))
-  comparison = least_time(() => if heading != labels { panic("they have the same glyphs") })
+  check_departures()
+  check_random_runs()
+}
+
+fn check_departures() {
+  (heading, labels) = (font_of(large_count), font_of(large_count))
+  comparison = comparison_time(heading, labels)
   for has_clips in [false, true] {
     shared_time = tick_time(() => departures(labels, labels, has_clips))
     time = tick_time(() => departures(heading, labels, has_clips))
@@ -17,20 +25,15 @@ fn main() {
   }
 }
 
-fn large_font(side: Side) -> Font {
-  glyph = Glyph {
-    width: side,
-    height: side,
-    coverage: List.filled(side * side, 200),
-    advance: side,
-  }
-
+// `advance` and `coverage` only change the fallback glyph, which is the last to be compared.
+fn font_of(count: Size, advance: Side = 26, coverage: u8 = 200) -> Font {
+  glyph = Glyph { width: 26, height: 26, coverage: List.filled(26 * 26, 200), advance: 26 }
   var glyphs = Map<Char, Glyph>()
-  for code in 32..32 + 3094 {
+  for code in 32..32 + count {
     glyphs[Char.of(u32(code)) else panic("it's a character")] = glyph
   }
 
-  Font(side, glyphs, glyph)
+  Font(26, glyphs, Glyph { ..glyph, advance, coverage: List.filled(26 * 26, coverage) })
 }
 
 fn departures(heading: Font, labels: Font, has_clips: Bool) -> Frame {
@@ -46,6 +49,87 @@ fn departures(heading: Font, labels: Font, has_clips: Bool) -> Frame {
   }
 
   frame
+}
+
+data Style { font: Font, icon: Image }
+
+// The first two are equal. The others' fonts differ only in one glyph's advance, or its pixels.
+fn styles_of(count: Size) -> List<Style> {
+  fonts = [font_of(count), font_of(count), font_of(count, advance: 25), font_of(count, coverage: 9)]
+  fonts.map(font => Style { font, icon: Image(count, 32, List.filled(count * 32, white.argb)) })
+}
+
+type Placing = direct | clipped | clipped_twice | assigned
+
+// Many lines in one style.
+data Run { style: Size, placing: Placing, shares_a_clip: Bool }
+
+const run_length = 1000
+
+// A tick may pay for each run, but not for each line. Tiny styles show what the lines should cost.
+fn check_random_runs() {
+  (large, tiny) = (styles_of(large_count), styles_of(1))
+  comparison = comparison_time(large[0], large[1])
+  var rng = random.new(1)
+  for _ in 0..100 {
+    runs = List.filled_by(1 + rng.below(4), _ => random_run(edit rng))
+    limit = tick_time(() => frame_of(runs, tiny)) * 2 + comparison * 2 * runs.size
+    time = tick_time(() => frame_of(runs, large))
+    if time > limit {
+      Console.print("{time} is over the limit of {limit} for {runs}")
+      panic("a tick pays for each line")
+    }
+  }
+}
+
+fn random_run(edit rng: Rng) -> Run {
+  Run {
+    style: rng.below(4),
+    placing: pick(edit rng, Placing.all),
+    shares_a_clip: rng.below(2) == 0,
+  }
+}
+
+const everywhere = Rect(0, 0, 1920, 1080)
+
+fn frame_of(runs: [Run], styles: [Style]) -> Frame {
+  var frame = Frame()
+  for run in runs {
+    if run.shares_a_clip {
+      frame.clipped(
+        everywhere,
+        (edit inside) => draw_run(edit inside, run.placing, styles[run.style]),
+      )
+    } else {
+      draw_run(edit frame, run.placing, styles[run.style])
+    }
+  }
+
+  frame
+}
+
+fn draw_run(edit frame: Frame, placing: Placing, style: Style) {
+  var panel = Frame()
+  draw_line(edit panel, style)
+  for _ in 0..run_length {
+    match placing {
+      :direct => draw_line(edit frame, style)
+      :clipped => frame.clipped(everywhere, (edit inside) => draw_line(edit inside, style))
+      :clipped_twice => frame.clipped(everywhere, (edit outer) => {
+        outer.clipped(everywhere, (edit inner) => draw_line(edit inner, style))
+      })
+      :assigned => frame.clipped(everywhere, (edit inside) => { inside = copy panel })
+    }
+  }
+}
+
+fn draw_line(edit frame: Frame, style: Style) {
+  frame.image(style.icon, 1919, 0)
+  frame.text("B12", 0, 0, style.font, white)
+}
+
+fn comparison_time<T: Equal>(one: T, other: T) -> Duration {
+  least_time(() => if one != other { panic("they were made alike") })
 }
 
 fn tick_time(describe: fn() -> Frame) -> Duration {
