@@ -12,6 +12,7 @@
 5. Only the cells whose commands changed are repainted, and each is in just one rectangle.
 6. Nothing is drawn outside its clip, and no position, however far off the screen, crashes my kiosk.
 7. Whatever my closure does with the frame that it's given, no pixel outside its clip is affected, and nothing that I drew before the clip is lost.
+8. Whether I share one font or load it twice, I get the same pixels and the same rectangles.
 
 ## Other rules
 - A cell at the right or bottom edge counts as covered when the part of it that's on the screen is.

@@ -49,7 +49,7 @@ demo/ is a whole departures board to start from. This runs it, and saves a pictu
 
 In a clip, `inside` starts empty. What's on it when the closure returns or fails is drawn over the earlier commands, limited to that clip and any around it. So `inside = copy panel` shows a ready-made frame in one part of the screen, with what's beneath showing wherever the panel drew nothing. That replaces only what the closure has drawn so far, which is also all that a copy of `inside` holds.
 
-`Image` and `Font` fail with `WrongSize` if a bitmap has the wrong number of pixels. Both are compared by their contents, so to change a picture, just draw a new one. Making either takes time in proportion to its size, and so does comparing two equal ones that were made separately, which can happen for each image or line of text that's drawn. So make each once, share copies of it, and keep it between ticks.
+`Image` and `Font` fail with `WrongSize` if a bitmap has the wrong number of pixels. Both are compared by their contents, so to change a picture, just draw a new one. Making either takes time in proportion to its size, and so does comparing two equal ones that were made separately, which is about 0.2 ms for a font of 3,000 glyphs. A run of texts in one font, or in copies of it, costs at most a couple of those comparisons in a tick, however many lines and clips it has. But a frame that keeps switching between two equal fonts or images may pay for one at each switch. So make each once, share copies of it, and keep it between ticks.
 
 ## How it works
 1. The commands are compared with the last frame's, to skip the cells that no change reaches.
@@ -98,7 +98,7 @@ Where the proofs stop:
 - They're about the source code, and not the vectors and threads that it's compiled to. Nothing about time or memory is proved.
 - They rely on definitions, which a reader has to check along with the helpers that they call. src/drawing.stet and `color.blended` say what a full redraw is, and what a clip leaves of a frame. `Grid.cell_at` says where a cell is, and `Scene.list_in` and src/cell_list.stet say what its list is. The lemmas in src/proofs/ needn't be read.
 
-The tests compare random runs of frames with a model that works a pixel at a time, and shares no code with the package (tests/model.stet). One of them makes every fingerprint match, and two other tests use real collisions. tests/closures.tests gives clips random closures, which nest, fail, keep copies and assign other frames. test/large_screens.sh compares the built package with that model at seven cell sizes, on screens that are large enough for several cores, and at the far ends of the longest ones. test/extremes.sh does so with bitmaps that are empty or 65,535 pixels long, at every cell size, both with and without AVX-512. Some of the kiosk's frames, and more random ones, are compared with a plain screen that builds every cell's list (src/plain_screen.tests). test/kiosk.sh checks every pixel that the built kiosk repaints against a checksum. That neighboring cells are merged into few rectangles is only tested, and so is dropping the images and fonts that are no longer drawn.
+The tests compare random runs of frames with a model that works a pixel at a time, and shares no code with the package (tests/model.stet). One of them makes every fingerprint match, and two other tests use real collisions. tests/closures.tests gives clips random closures, which nest, fail, keep copies and assign other frames. test/large_screens.sh compares the built package with that model at seven cell sizes, on screens that are large enough for several cores, and at the far ends of the longest ones. test/extremes.sh does so with bitmaps that are empty or 65,535 pixels long, at every cell size, both with and without AVX-512. Some of the kiosk's frames, and more random ones, are compared with a plain screen that builds every cell's list (src/plain_screen.tests). test/kiosk.sh checks every pixel that the built kiosk repaints against a checksum. test/twin_fonts.sh times runs of texts and images against the limit on comparisons. That neighboring cells are merged into few rectangles is only tested, and so is dropping the images and fonts that are no longer drawn.
 
 A program that adds the package proves some of its claims again when it's released, so they mustn't depend on proofs/found/. test/importer.sh releases the example above. After changing a proof, run slow/steady_proofs.sh too, which fails if any proof only just passes.
 

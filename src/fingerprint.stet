@@ -14,8 +14,8 @@ pub fn pair(high: u32, low: u32) -> u64 { (u64(high) << 32) | low }
 const lane_count = 8
 
 // Runs several hashes side by side, so that no multiplication has to wait for the one before.
-pub fn of_pixels(pixels: [u32]) -> u64 {
-  var lanes = [u64(0); lane_count], rest = pixels
+pub fn of_words(words: [u32]) -> u64 {
+  var lanes = [u64(0); lane_count], rest = words
   while rest.size >= 2 * lane_count {
     for k in 0..lane_count {
       lanes[k] = combine(lanes[k], pair(rest[2 * k + 1], rest[2 * k]))
@@ -24,8 +24,8 @@ pub fn of_pixels(pixels: [u32]) -> u64 {
     rest = rest[2 * lane_count..]
   }
 
-  var fingerprint = u64(pixels.size)
+  var fingerprint = u64(words.size)
   for lane in lanes { fingerprint = combine(fingerprint, lane) }
-  for pixel in rest { fingerprint = combine(fingerprint, pixel) }
+  for word in rest { fingerprint = combine(fingerprint, word) }
   fingerprint
 }

@@ -2,5 +2,5 @@ test "every pixel counts toward a fingerprint" {
   blank = List.filled(37, u32(0))
   var marked = copy blank
   marked[each(0..37)] = 1
-  expect of_pixels(marked) != of_pixels(blank)
+  expect of_words(marked) != of_words(blank)
 }

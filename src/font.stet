@@ -2,6 +2,7 @@
 
 import xxh
 import ./block { block_size }
+import ./fingerprint { combine, of_words, pair }
 import ./geometry { Side }
 import ./image { WrongSize }
 
@@ -96,9 +97,8 @@ pub fn Font.new(line_height: Side, by_char: Map<Char, Glyph>, fallback: Glyph) -
     max_advance = max(max_advance, glyph.advance)
   }
 
-  fingerprint = xxh.xxh64(tables.coverage, u64(line_height))
   Font {
-    fingerprint,
+    fingerprint: tables.fingerprint(line_height),
     line_height,
     ink_left,
     ink_top,
@@ -107,6 +107,20 @@ pub fn Font.new(line_height: Side, by_char: Map<Char, Glyph>, fallback: Glyph) -
     max_advance,
     tables: Frozen.of(tables),
   }
+}
+
+// This covers every table, so that fonts with the same bitmaps, such as one that's spaced more
+// widely, are still told apart at once.
+fn Tables.fingerprint(self, line_height: Side) -> u64 {
+  var hash = xxh.xxh64(@coverage, u64(line_height))
+  hash = combine(combine(hash, of_words(@page_starts)), of_words(@ids))
+  for glyph in @metrics {
+    hash = combine(hash, pair(glyph.width, glyph.height))
+    hash = combine(hash, glyph.advance)
+    hash = combine(hash, pair(u32.wrap(glyph.left), u32.wrap(glyph.top)))
+  }
+
+  hash
 }
 
 fn Tables.add(edit self, glyph: Glyph) {

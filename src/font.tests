@@ -18,6 +18,21 @@ test "fonts with the same glyphs are equal, whatever their order" {
   expect font != Font(9, Map.of_pairs([('a', dot(1)), ('c', dot(2))]), dot(3))
 }
 
+test "fonts with the same bitmaps have different fingerprints if anything else differs" {
+  bar = Glyph { width: 2, height: 1, coverage: [255, 255], advance: 2 }
+  (char, glyph) = each(
+    ('ê', bar),
+    ('ũ', bar),  // This is at the same place as é, on another page.
+    ('é', Glyph { ..bar, width: 1, height: 2 }),
+    ('é', Glyph { ..bar, advance: 3 }),
+    ('é', Glyph { ..bar, left: -1 }),
+    ('é', Glyph { ..bar, top: -1 }),
+  )
+
+  font = Font(9, Map.of_pairs([('é', bar)]), bar)
+  expect Font(9, Map.of_pairs([(char, glyph)]), bar).fingerprint != font.fingerprint
+}
+
 test "a glyph needs a coverage for each of its pixels" {
   short = Glyph { ..dot(1), width: 2 }
   expect Font(9, Map.of_pairs([('a', short)]), dot(1)) fails WrongSize { expected: 2, found: 1 }

@@ -264,7 +264,13 @@ inline fn Frame.add_line(edit self, text: Str, x: Int, y: Int, font: Font, color
 }
 
 fn Frame.index_of_font(edit self, font: Font) -> Size {
-  if @fonts.find_last(font) is some(index) { return index }
+  if @fonts.find_last(font) is some(index) {
+    // The two are equal, but may have been made separately. The next line is probably in this one
+    // too, and a font is only quick to compare with its own copies.
+    @fonts[index] = font
+    return index
+  }
+
   @fonts.push(font)
   @fonts.size - 1
 }

@@ -43,7 +43,7 @@ pub fn Image.new(width: Side, height: Side, take pixels: List<u32>) -> Image fai
     width,
     height,
     is_opaque,
-    fingerprint: fingerprint.of_pixels(pixels),
+    fingerprint: fingerprint.of_words(pixels),
     shared_pixels: Frozen.of(pixels),
   }
 }

@@ -80,6 +80,20 @@ test "glyphs with the same fingerprint are told apart, even beneath another comm
   expect fingerprints[0] == fingerprints[1]
 }
 
+test "fonts with the same fingerprint are told apart" {
+  dot = Glyph { width: 1, height: 1, coverage: [255], advance: 1 }
+  solid = Font(1, Map(), dot)
+  var faint = Font(1, Map(), Glyph { ..dot, coverage: [51] })
+  faint.fingerprint = solid.fingerprint
+
+  var frame = Frame(), screen = Screen(3, 1)
+  frame.text("x", 0, 0, solid, red)
+  frame.text("x", 1, 0, faint, red)
+  frame.clipped(Rect(2, 0, 1, 1), (edit inside) => inside.text("x", 2, 0, solid, red))
+  _ = screen.show(frame)
+  expect screen.pixels() == [red.argb, 0xff33_0000, red.argb]
+}
+
 test "a screen with no pixels has nothing to repaint" {
   var screen = each(Screen(0, 9), Screen(9, 0))
   expect screen.show(frame_of([(Rect(0, 0, 5, 5), red)])).is_empty()
