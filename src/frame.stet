@@ -330,7 +330,7 @@ pub fn Frame.clipped<E>(edit self, rect: Rect, draw: fn(edit Frame) fails E) fai
 
   // The closure may replace its whole frame, clip and all, so it gets one of its own.
   clip = @clip.crop(rect)
-  var inside = Frame { clip }
+  var inside = Frame { ..Frame(), clip }
   call_draw(edit inside, draw) catch e {
     @add_frame(inside, clip)
     fail e
