@@ -359,9 +359,6 @@ fn Frame.add_frame(edit self, top: Frame, clip: Bounds) {
     font_indexes.push(@index_of_font(font))
   }
 
-  (first_image, first_letter) = (@images.size, @letters.size)
-  @images.extend(top.images)
-  @letters.add(top.letters)
   for done, command in top.commands {
     invariant @drawings() == (old self).drawings() + limited_to(top.drawings()[..done], clip)
 
@@ -369,13 +366,15 @@ fn Frame.add_frame(edit self, top: Frame, clip: Bounds) {
     if area.is_empty() { continue }
     content: Content = match command.content {
       :fill(color) => :fill(color)
-      :image(placed) => :image(PlacedImage { ..placed, image: first_image + placed.image })
-      :line(line) => :line(Line {
-        ..line,
-        font: font_indexes[line.font],
-        start: first_letter + line.start,
-        end: first_letter + line.end,
-      })
+      :image(placed) => {
+        @images.push(top.images[placed.image])
+        :image(PlacedImage { ..placed, image: @images.size - 1 })
+      }
+      :line(line) => {
+        start = @letters.size
+        @letters.add(top.text_of(line))
+        :line(Line { ..line, font: font_indexes[line.font], start, end: @letters.size })
+      }
     }
 
     @commands.push(Command { area, content })

@@ -1,3 +1,5 @@
+import ./font { Glyph }
+
 const red = Color(0xff0000)
 const everywhere = Rect(0, 0, 100, 100)
 
@@ -29,4 +31,20 @@ test "a clip also ends when its closure fails" {
   expect frame.clipped(Rect(0, 0, 1, 1), (edit _inside) => fail NoFlights {}) fails NoFlights {}
   frame.fill(everywhere, red)
   expect frame.areas() == [everywhere]
+}
+
+test "a frame that's assigned into the next one on every tick doesn't grow" {
+  font = Font(1, Map(), Glyph { width: 1, height: 1, coverage: [255], advance: 1 })
+  var frame = Frame()
+  frame.image(Image(1, 1, [red.argb]), 0, 0)
+  frame.text("Gate", 50, 0, font, red)
+  for _ in 0..5 {
+    last = replace(edit frame, Frame())
+    for x in [0, 50] {
+      frame.clipped(Rect(x, 0, 50, 9), (edit half) => { half = copy last })
+    }
+  }
+
+  expect (frame.commands.size, frame.images.size, frame.fonts.size) == (2, 1, 1)
+  expect frame.letters == "Gate"
 }
