@@ -69,11 +69,11 @@ These are its times for a whole tick, including describing the frame. They're fr
 
 | Tick | Four cores | One core |
 |-|-:|-:|
-| Nothing changes | 15 µs | 15 µs |
-| The notices and a marker move | 55 µs | 55 µs |
+| Nothing changes | 21 µs | 21 µs |
+| The notices and a marker move | 61 µs | 61 µs |
 | The list scrolls | 0.27 ms | 0.86 ms |
 | A shade fades over the whole screen | 0.44 ms | 1.5 ms |
-| All 36,000 ticks | 3.3 s | 7.7 s |
+| All 36,000 ticks | 3.5 s | 7.9 s |
 
 It peaks at 25 MB, of which 20 MB is the buffer, the images and the font. bench/main.stet times some other screens.
 

@@ -293,7 +293,8 @@ internal fn Frame.reach_of(self, command: Command) -> Bounds {
   Bounds { ..command.area, right: u16(max(0, min(right, i128(command.area.right)))) }
 }
 
-// Calls `draw`, whose commands only show inside `rect` and any clips around it.
+// Calls `draw` on an empty frame, and draws what it leaves there over this one. That only shows
+// inside `rect` and any clips around it, even if `draw` assigns another frame to its own.
 pub fn Frame.clipped<E>(edit self, rect: Rect, draw: fn(edit Frame) fails E) fails E {
   spec narrower = (old @clip).crop(rect)
 
