@@ -211,6 +211,7 @@ pub inline fn Tint.over(self, below: Block) -> Block {
       == mixed((below[k] >> 16) & 255, (@color.argb >> 16) & 255, @color.alpha())
         + 256 * mixed(below[k] >> 24, 255, @color.alpha())
   } by {
+    // Those are the channels that it had before it was mixed.
     prove (before[2 * k + 1] & 255) == ((below[k] >> 16) & 255),
       (before[2 * k + 1] >> 8) == (below[k] >> 24)
   }
