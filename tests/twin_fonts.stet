@@ -4,6 +4,7 @@
 
 import random { Rng }
 import repaint { Color, Font, Frame, Glyph, Image, Rect, Screen, Side }
+import unix { Process }
 import ./scenes { pick }
 
 const white = Color(0xffffff)
@@ -129,23 +130,24 @@ fn draw_line(edit frame: Frame, style: Style) {
 }
 
 fn comparison_time<T: Equal>(one: T, other: T) -> Duration {
-  least_time(() => if one != other { panic("they were made alike") })
+  median_time(() => if one != other { panic("they were made alike") })
 }
 
 fn tick_time(describe: fn() -> Frame) -> Duration {
   var screen = Screen(1920, 1080)
   _ = screen.show(describe())
-  least_time(() => if not screen.show(describe()).is_empty() { panic("nothing has changed") })
+  median_time(() => if not screen.show(describe()).is_empty() { panic("nothing has changed") })
 }
 
-// A busy machine only makes a run slower, so the quickest is the truest.
-fn least_time(work: fn()) -> Duration {
-  var least = 1h
-  for _ in 0..30 {
-    start = Clock.monotonic()
+// This counts the thread's CPU time, since a busy machine interrupts every run of a long tick. An
+// unchanged tick uses no other thread.
+fn median_time(work: fn()) -> Duration {
+  var nanoseconds = List<Int>()
+  for _ in 0..31 {
+    start = Process.read_clock(:thread)
     work()
-    least = min(least, Clock.monotonic() - start)
+    nanoseconds.push(Process.read_clock(:thread) - start)
   }
 
-  least
+  1us * nanoseconds.sorted()[nanoseconds.size / 2] / 1000
 }
