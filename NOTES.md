@@ -12,6 +12,9 @@ There are none.
 6. Nothing is drawn outside its clip, and no position, however far off the screen, crashes my kiosk.
 7. Whatever my closure does with the frame that it's given, no pixel outside its clip is affected, and nothing that I drew before the clip is lost.
 8. Whether I share one font or load it twice, I get the same pixels and the same rectangles.
+9. A box never loses text silently. Apart from spaces and line breaks, its lines hold all of my characters once and in order, or else just the first of them, and I'm told that it was cut short. Then its last line, if it has any, ends with an ellipsis.
+10. No line is wider than its box, unless it's one character or just the ellipsis.
+11. A box gives the same pixels and rectangles as drawing the lines that I'm told of as ordinary text, each at its place, in a clip of the box.
 
 ## Other rules
 - Callers supply bitmaps that are already decoded. The package doesn't read TrueType or PNG files, or shape scripts such as Arabic.
@@ -23,4 +26,12 @@ There are none.
 - A copy of a frame that's made inside a clip keeps that clip for good. So if it's assigned inside another clip, what's drawn afterward is limited to both.
 - After `inside = Frame()`, a copy of `inside` has no clip, though all that's left on `inside` is still clipped when the closure ends.
 - Colors are blended on their stored values, with no gamma correction, and each blend rounds to the nearest value.
-- Text isn't wrapped or kerned. A tab, a byte order mark or another control character is drawn and measured like any character that the font lacks.
+- Text isn't kerned, and is only wrapped in a box. A tab, a byte order mark or another control character is drawn and measured like any character that the font lacks.
+- In a box, only U+0020 is a space, and LF or CR LF ends a paragraph. Spaces at either end of a line are dropped, and the others are kept.
+- An empty paragraph gives an empty line, except that those at the end of the text give none.
+- A line takes the rest of its paragraph if that fits. Otherwise it takes the longest piece that fits and ends before a space or after a "-". If there's none, it takes as many characters as fit, and at least one. A character is a code point, so an accent that's written separately may be parted from its letter.
+- A box holds as many whole line heights as fit, and at least one line. With a line height of zero, it holds them all. One whose width or height isn't positive has no lines, and its text counts as cut short if it would have had any.
+- If lines are left over, the last one that's held is made again, from as many characters of the rest of its paragraph as fit together with an ellipsis. A cut between two digits (0 to 9) moves back to before that run of digits, or to the line's start. Then spaces before the ellipsis are dropped.
+- The ellipsis is "…" if the font has a glyph of its own for that, and otherwise "...". If even that doesn't fit, it's alone on its line.
+- Each line of a box is aligned by itself, and the lines go at the top, middle or bottom together. Centering puts an odd spare pixel on the right, or below. What's too wide or too tall starts at the left or top edge.
+- Fitting takes at most time in proportion to the text's length. A box that's outside its clip costs about as little as ordinary text there, and the limit on comparing fonts covers boxes too.
