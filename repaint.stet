@@ -30,6 +30,7 @@ pub type Color = color.Color
 pub type Image = image.Image
 pub type Font = font.Font
 pub type Glyph = font.Glyph
+pub type FittedText = font.FittedText
 pub type WrongSize = image.WrongSize
 
 // The ranges of the numbers that those types are made from.

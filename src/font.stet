@@ -1,5 +1,7 @@
 // Bitmap fonts. A font has one size, and one glyph for each character.
 
+part fitting
+
 import xxh
 import ./block { block_size }
 import ./fingerprint { combine, of_words, pair }
@@ -166,9 +168,14 @@ pub fn Font.width_of(self, text: Str) -> Int {
 
 fn Font.line_width(self, line: Str) -> Int {
   var width = 0
-  for char in line.chars { width += @metrics(@glyph_id(char)).advance }
+  for char in line.chars { width += @advance_of(char) }
   width
 }
+
+fn Font.advance_of(self, char: Char) -> u16 { @metrics(@glyph_id(char)).advance }
+
+// Whether a character has a glyph of its own. The fallback is the last glyph.
+fn Font.has_glyph(self, char: Char) -> Bool { @glyph_id(char) < @tables.metrics.size - 1 }
 
 // The glyph that's drawn for a code point.
 internal spec fn Font.glyph(self, code: Int) -> Metrics {

@@ -1,0 +1,78 @@
+import repaint { FittedText, Font, Glyph, Side }
+
+fn fit(text: Str, width: Int, height: Int) -> FittedText {
+  repaint.builtin_font().fit(text, width, height)
+}
+
+fn whole(take lines: List<Text>) -> FittedText { FittedText { lines, is_cut_short: false } }
+
+fn cut(take lines: List<Text>) -> FittedText { FittedText { lines, is_cut_short: true } }
+
+fn blank(advance: Side) -> Glyph { Glyph { width: 0, height: 0, coverage: [], advance } }
+
+test "a box holds as many whole lines as fit" {
+  notice = "Flight KL 1008 is cancelled. Go to desk T4."
+  expect fit(notice, 90, 30) == whole(["Flight KL 1008", "is cancelled.", "Go to desk T4."])
+  expect fit(notice, 90, 29) == cut(["Flight KL 1008", "is cancelled..."])
+}
+
+test "a line ends before a space or after a hyphen, or else where it's full" {
+  city = "Minneapolis-Saint Paul"
+  expect fit(city, 132, 100) == whole([city])
+  expect fit(city, 131, 100) == whole(["Minneapolis-Saint", "Paul"])
+  expect fit(city, 96, 100) == whole(["Minneapolis-", "Saint Paul"])
+  expect fit(city, 48, 100) == whole(["Minneapo", "lis-", "Saint", "Paul"])
+}
+
+test "spaces at a line's ends are dropped, and so are empty paragraphs at the text's end" {
+  text = "  A  B \r\n\nC\n \n"
+  expect fit(text, 60, 30) == whole(["A  B", "", "C"])
+  expect fit(text, 60, 20) == cut(["A  B", "..."])
+  expect fit(text, 60, 10) == cut(["A  B..."])
+  expect fit(text, 0, 30) == cut([])
+
+  (width, height) = each((60, 30), (60, 20), (60, 10), (0, 30))
+  expect fit(" \n ", width, height) == whole([])
+}
+
+test "a line that's cut short keeps as much as fits with its ellipsis" {
+  city = "Santiago de Compostela"
+  expect fit(city, 120, 10) == cut(["Santiago de Compo..."])
+  expect fit(city, 90, 10) == cut(["Santiago de..."])
+  expect fit(city, 17, 10) == cut(["..."])
+
+  with_ellipsis = Font(10, Map.of_pairs([('…', blank(6))]), blank(6))
+  expect with_ellipsis.fit(city, 120, 10) == cut(["Santiago de Compost…"])
+}
+
+test "a number is never cut in two by an ellipsis" {
+  expect fit("Gate B12 closes", 66, 10) == cut(["Gate B12..."])
+  expect fit("Gate B12 closes", 60, 10) == cut(["Gate B..."])
+  expect fit("KL 1008 delayed", 54, 10) == cut(["KL..."])
+  expect fit("1234567890", 24, 20) == cut(["1234", "..."])
+}
+
+test "a tab, a no-break space and a carriage return of its own are ordinary characters" {
+  expect fit("\ta\u{a0}b\t", 18, 100) == whole(["\ta\u{a0}", "b\t"])
+  expect fit("a\r\r\nb\r \n\r", 60, 100) == whole(["a\r", "b\r", "\r"])
+}
+
+test "a box holds at least one line, of at least one character" {
+  expect fit("A", 1, 1) == whole(["A"])
+  expect fit("é東 \nA", 1, 100) == whole(["é", "東", "A"])
+  expect fit("AB", 1, 1) == cut(["..."])
+}
+
+test "with a line height of zero, a box holds every line, unless it has no height" {
+  font = Font(0, Map(), blank(6))
+  expect font.fit("a b c", 6, 1) == whole(["a", "b", "c"])
+  expect font.fit("a b c", 6, 0) == cut([])
+}
+
+test "a box may be of any size" {
+  (least, most) = (Int.min_value(), Int.max_value())
+  expect fit("a b\nc", most, most) == whole(["a b", "c"])
+  expect fit("a b\nc", most, 1) == cut(["a b..."])
+  expect fit("a b\nc", least, most) == cut([])
+  expect fit("a b\nc", most, least) == cut([])
+}
