@@ -1,4 +1,7 @@
+import random
 import repaint { FittedText, Font, Glyph, Side }
+import ./box_model
+import ./scenes
 
 fn fit(text: Str, width: Int, height: Int) -> FittedText {
   repaint.builtin_font().fit(text, width, height)
@@ -75,4 +78,15 @@ test "a box may be of any size" {
   expect fit("a b\nc", most, 1) == cut(["a b..."])
   expect fit("a b\nc", least, most) == cut([])
   expect fit("a b\nc", most, least) == cut([])
+}
+
+test "any text is fitted as the model fits it" (seed: u64) {
+  var rng = random.new(seed)
+  typeface = scenes.random_prose_typeface(edit rng)
+  font = Font(typeface.line_height, typeface.glyphs, typeface.fallback)
+  for _ in 0..50 {
+    (text, box) = (scenes.random_prose(edit rng), scenes.random_rect(edit rng, 1))
+    expect font.fit(text, box.width, box.height)
+      == box_model.fit(typeface, text, box.width, box.height)
+  }
 }

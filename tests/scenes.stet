@@ -184,6 +184,48 @@ fn random_label(edit rng: Rng, scale: Int) -> Label {
 
 fn random_char(edit rng: Rng) -> Char { pick(edit rng, "aabbé東z✈\u{feff}\r\n\n".char_list()) }
 
+// Has the characters that fitting treats specially, and others that it might be mistaken to.
+pub fn random_prose(edit rng: Rng) -> Text {
+  pieces: List<Text> = [
+    "a",
+    "a",
+    "b",
+    "é",
+    "東",
+    "0",
+    "9",
+    "12",
+    "/",
+    ":",
+    "٣",
+    " ",
+    " ",
+    "  ",
+    "-",
+    "-",
+    "\n",
+    "\r\n",
+    "\r",
+    "\t",
+    "\u{a0}",
+    "\u{feff}",
+    ".",
+    "…",
+  ]
+
+  List.filled_by(rng.below(20), _ => pick(edit rng, pieces)).join("")
+}
+
+// Any of these may be missing, or have no width.
+pub fn random_prose_typeface(edit rng: Rng) -> Typeface {
+  var glyphs = Map<Char, Glyph>()
+  for char in "a東0 -\n\r.…".chars {
+    if rng.below(3) > 0 { glyphs[char] = random_glyph(edit rng, 1) }
+  }
+
+  Typeface { line_height: rng.below(7), glyphs, fallback: random_glyph(edit rng, 1) }
+}
+
 // Glyphs may be empty, overlap each other, and reach outside their line.
 fn random_glyph(edit rng: Rng, scale: Int) -> Glyph {
   widest = pick(edit rng, [6, 20])
