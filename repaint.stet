@@ -10,6 +10,7 @@
 
 pub module
 
+import ./src/alignment
 import ./src/builtin_font as builtin
 import ./src/color
 import ./src/font
@@ -31,6 +32,8 @@ pub type Image = image.Image
 pub type Font = font.Font
 pub type Glyph = font.Glyph
 pub type FittedText = font.FittedText
+pub type Horizontal = alignment.Horizontal
+pub type Vertical = alignment.Vertical
 pub type WrongSize = image.WrongSize
 
 // The ranges of the numbers that those types are made from.

@@ -1,5 +1,6 @@
 // Records what a caller wants on the screen. Nothing is painted until a Screen shows the frame.
 
+import ./alignment { Horizontal, Vertical }
 import ./color { Color, blended, opaque_alpha }
 import ./drawing { Drawing, Label, Picture, Shape, limited_to, outside_is_unchanged, redraw }
 import ./font { Font }
@@ -168,6 +169,19 @@ pub inline fn Frame.text(edit self, text: Str, x: Int, y: Int, font: Font, color
   }
 }
 
+// Draws the lines that `font.fit` gives for a rectangle's size, aligned in it and clipped to it.
+pub inline fn Frame.text_box(
+  edit self,
+  text: Str,
+  box: Rect,
+  font: Font,
+  color: Color,
+  horizontal: Horizontal = :left,
+  vertical: Vertical = :top,
+) {
+  if @clip.may_reach(box.y, box.height) { @add_box(text, box, font, color, horizontal, vertical) }
+}
+
 fn Frame.add_fill(edit self, rect: Rect, color: Color) {
   area = @clip.crop(rect)
   if area.is_empty() or color.alpha() == 0 { return }
@@ -261,6 +275,32 @@ inline fn Frame.add_line(edit self, text: Str, x: Int, y: Int, font: Font, color
   line = Line { font: @index_of_font(font), x, y, color, start, end: @letters.size }
   @commands.push(Command { area, content: :line(line) })
   prove @adds_to(old self, Drawing { area, shape: :line(label) })
+}
+
+fn Frame.add_box(
+  edit self,
+  text: Str,
+  box: Rect,
+  font: Font,
+  color: Color,
+  horizontal: Horizontal,
+  vertical: Vertical,
+) {
+  clip = @clip.crop(box)
+  if clip.is_empty() { return }
+  lines = font.fit(text, box.width, box.height).lines
+
+  // No closure runs here, so this needn't pay for a frame of its own, as `clipped` does.
+  outer = replace(edit @clip, clip)
+
+  // The box starts on or before the largest screen, so a sum only saturates far past its end.
+  top = box.y.saturating_add(vertical.offset(box.height, lines.size * font.line_height))
+  for row, line in lines {
+    x = box.x.saturating_add(horizontal.offset(box.width, font.width_of(line)))
+    @text(line, x, top.saturating_add(row * font.line_height), font, color)
+  }
+
+  @clip = outer
 }
 
 fn Frame.index_of_font(edit self, font: Font) -> Size {

@@ -1,10 +1,49 @@
 // A slow, plain version of fitting text into a box, which calls none of the package's code.
 
-import repaint { FittedText }
-import ./model { Typeface }
+import repaint { FittedText, Horizontal, Rect, Vertical }
+import ./model { Item, Label, Typeface }
+
+pub data TextBox {
+  text: Text,
+  rect: Rect,
+  typeface: Typeface,
+  argb: u32,
+  horizontal: Horizontal,
+  vertical: Vertical,
+}
 
 // A line, and the rest of its paragraph from where it starts.
 data Line { chars: List<Char>, rest: List<Char> }
+
+// Returns a box's lines as ordinary texts, each at its place, in a clip of the box.
+pub fn items_of(box: TextBox, clips: [Rect]) -> List<Item> {
+  TextBox { text, rect, typeface, argb, horizontal, vertical } = box
+  lines = fit(typeface, text, rect.width, rect.height).lines
+  var items = List<Item>()
+  for row, line in lines {
+    spare_width = max(0, i128(rect.width) - width_of(typeface, line.char_list()))
+    spare_height = max(0, i128(rect.height) - lines.size * typeface.line_height)
+    across = match horizontal {
+      :left => 0
+      :center => spare_width / 2
+      :right => spare_width
+    }
+
+    down = match vertical {
+      :top => 0
+      :middle => spare_height / 2
+      :bottom => spare_height
+    }
+
+    // A line whose position doesn't even fit an Int is nowhere near the screen.
+    x = Int.of(across + rect.x) else continue
+    y = Int.of(down + rect.y + row * typeface.line_height) else continue
+    label = Label { text: line, x, y, typeface, argb }
+    items.push(Item { shape: :text(label), clips: clips + [rect] })
+  }
+
+  items
+}
 
 pub fn fit(typeface: Typeface, text: Str, width: Int, height: Int) -> FittedText {
   var paragraphs = text.replace("\r\n", "\n").split('\n').map(part => trimmed(part.char_list()))

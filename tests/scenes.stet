@@ -235,7 +235,7 @@ fn random_glyph(edit rng: Rng, scale: Int) -> Glyph {
   Glyph { width, height, coverage, advance: rng.below(6 * scale), left, top }
 }
 
-fn random_clips(edit rng: Rng, scale: Int) -> List<Rect> {
+pub fn random_clips(edit rng: Rng, scale: Int) -> List<Rect> {
   count = pick(edit rng, [0, 0, 0, 1, 1, 2])
   List.filled_by(count, _ => random_rect(edit rng, scale))
 }
@@ -258,7 +258,7 @@ fn usually_between(edit rng: Rng, low: Int, high: Int) -> Int {
   pick(edit rng, [Int.min_value(), -(1 << 32), -65_536, 65_535, 65_536, 1 << 32, Int.max_value()])
 }
 
-fn random_color(edit rng: Rng) -> u32 {
+pub fn random_color(edit rng: Rng) -> u32 {
   alpha = pick(edit rng, [0, 1, 128, 254, 255, 255, 255])
   u32((alpha << 24) | pick(edit rng, [0x000000, 0xffffff, 0x20c040, 0x20c041, 0xe01090]))
 }

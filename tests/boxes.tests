@@ -1,0 +1,137 @@
+import random { Rng }
+import repaint { Color, Font, Frame, Horizontal, Rect, Screen, Vertical }
+import ./box_model { TextBox }
+import ./checked_screen { CheckedScreen }
+import ./model { Item }
+import ./scenes { pick }
+
+const white = Color(0xffffff)
+const black = 0xff00_0000
+
+fn boxed(text: Str, box: Rect, horizontal: Horizontal, vertical: Vertical) -> Frame {
+  var frame = Frame()
+  frame.text_box(text, box, repaint.builtin_font(), white, horizontal, vertical)
+  frame
+}
+
+// Expects a frame to show something, and to be the same as these texts in a clip of `box`.
+fn expect_lines(frame: Frame, box: Rect, lines: [(Str, Int, Int)]) {
+  font = repaint.builtin_font()
+  var plain = Frame(), screen = Screen(112, 64, 8)
+  plain.clipped(box, (edit inside) => {
+    for (line, x, y) in lines { inside.text(line, x, y, font, white) }
+  })
+
+  _ = screen.show(plain)
+  expect screen.pixels().has(white.argb)
+  expect screen.show(frame).is_empty()
+}
+
+test "a box draws its lines from its top left corner, unless it's told otherwise" {
+  (notice, box) = ("Flight KL 1008 is cancelled. Go to desk T4.", Rect(10, 20, 90, 30))
+  var frame = Frame()
+  frame.text_box(notice, box, repaint.builtin_font(), white)
+  expect_lines(frame, box, [
+    ("Flight KL 1008", 10, 20),
+    ("is cancelled.", 10, 30),
+    ("Go to desk T4.", 10, 40),
+  ])
+}
+
+test "each line is aligned by itself, and an odd spare pixel goes on the right or below" {
+  (text, box) = ("Go to gate B12", Rect(10, 20, 59, 35))
+  var unaligned = Frame()
+  unaligned.text_box(text, box, repaint.builtin_font(), white)
+  expect_lines(unaligned, box, [("Go to", 10, 20), ("gate B12", 10, 30)])
+  expect_lines(boxed(text, box, :center, :middle), box, [("Go to", 24, 27), ("gate B12", 15, 37)])
+  expect_lines(boxed(text, box, :right, :bottom), box, [("Go to", 39, 35), ("gate B12", 21, 45)])
+}
+
+test "what's too large starts at the top left, and changes no pixel outside its box" {
+  box = Rect(10, 20, 3, 4)
+  frame = boxed("A", box, each(Horizontal.all), each(Vertical.all))
+  expect_lines(frame, box, [("A", 10, 20)])
+
+  var screen = Screen(32, 32)
+  _ = screen.show(frame)
+  for at, pixel in screen.pixels() {
+    expect pixel == black or model.is_inside(box, at % 32, at / 32)
+  }
+}
+
+test "only the letters that a box shows are repainted" {
+  box = Rect(0, 0, 120, 10)
+  var screen = Screen(128, 32, 32)
+  _ = screen.show(boxed("Gate B12", box, :right, :top))
+  expect screen.show(boxed("Gate B14", box, :right, :top)) == [Rect(96, 0, 32, 32)]
+
+  _ = screen.show(boxed("Santiago de Compostela", box, :right, :top))
+  expect screen.show(boxed("Santiago de Composition", box, :right, :top)).is_empty()
+}
+
+test "a box may start far off the screen" {
+  far = 1 << 62
+  (wide, tall) = (Rect(-far, 0, far + 60, 10), Rect(0, -far, 18, far + 60))
+  expect_lines(boxed("B12", wide, :right, :top), wide, [("B12", 42, 0)])
+  expect_lines(boxed("B12 C3", tall, :left, :bottom), tall, [("B12", 0, 40), ("C3", 0, 50)])
+}
+
+test "a box whose position and size are the largest integer draws nothing" {
+  most = Int.max_value()
+  frame = boxed("B12", Rect(most, most, most, most), each(Horizontal.all), each(Vertical.all))
+  var screen = Screen(32, 32)
+  _ = screen.show(Frame())
+  expect screen.show(frame).is_empty()
+}
+
+test "lines that are aligned past the largest integer don't wrap around" {
+  box = Rect(30, 30, Int.max_value(), Int.max_value())
+  (horizontal, vertical) = (each(Horizontal.all), each(Vertical.all))
+  var screen = Screen(64, 64)
+  _ = screen.show(boxed("A\nB\nC", box, horizontal, vertical))
+  expect screen.pixels().has(white.argb) == (horizontal is :left and vertical is :top)
+}
+
+test "random boxes give the pixels and rectangles of their lines in a clip" (seed: u64) {
+  var rng = random.new(seed)
+  var screen = CheckedScreen(24, 24, pick(edit rng, [1, 4, 8]))
+  for _ in 0..10 {
+    var frame = Frame(), items = List<Item>()
+    for _ in 0..=rng.below(3) {
+      (box, clips) = (random_box(edit rng), scenes.random_clips(edit rng, 1))
+      draw(edit frame, box, clips)
+      items.append(box_model.items_of(box, clips))
+
+      // The box's clip mustn't limit what comes after it.
+      shape = scenes.random_shape(edit rng, 1)
+      scenes.draw(edit frame, shape, [])
+      items.push(Item { shape, clips: [] })
+    }
+
+    expect screen.show_frame(frame, items) succeeds
+    expect screen.show(items) == 0
+  }
+}
+
+fn random_box(edit rng: Rng) -> TextBox {
+  TextBox {
+    text: scenes.random_prose(edit rng),
+    rect: scenes.random_rect(edit rng, 1),
+    typeface: scenes.random_prose_typeface(edit rng),
+    argb: scenes.random_color(edit rng),
+    horizontal: pick(edit rng, Horizontal.all),
+    vertical: pick(edit rng, Vertical.all),
+  }
+}
+
+fn draw(edit frame: Frame, box: TextBox, clips: [Rect]) {
+  max_depth 3
+
+  if clips.first() is some(clip) {
+    frame.clipped(clip, (edit inside) => draw(edit inside, box, clips[1..]))
+    return
+  }
+
+  font = Font(box.typeface.line_height, box.typeface.glyphs, box.typeface.fallback)
+  frame.text_box(box.text, box.rect, font, Color { argb: box.argb }, box.horizontal, box.vertical)
+}
