@@ -4,8 +4,8 @@
 
 import random { Rng }
 import repaint { Color, Font, Frame, Glyph, Image, Rect, Screen, Side }
-import unix { Process }
 import ./scenes { pick }
+import ./timing { median_time }
 
 const white = Color(0xffffff)
 const large_count = 3094
@@ -60,7 +60,7 @@ fn styles_of(count: Size) -> List<Style> {
   fonts.map(font => Style { font, icon: Image(count, 32, List.filled(count * 32, white.argb)) })
 }
 
-type Placing = direct | clipped | clipped_twice | assigned
+type Placing = direct | clipped | clipped_twice | assigned | boxed | boxed_in_clip
 
 // Many lines in one style.
 data Run { style: Size, placing: Placing, shares_a_clip: Bool }
@@ -72,7 +72,7 @@ fn check_random_runs() {
   (large, tiny) = (styles_of(large_count), styles_of(1))
   comparison = comparison_time(large[0], large[1])
   var rng = random.new(1)
-  for _ in 0..100 {
+  for _ in 0..150 {
     runs = List.filled_by(1 + rng.below(4), _ => random_run(edit rng))
     limit = tick_time(() => frame_of(runs, tiny)) * 2 + comparison * 2 * runs.size
     time = tick_time(() => frame_of(runs, large))
@@ -120,6 +120,8 @@ fn draw_run(edit frame: Frame, placing: Placing, style: Style) {
         outer.clipped(everywhere, (edit inner) => draw_line(edit inner, style))
       })
       :assigned => frame.clipped(everywhere, (edit inside) => { inside = copy panel })
+      :boxed => draw_box(edit frame, style)
+      :boxed_in_clip => frame.clipped(everywhere, (edit inside) => draw_box(edit inside, style))
     }
   }
 }
@@ -127,6 +129,10 @@ fn draw_run(edit frame: Frame, placing: Placing, style: Style) {
 fn draw_line(edit frame: Frame, style: Style) {
   frame.image(style.icon, 1919, 0)
   frame.text("B12", 0, 0, style.font, white)
+}
+
+fn draw_box(edit frame: Frame, style: Style) {
+  frame.text_box("B12 C3", Rect(0, 0, 100, 60), style.font, white)
 }
 
 fn comparison_time<T: Equal>(one: T, other: T) -> Duration {
@@ -137,17 +143,4 @@ fn tick_time(describe: fn() -> Frame) -> Duration {
   var screen = Screen(1920, 1080)
   _ = screen.show(describe())
   median_time(() => if not screen.show(describe()).is_empty() { panic("nothing has changed") })
-}
-
-// This counts the thread's CPU time, since a busy machine interrupts every run of a long tick. An
-// unchanged tick uses no other thread.
-fn median_time(work: fn()) -> Duration {
-  var nanoseconds = List<Int>()
-  for _ in 0..31 {
-    start = Process.read_clock(:thread)
-    work()
-    nanoseconds.push(Process.read_clock(:thread) - start)
-  }
-
-  1us * nanoseconds.sorted()[nanoseconds.size / 2] / 1000
 }
