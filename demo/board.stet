@@ -13,7 +13,9 @@ const green = Color(0x168a4f)
 
 const margin = 48
 const columns = [margin, 264, 864, 1224, 1464]
+const column_widths = [192, 576, 336, 200, 408]
 const row_height = 64
+const cancellation_box = Rect(margin, 960, width - 2 * margin, 64)
 
 const flights: List<[Str; 4]> = [
   ["09:45", "Amsterdam", "KL 1008", "B12"],
@@ -22,7 +24,7 @@ const flights: List<[Str; 4]> = [
   ["10:10", "Reykjavik", "FI 451", "B4"],
   ["10:25", "Buenos Aires", "AR 1133", "C18"],
   ["10:30", "Tokyo Haneda", "NH 212", "C9"],
-  ["10:40", "Lisbon", "TP 1351", "A21"],
+  ["10:40", "Santiago de Compostela", "IB 3875", "A21"],
   ["10:55", "Vancouver", "AC 861", "C6"],
   ["11:00", "Copenhagen", "SK 502", "B8"],
   ["11:15", "Johannesburg", "SA 235", "C14"],
@@ -30,6 +32,10 @@ const flights: List<[Str; 4]> = [
 ]
 
 const notice = "Please keep your bags with you. Gates close 15 minutes before departure.   "
+
+const cancellation =
+  "Flight LH 921 to Frankfurt is cancelled. Please collect your bags from belt 6, "
+    + "and then go to transfer desk T4, where our staff will book you on the next flight."
 
 // Fonts and images are made once, and drawn in every frame.
 pub type Board { large: Font, medium: Font, small: Font, logo: Image }
@@ -49,6 +55,7 @@ pub fn Board.frame_at(self, tick: Size) -> Frame {
   frame.fill(Rect(0, 0, width, height), navy)
   @draw_heading(edit frame, seconds)
   @draw_flights(edit frame, boarding_count: 1 + seconds / 2)
+  frame.text_box(cancellation, cancellation_box, @small, amber, :center, :middle)
   @draw_notice(edit frame, tick)
   frame
 }
@@ -60,12 +67,12 @@ fn Board.draw_heading(self, edit frame: Frame, seconds: Size) {
 
   now = 9 * 3600 + 20 * 60 + seconds
   clock = "{(now / 3600 % 24).zero_pad(2)}:{(now / 60 % 60).zero_pad(2)}:{(now % 60).zero_pad(2)}"
-  frame.text(clock, width - margin - @large.width_of(clock), 48, @large, amber)
+  frame.text_box(clock, Rect(width / 2, 48, width / 2 - margin, 80), @large, amber, :right)
 }
 
 fn Board.draw_flights(self, edit frame: Frame, boarding_count: Size) {
   for column, title in ["Time", "Destination", "Flight", "Gate", "Status"] {
-    frame.text(title, columns[column], 204, @small, white.with_alpha(150))
+    frame.text_box(title, field_box(column, 204), @small, white.with_alpha(150))
   }
 
   for row, flight in flights {
@@ -75,7 +82,8 @@ fn Board.draw_flights(self, edit frame: Frame, boarding_count: Size) {
     }
 
     for column, field in flight {
-      frame.text(field, columns[column], top + 14, @medium, if column == 1 { amber } else { white })
+      color = if column == 1 { amber } else { white }
+      frame.text_box(field, field_box(column, top + 14), @medium, color)
     }
 
     is_boarding = row < boarding_count
@@ -83,14 +91,14 @@ fn Board.draw_flights(self, edit frame: Frame, boarding_count: Size) {
       frame.fill(Rect(columns[4] - 16, top + 4, 424, row_height - 6), green)
     }
 
-    frame.text(
-      if is_boarding { "Boarding" } else { "On time" },
-      columns[4],
-      top + 14,
-      @medium,
-      white,
-    )
+    status = if is_boarding { "Boarding" } else { "On time" }
+    frame.text_box(status, field_box(4, top + 14), @medium, white)
   }
+}
+
+// This holds one line, so a field that's too long is cut short before the next column.
+fn field_box(column: Size, top: Int) -> Rect {
+  Rect(columns[column], top, column_widths[column], 50)
 }
 
 // The notice scrolls by a pixel on every other tick.

@@ -12,3 +12,20 @@ test "at its real size, the board equals a redraw from scratch in one cell" {
     expect screen.pixels().common_prefix(fresh.pixels()).size == width * height
   }
 }
+
+test "just one field is cut short, and the cancellation is wrapped in full" {
+  board = Board()
+  var cut_lines = List<Text>()
+  for flight in flights {
+    for column, field in flight {
+      box = field_box(column, 0)
+      fitted = board.medium.fit(field, box.width, box.height)
+      if fitted.is_cut_short { cut_lines.append(fitted.lines) }
+    }
+  }
+
+  expect cut_lines == ["Santiago de Comp..."]
+
+  lines = board.small.fit(cancellation, cancellation_box.width, cancellation_box.height).lines
+  expect lines.size == 2 and lines.join(" ") == cancellation
+}
