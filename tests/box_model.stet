@@ -87,7 +87,10 @@ fn wrapped(typeface: Typeface, paragraph: [Char], width: Int) -> List<Line> {
 fn with_ellipsis(typeface: Typeface, rest: [Char], width: Int) -> Text {
   ellipsis = if typeface.glyphs.has('…') { "…".char_list() } else { "...".char_list() }
   var count = rest.size
-  while count > 0 and width_of(typeface, rest[..count] + ellipsis) > width { count -= 1 }
+  while count > 0 and width_of(typeface, rest[..count]) + width_of(typeface, ellipsis) > width {
+    count -= 1
+  }
+
   while 0 < count < rest.size and rest[count - 1] is '0'..='9' and rest[count] is '0'..='9' {
     count -= 1
   }
