@@ -7,40 +7,122 @@ pub data FittedText { lines: List<Text>, is_cut_short: Bool }
 const blanks = ascii_set(" \n")
 const digits = ascii_set("0123456789")
 
+// The bytes of all the characters but spaces and line feeds.
+pub spec fn letters(text: [u8]) -> [u8] { text.filter(byte => byte != ' ' and byte != '\n') }
+
+pub spec fn letters_in(lines: [Text]) -> [u8] { lines.flat_map(line => letters(line.bytes)) }
+
+// Whether a line has no line feed, and is narrow enough, or one character, or just the ellipsis.
+pub spec fn Font.is_line_within(self, line: [u8], width: Int) -> Bool {
+  not line.has('\n')
+    and (@span(line) <= width or line.char_count() == 1 or line == @ellipsis().bytes)
+}
+
 // Returns the lines that a box of this size shows. If some text is left over, it's cut short, and
 // the last line ends with an ellipsis.
 pub fn Font.fit(self, text: Str, width: Int, height: Int) -> FittedText {
+  spec all = letters(text.replace("\r\n", "\n"))
+
+  // The lines hold all of the text, or else just its first characters and then an ellipsis.
+  claim if not result.is_cut_short { letters_in(result.lines) == all }
+  claim if result.is_cut_short and result.lines.last() is some(last) {
+    shown = letters_in(result.lines).size - @ellipsis().size
+    last.ends_with(@ellipsis())
+      and 0 <= shown < all.size
+      and letters_in(result.lines) == all[..shown] + @ellipsis().bytes
+  }
+
+  claim result.lines.is_empty() == (width <= 0 or height <= 0 or all.size == 0)
+  claim if result.lines.is_empty() { result.is_cut_short == (all.size > 0) }
+
+  // Each line fits, and is drawn as one line.
+  claim every line in result.lines { @is_line_within(line.bytes, width) }
+
+  // The lines fit, and a text is only cut short by a box that has no room for another.
+  claim result.lines.size <= 1 or result.lines.size * @line_height <= height
+  claim if result.is_cut_short and width > 0 and height > 0 {
+    (result.lines.size + 1) * @line_height > height
+  }
+
   paragraphs = text.replace("\r\n", "\n")
   var rest = paragraphs.trim_end_chars(blanks), lines = List<Text>()
+  proof blank_end(paragraphs.bytes, rest.size)
+  proof if not rest.is_empty() { first_letters(rest.bytes, 0) }
   if width <= 0 or height <= 0 {
     return FittedText { lines, is_cut_short: not rest.is_empty() }
   }
 
   while not rest.is_empty() {
-    start = rest.trim_start_chars(" ")
-    size = @line_size(start, width)
-    rest = start[size..].trim_start_chars(" ").trim_prefix("\n")
+    invariant letters_in(lines) + letters(rest.bytes) == all
+    invariant rest.is_empty() or not blanks.has(rest[rest.size - 1])
+    invariant every line in lines { @is_line_within(line.bytes, width) }
+    invariant lines.size <= 1 or lines.size * @line_height <= height
+    invariant rest.is_empty() or lines.is_empty() or (lines.size + 1) * @line_height <= height
 
+    start = rest.trim_start_chars(" ")
+    proof blank_start(rest.bytes, rest.size - start.size)
+    (line, after) = @split_line(start, width)
     is_last_held = @line_height > 0 and lines.size + 1 >= height / @line_height
-    if is_last_held and not rest.is_empty() {
-      lines.push(@shortened_line(start, width))
+    if is_last_held and not after.is_empty() {
+      last = @shortened_line(start, width)
+      spec size = last.size - @ellipsis().size
+      proof first_letters(start.bytes, size)
+      proof letters_of_parts(last.bytes, size)
+      prove letters(@ellipsis().bytes) == @ellipsis().bytes
+      prove letters(last.bytes) == letters(start.bytes[..size]) + @ellipsis().bytes
+      proof letters_of_one_more(lines, last)
+      lines.push(last)
       return FittedText { lines, is_cut_short: true }
     }
 
-    lines.push(start[..size].trim_end_chars(" "))
+    lines.push(line)
+    rest = after
   }
 
   FittedText { lines, is_cut_short: false }
 }
 
+// Returns a text's first line, and what's left for the next ones.
+fn Font.split_line(self, text: Str, width: Int) -> (Str, Str) {
+  proved require width > 0
+  spec line = result.0
+  spec rest = result.1
+
+  claim letters(line.bytes) + letters(rest.bytes) == letters(text.bytes)
+  claim @is_line_within(line.bytes, width)
+  claim rest.size <= text.size and rest.bytes == text.bytes[text.size - rest.size..]
+  claim if not text.has('\n') and @span(text.bytes) <= width { rest.is_empty() }
+
+  size = @line_size(text, width)
+  first = text[..size].trim_end_chars(" ")
+  after = text[size..].trim_start_chars(" ").trim_prefix("\n")
+  proof {
+    letters_of_parts(text.bytes, size)
+    blank_end(text.bytes[..size], first.size)
+    blank_start(text.bytes[size..], text.size - size - after.size)
+    span_of_start(self, text.bytes, first.size, size)
+  }
+
+  (first, after)
+}
+
 // Returns how many bytes of `text` go on its first line. Whatever fits and is left for the next
 // line has no place to break, so that line takes all of it, and nothing is measured a third time.
 fn Font.line_size(self, text: Str, width: Int) -> Size {
+  proved require width > 0
+  claim result <= text.size, text.is_boundary(result)
+  claim not text.bytes[..result].has('\n')
+  claim @span(text.bytes[..result]) <= width or text.bytes[..result].char_count() == 1
+  claim if not text.has('\n') and @span(text.bytes) <= width { result == text.size }
+
   fitting = @fitting_size(text, width)
   if fitting == text.size or text[fitting] == '\n' { return fitting }
 
   for end in reverse 1..=fitting {
-    if text[end] == ' ' or text[end - 1] == '-' { return end }
+    if text[end] == ' ' or text[end - 1] == '-' {
+      proof span_of_start(self, text.bytes, end, fitting)
+      return end
+    }
   }
 
   if fitting > 0 { fitting } else { text.first_chars(1).size }
@@ -48,20 +130,47 @@ fn Font.line_size(self, text: Str, width: Int) -> Size {
 
 // Returns as much of `text`'s first paragraph as fits with an ellipsis, and then that ellipsis.
 fn Font.shortened_line(self, text: Str, width: Int) -> Text {
-  ellipsis = if @has_glyph('…') { "…" } else { "..." }
-  var kept = text[..@fitting_size(text, width - @width_of(ellipsis))]
+  spec size = result.size - @ellipsis().size
+
+  claim 0 <= size <= text.size and result.bytes == text.bytes[..size] + @ellipsis().bytes
+  claim @is_line_within(result.bytes, width)
+  claim size == 0 or (not text.bytes[..size].has('\n') and @span(text.bytes[..size]) <= width)
+
+  // The ellipsis never stands in for part of a number.
+  claim not (0 < size < text.size and text[size - 1].is_digit() and text[size].is_digit())
+
+  ellipsis = @ellipsis()
+  fitting = @fitting_size(text, width - @width_of(ellipsis))
+  var kept = text[..fitting]
 
   // Part of a number would be read as another number.
-  if text.get(kept.size) is some(next) and digits.has(next) { kept = kept.trim_end_chars(digits) }
+  if text.get(fitting) is some(next) and digits.has(next) { kept = kept.trim_end_chars(digits) }
 
-  kept.trim_end_chars(" ") + ellipsis
+  kept = kept.trim_end_chars(" ")
+  proof span_of_start(self, text.bytes, kept.size, fitting)
+  proof utf8_chars_join(kept.bytes, ellipsis.bytes)
+  kept + ellipsis
+}
+
+fn Font.ellipsis(self) -> Str {
+  if @has_glyph('…') { "…" } else { "..." }
 }
 
 // Returns how many bytes of `text`'s first paragraph fit, in whole characters. It reads no further
 // than that, since a long paragraph is passed again for each of its lines.
 fn Font.fitting_size(self, text: Str, width: Int) -> Size {
+  claim result <= text.size, text.is_boundary(result)
+  claim not text.bytes[..result].has('\n')
+  claim result == 0 or @span(text.bytes[..result]) <= width
+  claim if not text.has('\n') and @span(text.bytes) <= width { result == text.size }
+
   var size = 0, room = width
   for char in text.chars {
+    invariant 0 <= size <= text.size, text.is_boundary(size), _rest.bytes == text.bytes[size..]
+    invariant not text.bytes[..size].has('\n')
+    invariant room == width - @span(text.bytes[..size]), size == 0 or room >= 0
+
+    proof span_of_next(self, text.bytes, size)
     advance = @advance_of(char)
     if char == '\n' or advance > room { break }
     size += char.utf8_size()

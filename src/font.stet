@@ -1,6 +1,6 @@
 // Bitmap fonts. A font has one size, and one glyph for each character.
 
-part fitting
+part fitting, proofs/fitting
 
 import xxh
 import ./block { block_size }
@@ -156,6 +156,8 @@ fn Tables.set_id(edit self, char: Char, id: GlyphId) {
 
 // Returns how far the pen moves over the widest line of `text`, for centering or aligning it.
 pub fn Font.width_of(self, text: Str) -> Int {
+  claim if not text.has('\n') { result == @span(text.bytes) }
+
   // `text.lines()` would drop a byte order mark, which a frame draws like any other character.
   var rest = text, widest = 0
   while rest.cut('\n') is (line, some(after)) {
@@ -167,12 +169,30 @@ pub fn Font.width_of(self, text: Str) -> Int {
 }
 
 fn Font.line_width(self, line: Str) -> Int {
+  claim result == @span(line.bytes)
+
   var width = 0
-  for char in line.chars { width += @advance_of(char) }
+  for char in line.chars {
+    invariant width + @span(_rest.bytes) == @span(line.bytes)
+
+    width += @advance_of(char)
+  }
+
   width
 }
 
-fn Font.advance_of(self, char: Char) -> u16 { @metrics(@glyph_id(char)).advance }
+// How far the pen moves over a line.
+pub spec fn Font.span(self, line: [u8]) -> Int {
+  claim result >= 0
+
+  utf8_chars(line).sum(code => @glyph(code).advance)
+}
+
+fn Font.advance_of(self, char: Char) -> u16 {
+  claim result == @glyph(Int(char)).advance
+
+  @metrics(@glyph_id(char)).advance
+}
 
 // Whether a character has a glyph of its own. The fallback is the last glyph.
 fn Font.has_glyph(self, char: Char) -> Bool { @glyph_id(char) < @tables.metrics.size - 1 }

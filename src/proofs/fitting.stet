@@ -1,0 +1,75 @@
+// Lemmas about the widths and the letters of a text's parts.
+
+part of font
+
+proof fn span_of_parts(font: Font, text: [u8], at: Int) {
+  require is_utf8(text), text.is_boundary(at)
+  claim font.span(text) == font.span(text[..at]) + font.span(text[at..])
+
+  utf8_chars_cut(text, at)
+}
+
+proof fn span_of_start(font: Font, text: [u8], shorter: Int, longer: Int) {
+  require is_utf8(text), text.is_boundary(shorter), text.is_boundary(longer), shorter <= longer
+  claim font.span(text[..shorter]) <= font.span(text[..longer])
+
+  utf8_chars_cut(text, longer)
+  span_of_parts(font, text[..longer], shorter)
+  prove text[..longer][..shorter] == text[..shorter]
+}
+
+proof fn span_of_next(font: Font, text: [u8], at: Int) {
+  require is_utf8(text), text.is_boundary(at), at < text.size
+
+  spec end = at + utf8_width(text[at])
+
+  claim utf8_whole(text[at..], 0), text.is_boundary(end)
+  claim font.span(text[..end])
+    == font.span(text[..at]) + font.glyph(utf8_point(text[at..], 0)).advance
+  claim font.span(text[..end]) <= font.span(text)
+
+  utf8_chars_cut(text, at)
+  utf8_rest(text[at..])
+  prove text.is_boundary(end)
+  span_of_parts(font, text, end)
+  span_of_parts(font, text, at)
+  prove text[at..][end - at..] == text[end..]
+  prove utf8_chars(text[at..]) == [utf8_point(text[at..], 0)] + utf8_chars(text[end..])
+}
+
+proof fn letters_of_parts(text: [u8], at: Int) {
+  require 0 <= at <= text.size
+  claim letters(text) == letters(text[..at]) + letters(text[at..])
+
+  prove text == text[..at] + text[at..]
+}
+
+proof fn blank_end(text: [u8], end: Int) {
+  require 0 <= end <= text.size, every at in end..text.size { text[at] is ' ' | '\n' }
+  claim letters(text[..end]) == letters(text)
+
+  letters_of_parts(text, end)
+  prove every byte in text[end..] { byte is ' ' | '\n' }
+}
+
+proof fn blank_start(text: [u8], start: Int) {
+  require 0 <= start <= text.size, every at in 0..start { text[at] is ' ' | '\n' }
+  claim letters(text[start..]) == letters(text)
+
+  letters_of_parts(text, start)
+  prove every byte in text[..start] { byte is ' ' | '\n' }
+}
+
+proof fn letters_of_one_more(lines: [Text], line: Text) {
+  claim letters_in(lines + [line]) == letters_in(lines) + letters(line.bytes)
+}
+
+// Whatever ends before a text's last letter has only its first letters.
+proof fn first_letters(text: [u8], size: Int) {
+  require 0 <= size < text.size, text[text.size - 1] is not ' ' | '\n'
+  claim letters(text[..size]).size < letters(text).size
+  claim letters(text) == letters(text[..size]) + letters(text[size..])
+
+  letters_of_parts(text, size)
+  letters_of_parts(text[size..], text.size - size - 1)
+}
