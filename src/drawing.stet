@@ -1,8 +1,9 @@
 // Says what a full redraw is, a pixel at a time. This is only for claims, and is never built.
 
+import ./alignment { Horizontal, Vertical }
 import ./color { Color, blended, mixed, opaque_alpha }
 import ./font { Font, Metrics }
-import ./geometry { Bounds }
+import ./geometry { Bounds, Rect }
 import ./image { Image }
 
 // A command, with its image or its font and text in place of their indexes.
@@ -12,6 +13,16 @@ pub spec type Shape = fill(Color) | image(Picture) | line(Label)
 
 pub spec data Picture { image: Image, x: Int, y: Int }
 pub spec data Label { text: List<u8>, x: Int, y: Int, font: Font, color: Color }
+
+// Lines of text, aligned in a box.
+pub spec data Caption {
+  lines: List<Text>,
+  box: Rect,
+  font: Font,
+  color: Color,
+  horizontal: Horizontal,
+  vertical: Vertical,
+}
 
 // The color of a pixel after each drawing has gone over it, starting from black.
 pub spec fn redraw(drawings: [Drawing], x: Int, y: Int) -> u32 {
@@ -119,4 +130,37 @@ pub spec fn Label.pen(self, count: Int) -> Int {
   claim @x <= result <= @x + max(count, 0) * @font.max_advance
 
   if count <= 0 { @x } else { @pen(count - 1) + @glyph(count - 1).advance }
+}
+
+// Draws the first `count` lines as ordinary texts.
+pub spec fn Caption.over(self, below: u32, count: Int, x: Int, y: Int) -> u32 {
+  if not (0 < count <= @lines.size) { return below }
+  @label(count - 1).over(@over(below, count - 1, x, y), x, y)
+}
+
+pub spec fn Caption.label(self, row: Int) -> Label {
+  require 0 <= row < @lines.size
+
+  text = @lines[row].bytes
+  spare_width = max(0, @box.width - @font.span(text))
+  spare_height = max(0, @box.height - @lines.size * @font.line_height)
+  across = match @horizontal {
+    :left => 0
+    :center => spare_width / 2
+    :right => spare_width
+  }
+
+  down = match @vertical {
+    :top => 0
+    :middle => spare_height / 2
+    :bottom => spare_height
+  }
+
+  Label {
+    text,
+    x: @box.x + across,
+    y: @box.y + down + row * @font.line_height,
+    font: @font,
+    color: @color,
+  }
 }

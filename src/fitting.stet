@@ -130,6 +130,7 @@ fn Font.line_size(self, text: Str, width: Int) -> Size {
 
 // Returns as much of `text`'s first paragraph as fits with an ellipsis, and then that ellipsis.
 fn Font.shortened_line(self, text: Str, width: Int) -> Text {
+  proved require width > 0
   spec size = result.size - @ellipsis().size
 
   claim 0 <= size <= text.size and result.bytes == text.bytes[..size] + @ellipsis().bytes

@@ -2,7 +2,9 @@
 
 import ./alignment { Horizontal, Vertical }
 import ./color { Color, blended, opaque_alpha }
-import ./drawing { Drawing, Label, Picture, Shape, limited_to, outside_is_unchanged, redraw }
+import ./drawing {
+  Caption, Drawing, Label, Picture, Shape, limited_to, outside_is_unchanged, redraw,
+}
 import ./font { Font }
 import ./geometry { Bounds, Rect, max_side }
 import ./image { Image }
@@ -179,6 +181,24 @@ pub inline fn Frame.text_box(
   horizontal: Horizontal = :left,
   vertical: Vertical = :top,
 ) {
+  spec lines = font.fit(text, box.width, box.height).lines
+  spec caption = Caption { lines, box, font, color, horizontal, vertical }
+
+  // No position or size can panic. These only look up glyphs, and add up their advances.
+  claim never panics except [Font.glyph_id, Font.metrics, Font.line_width]
+  claim @clip == old @clip
+  claim every px: Int {
+    every py: Int {
+      below = (old self).color_at(px, py)
+      @color_at(px, py)
+        == if @is_unclipped(px, py) and box.has(px, py) {
+          caption.over(below, lines.size, px, py)
+        } else {
+          below
+        }
+    }
+  }
+
   if @clip.may_reach(box.y, box.height) { @add_box(text, box, font, color, horizontal, vertical) }
 }
 
@@ -295,7 +315,16 @@ fn Frame.add_box(
 
   // The box starts on or before the largest screen, so a sum only saturates far past its end.
   top = box.y.saturating_add(vertical.offset(box.height, lines.size * font.line_height))
+  spec caption = Caption { lines, box, font, color, horizontal, vertical }
   for row, line in lines {
+    invariant @clip == clip
+    invariant every px: Int {
+      every py: Int {
+        below = (old self).color_at(px, py)
+        @color_at(px, py) == if clip.has(px, py) { caption.over(below, row, px, py) } else { below }
+      }
+    }
+
     x = box.x.saturating_add(horizontal.offset(box.width, font.width_of(line)))
     @text(line, x, top.saturating_add(row * font.line_height), font, color)
   }
