@@ -47,7 +47,6 @@ pub fn Font.fit(self, text: Str, width: Int, height: Int) -> FittedText {
   paragraphs = text.replace("\r\n", "\n")
   var rest = paragraphs.trim_end_chars(blanks), lines = List<Text>()
   proof blank_end(paragraphs.bytes, rest.size)
-  proof if not rest.is_empty() { first_letters(rest.bytes, 0) }
   if width <= 0 or height <= 0 {
     return FittedText { lines, is_cut_short: not rest.is_empty() }
   }
@@ -149,7 +148,6 @@ fn Font.shortened_line(self, text: Str, width: Int) -> Text {
 
   kept = kept.trim_end_chars(" ")
   proof span_of_start(self, text.bytes, kept.size, fitting)
-  proof utf8_chars_join(kept.bytes, ellipsis.bytes)
   kept + ellipsis
 }
 

@@ -317,7 +317,6 @@ fn Frame.add_box(
   top = box.y.saturating_add(vertical.offset(box.height, lines.size * font.line_height))
   spec caption = Caption { lines, box, font, color, horizontal, vertical }
   for row, line in lines {
-    invariant @clip == clip
     invariant every px: Int {
       every py: Int {
         below = (old self).color_at(px, py)

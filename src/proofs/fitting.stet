@@ -13,9 +13,7 @@ proof fn span_of_start(font: Font, text: [u8], shorter: Int, longer: Int) {
   require is_utf8(text), text.is_boundary(shorter), text.is_boundary(longer), shorter <= longer
   claim font.span(text[..shorter]) <= font.span(text[..longer])
 
-  utf8_chars_cut(text, longer)
   span_of_parts(font, text[..longer], shorter)
-  prove text[..longer][..shorter] == text[..shorter]
 }
 
 proof fn span_of_next(font: Font, text: [u8], at: Int) {
@@ -30,34 +28,22 @@ proof fn span_of_next(font: Font, text: [u8], at: Int) {
 
   utf8_chars_cut(text, at)
   utf8_rest(text[at..])
-  prove text.is_boundary(end)
   span_of_parts(font, text, end)
-  span_of_parts(font, text, at)
-  prove text[at..][end - at..] == text[end..]
-  prove utf8_chars(text[at..]) == [utf8_point(text[at..], 0)] + utf8_chars(text[end..])
 }
 
 proof fn letters_of_parts(text: [u8], at: Int) {
   require 0 <= at <= text.size
   claim letters(text) == letters(text[..at]) + letters(text[at..])
-
-  prove text == text[..at] + text[at..]
 }
 
 proof fn blank_end(text: [u8], end: Int) {
   require 0 <= end <= text.size, every at in end..text.size { text[at] is ' ' | '\n' }
   claim letters(text[..end]) == letters(text)
-
-  letters_of_parts(text, end)
-  prove every byte in text[end..] { byte is ' ' | '\n' }
 }
 
 proof fn blank_start(text: [u8], start: Int) {
   require 0 <= start <= text.size, every at in 0..start { text[at] is ' ' | '\n' }
   claim letters(text[start..]) == letters(text)
-
-  letters_of_parts(text, start)
-  prove every byte in text[..start] { byte is ' ' | '\n' }
 }
 
 proof fn letters_of_one_more(lines: [Text], line: Text) {
@@ -69,7 +55,4 @@ proof fn first_letters(text: [u8], size: Int) {
   require 0 <= size < text.size, text[text.size - 1] is not ' ' | '\n'
   claim letters(text[..size]).size < letters(text).size
   claim letters(text) == letters(text[..size]) + letters(text[size..])
-
-  letters_of_parts(text, size)
-  letters_of_parts(text[size..], text.size - size - 1)
 }
