@@ -39,6 +39,7 @@ demo/ is a whole departures board to start from. This runs it, and saves a pictu
 | `Frame()` | Starts describing a screen, which is black. Each command draws over the ones before it. |
 | `frame.fill(rect, color)` | Fills a rectangle. Positions may be off the screen. |
 | `frame.text(text, x, y, font, color)` | Draws text from its top left corner. LF or CR LF starts a new line. |
+| `frame.text_box(text, rect, font, color, horizontal: :left, vertical: :top)` | Wraps text to fit a rectangle, and clips it there. It can also go at the `:center` or `:right`, and the `:middle` or `:bottom`. |
 | `frame.image(image, x, y)` | Draws an image at its own size. |
 | `frame.clipped(rect, (edit inside) => …)` | Limits the closure's commands to a rectangle. Clips nest. |
 | `Color(0xRRGGBB)`, `color.with_alpha(a)` | Makes an opaque color, or a translucent one. |
@@ -46,10 +47,13 @@ demo/ is a whole departures board to start from. This runs it, and saves a pictu
 | `builtin_font(scale)` | Makes a fixed-width ASCII font. Other characters are drawn as boxes. |
 | `Font(line_height, glyphs, fallback)` | Makes a font from a `Map<Char, Glyph>` of your own bitmaps, which may be antialiased. See `Glyph` in src/font.stet. |
 | `font.width_of(text)`, `font.line_height` | Measure text, for aligning it. |
+| `font.fit(text, width, height)` | Returns the `lines` that a box of that size shows, and whether the text `is_cut_short`, without drawing it. |
+
+In a box, a line breaks before a space or after a "-" where it can. A text that has too many lines is cut short with an ellipsis, and a cut between two digits moves back to before them. So in the built-in font, "Gate B12 closes" in 60 by 10 pixels is "Gate B...". NOTES.md has the exact rules. `text_box` doesn't say whether it cut a text short, since it doesn't even read one that's outside its clip, so ask `font.fit`. A box that shows is fitted again on every tick, in time and memory that are in proportion to its text's length. That's about 0.1 µs for a short field, and 3 ms for a million letters.
 
 In a clip, `inside` starts empty. What's on it when the closure returns or fails is drawn over the earlier commands, limited to that clip and any around it. So `inside = copy panel` shows a ready-made frame in one part of the screen, with what's beneath showing wherever the panel drew nothing. That replaces only what the closure has drawn so far, which is also all that a copy of `inside` holds.
 
-`Image` and `Font` fail with `WrongSize` if a bitmap has the wrong number of pixels. Both are compared by their contents, so to change a picture, just draw a new one. Making either takes time in proportion to its size, and so does comparing two equal ones that were made separately, which is about 0.2 ms for a font of 3,000 glyphs. A run of texts in one font, or in copies of it, costs at most a couple of those comparisons in a tick, however many lines and clips it has. But a frame that keeps switching between two equal fonts or images may pay for one at each switch. So make each once, share copies of it, and keep it between ticks.
+`Image` and `Font` fail with `WrongSize` if a bitmap has the wrong number of pixels. Both are compared by their contents, so to change a picture, just draw a new one. Making either takes time in proportion to its size, and so does comparing two equal ones that were made separately, which is about 0.2 ms for a font of 3,000 glyphs. A run of texts or boxes in one font, or in copies of it, costs at most a couple of those comparisons in a tick, however many lines and clips it has. But a frame that keeps switching between two equal fonts or images may pay for one at each switch. So make each once, share copies of it, and keep it between ticks.
 
 ## How it works
 1. The commands are compared with the last frame's, to skip the cells that no change reaches.
@@ -87,18 +91,22 @@ These are proved for every screen, cell size and run of frames, on one core or s
 
 These are proved too:
 - Each fill, image and text is drawn over what came before it, wherever it's inside its clip and nowhere else. Recording one can't panic, wherever it is (src/frame.stet).
+- Apart from spaces and line breaks, a box's lines hold all of its text once and in order. Or else it's reported as cut short, and they hold just the first characters and then an ellipsis, if there are any lines. It's only cut short if the box has no room for another line (src/fitting.stet).
+- No line is wider than its box, unless it's one character or just the ellipsis. If there are several lines, they're no taller than the box (src/fitting.stet).
+- A box gives the pixels of those lines, each drawn as ordinary text at its aligned place, inside the box and its clip and nowhere else. No position or size makes it panic (src/frame.stet).
 - Whatever a clip's closure does, the earlier commands stay, and no pixel outside the clip changes. The closure is called once, on an empty frame with the narrower clip. What it leaves there is drawn on top inside the clip, whether it returns or fails (src/frame.stet).
 - `Color` and `color.with_alpha` give just the channels that you ask for (src/color.stet).
 - The painting code is only lent pixels of the cells that have changed (src/layout.stet). So no other pixel is written, even with the value that it already has.
 
 Where the proofs stop:
 - They cover the calls of `show` and `clipped` that don't panic or hang. That neither does, even for a position far off the screen, is only tested.
-- They take a font's tables as they are. That `Font` and `builtin_font` store the right glyph for each character is only tested, as is `font.width_of`.
+- They take a font's tables as they are. That `Font` and `builtin_font` store the right glyph for each character is only tested, as are `font.width_of` for a text of several lines, and that looking up or measuring a box's glyphs doesn't panic.
+- They don't say where a box's lines break, that each takes as much as it can, which spaces and empty lines are kept, or which ellipsis is used. Those are only tested, and so is that a box gives the same rectangles as its lines would. The rule on digits is proved of the helper that makes the last line, and only tested of `font.fit`.
 - They can't see a write of a pixel's own value that goes around `layout.lend`. No code does that today. Tests would catch one in a row with no changed cell, or in a fill's loop, but not elsewhere.
 - They're about the source code, and not the vectors and threads that it's compiled to. Nothing about time or memory is proved.
-- They rely on definitions, which a reader has to check along with the helpers that they call. src/drawing.stet and `color.blended` say what a full redraw is, and what a clip leaves of a frame. `Grid.cell_at` says where a cell is, and `Scene.list_in` and src/cell_list.stet say what its list is. The lemmas in src/proofs/ needn't be read.
+- They rely on definitions, which a reader has to check along with the helpers that they call. src/drawing.stet and `color.blended` say what a full redraw is, what a clip leaves of a frame, and where a box's lines go. `Font.span` says how wide a line is. `Grid.cell_at` says where a cell is, and `Scene.list_in` and src/cell_list.stet say what its list is. The lemmas in src/proofs/ needn't be read.
 
-The tests compare random runs of frames with a model that works a pixel at a time, and shares no code with the package (tests/model.stet). One of them makes every fingerprint match, and two other tests use real collisions. tests/closures.tests gives clips random closures, which nest, fail, keep copies and assign other frames. test/large_screens.sh compares the built package with that model at seven cell sizes, on screens that are large enough for several cores, and at the far ends of the longest ones. test/extremes.sh does so with bitmaps that are empty or 65,535 pixels long, at every cell size, both with and without AVX-512. Some of the kiosk's frames, and more random ones, are compared with a plain screen that builds every cell's list (src/plain_screen.tests). test/kiosk.sh checks every pixel that the built kiosk repaints against a checksum. test/twin_fonts.sh times runs of texts and images against the limit on comparisons. That neighboring cells are merged into few rectangles is only tested, and so is dropping the images and fonts that are no longer drawn.
+The tests compare random runs of frames with a model that works a pixel at a time, and shares no code with the package (tests/model.stet). One of them makes every fingerprint match, and two other tests use real collisions. tests/closures.tests gives clips random closures, which nest, fail, keep copies and assign other frames. Random texts and boxes are compared with a plain model of fitting and placing (tests/box_model.stet). test/large_screens.sh compares the built package with the pixel model at seven cell sizes, on screens that are large enough for several cores, and at the far ends of the longest ones. test/extremes.sh does so with bitmaps that are empty or 65,535 pixels long, at every cell size, both with and without AVX-512. Some of the kiosk's frames, and more random ones, are compared with a plain screen that builds every cell's list (src/plain_screen.tests). test/kiosk.sh checks every pixel that the built kiosk repaints against a checksum. test/twin_fonts.sh times runs of texts, boxes and images against the limit on comparisons. test/box_times.sh times the fitting of long texts, and boxes that are outside their clip. That neighboring cells are merged into few rectangles is only tested, and so is dropping the images and fonts that are no longer drawn.
 
 A program that adds the package proves some of its claims again when it's released, so they mustn't depend on proofs/found/. test/importer.sh releases the example above. After changing a proof, run slow/steady_proofs.sh too, which fails if any proof only just passes.
 

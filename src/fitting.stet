@@ -136,7 +136,7 @@ fn Font.shortened_line(self, text: Str, width: Int) -> Text {
   claim @is_line_within(result.bytes, width)
   claim size == 0 or (not text.bytes[..size].has('\n') and @span(text.bytes[..size]) <= width)
 
-  // The ellipsis never stands in for part of a number.
+  // The cut is never between two of the line's digits.
   claim not (0 < size < text.size and text[size - 1].is_digit() and text[size].is_digit())
 
   ellipsis = @ellipsis()
