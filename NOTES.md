@@ -15,14 +15,18 @@ There are none.
 9. A box never loses text silently. Apart from spaces and line breaks, its lines hold all of my characters once and in order, or else just the first of them, and I'm told that it was cut short. Then its last line, if it has any, ends with an ellipsis.
 10. No line is wider than its box, unless it's one character or just the ellipsis.
 11. A box gives the same pixels and rectangles as drawing the lines that I'm told of as ordinary text, each at its place, in a clip of the box.
+12. A faded image gives the same pixels as one that I'd made myself with those alphas.
+13. An opacity of 255 gives the same pixels and rectangles as giving none.
 
 ## Other rules
 - Callers supply bitmaps that are already decoded. The package doesn't read TrueType or PNG files, or shape scripts such as Arabic.
 - A cell at the right or bottom edge counts as covered when the part of it that's on the screen is.
 - Several fills that only cover a cell together don't hide what's beneath them.
-- A command whose color is fully transparent, or whose area is empty, is left out of the cells' lists.
-- An image hides what's beneath it only if every one of its pixels is opaque.
-- Lists are compared, and not pixels. So a cell is repainted if its commands change, even when they'd give the same colors, and one new pixel in an image repaints every cell where that image shows. Likewise, any change to a font repaints all the text that's drawn in it.
+- A command whose color is fully transparent, whose opacity is 0, or whose area is empty, is left out of the cells' lists.
+- An image hides what's beneath it only if every one of its pixels is opaque, and its opacity is 255.
+- An image's opacity is from 0 to 255, and belongs to that one command. Each pixel's alpha is multiplied by it, divided by 255 and rounded to the nearest value, and the pixel is then blended with that alpha. Its red, green and blue aren't scaled.
+- Fading an image makes no copy of it, and doesn't slow the images that aren't faded.
+- Lists are compared, and not pixels. So a cell is repainted if its commands change, even when they'd give the same colors, and a new opacity, or one new pixel in an image, repaints every cell where that image shows. Likewise, any change to a font repaints all the text that's drawn in it.
 - A copy of a frame that's made inside a clip keeps that clip for good. So if it's assigned inside another clip, what's drawn afterward is limited to both.
 - After `inside = Frame()`, a copy of `inside` has no clip, though all that's left on `inside` is still clipped when the closure ends.
 - Colors are blended on their stored values, with no gamma correction, and each blend rounds to the nearest value.
