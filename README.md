@@ -40,7 +40,7 @@ demo/ is a whole departures board to start from. This runs it, and saves a pictu
 | `frame.fill(rect, color)` | Fills a rectangle. Positions may be off the screen. |
 | `frame.text(text, x, y, font, color)` | Draws text from its top left corner. LF or CR LF starts a new line. |
 | `frame.text_box(text, rect, font, color, horizontal: :left, vertical: :top)` | Wraps text to fit a rectangle, and clips it there. It can also go at the `:center` or `:right`, and the `:middle` or `:bottom`. |
-| `frame.image(image, x, y)` | Draws an image at its own size. |
+| `frame.image(image, x, y, opacity: 255)` | Draws an image at its own size. A lower opacity fades it without copying it, and 0 leaves it out. |
 | `frame.clipped(rect, (edit inside) => …)` | Limits the closure's commands to a rectangle. Clips nest. |
 | `Color(0xRRGGBB)`, `color.with_alpha(a)` | Makes an opaque color, or a translucent one. |
 | `Image(width, height, pixels)` | Makes an image from `0xAARRGGBB` pixels, whose alpha isn't premultiplied. |

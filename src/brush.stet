@@ -36,6 +36,7 @@ pub spec type Brush =
   | opaque_image(Bitmap<u32>)
   | tinted_image(Bitmap<u32>, Color)
   | image(Bitmap<u32>)
+  | faded_image(Bitmap<u32>, u8)
   | glyph(Bitmap<u8>, Color)
 
 pub spec fn Brush.over(self, below: u32, x: Int, y: Int) -> u32 {
@@ -50,6 +51,10 @@ pub spec fn Brush.over(self, below: u32, x: Int, y: Int) -> u32 {
     :image(image) => {
       argb = image.get(x, y) else opaque_alpha
       blended(below, argb, u8(argb >> 24))
+    }
+    :faded_image(image, opacity) => {
+      argb = image.get(x, y) else opaque_alpha
+      blended(below, argb, u8(mixed(0, argb >> 24, opacity)))
     }
     :glyph(coverage, color) => {
       ink = coverage.get(x, y) else return below

@@ -381,7 +381,9 @@ fn Canvas.draw(self, edit pixels: [u32], target: Patch, look: Paint) {
     :fill(color) => patch.tint(edit pixels, target, color)
     :image(picture) if picture.is_opaque =>
       patch.copy_image(edit pixels, target, @bitmap_of(picture))
-    :image(picture) => patch.blend_image(edit pixels, target, @bitmap_of(picture))
+    :image(picture) if picture.opacity == 255 =>
+      patch.blend_image(edit pixels, target, @bitmap_of(picture))
+    :image(picture) => patch.fade_image(edit pixels, target, @bitmap_of(picture), picture.opacity)
     :glyph(glyph) => {
       coverage = @assets.fonts.get(glyph.font).coverage()
       patch.blend_glyph(

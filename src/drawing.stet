@@ -11,7 +11,7 @@ pub spec data Drawing { area: Bounds, shape: Shape }
 
 pub spec type Shape = fill(Color) | image(Picture) | line(Label)
 
-pub spec data Picture { image: Image, x: Int, y: Int }
+pub spec data Picture { image: Image, x: Int, y: Int, opacity: u8 }
 pub spec data Label { text: List<u8>, x: Int, y: Int, font: Font, color: Color }
 
 // Lines of text, aligned in a box.
@@ -77,7 +77,7 @@ pub spec fn Drawing.over(self, below: u32, x: Int, y: Int) -> u32 {
 
 pub spec fn Picture.over(self, below: u32, x: Int, y: Int) -> u32 {
   argb = @image.pixels().get((y - @y) * @image.width + x - @x) else opaque_alpha
-  blended(below, argb, u8(argb >> 24))
+  blended(below, argb, u8(mixed(0, argb >> 24, @opacity)))
 }
 
 // Draws a text that may have several lines.

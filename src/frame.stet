@@ -12,7 +12,7 @@ import ./image { Image }
 pub type Content = fill(Color) | image(PlacedImage) | line(Line)
 
 // `image` is an index into the frame's images.
-pub data PlacedImage { image: Size, x: Int, y: Int }
+pub data PlacedImage { image: Size, x: Int, y: Int, opacity: u8 }
 
 // One line of text. `font` is an index into the frame's fonts, and `start..end` into its letters.
 pub data Line { font: Size, x: Int, y: Int, color: Color, start: Size, end: Size }
@@ -59,8 +59,8 @@ internal spec fn Frame.drawings(self) -> [Drawing] {
 internal spec fn Frame.drawing(self, command: Command) -> Drawing {
   shape: Shape = match command.content {
     :fill(color) => :fill(color)
-    :image(PlacedImage { image, x, y }) if image < @images.size =>
-      :image(Picture { image: @images[image], x, y })
+    :image(PlacedImage { image, x, y, opacity }) if image < @images.size =>
+      :image(Picture { image: @images[image], x, y, opacity })
     :line(line) if @has_line(line) => :line(@label(line))
     // Only another frame's command has an index that's out of range.
     else => :fill(Color { argb: 0 })
@@ -128,8 +128,9 @@ pub inline fn Frame.fill(edit self, rect: Rect, color: Color) {
   if @clip.may_reach(rect.y, rect.height) { @add_fill(rect, color) }
 }
 
-// Draws an image with its top left corner at (x, y). To draw a part of one, clip it.
-pub inline fn Frame.image(edit self, image: Image, x: Int, y: Int) {
+// Draws an image with its top left corner at (x, y). To draw a part of one, clip it. To fade it,
+// give an `opacity`, and each pixel is blended with that many 255ths of its alpha.
+pub inline fn Frame.image(edit self, image: Image, x: Int, y: Int, opacity: u8 = 255) {
   claim never panics
   claim @clip == old @clip
   claim every px: Int {
@@ -137,14 +138,14 @@ pub inline fn Frame.image(edit self, image: Image, x: Int, y: Int) {
       below = (old self).color_at(px, py)
       @color_at(px, py)
         == if @is_unclipped(px, py) and Rect(x, y, image.width, image.height).has(px, py) {
-          Picture { image, x, y }.over(below, px, py)
+          Picture { image, x, y, opacity }.over(below, px, py)
         } else {
           below
         }
     }
   }
 
-  if @clip.may_reach(y, image.height) { @add_image(image, x, y) }
+  if @clip.may_reach(y, image.height) { @add_image(image, x, y, opacity) }
 }
 
 // Draws text with the top left of its first line at (x, y). LF or CR LF starts a new line.
@@ -209,12 +210,13 @@ fn Frame.add_fill(edit self, rect: Rect, color: Color) {
   prove @adds_to(old self, Drawing { area, shape: :fill(color) })
 }
 
-fn Frame.add_image(edit self, image: Image, x: Int, y: Int) {
+fn Frame.add_image(edit self, image: Image, x: Int, y: Int, opacity: u8) {
   area = @clip.crop(Rect(x, y, image.width, image.height))
-  if area.is_empty() { return }
+  if area.is_empty() or opacity == 0 { return }
   @images.push(image)
-  @commands.push(Command { area, content: :image(PlacedImage { image: @images.size - 1, x, y }) })
-  prove @adds_to(old self, Drawing { area, shape: :image(Picture { image, x, y }) })
+  placed = PlacedImage { image: @images.size - 1, x, y, opacity }
+  @commands.push(Command { area, content: :image(placed) })
+  prove @adds_to(old self, Drawing { area, shape: :image(Picture { image, x, y, opacity }) })
 }
 
 fn Frame.add_text(edit self, text: Str, x: Int, y: Int, font: Font, color: Color) {

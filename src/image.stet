@@ -58,3 +58,6 @@ simd fn are_opaque(pixels: [u32]) -> Bool {
 }
 
 pub fn Image.pixels(self) -> [u32] { @shared_pixels.value }
+
+// Whether it hides what's beneath it, when it's drawn at this opacity.
+internal fn Image.is_opaque_at(self, opacity: u8) -> Bool { @is_opaque and opacity == 255 }

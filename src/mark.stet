@@ -9,7 +9,8 @@ import ./geometry { Bounds }
 // Says what color goes at each position on the screen.
 pub type Paint = fill(Color) | image(ImagePaint) | glyph(GlyphPaint)
 
-pub data ImagePaint { placement: Placement, image: Id, is_opaque: Bool }
+// An image that's faded isn't opaque, even if all of its own pixels are.
+pub data ImagePaint { placement: Placement, image: Id, opacity: u8, is_opaque: Bool }
 
 // Each glyph has its own part of the font's coverage, so the placement also says which one it is.
 pub data GlyphPaint { placement: Placement, font: Id, color: Color }
@@ -48,7 +49,8 @@ pub spec fn Paint.over(self, below: u32, assets: Assets, x: Int, y: Int) -> u32 
     :fill(color) => blended(below, color.argb, color.alpha())
     :image(paint) => {
       argb = assets.pixels_of(paint.image).get(paint.placement.index_of(x, y)) else opaque_alpha
-      blended(below, argb, if paint.is_opaque { 255 } else { u8(argb >> 24) })
+      alpha = u8(mixed(0, argb >> 24, paint.opacity))
+      blended(below, argb, if paint.is_opaque { 255 } else { alpha })
     }
     :glyph(paint) => {
       coverage =
@@ -70,7 +72,7 @@ pub spec fn Paint.is_truthful(self, assets: Assets) -> Bool {
 pub inline fn Paint.fingerprint(self) -> u64 {
   match self {
     :fill(color) => color.argb
-    :image(paint) => combine(paint.image, u64.wrap(paint.placement.origin))
+    :image(paint) => combine(pair(paint.image, paint.opacity), u64.wrap(paint.placement.origin))
     :glyph(paint) => combine(pair(paint.font, paint.color.argb), u64.wrap(paint.placement.origin))
   }
 }

@@ -120,6 +120,25 @@ pub simd fn blend_image(edit pixels: [u32], patch: Patch, image: Bitmap<u32>) {
   )
 }
 
+// Does `blend_image` with each alpha scaled. It's a loop of its own, so that an image that isn't
+// faded doesn't pay for that.
+pub simd fn fade_image(edit pixels: [u32], patch: Patch, image: Bitmap<u32>, opacity: u8) {
+  claim patch.is_painted(old pixels, pixels, :faded_image(image, opacity))
+
+  patch.update(
+    edit pixels,
+    proof_only(Brush.faded_image(image, opacity)),
+    (below, x, y) => {
+      colors = block.load(try image.block_at(x, y))
+      block.blend(below, block.channels_of(colors), block.scaled(block.alphas_of(colors), opacity))
+    },
+    (below, x, y) => {
+      argb = try image.value_at(x, y)
+      blend(below, argb, scale_alpha(u8(argb >> 24), opacity))
+    },
+  )
+}
+
 pub simd fn blend_glyph(edit pixels: [u32], patch: Patch, coverage: Bitmap<u8>, color: Color) {
   claim patch.is_painted(old pixels, pixels, :glyph(coverage, color))
 

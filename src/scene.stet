@@ -107,7 +107,8 @@ pub spec fn cut(whole: Drawing, id: Id) -> [Mark] {
     :image(picture) => :image(ImagePaint {
       placement: placement_of(picture.x, picture.y, u16(picture.image.width), 0),
       image: id,
-      is_opaque: picture.image.is_opaque,
+      opacity: picture.opacity,
+      is_opaque: picture.image.is_opaque_at(picture.opacity),
     })
     :line(label) => return glyph_marks(label, id, label.length(), whole.area)
   }
@@ -187,7 +188,7 @@ pub inline fn is_same(
   match command_a.content {
     :fill(a) => command_b.content is :fill(b) and a == b
     :image(a) => command_b.content is :image(b)
-      and (a.x, a.y) == (b.x, b.y)
+      and (a.x, a.y, a.opacity) == (b.x, b.y, b.opacity)
       and scene_a.image_ids[a.image] == scene_b.image_ids[b.image]
     :line(a) => command_b.content is :line(b)
       and (a.x, a.y, a.color) == (b.x, b.y, b.color)
@@ -250,7 +251,7 @@ fn Scene.hides(self, command: Command, strip: Bounds) -> Bool {
 
   is_opaque = match command.content {
     :fill(color) => color.is_opaque()
-    :image(placed) => @frame.images[placed.image].is_opaque
+    :image(placed) => @frame.images[placed.image].is_opaque_at(placed.opacity)
     :line(_) => false
   }
 
@@ -263,7 +264,8 @@ fn Scene.image_paint(self, placed: PlacedImage) -> Paint {
   :image(ImagePaint {
     placement: Placement(i32(placed.x), i32(placed.y), u16(image.width)),
     image: @image_ids[placed.image],
-    is_opaque: image.is_opaque,
+    opacity: placed.opacity,
+    is_opaque: image.is_opaque_at(placed.opacity),
   })
 }
 

@@ -14,7 +14,8 @@ stet build bench/kiosk/main.stet -v -o "$folder/kiosk" > "$folder/notes" 2>&1 ||
 
 # A small edit can cost a loop its AVX-512 version, with no warning and the same results.
 if [ "$(uname -m)" = x86_64 ]; then
-  for name in fill tint copy_image blend_image blend_glyph paint Canvas.paint_tinted_backdrop; do
+  loops="fill tint copy_image blend_image fade_image blend_glyph paint Canvas.paint_tinted_backdrop"
+  for name in $loops; do
     grep -q "^a version for AVX-512:.* $name (" "$folder/notes" || {
       echo "$name has no version for AVX-512"
       exit 1
