@@ -9,7 +9,7 @@ import ./geometry { Bounds, Rect, Side }
 import ./image { Image }
 
 // Images and fonts are indexes into the screen's lists of all those that it has seen.
-type Look = solid(u32) | picture(Size, Int, Int) | letter(Letter)
+type Look = solid(u32) | picture(Size, Int, Int, u8) | letter(Letter)
 
 data Letter { font: Size, glyph: GlyphId, x: Int, y: Int, argb: u32 }
 data Entry { area: Bounds, look: Look }
@@ -50,7 +50,8 @@ fn PlainScreen.sort(edit self, frame: Frame) {
       :image(placed) => {
         image = frame.images[placed.image]
         index = index_of(edit @images, image)
-        @add(area, :picture(index, placed.x, placed.y), image.is_opaque)
+        is_opaque = image.is_opaque and placed.opacity == 255
+        @add(area, :picture(index, placed.x, placed.y, placed.opacity), is_opaque)
       }
       :line(line) => {
         font = frame.fonts[line.font]
@@ -101,9 +102,10 @@ fn PlainScreen.paint(edit self, entry: Entry) {
 fn PlainScreen.color_at(self, look: Look, x: Int, y: Int) -> u32 {
   match look {
     :solid(argb) => argb
-    :picture(index, left, top) => {
+    :picture(index, left, top, opacity) => {
       image = @images[index]
-      image.pixels()[(y - top) * image.width + x - left]
+      argb = image.pixels()[(y - top) * image.width + x - left]
+      (u32(scale_alpha(u8(argb >> 24), opacity)) << 24) | (argb & 0xff_ffff)
     }
     :letter(letter) => {
       font = @fonts[letter.font]

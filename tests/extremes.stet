@@ -75,7 +75,7 @@ fn Stage.shape(self, edit rng: Rng) -> Shape {
       least_alpha = pick(edit rng, [u32(0), 0xff00_0000])
       pixels = List.filled_by(width * height, _ => u32(rng.below(1 << 32)) | least_alpha)
       (left, top) = (x - pick(edit rng, [0, width]), y - pick(edit rng, [0, height]))
-      :image(Picture { width, height, pixels }, left, top)
+      :image(Picture { width, height, pixels, opacity: scenes.random_opacity(edit rng) }, left, top)
     }
     1 => :text(@label(edit rng, x, y))
     else => :fill(@rect(edit rng), random_color(edit rng))

@@ -1,4 +1,5 @@
 import repaint { Color, Frame, Image, Rect, Screen }
+import ./model { Picture }
 
 const black: u32 = 0xff00_0000
 const white: u32 = 0xffff_ffff
@@ -92,4 +93,18 @@ test "an opaque image hides nothing once it's faded" {
   } else {
     expect rects == [whole] and screen.pixels()[0] == 0xff00_0100
   }
+}
+
+// An image that's 4 wide is painted a pixel at a time here, and one that's 16 wide in blocks.
+test "every alpha at every opacity gives the pixels of an image that's made with the result" {
+  (opacity, width) = (u8(each(0..256)), each(4, 16))
+  pixels = List.filled_by(256, alpha => (u32(alpha) << 24) | 0xff_8000)
+  picture = Picture { width, height: 256 / width, pixels, opacity }
+  image = Image(width, picture.height, pixels)
+  own = Image(width, picture.height, pixels.map(argb => picture.faded(argb)))
+
+  var faded = Screen(16, 64, 4), made = Screen(16, 64, 4)
+  _ = faded.show(frame_of(Color(0x0000ff), image, 0, 0, opacity))
+  _ = made.show(frame_of(Color(0x0000ff), own, 0, 0, 255))
+  expect faded.pixels() == made.pixels()
 }

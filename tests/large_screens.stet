@@ -5,7 +5,7 @@
 import random { Rng }
 import repaint { CellSize, Rect, Side }
 import ./checked_screen { CheckedScreen }
-import ./model { Item }
+import ./model { Item, Picture }
 import ./scenes
 
 const frames = 8
@@ -29,6 +29,7 @@ fn check_frames(edit rng: Rng, cell_size: CellSize) {
   height = parallel_pixels * 5 / 4 / width
   var screen = CheckedScreen(width, height, cell_size)
   var items = scenes.striped_list(edit rng, width, height), large_repaints = 0
+  backdrop = items[0].shape
   for frame in 0..frames {
     for _ in 0..8 {
       scenes.change(edit items, edit rng, scale: scenes.pick(edit rng, [5, 30]))
@@ -47,6 +48,13 @@ fn check_frames(edit rng: Rng, cell_size: CellSize) {
 
   if large_repaints < 3 {
     panic("the first frame and both shades should need several cores")
+  }
+
+  // The picture that covers the screen fades in over all the rest.
+  :image(picture, _, _) = backdrop else panic("a striped list starts with its picture")
+  for opacity in [u8(100), 255] {
+    advert = Item { shape: :image(Picture { ..picture, opacity }, 1, 1), clips: [] }
+    if screen.show(items + [advert]) < parallel_pixels { panic("a fade should need several cores") }
   }
 }
 

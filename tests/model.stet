@@ -4,9 +4,15 @@ import repaint { Glyph, Rect }
 
 pub type Shape = fill(Rect, u32) | image(Picture, Int, Int) | text(Label)
 
-pub data Picture { width: Int, height: Int, pixels: List<u32> }
+pub data Picture { width: Int, height: Int, pixels: List<u32>, opacity: u8 = 255 }
 pub data Typeface { line_height: Int, glyphs: Map<Char, Glyph>, fallback: Glyph }
 pub data Label { text: Text, x: Int, y: Int, typeface: Typeface, argb: u32 }
+
+// A pixel, with its alpha multiplied by the opacity, divided by 255 and rounded to the nearest.
+pub fn Picture.faded(self, argb: u32) -> u32 {
+  alpha = (2 * (argb >> 24) * @opacity + 255) / (2 * 255)
+  (alpha << 24) | (argb & 0xff_ffff)
+}
 
 pub data Item { shape: Shape, clips: List<Rect> }
 
@@ -39,7 +45,8 @@ fn Layer.may_reach(self, part: Rect) -> Bool {
 fn Layer.color_at(self, x: Int, y: Int) -> u32 {
   match @look {
     :solid(argb) => argb
-    :picture(picture, left, top) => picture.pixels[(y - top) * picture.width + x - left]
+    :picture(picture, left, top) =>
+      picture.faded(picture.pixels[(y - top) * picture.width + x - left])
     :letter(letter) => {
       coverage = letter.glyph.coverage[(y - letter.y) * letter.glyph.width + x - letter.x]
       alpha = ((letter.argb >> 24) * coverage + 127) / 255
@@ -51,7 +58,7 @@ fn Layer.color_at(self, x: Int, y: Int) -> u32 {
 fn Look.is_opaque(self) -> Bool {
   match self {
     :solid(argb) => (argb >> 24) == 255
-    :picture(picture, _, _) => picture.pixels.all(argb => (argb >> 24) == 255)
+    :picture(picture, _, _) => picture.pixels.all(argb => (picture.faded(argb) >> 24) == 255)
     :letter(_) => false
   }
 }
@@ -63,7 +70,7 @@ pub fn layers_of(items: [Item], screen: Rect) -> List<Layer> {
       :fill(rect, argb) => if (argb >> 24) != 0 {
         layers.push(Layer(:solid(argb), item.clips + [rect]))
       }
-      :image(picture, x, y) => {
+      :image(picture, x, y) => if picture.opacity != 0 {
         limits = item.clips + [Rect { x, y, width: picture.width, height: picture.height }]
         layers.push(Layer(:picture(picture, x, y), limits))
       }

@@ -19,8 +19,10 @@ pub fn draw(edit frame: Frame, shape: Shape, clips: [Rect]) {
 
   match shape {
     :fill(rect, argb) => frame.fill(rect, Color { argb })
-    :image(picture, x, y) =>
-      frame.image(Image(picture.width, picture.height, copy picture.pixels), x, y)
+    :image(picture, x, y) => {
+      image = Image(picture.width, picture.height, copy picture.pixels)
+      frame.image(image, x, y, picture.opacity)
+    }
     :text(label) => {
       font = Font(label.typeface.line_height, label.typeface.glyphs, label.typeface.fallback)
       frame.text(label.text, label.x, label.y, font, Color { argb: label.argb })
@@ -109,6 +111,7 @@ fn nudged(shape: Shape, edit rng: Rng) -> Shape {
       :image(picture, x, y +% step),
       :image(Picture { ..picture, width: picture.height, height: picture.width }, x, y),
       :image(retouched(picture, edit rng), x, y),
+      :image(Picture { ..picture, opacity: u8.wrap(picture.opacity + step) }, x, y),
     ]
     :text(label) => [
       :text(Label { ..label, x: label.x +% step }),
@@ -159,7 +162,13 @@ fn random_picture(edit rng: Rng, scale: Int) -> Picture {
   (width, height) = (1 + rng.below(20 * scale), 1 + rng.below(20 * scale))
   least_alpha = pick(edit rng, [u32(0), 0xff00_0000])
   pixels = List.filled_by(width * height, _ => random_color(edit rng) | least_alpha)
-  Picture { width, height, pixels }
+  Picture { width, height, pixels, opacity: random_opacity(edit rng) }
+}
+
+// Most images aren't faded.
+pub fn random_opacity(edit rng: Rng) -> u8 {
+  if rng.below(3) > 0 { return 255 }
+  pick(edit rng, [0, 1, 254, u8(rng.below(256)), u8(rng.below(256))])
 }
 
 fn random_label(edit rng: Rng, scale: Int) -> Label {
