@@ -25,6 +25,7 @@ fn main() -> u8 {
   photos = [photo(1), photo(2)]
   report("photo, unchanged", hd, _ => showing(photos[0]))
   report("photo, replaced", hd, tick => showing(photos[tick % 2]))
+  report("photo, fading", hd, tick => showing(photos[0], opacity: u8(tick)))
   report(
     "photo, made on each tick",
     hd,
@@ -74,9 +75,9 @@ fn photo(seed: u32) -> Image {
   Image(1920, 1080, List.filled_by(1920 * 1080, at => 0xff00_0000 | (u32(at) * seed)))
 }
 
-fn showing(image: Image) -> Frame {
+fn showing(image: Image, opacity: u8 = 255) -> Frame {
   var frame = Frame()
-  frame.image(image, 0, 0)
+  frame.image(image, 0, 0, opacity)
   frame
 }
 

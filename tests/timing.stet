@@ -3,7 +3,7 @@
 import unix { Process }
 
 // This counts the thread's CPU time, since a busy machine interrupts every run of a long tick. An
-// unchanged tick uses no other thread.
+// unchanged or small tick uses no other thread.
 pub fn median_time(work: fn()) -> Duration {
   var nanoseconds = List<Int>()
   for _ in 0..31 {
