@@ -53,8 +53,9 @@ fn check_frames(edit rng: Rng, cell_size: CellSize) {
   // The picture that covers the screen fades in over all the rest.
   :image(picture, _, _) = backdrop else panic("a striped list starts with its picture")
   for opacity in [u8(100), 255] {
-    advert = Item { shape: :image(Picture { ..picture, opacity }, 1, 1), clips: [] }
-    if screen.show(items + [advert]) < parallel_pixels { panic("a fade should need several cores") }
+    items.push(Item { shape: :image(Picture { ..picture, opacity }, 1, 1), clips: [] })
+    if screen.show(items) < parallel_pixels { panic("a fade should need several cores") }
+    _ = items.pop()
   }
 }
 
