@@ -80,6 +80,31 @@ pub spec fn Picture.over(self, below: u32, x: Int, y: Int) -> u32 {
   blended(below, argb, u8(mixed(0, argb >> 24, @opacity)))
 }
 
+// Whether `own` has the colors of `image`, and the alphas that are nearest to `opacity` 255ths of
+// its alphas. At 255, that's true of the image itself.
+pub spec fn is_faded_copy(own: Image, image: Image, opacity: u8) -> Bool {
+  opaque
+
+  claim if opacity == 255 and own == image { result }
+
+  own.width == image.width and own.height == image.height and every at, argb in image.pixels() {
+    own.pixels().get(at) is some(faded)
+      and faded % 0x100_0000 == argb % 0x100_0000
+      and -127 <= (faded >> 24) * 255 - (argb >> 24) * opacity <= 127
+  }
+}
+
+pub proof fn fades_like_copy(picture: Picture, own: Image, below: u32, x: Int, y: Int) {
+  spec (across, down) = (x - picture.x, y - picture.y)
+
+  claim if is_faded_copy(own, picture.image, picture.opacity)
+      and 0 <= across < picture.image.width
+      and 0 <= down < picture.image.height {
+    own.pixels().get(down * own.width + across) is some(argb)
+      and picture.over(below, x, y) == blended(below, argb, u8(argb >> 24))
+  }
+}
+
 // Draws a text that may have several lines.
 pub spec fn Label.over(self, below: u32, x: Int, y: Int) -> u32 {
   decreases @text.size

@@ -3,7 +3,8 @@
 import ./alignment { Horizontal, Vertical }
 import ./color { Color, blended, opaque_alpha }
 import ./drawing {
-  Caption, Drawing, Label, Picture, Shape, limited_to, outside_is_unchanged, redraw,
+  Caption, Drawing, Label, Picture, Shape, fades_like_copy, is_faded_copy, limited_to,
+  outside_is_unchanged, redraw,
 }
 import ./font { Font }
 import ./geometry { Bounds, Rect, max_side }
@@ -144,6 +145,25 @@ pub inline fn Frame.image(edit self, image: Image, x: Int, y: Int, opacity: u8 =
         }
     }
   }
+
+  // It gives the pixels that a copy with the faded alphas would, at their own alphas.
+  claim every own: Image {
+    every px: Int {
+      every py: Int {
+        if is_faded_copy(own, image, opacity)
+            and @is_unclipped(px, py)
+            and Rect(x, y, image.width, image.height).has(px, py) {
+          own.pixels().get((py - y) * own.width + px - x) is some(argb)
+            and @color_at(px, py) == blended((old self).color_at(px, py), argb, u8(argb >> 24))
+        }
+      }
+    }
+  } by {
+    fades_like_copy(Picture { image, x, y, opacity }, own, (old self).color_at(px, py), px, py)
+  }
+
+  // At 0 it's left out, so it can't cause a repaint.
+  claim if opacity == 0 { identical(self, old self) }
 
   if @clip.may_reach(y, image.height) { @add_image(image, x, y, opacity) }
 }
