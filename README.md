@@ -51,6 +51,8 @@ demo/ is a whole departures board to start from. This runs it, and saves a pictu
 
 In a box, a line breaks before a space or after a "-" where it can. A text that has too many lines is cut short with an ellipsis, and a cut between two digits moves back to before them. So in the built-in font, "Gate B12 closes" in 60 by 10 pixels is "Gate B...". NOTES.md has the exact rules. `text_box` doesn't say whether it cut a text short, since it doesn't even read one that's outside its clip, so ask `font.fit`. A box that shows is fitted again on every tick, in time and memory that are in proportion to its text's length. That's about 0.1 µs for a short field, and 3 ms for a million letters.
 
+An opacity is a `u8`, like a color's alpha. Each pixel is blended with that many 255ths of its own alpha, to the nearest value. A faded image hides nothing, so what's beneath it is painted too. Fading a 1920×1080 photograph takes about 0.9 ms a tick on four cores and 3 ms on one, which is about what any translucent image of that size costs.
+
 In a clip, `inside` starts empty. What's on it when the closure returns or fails is drawn over the earlier commands, limited to that clip and any around it. So `inside = copy panel` shows a ready-made frame in one part of the screen, with what's beneath showing wherever the panel drew nothing. That replaces only what the closure has drawn so far, which is also all that a copy of `inside` holds.
 
 `Image` and `Font` fail with `WrongSize` if a bitmap has the wrong number of pixels. Both are compared by their contents, so to change a picture, just draw a new one. Making either takes time in proportion to its size, and so does comparing two equal ones that were made separately, which is about 0.2 ms for a font of 3,000 glyphs. A run of texts or boxes in one font, or in copies of it, costs at most a couple of those comparisons in a tick, however many lines and clips it has. But a frame that keeps switching between two equal fonts or images may pay for one at each switch. So make each once, share copies of it, and keep it between ticks.
@@ -91,6 +93,7 @@ These are proved for every screen, cell size and run of frames, on one core or s
 
 These are proved too:
 - Each fill, image and text is drawn over what came before it, wherever it's inside its clip and nowhere else. Recording one can't panic, wherever it is (src/frame.stet).
+- A faded image gives the same pixels as one that's made with those alphas, and at 255 each pixel is blended by just its own alpha. An image at opacity 0 leaves the frame as it was (src/frame.stet).
 - Apart from spaces and line breaks, a box's lines hold all of its text once and in order. Or else it's reported as cut short, and they hold just the first characters and then an ellipsis, if there are any lines. It's only cut short if the box has no room for another line (src/fitting.stet).
 - No line is wider than its box, unless it's one character or just the ellipsis. If there are several lines, they're no taller than the box (src/fitting.stet).
 - A box gives the pixels of those lines, each drawn as ordinary text at its aligned place, inside the box and its clip and nowhere else. No position or size makes it panic (src/frame.stet).
@@ -102,11 +105,12 @@ Where the proofs stop:
 - They cover the calls of `show` and `clipped` that don't panic or hang. That neither does, even for a position far off the screen, is only tested.
 - They take a font's tables as they are. That `Font` and `builtin_font` store the right glyph for each character is only tested, as are `font.width_of` for a text of several lines, and that looking up or measuring a box's glyphs doesn't panic.
 - They don't say where a box's lines break, that each takes as much as it can, which spaces and empty lines are kept, or which ellipsis is used. Those are only tested, and so is that a box gives the same rectangles as its lines would. The rule on digits is proved of the helper that makes the last line, and only tested of `font.fit`.
+- That an opacity of 255 gives the rectangles of an image that isn't faded, including what it hides, is only tested.
 - They can't see a write of a pixel's own value that goes around `layout.lend`. No code does that today. Tests would catch one in a row with no changed cell, or in a fill's loop, but not elsewhere.
 - They're about the source code, and not the vectors and threads that it's compiled to. Nothing about time or memory is proved.
-- They rely on definitions, which a reader has to check along with the helpers that they call. src/drawing.stet and `color.blended` say what a full redraw is, what a clip leaves of a frame, and where a box's lines go. `Font.span` says how wide a line is. `Grid.cell_at` says where a cell is, and `Scene.list_in` and src/cell_list.stet say what its list is. The lemmas in src/proofs/ needn't be read.
+- They rely on definitions, which a reader has to check along with the helpers that they call. src/drawing.stet and `color.blended` say what a full redraw is, what a faded copy of an image is, what a clip leaves of a frame, and where a box's lines go. `Font.span` says how wide a line is. `Grid.cell_at` says where a cell is, and `Scene.list_in` and src/cell_list.stet say what its list is. The lemmas in src/proofs/ needn't be read.
 
-The tests compare random runs of frames with a model that works a pixel at a time, and shares no code with the package (tests/model.stet). One of them makes every fingerprint match, and two other tests use real collisions. tests/closures.tests gives clips random closures, which nest, fail, keep copies and assign other frames. Random texts and boxes are compared with a plain model of fitting and placing (tests/box_model.stet). test/large_screens.sh compares the built package with the pixel model at seven cell sizes, on screens that are large enough for several cores, and at the far ends of the longest ones. test/extremes.sh does so with bitmaps that are empty or 65,535 pixels long, at every cell size, both with and without AVX-512. Some of the kiosk's frames, and more random ones, are compared with a plain screen that builds every cell's list (src/plain_screen.tests). test/kiosk.sh checks every pixel that the built kiosk repaints against a checksum. test/twin_fonts.sh times runs of texts, boxes and images against the limit on comparisons. test/box_times.sh times the fitting of long texts, and boxes that are outside their clip. That neighboring cells are merged into few rectangles is only tested, and so is dropping the images and fonts that are no longer drawn.
+The tests compare random runs of frames with a model that works a pixel at a time, and shares no code with the package (tests/model.stet). One of them makes every fingerprint match, and two other tests use real collisions. tests/closures.tests gives clips random closures, which nest, fail, keep copies and assign other frames. Random texts and boxes are compared with a plain model of fitting and placing (tests/box_model.stet). tests/fading.tests tries every alpha at every opacity against an image that's made by hand. test/large_screens.sh compares the built package with the pixel model at seven cell sizes, on screens that are large enough for several cores, and at the far ends of the longest ones. test/extremes.sh does so with bitmaps that are empty or 65,535 pixels long, at every cell size, both with and without AVX-512. Some of the kiosk's frames, and more random ones, are compared with a plain screen that builds every cell's list (src/plain_screen.tests). test/kiosk.sh checks every pixel that the built kiosk repaints against a checksum. test/twin_fonts.sh times runs of texts, boxes and images against the limit on comparisons. test/box_times.sh times the fitting of long texts, and boxes that are outside their clip. test/fade_times.sh times a fade, to check that it doesn't copy its image. That neighboring cells are merged into few rectangles is only tested, and so is dropping the images and fonts that are no longer drawn.
 
 A program that adds the package proves some of its claims again when it's released, so they mustn't depend on proofs/found/. test/importer.sh releases the example above. After changing a proof, run slow/steady_proofs.sh too, which fails if any proof only just passes.
 
