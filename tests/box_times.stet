@@ -2,7 +2,7 @@
 // this.
 
 import repaint { Color, Font, Frame, Glyph, Rect }
-import ./timing { median_time }
+import ./timing { Round, median_round, time_of }
 
 const white = Color(0xffffff)
 
@@ -16,14 +16,18 @@ fn main() {
 
 fn check_a_million_letters(font: Font) {
   text = "a".repeat(1_000_000)
-  time = median_time(() => {
-    fitted = font.fit(text, 60, 1_000_000)
-    is_right = fitted.lines.size == 100_000 and fitted.lines.all(line => line == "aaaaaaaaaa")
-    if fitted.is_cut_short or not is_right { panic("the lines are wrong") }
+  round = median_round(() => {
+    time = time_of(() => {
+      fitted = font.fit(text, 60, 1_000_000)
+      is_right = fitted.lines.size == 100_000 and fitted.lines.all(line => line == "aaaaaaaaaa")
+      if fitted.is_cut_short or not is_right { panic("the lines are wrong") }
+    })
+
+    Round { time, limit: 250ms }
   })
 
-  Console.print("{time} to fit a million letters")
-  if time > 250ms { panic("fitting is too slow") }
+  Console.print("Fitting a million letters: {round}")
+  if round.is_over() { panic("fitting is too slow") }
 }
 
 // A text that's 32 times as long would take 1,024 times as long if each line read all the rest.
@@ -32,10 +36,13 @@ fn check_growth(font: Font) {
     (short, long) = ("a{piece.repeat(1000)}a", "a{piece.repeat(32_000)}a")
     for width in [1, 60, 3000, Int.max_value()] {
       for height in [10, Int.max_value()] {
-        limit = fitting_time(font, short, width, height) * 128 + 1ms
-        time = fitting_time(font, long, width, height)
-        if time > limit {
-          Console.print("{time} is over the limit of {limit} for {[piece]} in {width} by {height}")
+        round = median_round(() => Round {
+          time: fitting_time(font, long, width, height),
+          limit: fitting_time(font, short, width, height) * 128 + 1ms,
+        })
+
+        if round.is_over() {
+          Console.print("{[piece]} in {width} by {height}: {round}")
           panic("fitting takes more than linear time")
         }
       }
@@ -44,7 +51,7 @@ fn check_growth(font: Font) {
 }
 
 fn fitting_time(font: Font, text: Str, width: Int, height: Int) -> Duration {
-  median_time(() => if font.fit(text, width, height).lines.is_empty() { panic("it has a line") })
+  time_of(() => if font.fit(text, width, height).lines.is_empty() { panic("it has a line") })
 }
 
 const hidden_count = 20_000
@@ -53,18 +60,22 @@ const hidden_count = 20_000
 fn check_hidden_boxes(font: Font) {
   notice = "Flight KL 1008 is cancelled. ".repeat(100)
   for (x, y) in [(100, -900), (100, 900), (-900, 100), (900, 100)] {
-    plain = hidden_time((edit frame, at) => frame.text("B12", x, y + at % 9, font, white))
-    boxed = hidden_time((edit frame, at) => {
-      frame.text_box(notice, Rect(x, y + at % 9, 600, 600), font, white)
+    round = median_round(() => {
+      plain = hidden_time((edit frame, at) => frame.text("B12", x, y + at % 9, font, white))
+      boxed = hidden_time((edit frame, at) => {
+        frame.text_box(notice, Rect(x, y + at % 9, 600, 600), font, white)
+      })
+
+      Round { time: boxed, limit: plain * 2 + 1us * hidden_count / 50 }
     })
 
-    Console.print("{boxed} for boxes at ({x}, {y}), and {plain} for ordinary texts")
-    if boxed > plain * 2 + 1us * hidden_count / 50 { panic("a hidden box costs too much") }
+    Console.print("Boxes at ({x}, {y}): {round}")
+    if round.is_over() { panic("a hidden box costs too much") }
   }
 }
 
 fn hidden_time(draw: fn(edit Frame, Int)) -> Duration {
-  median_time(() => {
+  time_of(() => {
     var frame = Frame()
     frame.clipped(Rect(100, 100, 600, 600), (edit inside) => {
       for at in 0..hidden_count { draw(edit inside, at) }

@@ -1,11 +1,11 @@
 // Times unchanged ticks whose fonts were made separately. A test's clock is simulated, so
 // test/twin_fonts.sh builds and runs this. Each limit is a number of full comparisons, timed in the
-// same run, so it doesn't depend on the machine's speed.
+// same round, so it doesn't depend on the machine's speed.
 
 import random { Rng }
 import repaint { Color, Font, Frame, Glyph, Image, Rect, Screen, Side }
 import ./scenes { pick }
-import ./timing { median_time }
+import ./timing { Round, median_round, time_of }
 
 const white = Color(0xffffff)
 const large_count = 3094
@@ -17,12 +17,18 @@ fn main() {
 
 fn check_departures() {
   (heading, labels) = (font_of(large_count), font_of(large_count))
-  comparison = comparison_time(heading, labels)
   for has_clips in [false, true] {
-    shared_time = tick_time(() => departures(labels, labels, has_clips))
-    time = tick_time(() => departures(heading, labels, has_clips))
-    Console.print("{time} with two fonts, {shared_time} with one, and {comparison} to compare them")
-    if time > shared_time + comparison * 4 { panic("a tick compares its fonts too often") }
+    var shared = screen_showing(departures(labels, labels, has_clips))
+    var twins = screen_showing(departures(heading, labels, has_clips))
+    round = median_round(() => {
+      comparison = comparison_time(heading, labels)
+      time = tick_time(edit twins, () => departures(heading, labels, has_clips))
+      shared_time = tick_time(edit shared, () => departures(labels, labels, has_clips))
+      Round { time, limit: shared_time + comparison * 4 }
+    })
+
+    Console.print("A tick with two fonts: {round}")
+    if round.is_over() { panic("a tick compares its fonts too often") }
   }
 }
 
@@ -70,14 +76,20 @@ const run_length = 1000
 // A tick may pay for each run, but not for each line. Tiny styles show what the lines should cost.
 fn check_random_runs() {
   (large, tiny) = (styles_of(large_count), styles_of(1))
-  comparison = comparison_time(large[0], large[1])
   var rng = random.new(1)
   for _ in 0..150 {
     runs = List.filled_by(1 + rng.below(4), _ => random_run(edit rng))
-    limit = tick_time(() => frame_of(runs, tiny)) * 2 + comparison * 2 * runs.size
-    time = tick_time(() => frame_of(runs, large))
-    if time > limit {
-      Console.print("{time} is over the limit of {limit} for {runs}")
+    var large_screen = screen_showing(frame_of(runs, large))
+    var tiny_screen = screen_showing(frame_of(runs, tiny))
+    round = median_round(() => {
+      comparison = comparison_time(large[0], large[1])
+      time = tick_time(edit large_screen, () => frame_of(runs, large))
+      tiny_time = tick_time(edit tiny_screen, () => frame_of(runs, tiny))
+      Round { time, limit: tiny_time * 2 + comparison * 2 * runs.size }
+    })
+
+    if round.is_over() {
+      Console.print("{runs}: {round}")
       panic("a tick pays for each line")
     }
   }
@@ -136,11 +148,15 @@ fn draw_box(edit frame: Frame, style: Style) {
 }
 
 fn comparison_time<T: Equal>(one: T, other: T) -> Duration {
-  median_time(() => if one != other { panic("they were made alike") })
+  time_of(() => if one != other { panic("they were made alike") })
 }
 
-fn tick_time(describe: fn() -> Frame) -> Duration {
+fn screen_showing(take frame: Frame) -> Screen {
   var screen = Screen(1920, 1080)
-  _ = screen.show(describe())
-  median_time(() => if not screen.show(describe()).is_empty() { panic("nothing has changed") })
+  _ = screen.show(frame)
+  screen
+}
+
+fn tick_time(edit screen: Screen, describe: fn() -> Frame) -> Duration {
+  time_of(() => if not screen.show(describe()).is_empty() { panic("nothing has changed") })
 }
