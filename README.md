@@ -84,33 +84,45 @@ These are its times for a whole tick, including describing the frame. They're fr
 It peaks at 25 MB, of which 20 MB is the buffer, the images and the font. bench/main.stet times some other screens.
 
 ## What's proved, and what's tested
-These are proved for every screen, cell size and run of frames, on one core or several. The claims are on `Screen.show`, in src/screen.stet.
-- The buffer equals a full redraw of the frame, even if two fingerprints match by chance. Each blend rounds to the nearest value, whether it's of one pixel or of 16 at a time.
+These are proved of `screen.show`, for every screen, cell size and run of frames (src/screen.stet). A cell's list is the parts of the commands that fall in it, starting from the last opaque fill or image that covers all of it.
+- The buffer equals a full redraw of the frame, even if two fingerprints match by chance. Each blend rounds to the nearest value.
 - Each cell whose list has changed is in exactly one rectangle, and nothing else is in any.
 - Every pixel that changes is in a rectangle, and the first frame's rectangles cover the screen.
 - An unchanged frame gives no rectangles.
 - A cell isn't repainted for a change that's beneath an opaque fill of all of it.
 
-These are proved too:
-- Each fill, image and text is drawn over what came before it, wherever it's inside its clip and nowhere else. Recording one can't panic, wherever it is (src/frame.stet).
-- A faded image gives the same pixels as one that's made with those alphas, and at 255 each pixel is blended by just its own alpha. An image at opacity 0 leaves the frame as it was (src/frame.stet).
-- Apart from spaces and line breaks, a box's lines hold all of its text once and in order. Or else it's reported as cut short, and they hold just the first characters and then an ellipsis, if there are any lines. It's only cut short if the box has no room for another line (src/fitting.stet).
-- No line is wider than its box, unless it's one character or just the ellipsis. If there are several lines, they're no taller than the box (src/fitting.stet).
-- A box gives the pixels of those lines, each drawn as ordinary text at its aligned place, inside the box and its clip and nowhere else. No position or size makes it panic (src/frame.stet).
-- Whatever a clip's closure does, the earlier commands stay, and no pixel outside the clip changes. The closure is called once, on an empty frame with the narrower clip. What it leaves there is drawn on top inside the clip, whether it returns or fails (src/frame.stet).
-- `Color` and `color.with_alpha` give just the channels that you ask for (src/color.stet).
-- The painting code is only lent pixels of the cells that have changed (src/layout.stet). So no other pixel is written, even with the value that it already has.
+These are proved of describing a frame (src/frame.stet and src/color.stet):
+- Each fill, image and text is drawn over what came before it, wherever it's inside its clip and nowhere else. Adding one to a frame can't panic, wherever it is.
+- A faded image gives the same pixels as one that's made with those alphas. An opacity of 255 doesn't fade it, and 0 leaves it out.
+- A box gives the pixels of the lines that `font.fit` returns, each drawn as ordinary text at its aligned place, and only inside the box and its clip. No position or size makes `text_box` panic.
+- Whatever a clip's closure does, the earlier commands stay, and no pixel outside the clip changes. What it leaves on `inside` is drawn on top, within the clip, whether it returns or fails.
+- `Color` and `color.with_alpha` give just the channels that you ask for.
 
-Where the proofs stop:
-- They cover the calls of `show` and `clipped` that don't panic or hang. That neither does, even for a position far off the screen, is only tested.
-- They take a font's tables as they are. That `Font` and `builtin_font` store the right glyph for each character is only tested, as are `font.width_of` for a text of several lines, and that looking up or measuring a box's glyphs doesn't panic.
-- They don't say where a box's lines break, that each takes as much as it can, which spaces and empty lines are kept, or which ellipsis is used. Those are only tested, and so is that a box gives the same rectangles as its lines would. The rule on digits is proved of the helper that makes the last line, and only tested of `font.fit`.
-- That an opacity of 255 gives the rectangles of an image that isn't faded, including what it hides, is only tested.
-- They can't see a write of a pixel's own value that goes around `layout.lend`. No code does that today. Tests would catch one in a row with no changed cell, or in a fill's loop, but not elsewhere.
-- They're about the source code, and not the vectors and threads that it's compiled to. Nothing about time or memory is proved.
-- They rely on definitions, which a reader has to check along with the helpers that they call. src/drawing.stet and `color.blended` say what a full redraw is, what a faded copy of an image is, what a clip leaves of a frame, and where a box's lines go. `Font.span` says how wide a line is. `Grid.cell_at` says where a cell is, and `Scene.list_in` and src/cell_list.stet say what its list is. The lemmas in src/proofs/ needn't be read.
+These are proved of `font.fit` (src/fitting.stet):
+- No text is lost silently. Apart from spaces and line breaks, the lines hold all of it once and in order, or else just its start, and it's reported as cut short. Then the last line, if there is one, ends with the ellipsis.
+- A text is only cut short if the box has no room for another line.
+- No line is wider than its box, unless it's one character or just the ellipsis. If there are several lines, they're no taller than the box. That's as `font.width_of` and `font.line_height` measure them, so ink that sticks out further, as an italic's may, can still be clipped.
 
-The tests compare random runs of frames with a model that works a pixel at a time, and shares no code with the package (tests/model.stet). One of them makes every fingerprint match, and two other tests use real collisions. tests/closures.tests gives clips random closures, which nest, fail, keep copies and assign other frames. Random texts and boxes are compared with a plain model of fitting and placing (tests/box_model.stet). tests/fading.tests tries every alpha at every opacity against an image that's made by hand. test/large_screens.sh compares the built package with the pixel model at seven cell sizes, on screens that are large enough for several cores, and at the far ends of the longest ones. test/extremes.sh does so with bitmaps that are empty or 65,535 pixels long, at every cell size, both with and without AVX-512. Some of the kiosk's frames, and more random ones, are compared with a plain screen that builds every cell's list (src/plain_screen.tests). test/kiosk.sh checks every pixel that the built kiosk repaints against a checksum. test/twin_fonts.sh times runs of texts, boxes and images against the limit on comparisons. test/box_times.sh times the fitting of long texts, and boxes that are outside their clip. test/fade_times.sh times a fade, to check that it doesn't copy its image. That neighboring cells are merged into few rectangles is only tested, and so is dropping the images and fonts that are no longer drawn.
+These are only tested:
+- **Panics and hangs.** That `show`, `clipped` and `font.fit` never panic or hang, even for a position far off the screen. Also that `text_box` never hangs, and that looking up or measuring its glyphs never panics. The proofs above are about the calls that finish.
+- **Fonts.** That `Font` and `builtin_font` keep the right line height, and the right glyph for each character. Also `font.width_of` for a text of several lines.
+- **Wrapping.** Where lines break, and that each takes as much as it can, so that a text which would fit isn't cut short. Also which spaces and empty lines are kept, that the ellipsis is "…" or "...", and that it never parts two digits.
+- **Clips.** That the closure is called just once, on an empty frame with the narrower clip. That's proved only as far as `call_draw`, the one-line helper that calls it.
+- **Images.** That an image isn't faded if you give no opacity, and that an opaque one then hides the changes beneath it.
+- **Rectangles.** That a box gives the same ones as its lines would, and that neighboring cells are merged into few.
+- **Needless writes.** That a pixel outside the rectangles isn't even written with the value that it already has. That's proved of the writes that go through `lend` in src/layout.stet, as all do today. Tests would only catch another in a row with no changed cell, or in a fill's loop.
+- **The built program.** Its time and memory, including that it drops the images and fonts that are no longer drawn. The proofs cover the source code for several cores and for 16 pixels at a time, but not the threads and vectors that it's compiled to.
+
+The proofs rely on definitions, which a reader has to check along with the helpers that they call. src/drawing.stet and `color.blended` say what a full redraw is, what a faded copy of an image is, what a clip leaves of a frame, and where a box's lines go. `Font.span` says how wide a line is. `Grid.cell_at` says where a cell is, and `Scene.list_in` and src/cell_list.stet say what its list is. The lemmas in src/proofs/ needn't be read.
+
+The tests are these:
+- Random runs of frames are compared with a model that works a pixel at a time, and shares no code with the package (tests/model.stet). One of them makes every fingerprint match, and two other tests use real collisions.
+- tests/closures.tests gives clips random closures, which nest, fail, keep copies and assign other frames.
+- Random texts and boxes are compared with a plain model of fitting and placing (tests/box_model.stet).
+- tests/fading.tests tries every alpha at every opacity against an image that's made by hand.
+- test/large_screens.sh compares the built package with the pixel model at seven cell sizes, on screens that are large enough for several cores, and at the far ends of the longest ones. test/extremes.sh does so with bitmaps that are empty or 65,535 pixels long, at every cell size, both with and without AVX-512.
+- Some of the kiosk's frames, and more random ones, are compared with a plain screen that builds every cell's list (src/plain_screen.tests). test/kiosk.sh checks every pixel that the built kiosk repaints against a checksum.
+- test/twin_fonts.sh times runs of texts, boxes and images against the limit on comparisons. test/box_times.sh times the fitting of long texts, and boxes that are outside their clip. test/fade_times.sh times a fade, to check that it doesn't copy its image.
 
 A program that adds the package proves some of its claims again when it's released, so they mustn't depend on proofs/found/. test/importer.sh releases the example above. After changing a proof, run slow/steady_proofs.sh too, which fails if any proof only just passes.
 
