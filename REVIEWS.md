@@ -21,3 +21,24 @@ The callers were programs that added the package by `stet add`, and the models w
 - **Memory.** Three million ticks, each with a new image and a new font, peaked at 14 MB, as 20,000 did.
 - **Importing.** The demo, and a program with boxes, fades, and recursive and failing closures, were each released and ran.
 - **The proofs.** Four slips that were planted in a copy passed `stet prove`: calling a clip's closure twice, an empty ellipsis, a font that halves its line height, and a default opacity of 254. The tests caught each of them.
+
+## 2027-01-08, at 24b583c
+No bug was found. This review looked where the one above didn't.
+
+### For the owner to decide
+Each of these follows a rule in NOTES.md, but could mislead a traveler. They're in the built-in font at scale 1, except for 9, and sizes are width by height.
+
+7. **A box that's too low can show one letter as another.** "Gate E" and "Gate F" give the same pixels in 48 by 6, and so do "Gate 2" and "Gate 3" in 48 by 3. There's no ellipsis, and `is_cut_short` is false. Should `font.fit` tell the caller when its one line is taller than the box?
+8. **A line break at the start can hide a whole message.** `"\nFlight cancelled"` in 200 by 10 gives just "...", though the words need only 96 pixels. A feed's fields often start that way. Should empty paragraphs be dropped at the start of a text, as they are at its end?
+9. **The ellipsis can be invisible.** Take a font of capitals and digits with no "." or "…", whose fallback is blank, and whose advances are all 6. In 54 by 10, "LONDON CITY" gives the same pixels as "LONDON". `font.fit` says that it's cut short, but nothing on the screen does. Should `Font` refuse such a font, or README.md warn of it?
+10. **A stray CR or tab can cut a text that would fit.** "Cancelled" fits 54 by 10, but `"Cancelled\r"` and `"Cancelled\t"` both give "Cancel...". Splitting a feed's CR LF lines at LF leaves such a CR. Should these be dropped at the end of a line, as spaces are?
+11. **A cut can part digits that aren't ASCII.** In 60 by 10, "Gate １２３ closes" gives "Gate １２...", and "Gate ١٢٣ closes" gives "Gate ١٢...". The built-in font draws them as boxes, but a Chinese or Japanese font would show the first as another gate. Should the rule on digits cover these?
+
+### What was tried
+- **Processors without AVX,** which many fanless computers have. With AVX hidden from the program, 10,000 new runs of tests/extremes.stet and five cell sizes of tests/large_screens.stet matched the model. The kiosk gave the same checksum, and took about twice as long as with AVX-512.
+- **Other targets.** 104 tests pass as Wasm and as JavaScript. ARM, Windows and macOS builds weren't tried, since their runtimes weren't installed.
+- **Needless writes.** Every store of a built program was traced, for 360 ticks at six cell sizes, on one core with AVX2. None touched a pixel outside the tick's rectangles, and 105 of those ticks had no rectangles.
+- **Copies and tasks.** These all matched a new screen: screens that were copied and later put back, fades from a screen's own pixels, and kept frames that grew or were drawn inside themselves. So did screens in a parallel loop, in a canceled task, and copied out of an isolated one. Stopping a task as it repainted its copy of a screen left the original intact.
+- **Times, at two sizes each.** These grew about in step with their size: 20,000 clipped sprites from one atlas, 400,000 equal fills, 80,000 reordered ones, 20,000 nearly equal images, 4,000 hidden slides, a log of 200,000 lines, and frames built on another core. The slowest tick took 88 ms. Nested clips grow with the square of their depth, but 2,000 deep took only 15 ms. The kiosk is as fast as it was before fading was added, peaks at 25 MB, and doesn't stall when four copies run at once.
+- **Misuse.** The compiler refuses a caller that writes to a screen's or an image's pixels, changes a private field, or uses the outer frame in a clip's closure. `stet prove deps` passes in a program that adds the package.
+- **The demo.** Its picture looks right, and it reports a file that it can't save.
