@@ -80,6 +80,10 @@ test "a box may be of any size" {
   expect fit("a b\nc", most, least) == cut([])
 }
 
+test "a box that's too low for its line says so" {
+  expect fit("Gate E", 48, each(6, 9)) != fit("Gate E", 48, 10)
+}
+
 test "any text is fitted as the model fits it" (seed: u64) {
   var rng = random.new(seed)
   typeface = scenes.random_prose_typeface(edit rng)
