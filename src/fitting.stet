@@ -2,7 +2,12 @@
 
 part of font
 
-pub data FittedText { lines: List<Text>, is_cut_short: Bool }
+pub data FittedText {
+  lines: List<Text>,
+  is_cut_short: Bool,
+  // Whether the lines together are taller than the box, or any of them is wider.
+  overflows: Bool,
+}
 
 const blanks = ascii_set(" \n")
 const digits = ascii_set("0123456789")
@@ -44,11 +49,17 @@ pub fn Font.fit(self, text: Str, width: Int, height: Int) -> FittedText {
     (result.lines.size + 1) * @line_height > height
   }
 
+  // It overflows exactly when it has lines that are taller or wider than the box.
+  claim result.overflows
+    == (not result.lines.is_empty()
+      and (result.lines.size * @line_height > height
+        or any line in result.lines { @span(line.bytes) > width }))
+
   paragraphs = text.replace("\r\n", "\n")
   var rest = paragraphs.trim_end_chars(blanks), lines = List<Text>()
   proof blank_end(paragraphs.bytes, rest.size)
   if width <= 0 or height <= 0 {
-    return FittedText { lines, is_cut_short: not rest.is_empty() }
+    return FittedText { lines, is_cut_short: not rest.is_empty(), overflows: false }
   }
 
   while not rest.is_empty() {
@@ -71,14 +82,14 @@ pub fn Font.fit(self, text: Str, width: Int, height: Int) -> FittedText {
       prove letters(last.bytes) == letters(start.bytes[..size]) + @ellipsis().bytes
       proof letters_of_one_more(lines, last)
       lines.push(last)
-      return FittedText { lines, is_cut_short: true }
+      return FittedText { lines, is_cut_short: true, overflows: false }
     }
 
     lines.push(line)
     rest = after
   }
 
-  FittedText { lines, is_cut_short: false }
+  FittedText { lines, is_cut_short: false, overflows: false }
 }
 
 // Returns a text's first line, and what's left for the next ones.

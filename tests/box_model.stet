@@ -51,20 +51,22 @@ pub fn fit(typeface: Typeface, text: Str, width: Int, height: Int) -> FittedText
 
   lines = paragraphs.flat_map(paragraph => wrapped(typeface, paragraph, width))
   if width <= 0 or height <= 0 {
-    return FittedText { lines: [], is_cut_short: lines.size > 0 }
+    return FittedText { lines: [], is_cut_short: lines.size > 0, overflows: false }
   }
 
   var held = List<Text>()
   for at, line in lines {
     if at > 0 and (at + 1) * typeface.line_height > height {
       held[at - 1] = with_ellipsis(typeface, lines[at - 1].rest, width)
-      return FittedText { lines: held, is_cut_short: true }
+      break
     }
 
     held.push(text_of(line.chars))
   }
 
-  FittedText { lines: held, is_cut_short: false }
+  overflows = held.size * typeface.line_height > height
+    or held.any(line => width_of(typeface, line.char_list()) > width)
+  FittedText { lines: held, is_cut_short: held.size < lines.size, overflows }
 }
 
 fn wrapped(typeface: Typeface, paragraph: [Char], width: Int) -> List<Line> {

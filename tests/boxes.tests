@@ -59,6 +59,11 @@ test "what's too large starts at the top left, and changes no pixel outside its 
   }
 }
 
+test "a line is drawn in the same way whether or not it overflows" {
+  box = Rect(10, 20, 48, each(6, 9, 10))
+  expect_lines(boxed("Gate E", box, :left, :top), box, [("Gate E", 10, 20)])
+}
+
 test "only the letters that a box shows are repainted" {
   box = Rect(0, 0, 120, 10)
   var screen = Screen(128, 32, 32)

@@ -7,9 +7,15 @@ fn fit(text: Str, width: Int, height: Int) -> FittedText {
   repaint.builtin_font().fit(text, width, height)
 }
 
-fn whole(take lines: List<Text>) -> FittedText { FittedText { lines, is_cut_short: false } }
+fn whole(take lines: List<Text>) -> FittedText {
+  FittedText { lines, is_cut_short: false, overflows: false }
+}
 
-fn cut(take lines: List<Text>) -> FittedText { FittedText { lines, is_cut_short: true } }
+fn cut(take lines: List<Text>) -> FittedText {
+  FittedText { lines, is_cut_short: true, overflows: false }
+}
+
+fn overflowing(take fitted: FittedText) -> FittedText { FittedText { ..fitted, overflows: true } }
 
 fn blank(advance: Side) -> Glyph { Glyph { width: 0, height: 0, coverage: [], advance } }
 
@@ -42,7 +48,7 @@ test "a line that's cut short keeps as much as fits with its ellipsis" {
   city = "Santiago de Compostela"
   expect fit(city, 120, 10) == cut(["Santiago de Compo..."])
   expect fit(city, 90, 10) == cut(["Santiago de..."])
-  expect fit(city, 17, 10) == cut(["..."])
+  expect fit(city, 17, 10) == overflowing(cut(["..."]))
 
   with_ellipsis = Font(10, Map.of_pairs([('…', blank(6))]), blank(6))
   expect with_ellipsis.fit(city, 120, 10) == cut(["Santiago de Compost…"])
@@ -61,9 +67,9 @@ test "a tab, a no-break space and a carriage return of its own are ordinary char
 }
 
 test "a box holds at least one line, of at least one character" {
-  expect fit("A", 1, 1) == whole(["A"])
-  expect fit("é東 \nA", 1, 100) == whole(["é", "東", "A"])
-  expect fit("AB", 1, 1) == cut(["..."])
+  expect fit("A", 1, 1) == overflowing(whole(["A"]))
+  expect fit("é東 \nA", 1, 100) == overflowing(whole(["é", "東", "A"]))
+  expect fit("AB", 1, 1) == overflowing(cut(["..."]))
 }
 
 test "with a line height of zero, a box holds every line, unless it has no height" {
@@ -75,13 +81,30 @@ test "with a line height of zero, a box holds every line, unless it has no heigh
 test "a box may be of any size" {
   (least, most) = (Int.min_value(), Int.max_value())
   expect fit("a b\nc", most, most) == whole(["a b", "c"])
-  expect fit("a b\nc", most, 1) == cut(["a b..."])
+  expect fit("a b\nc", most, 1) == overflowing(cut(["a b..."]))
   expect fit("a b\nc", least, most) == cut([])
   expect fit("a b\nc", most, least) == cut([])
 }
 
 test "a box that's too low for its line says so" {
-  expect fit("Gate E", 48, each(6, 9)) != fit("Gate E", 48, 10)
+  expect fit("Gate E", 48, each(6, 9)) == overflowing(whole(["Gate E"]))
+  expect fit("Gate E", 48, 10) == whole(["Gate E"])
+}
+
+test "a box that's too narrow for a character or an ellipsis says so" {
+  char = each("E", "é", "東", "🛫")
+  expect fit(char, 5, 10) == overflowing(whole([char]))
+  expect fit(char, 6, 10) == whole([char])
+  expect fit("Gate E", 17, 10) == overflowing(cut(["..."]))
+  expect fit("Gate E", 18, 10) == cut(["..."])
+
+  font = Font(10, Map.of_pairs([('W', blank(13))]), blank(6))
+  expect font.fit("abWcd", 12, 30) == overflowing(whole(["ab", "W", "cd"]))
+}
+
+test "a box with no lines doesn't overflow" {
+  expect fit("Gate E", 48, each(0, -1)) == cut([])
+  expect fit("", 48, 6) == whole([])
 }
 
 test "any text is fitted as the model fits it" (seed: u64) {
