@@ -17,6 +17,7 @@ There are none.
 11. A box gives the same pixels and rectangles as drawing the lines that I'm told of as ordinary text, each at its place, in a clip of the box.
 12. A faded image gives the same pixels as one that I'd made myself with those alphas.
 13. An opacity of 255 gives the same pixels and rectangles as giving none.
+14. I'm told that a text overflows exactly when it has lines that are taller or wider than its box.
 
 ## Other rules
 - Callers supply bitmaps that are already decoded. The package doesn't read TrueType or PNG files, or shape scripts such as Arabic.
@@ -37,5 +38,6 @@ There are none.
 - A box holds as many whole line heights as fit, and at least one line. With a line height of zero, it holds them all. One whose width or height isn't positive has no lines, and its text counts as cut short if it would have had any.
 - If lines are left over, the last one that's held is made again, from as many characters of the rest of its paragraph as fit together with an ellipsis. A cut between two digits (0 to 9) moves back to before that run of digits, or to the line's start. Then spaces before the ellipsis are dropped.
 - The ellipsis is "…" if the font has a glyph of its own for that, and otherwise "...". If even that doesn't fit, it's alone on its line.
+- A text overflows if its lines together are taller than the box, or any of them is wider, by the font's line height and advances. A box with no lines doesn't overflow.
 - Each line of a box is aligned by itself, and the lines go at the top, middle or bottom together. Centering puts an odd spare pixel on the right, or below. What's too wide or too tall starts at the left or top edge.
 - Fitting takes at most time in proportion to the text's length. A box that's outside its clip costs about as little as ordinary text there, and the limit on comparing fonts covers boxes too.

@@ -11,6 +11,7 @@ pub data FittedText {
 
 const blanks = ascii_set(" \n")
 const digits = ascii_set("0123456789")
+const max_char_size = 4  // In bytes of UTF-8.
 
 // The bytes of all the characters but spaces and line feeds.
 pub spec fn letters(text: [u8]) -> [u8] { text.filter(byte => byte != ' ' and byte != '\n') }
@@ -55,15 +56,32 @@ pub fn Font.fit(self, text: Str, width: Int, height: Int) -> FittedText {
       and (result.lines.size * @line_height > height
         or any line in result.lines { @span(line.bytes) > width }))
 
-  paragraphs = text.replace("\r\n", "\n")
-  var rest = paragraphs.trim_end_chars(blanks), lines = List<Text>()
-  proof blank_end(paragraphs.bytes, rest.size)
-  if width <= 0 or height <= 0 {
-    return FittedText { lines, is_cut_short: not rest.is_empty(), overflows: false }
-  }
+  plain = text.replace("\r\n", "\n")
+  paragraphs = plain.trim_end_chars(blanks)
+  proof blank_end(plain.bytes, paragraphs.size)
+  (lines, is_cut_short) = @wrap(paragraphs, width, height)
+  is_too_tall = lines.size == 1 and @line_height > height
+  overflows = is_too_tall or @has_wider_line(lines, width)
+  FittedText { lines, is_cut_short, overflows }
+}
+
+// Only one character or the ellipsis can be too wide, so longer lines aren't measured again.
+fn Font.has_wider_line(self, lines: [Text], width: Int) -> Bool {
+  proved require every line in lines { @is_line_within(line.bytes, width) }
+  claim result == any line in lines { @span(line.bytes) > width }
+
+  lines.any(line => line.size <= max_char_size and @line_width(line) > width)
+}
+
+// Returns the lines that a box shows, and whether they're cut short.
+fn Font.wrap(self, paragraphs: Str, width: Int, height: Int) -> (List<Text>, Bool) {
+  proved require paragraphs.is_empty() or not blanks.has(paragraphs[paragraphs.size - 1])
+
+  var rest = paragraphs, lines = List<Text>()
+  if width <= 0 or height <= 0 { return (lines, not rest.is_empty()) }
 
   while not rest.is_empty() {
-    invariant letters_in(lines) + letters(rest.bytes) == all
+    invariant letters_in(lines) + letters(rest.bytes) == letters(paragraphs.bytes)
     invariant rest.is_empty() or not blanks.has(rest[rest.size - 1])
     invariant every line in lines { @is_line_within(line.bytes, width) }
     invariant lines.size <= 1 or lines.size * @line_height <= height
@@ -82,14 +100,14 @@ pub fn Font.fit(self, text: Str, width: Int, height: Int) -> FittedText {
       prove letters(last.bytes) == letters(start.bytes[..size]) + @ellipsis().bytes
       proof letters_of_one_more(lines, last)
       lines.push(last)
-      return FittedText { lines, is_cut_short: true, overflows: false }
+      return (lines, true)
     }
 
     lines.push(line)
     rest = after
   }
 
-  FittedText { lines, is_cut_short: false, overflows: false }
+  (lines, false)
 }
 
 // Returns a text's first line, and what's left for the next ones.
