@@ -107,6 +107,17 @@ test "a box with no lines doesn't overflow" {
   expect fit("", 48, 6) == whole([])
 }
 
+test "a minus sign stays with its number" {
+  expect fit("Oslo -5 C", 40, 20) == whole(["Oslo", "-5 C"])
+  expect fit("-12345", 24, 20) == whole(["-123", "45"])
+  expect fit("-5", 6, 20) == whole(["-", "5"])
+}
+
+test "a line can still end at a dash, or after a hyphen between numbers" {
+  expect fit("Oslo - Bergen", 40, 20) == whole(["Oslo -", "Bergen"])
+  expect fit("09:00-10:00", 48, 20) == whole(["09:00-", "10:00"])
+}
+
 test "any text is fitted as the model fits it" (seed: u64) {
   var rng = random.new(seed)
   typeface = scenes.random_prose_typeface(edit rng)
