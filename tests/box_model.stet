@@ -78,13 +78,16 @@ fn wrapped(typeface: Typeface, paragraph: [Char], width: Int) -> List<Line> {
 
     counts = List.filled_by(rest.size - 1, at => at + 1)
     fitting = counts.filter(count => width_of(typeface, trimmed(rest[..count])) <= width)
-    breaks = fitting.filter(count => rest[count] == ' ' or rest[count - 1] == '-')
+    breaks = fitting.filter(count => rest[count] == ' ' or is_hyphen(rest, count - 1))
     taken = breaks.max() else fitting.max() else 1
     lines.push(Line { chars: trimmed(rest[..taken]), rest })
     rest = trimmed(rest[taken..])
     if rest.is_empty() { return lines }
   }
 }
+
+// A "-" that starts its line or follows a space may be a minus sign.
+fn is_hyphen(line: [Char], at: Int) -> Bool { line[at] == '-' and at > 0 and line[at - 1] != ' ' }
 
 fn with_ellipsis(typeface: Typeface, rest: [Char], width: Int) -> Text {
   ellipsis = if typeface.glyphs.has('…') { "…".char_list() } else { "...".char_list() }

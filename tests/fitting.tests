@@ -1,7 +1,7 @@
-import random
+import random { Rng }
 import repaint { FittedText, Font, Glyph, Side }
 import ./box_model
-import ./scenes
+import ./scenes { pick, random_prose }
 
 fn fit(text: Str, width: Int, height: Int) -> FittedText {
   repaint.builtin_font().fit(text, width, height)
@@ -18,6 +18,11 @@ fn cut(take lines: List<Text>) -> FittedText {
 fn overflowing(take fitted: FittedText) -> FittedText { FittedText { ..fitted, overflows: true } }
 
 fn blank(advance: Side) -> Glyph { Glyph { width: 0, height: 0, coverage: [], advance } }
+
+fn random_font(edit rng: Rng) -> Font {
+  typeface = scenes.random_prose_typeface(edit rng)
+  Font(typeface.line_height, typeface.glyphs, typeface.fallback)
+}
 
 test "a box holds as many whole lines as fit" {
   notice = "Flight KL 1008 is cancelled. Go to desk T4."
@@ -118,12 +123,28 @@ test "a line can still end at a dash, or after a hyphen between numbers" {
   expect fit("09:00-10:00", 48, 20) == whole(["09:00-", "10:00"])
 }
 
+test "in any text, a word that starts with a minus sign is kept whole if it fits" (seed: u64) {
+  var rng = random.new(seed)
+  font = random_font(edit rng)
+  for _ in 0..50 {
+    word = pick(edit rng, ["-5", "-345", "-.5", "-€5"])
+    text = "{random_prose(edit rng)}{pick(edit rng, [" ", "\n"])}{word} {random_prose(edit rng)}"
+    expect_on_one_line(font, text, word, spare_width: rng.below(12))
+  }
+}
+
+// Expects `part` to be whole in a box that has room for it. It mustn't occur twice in `text`.
+fn expect_on_one_line(font: Font, text: Str, part: Str, spare_width: Int) {
+  lines = font.fit(text, max(font.width_of(part) + spare_width, 1), Int.max_value()).lines
+  expect lines.any(line => line.contains(part))
+}
+
 test "any text is fitted as the model fits it" (seed: u64) {
   var rng = random.new(seed)
   typeface = scenes.random_prose_typeface(edit rng)
   font = Font(typeface.line_height, typeface.glyphs, typeface.fallback)
   for _ in 0..50 {
-    (text, box) = (scenes.random_prose(edit rng), scenes.random_rect(edit rng, 1))
+    (text, box) = (random_prose(edit rng), scenes.random_rect(edit rng, 1))
     expect font.fit(text, box.width, box.height)
       == box_model.fit(typeface, text, box.width, box.height)
   }
