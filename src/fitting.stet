@@ -147,7 +147,7 @@ fn Font.line_size(self, text: Str, width: Int) -> Size {
   if fitting == text.size or text[fitting] == '\n' { return fitting }
 
   for end in reverse 1..=fitting {
-    if text[end] == ' ' or text[end - 1] == '-' {
+    if text[end] == ' ' or is_hyphen(text, end - 1) {
       proof span_of_start(self, text.bytes, end, fitting)
       return end
     }
@@ -155,6 +155,9 @@ fn Font.line_size(self, text: Str, width: Int) -> Size {
 
   if fitting > 0 { fitting } else { text.first_chars(1).size }
 }
+
+// A "-" that starts its line or follows a space may be a minus sign, so it doesn't count.
+fn is_hyphen(line: Str, at: Size) -> Bool { line[at] == '-' and at > 0 and line[at - 1] != ' ' }
 
 // Returns as much of `text`'s first paragraph as fits with an ellipsis, and then that ellipsis.
 fn Font.shortened_line(self, text: Str, width: Int) -> Text {
