@@ -133,6 +133,17 @@ test "in any text, a word that starts with a minus sign is kept whole if it fits
   }
 }
 
+test "a line with no place to break ends before a run of digits, and not inside it" {
+  expect fit("Gate\u{a0}B12", 42, 20) == whole(["Gate\u{a0}B", "12"])
+  expect fit("KL1008/DL9345", 66, 20) == whole(["KL1008/DL", "9345"])
+  expect fit("KL1008", 24, 20) == whole(["KL", "1008"])
+  expect fit("KL1008", 18, 20) == cut(["KL", "..."])
+}
+
+test "a number that's wider than its box fills each line" {
+  expect fit("1234567890", 24, 30) == whole(["1234", "5678", "90"])
+}
+
 // Expects `part` to be whole in a box that has room for it. It mustn't occur twice in `text`.
 fn expect_on_one_line(font: Font, text: Str, part: Str, spare_width: Int) {
   lines = font.fit(text, max(font.width_of(part) + spare_width, 1), Int.max_value()).lines
