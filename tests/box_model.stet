@@ -79,7 +79,7 @@ fn wrapped(typeface: Typeface, paragraph: [Char], width: Int) -> List<Line> {
     counts = List.filled_by(rest.size - 1, at => at + 1)
     fitting = counts.filter(count => width_of(typeface, trimmed(rest[..count])) <= width)
     breaks = fitting.filter(count => rest[count] == ' ' or is_hyphen(rest, count - 1))
-    taken = breaks.max() else fitting.max() else 1
+    taken = breaks.max() else forced_break(rest, fitting.max() else 1)
     lines.push(Line { chars: trimmed(rest[..taken]), rest })
     rest = trimmed(rest[taken..])
     if rest.is_empty() { return lines }
@@ -89,6 +89,11 @@ fn wrapped(typeface: Typeface, paragraph: [Char], width: Int) -> List<Line> {
 // A "-" that starts its line or follows a space may be a minus sign.
 fn is_hyphen(line: [Char], at: Int) -> Bool { line[at] == '-' and at > 0 and line[at - 1] != ' ' }
 
+fn forced_break(rest: [Char], fitting: Int) -> Int {
+  earlier = out_of_digits(rest, fitting)
+  if text_of(rest[..earlier]) is "" | "-" { fitting } else { earlier }
+}
+
 fn with_ellipsis(typeface: Typeface, rest: [Char], width: Int) -> Text {
   ellipsis = if typeface.glyphs.has('…') { "…".char_list() } else { "...".char_list() }
   var count = rest.size
@@ -96,11 +101,14 @@ fn with_ellipsis(typeface: Typeface, rest: [Char], width: Int) -> Text {
     count -= 1
   }
 
-  while 0 < count < rest.size and rest[count - 1] is '0'..='9' and rest[count] is '0'..='9' {
-    count -= 1
-  }
+  text_of(trimmed(rest[..out_of_digits(rest, count)]) + ellipsis)
+}
 
-  text_of(trimmed(rest[..count]) + ellipsis)
+// Moves a place that's between two digits back to the start of their run.
+fn out_of_digits(chars: [Char], place: Int) -> Int {
+  var at = place
+  while 0 < at < chars.size and chars[at - 1] is '0'..='9' and chars[at] is '0'..='9' { at -= 1 }
+  at
 }
 
 fn trimmed(chars: [Char]) -> List<Char> {

@@ -144,6 +144,17 @@ test "a number that's wider than its box fills each line" {
   expect fit("1234567890", 24, 30) == whole(["1234", "5678", "90"])
 }
 
+test "in any text, a run of digits is kept whole if it fits" (seed: u64) {
+  var rng = random.new(seed)
+  font = random_font(edit rng)
+  for _ in 0..50 {
+    number = pick(edit rng, ["34", "5006", "1234567890"])
+    (before, after) = (pick(edit rng, ["B", "東", " ", "\n"]), pick(edit rng, ["A", "-", " "]))
+    text = "{random_prose(edit rng)}{before}{number}{after}{random_prose(edit rng)}"
+    expect_on_one_line(font, text, number, spare_width: rng.below(12))
+  }
+}
+
 // Expects `part` to be whole in a box that has room for it. It mustn't occur twice in `text`.
 fn expect_on_one_line(font: Font, text: Str, part: Str, spare_width: Int) {
   lines = font.fit(text, max(font.width_of(part) + spare_width, 1), Int.max_value()).lines
