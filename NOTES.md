@@ -18,6 +18,7 @@ There are none.
 12. A faded image gives the same pixels as one that I'd made myself with those alphas.
 13. An opacity of 255 gives the same pixels and rectangles as giving none.
 14. I'm told that a text overflows exactly when it has lines that are taller or wider than its box.
+15. A line never wraps between two digits, unless their run, with any "-" just before it, is wider than the box.
 
 ## Other rules
 - Callers supply bitmaps that are already decoded. The package doesn't read TrueType or PNG files, or shape scripts such as Arabic.
@@ -34,7 +35,7 @@ There are none.
 - Text isn't kerned, and is only wrapped in a box. A tab, a byte order mark or another control character is drawn and measured like any character that the font lacks.
 - In a box, only U+0020 is a space, and LF or CR LF ends a paragraph. Spaces at either end of a line are dropped, and the others are kept.
 - An empty paragraph gives an empty line, except that those at the end of the text give none.
-- A line takes the rest of its paragraph if that fits. Otherwise it takes the longest piece that fits and ends before a space, or after a "-" that neither starts the line nor follows a space. If there's none, it takes as many characters as fit, and at least one. A character is a code point, so an accent that's written separately may be parted from its letter.
+- A line takes the rest of its paragraph if that fits. Otherwise it takes the longest piece that fits and ends before a space, or after a "-" that neither starts the line nor follows a space. If there's none, it takes as many characters as fit, and at least one. But if that would end it between two digits (0 to 9), it ends before their run, unless that would leave it empty or just a "-". A character is a code point, so an accent that's written separately may be parted from its letter.
 - A box holds as many whole line heights as fit, and at least one line. With a line height of zero, it holds them all. One whose width or height isn't positive has no lines, and its text counts as cut short if it would have had any.
 - If lines are left over, the last one that's held is made again, from as many characters of the rest of its paragraph as fit together with an ellipsis. A cut between two digits (0 to 9) moves back to before that run of digits, or to the line's start. Then spaces before the ellipsis are dropped.
 - The ellipsis is "…" if the font has a glyph of its own for that, and otherwise "...". If even that doesn't fit, it's alone on its line.

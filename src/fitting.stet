@@ -135,7 +135,8 @@ fn Font.split_line(self, text: Str, width: Int) -> (Str, Str) {
 }
 
 // Returns how many bytes of `text` go on its first line. Whatever fits and is left for the next
-// line has no place to break, so that line takes all of it, and nothing is measured a third time.
+// line has no place to break, so that line takes all of it but a last run of digits, and the line
+// after takes those. So nothing that fits is measured a fourth time.
 fn Font.line_size(self, text: Str, width: Int) -> Size {
   proved require width > 0
   claim result <= text.size, text.is_boundary(result)
@@ -151,6 +152,13 @@ fn Font.line_size(self, text: Str, width: Int) -> Size {
       proof span_of_start(self, text.bytes, end, fitting)
       return end
     }
+  }
+
+  // Part of a number would be read as another number.
+  if digits.has(text[fitting]) {
+    before = text[..fitting].trim_end_chars(digits)
+    proof span_of_start(self, text.bytes, before.size, fitting)
+    if before is not "" | "-" { return before.size }
   }
 
   if fitting > 0 { fitting } else { text.first_chars(1).size }

@@ -32,7 +32,10 @@ fn check_a_million_letters(font: Font) {
 
 // A text that's 32 times as long would take 1,024 times as long if each line read all the rest.
 fn check_growth(font: Font) {
-  for piece in ["a", "東", "1", " ", "-", "\n", "\r\n", " \n", "a ", "a aaaaaaaaa"] {
+  words: List<Text> = ["a", "東", "-", "a ", "a aaaaaaaaa"]
+  numbers: List<Text> = ["1", " -1", "a a1111111111"]
+  blanks: List<Text> = [" ", "\n", "\r\n", " \n"]
+  for piece in words + numbers + blanks {
     (short, long) = ("a{piece.repeat(1000)}a", "a{piece.repeat(32_000)}a")
     for width in [1, 60, 3000, Int.max_value()] {
       for height in [10, Int.max_value()] {
