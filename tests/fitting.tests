@@ -66,9 +66,25 @@ test "a number is never cut in two by an ellipsis" {
   expect fit("1234567890", 24, 20) == cut(["1234", "..."])
 }
 
-test "a tab, a no-break space and a carriage return of its own are ordinary characters" {
-  expect fit("\ta\u{a0}b\t", 18, 100) == whole(["\ta\u{a0}", "b\t"])
-  expect fit("a\r\r\nb\r \n\r", 60, 100) == whole(["a\r", "b\r", "\r"])
+test "a tab, or a carriage return of its own, is read as a space" {
+  expect fit(each("Cancelled\r", "Cancelled\t"), 54, 10) == whole(["Cancelled"])
+  expect fit("A\t\rB\r\r\nC", 24, 20) == whole(["A  B", "C"])
+  expect fit("Gate\tB12", 42, 20) == whole(["Gate", "B12"])
+  expect fit("\ta\u{a0}b\t", 18, 100) == whole(["a\u{a0}b"])
+  expect fit("a\r\r\nb\r \n\r", 60, 100) == whole(["a", "b"])
+  expect fit("\r\n\t\r", each(60, 0), 30) == whole([])
+}
+
+test "a font's glyph for a tab or a carriage return is only used outside a box" {
+  font = Font(10, Map.of_pairs([('\t', blank(50)), ('\r', blank(50))]), blank(6))
+  text = each("A\tB", "A\rB")
+  expect font.fit(text, 18, 10) == whole(["A B"])
+  expect font.width_of(text) == 62
+}
+
+test "a no-break space, a vertical tab and a form feed are ordinary characters" {
+  char = each("\u{a0}", "\u{b}", "\u{c}")
+  expect fit("{char}a{char}b{char}", 18, 100) == whole(["{char}a{char}", "b{char}"])
 }
 
 test "a box holds at least one line, of at least one character" {
