@@ -44,6 +44,9 @@ pub fn Font.fit(self, text: Str, width: Int, height: Int) -> FittedText {
   // Each line fits, and is drawn as one line.
   claim every line in result.lines { @is_line_within(line.bytes, width) }
 
+  // No glyph is ever drawn for a tab or a CR.
+  claim every line in result.lines { not line.has('\t') and not line.has('\r') }
+
   // The lines fit, and a text is only cut short by a box that has no room for another.
   claim result.lines.size <= 1 or result.lines.size * @line_height <= height
   claim if result.is_cut_short and width > 0 and height > 0 {

@@ -46,7 +46,7 @@ pub fn items_of(box: TextBox, clips: [Rect]) -> List<Item> {
 }
 
 pub fn fit(typeface: Typeface, text: Str, width: Int, height: Int) -> FittedText {
-  var paragraphs = text.replace("\r\n", "\n").split('\n').map(part => trimmed(part.char_list()))
+  var paragraphs = text.replace("\r\n", "\n").split('\n').map(part => trimmed(spaced(part)))
   while paragraphs.last() is some(last) and last.is_empty() { _ = paragraphs.pop() }
 
   lines = paragraphs.flat_map(paragraph => wrapped(typeface, paragraph, width))
@@ -109,6 +109,10 @@ fn out_of_digits(chars: [Char], place: Int) -> Int {
   var at = place
   while 0 < at < chars.size and chars[at - 1] is '0'..='9' and chars[at] is '0'..='9' { at -= 1 }
   at
+}
+
+fn spaced(paragraph: Str) -> List<Char> {
+  paragraph.char_list().map(char => if char is '\t' | '\r' { ' ' } else { char })
 }
 
 fn trimmed(chars: [Char]) -> List<Char> {

@@ -177,6 +177,17 @@ fn expect_on_one_line(font: Font, text: Str, part: Str, spare_width: Int) {
   expect lines.any(line => line.contains(part))
 }
 
+test "any text is fitted in the same way with tabs or CRs for its spaces" (seed: u64) {
+  var rng = random.new(seed)
+  font = random_font(edit rng)
+  for _ in 0..50 {
+    (text, box) = (random_prose(edit rng), scenes.random_rect(edit rng, 1))
+    for changed in [text.replace(" ", "\t"), text.replace(" ", "\r")] {
+      expect font.fit(changed, box.width, box.height) == font.fit(text, box.width, box.height)
+    }
+  }
+}
+
 test "any text is fitted as the model fits it" (seed: u64) {
   var rng = random.new(seed)
   typeface = scenes.random_prose_typeface(edit rng)

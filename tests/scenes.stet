@@ -228,7 +228,7 @@ pub fn random_prose(edit rng: Rng) -> Text {
 // Any of these may be missing, or have no width.
 pub fn random_prose_typeface(edit rng: Rng) -> Typeface {
   var glyphs = Map<Char, Glyph>()
-  for char in "a東0 -\n\r.…".chars {
+  for char in "a東0 -\n\r\t.…".chars {
     if rng.below(3) > 0 { glyphs[char] = random_glyph(edit rng, 1) }
   }
 
