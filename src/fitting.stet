@@ -9,12 +9,15 @@ pub data FittedText {
   overflows: Bool,
 }
 
-const blanks = ascii_set(" \n")
+const blanks = ascii_set(" \t\r\n")
+const tab_or_cr = ascii_set("\t\r")
 const digits = ascii_set("0123456789")
 const max_char_size = 4  // In bytes of UTF-8.
 
-// The bytes of all the characters but spaces and line feeds.
-pub spec fn letters(text: [u8]) -> [u8] { text.filter(byte => byte != ' ' and byte != '\n') }
+// The bytes of all the characters but spaces, tabs, CRs and LFs.
+pub spec fn letters(text: [u8]) -> [u8] {
+  text.filter(byte => byte is not ' ' | '\t' | '\r' | '\n')
+}
 
 pub spec fn letters_in(lines: [Text]) -> [u8] { lines.flat_map(line => letters(line.bytes)) }
 
@@ -27,7 +30,7 @@ pub spec fn Font.is_line_within(self, line: [u8], width: Int) -> Bool {
 // Returns the lines that a box of this size shows. If some text is left over, it's cut short, and
 // the last line ends with an ellipsis.
 pub fn Font.fit(self, text: Str, width: Int, height: Int) -> FittedText {
-  spec all = letters(text.replace("\r\n", "\n"))
+  spec all = letters(text.bytes)
 
   // The lines hold all of the text, or else just its first characters and then an ellipsis.
   claim if not result.is_cut_short { letters_in(result.lines) == all }
@@ -59,13 +62,31 @@ pub fn Font.fit(self, text: Str, width: Int, height: Int) -> FittedText {
       and (result.lines.size * @line_height > height
         or any line in result.lines { @span(line.bytes) > width }))
 
-  plain = text.replace("\r\n", "\n")
-  paragraphs = plain.trim_end_chars(blanks)
-  proof blank_end(plain.bytes, paragraphs.size)
-  (lines, is_cut_short) = @wrap(paragraphs, width, height)
+  (lines, is_cut_short) = @wrap(paragraphs_of(text), width, height)
   is_too_tall = lines.size == 1 and @line_height > height
   overflows = is_too_tall or @has_wider_line(lines, width)
   FittedText { lines, is_cut_short, overflows }
+}
+
+// Returns a text as a box reads it, with an LF for each CR LF, and a space for each tab or other
+// CR.
+fn paragraphs_of(text: Str) -> Text {
+  claim letters(result.bytes) == letters(text.bytes)
+  claim not result.has('\t'), not result.has('\r')
+  claim result.is_empty() or not blanks.has(result[result.size - 1])
+
+  trimmed = text.trim_end_chars(blanks)
+  proof blank_end(text.bytes, trimmed.size)
+
+  // Most texts have neither, and needn't be copied three times.
+  if trimmed.bytes.find_in(tab_or_cr) is none { return trimmed }
+  proof {
+    letters_of_replaced(trimmed.bytes, "\r\n", "\n")
+    letters_of_replaced(trimmed.bytes.replace("\r\n", "\n"), "\r", " ")
+    letters_of_replaced(trimmed.bytes.replace("\r\n", "\n").replace("\r", " "), "\t", " ")
+  }
+
+  trimmed.replace("\r\n", "\n").replace("\r", " ").replace("\t", " ")
 }
 
 // Only one character or the ellipsis can be too wide, so longer lines aren't measured again.
@@ -79,14 +100,18 @@ fn Font.has_wider_line(self, lines: [Text], width: Int) -> Bool {
 // Returns the lines that a box shows, and whether they're cut short.
 fn Font.wrap(self, paragraphs: Str, width: Int, height: Int) -> (List<Text>, Bool) {
   proved require paragraphs.is_empty() or not blanks.has(paragraphs[paragraphs.size - 1])
+  proved require not paragraphs.has('\t'), not paragraphs.has('\r')
 
   var rest = paragraphs, lines = List<Text>()
   if width <= 0 or height <= 0 { return (lines, not rest.is_empty()) }
 
   while not rest.is_empty() {
+    invariant rest.size <= paragraphs.size
+    invariant rest.bytes == paragraphs.bytes[paragraphs.size - rest.size..]
     invariant letters_in(lines) + letters(rest.bytes) == letters(paragraphs.bytes)
     invariant rest.is_empty() or not blanks.has(rest[rest.size - 1])
     invariant every line in lines { @is_line_within(line.bytes, width) }
+    invariant every line in lines { not line.has('\t') and not line.has('\r') }
     invariant lines.size <= 1 or lines.size * @line_height <= height
     invariant rest.is_empty() or lines.is_empty() or (lines.size + 1) * @line_height <= height
 
@@ -121,6 +146,7 @@ fn Font.split_line(self, text: Str, width: Int) -> (Str, Str) {
 
   claim letters(line.bytes) + letters(rest.bytes) == letters(text.bytes)
   claim @is_line_within(line.bytes, width)
+  claim line.size <= text.size and line.bytes == text.bytes[..line.size]
   claim rest.size <= text.size and rest.bytes == text.bytes[text.size - rest.size..]
   claim if not text.has('\n') and @span(text.bytes) <= width { rest.is_empty() }
 

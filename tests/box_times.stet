@@ -34,7 +34,7 @@ fn check_a_million_letters(font: Font) {
 fn check_growth(font: Font) {
   words: List<Text> = ["a", "東", "-", "a ", "a aaaaaaaaa"]
   numbers: List<Text> = ["1", " -1", "a a1111111111"]
-  blanks: List<Text> = [" ", "\n", "\r\n", " \n"]
+  blanks: List<Text> = [" ", "\t", "\r", "\n", "\r\n", " \n"]
   for piece in words + numbers + blanks {
     (short, long) = ("a{piece.repeat(1000)}a", "a{piece.repeat(32_000)}a")
     for width in [1, 60, 3000, Int.max_value()] {

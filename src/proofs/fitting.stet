@@ -37,12 +37,12 @@ proof fn letters_of_parts(text: [u8], at: Int) {
 }
 
 proof fn blank_end(text: [u8], end: Int) {
-  require 0 <= end <= text.size, every at in end..text.size { text[at] is ' ' | '\n' }
+  require 0 <= end <= text.size, every at in end..text.size { blanks.has(text[at]) }
   claim letters(text[..end]) == letters(text)
 }
 
 proof fn blank_start(text: [u8], start: Int) {
-  require 0 <= start <= text.size, every at in 0..start { text[at] is ' ' | '\n' }
+  require 0 <= start <= text.size, every at in 0..start { blanks.has(text[at]) }
   claim letters(text[start..]) == letters(text)
 }
 
@@ -52,7 +52,22 @@ proof fn letters_of_one_more(lines: [Text], line: Text) {
 
 // Whatever ends before a text's last letter has only its first letters.
 proof fn first_letters(text: [u8], size: Int) {
-  require 0 <= size < text.size, text[text.size - 1] is not ' ' | '\n'
+  require 0 <= size < text.size, not blanks.has(text[text.size - 1])
   claim letters(text[..size]).size < letters(text).size
   claim letters(text) == letters(text[..size]) + letters(text[size..])
+}
+
+// Replacing blanks with blanks keeps the letters, and one that ends the text still does.
+proof fn letters_of_replaced(text: [u8], part: [u8], by: [u8]) {
+  require letters(part) == [], letters(by) == []
+  decreases text.size
+  claim letters(text.replace(part, by)) == letters(text)
+  claim if text.last() is some(last) and not blanks.has(last) {
+    text.replace(part, by).last() == last
+  }
+
+  if text.find_bytes(part) is some(at) and part.size > 0 {
+    letters_of_replaced(text[at + part.size..], part, by)
+    prove text == text[..at] + part + text[at + part.size..]
+  }
 }
