@@ -74,6 +74,13 @@ test "only the letters that a box shows are repainted" {
   expect screen.show(boxed("Santiago de Composition", box, :right, :top)).is_empty()
 }
 
+test "blanks around a text, or a tab for its space, repaint nothing" {
+  box = Rect(0, 0, 120, 30)
+  var screen = Screen(128, 32)
+  _ = screen.show(boxed("Gate B12", box, :center, :middle))
+  expect screen.show(boxed("\r\n Gate\tB12\r", box, :center, :middle)).is_empty()
+}
+
 test "a box may start far off the screen" {
   far = 1 << 62
   (wide, tall) = (Rect(-far, 0, far + 60, 10), Rect(0, -far, 18, far + 60))

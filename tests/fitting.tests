@@ -49,6 +49,11 @@ test "spaces at a line's ends are dropped, and so are empty paragraphs at the te
   expect fit(" \n ", width, height) == whole([])
 }
 
+test "empty paragraphs at the start of a text give no lines, and those in the middle stay" {
+  expect fit("\nFlight cancelled", 200, 10) == whole(["Flight cancelled"])
+  expect fit(" \r\n\t\nA\n\nB", 60, 30) == whole(["A", "", "B"])
+}
+
 test "a line that's cut short keeps as much as fits with its ellipsis" {
   city = "Santiago de Compostela"
   expect fit(city, 120, 10) == cut(["Santiago de Compo..."])
