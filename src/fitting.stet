@@ -68,6 +68,23 @@ pub fn Font.fit(self, text: Str, width: Int, height: Int) -> FittedText {
   FittedText { lines, is_cut_short, overflows }
 }
 
+// Spaces, tabs, CRs and LFs at either end of a text never change how it fits.
+pub proof fn blank_ends_are_ignored(
+  font: Font,
+  text: Str,
+  start: Size,
+  end: Size,
+  width: Int,
+  height: Int,
+) {
+  require start <= end <= text.size, text.is_boundary(start), text.is_boundary(end)
+  require every at, byte in text.bytes { start <= at < end or byte is ' ' | '\t' | '\r' | '\n' }
+  claim if font.fit(text, width, height) returns padded
+      and font.fit(text[start..end], width, height) returns bare {
+    padded == bare
+  }
+}
+
 // Returns a text as a box reads it, with an LF for each CR LF, and a space for each tab or other
 // CR.
 fn paragraphs_of(text: Str) -> Text {

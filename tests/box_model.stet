@@ -48,6 +48,7 @@ pub fn items_of(box: TextBox, clips: [Rect]) -> List<Item> {
 pub fn fit(typeface: Typeface, text: Str, width: Int, height: Int) -> FittedText {
   var paragraphs = text.replace("\r\n", "\n").split('\n').map(part => trimmed(spaced(part)))
   while paragraphs.last() is some(last) and last.is_empty() { _ = paragraphs.pop() }
+  while paragraphs.first() is some(first) and first.is_empty() { _ = paragraphs.remove(0) }
 
   lines = paragraphs.flat_map(paragraph => wrapped(typeface, paragraph, width))
   if width <= 0 or height <= 0 {
