@@ -19,6 +19,7 @@ There are none.
 13. An opacity of 255 gives the same pixels and rectangles as giving none.
 14. I'm told that a text overflows exactly when it has lines that are taller or wider than its box.
 15. A line never wraps between two digits, unless their run, with any "-" just before it, is wider than the box.
+16. Spaces, tabs, CRs and line breaks at either end of my text never change what a box shows, or what I'm told of it.
 
 ## Other rules
 - Callers supply bitmaps that are already decoded. The package doesn't read TrueType or PNG files, or shape scripts such as Arabic.
@@ -34,7 +35,7 @@ There are none.
 - Colors are blended on their stored values, with no gamma correction, and each blend rounds to the nearest value.
 - Text isn't kerned, and is only wrapped in a box. A byte order mark or a control character is drawn and measured like any character that the font lacks. Outside a box, so is a tab.
 - In a box, LF or CR LF ends a paragraph. Each tab and each other CR is read as one U+0020 for every rule, even if the font has a glyph for it, and a line that keeps one holds U+0020. No other character is a space. Spaces at either end of a line are dropped, and the others are kept.
-- An empty paragraph gives an empty line, except that those at the end of the text give none.
+- An empty paragraph gives an empty line, except that those at either end of the text give none. One with only spaces counts as empty.
 - A line takes the rest of its paragraph if that fits. Otherwise it takes the longest piece that fits and ends before a space, or after a "-" that neither starts the line nor follows a space. If there's none, it takes as many characters as fit, and at least one. But if that would end it between two digits (0 to 9), it ends before their run, unless that would leave it empty or just a "-". A character is a code point, so an accent that's written separately may be parted from its letter.
 - A box holds as many whole line heights as fit, and at least one line. With a line height of zero, it holds them all. One whose width or height isn't positive has no lines, and its text counts as cut short if it would have had any.
 - If lines are left over, the last one that's held is made again, from as many characters of the rest of its paragraph as fit together with an ellipsis. A cut between two digits (0 to 9) moves back to before that run of digits, or to the line's start. Then spaces before the ellipsis are dropped.

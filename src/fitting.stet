@@ -83,17 +83,20 @@ pub proof fn blank_ends_are_ignored(
       and font.fit(text[start..end], width, height) returns bare {
     padded == bare
   }
+
+  prove text.trim_chars(blanks) == text[start..end].trim_chars(blanks)
+  prove paragraphs_of(text) == paragraphs_of(text[start..end])
 }
 
-// Returns a text as a box reads it, with an LF for each CR LF, and a space for each tab or other
-// CR.
+// Returns a text as a box reads it: with no blanks at its ends, an LF for each CR LF, and a space
+// for each tab or other CR.
 fn paragraphs_of(text: Str) -> Text {
   claim letters(result.bytes) == letters(text.bytes)
   claim not result.has('\t'), not result.has('\r')
   claim result.is_empty() or not blanks.has(result[result.size - 1])
 
-  trimmed = text.trim_end_chars(blanks)
-  proof blank_end(text.bytes, trimmed.size)
+  trimmed = text.trim_chars(blanks)
+  proof letters_of_trimmed(text.bytes)
 
   // Most texts have neither, and needn't be copied three times.
   if trimmed.bytes.find_in(tab_or_cr) is none { return trimmed }

@@ -46,6 +46,14 @@ proof fn blank_start(text: [u8], start: Int) {
   claim letters(text[start..]) == letters(text)
 }
 
+proof fn letters_of_trimmed(text: [u8]) {
+  claim letters(text.trim_chars(blanks)) == letters(text)
+
+  spec front = text.trim_end_chars(blanks)
+  blank_end(text, front.size)
+  blank_start(front, front.skip(0, blanks))
+}
+
 proof fn letters_of_one_more(lines: [Text], line: Text) {
   claim letters_in(lines + [line]) == letters_in(lines) + letters(line.bytes)
 }
