@@ -62,6 +62,11 @@ pub fn Font.fit(self, text: Str, width: Int, height: Int) -> FittedText {
       and (result.lines.size * @line_height > height
         or any line in result.lines { @span(line.bytes) > width }))
 
+  // No line wraps inside a number, unless that's wider than the box.
+  claim every count in 1..result.lines.size {
+    @may_wrap_after(paragraphs_of(text).bytes, letters_in(result.lines[..count]).size, width)
+  }
+
   (lines, is_cut_short) = @wrap(paragraphs_of(text), width, height)
   is_too_tall = lines.size == 1 and @line_height > height
   overflows = is_too_tall or @has_wider_line(lines, width)
@@ -134,6 +139,9 @@ fn Font.wrap(self, paragraphs: Str, width: Int, height: Int) -> (List<Text>, Boo
     invariant every line in lines { not line.has('\t') and not line.has('\r') }
     invariant lines.size <= 1 or lines.size * @line_height <= height
     invariant rest.is_empty() or lines.is_empty() or (lines.size + 1) * @line_height <= height
+    invariant every count in 1..=lines.size {
+      @may_wrap_after(paragraphs.bytes, letters_in(lines[..count]).size, width)
+    }
 
     start = rest.trim_start_chars(" ")
     proof blank_start(rest.bytes, rest.size - start.size)
@@ -151,6 +159,12 @@ fn Font.wrap(self, paragraphs: Str, width: Int, height: Int) -> (List<Text>, Boo
       return (lines, true)
     }
 
+    proof {
+      letters_of_parts(paragraphs.bytes, paragraphs.size - start.size)
+      wrap_in_whole_text(self, paragraphs.bytes, paragraphs.size - start.size, line.size, width)
+      letters_of_one_more(lines, line)
+    }
+
     lines.push(line)
     rest = after
   }
@@ -160,13 +174,15 @@ fn Font.wrap(self, paragraphs: Str, width: Int, height: Int) -> (List<Text>, Boo
 
 // Returns a text's first line, and what's left for the next ones.
 fn Font.split_line(self, text: Str, width: Int) -> (Str, Str) {
-  proved require width > 0
+  proved require width > 0, not text.starts_with(" ")
   spec line = result.0
   spec rest = result.1
 
   claim letters(line.bytes) + letters(rest.bytes) == letters(text.bytes)
   claim @is_line_within(line.bytes, width)
   claim line.size <= text.size and line.bytes == text.bytes[..line.size]
+  claim if line.is_empty() { text.is_empty() or text[0] == '\n' }
+  claim @may_wrap_at(text.bytes, line.size, width)
   claim rest.size <= text.size and rest.bytes == text.bytes[text.size - rest.size..]
   claim if not text.has('\n') and @span(text.bytes) <= width { rest.is_empty() }
 
@@ -187,11 +203,13 @@ fn Font.split_line(self, text: Str, width: Int) -> (Str, Str) {
 // line has no place to break, so that line takes all of it but a last run of digits, and the line
 // after takes those. So nothing that fits is measured a fourth time.
 fn Font.line_size(self, text: Str, width: Int) -> Size {
-  proved require width > 0
+  proved require width > 0, not text.starts_with(" ")
   claim result <= text.size, text.is_boundary(result)
   claim not text.bytes[..result].has('\n')
   claim @span(text.bytes[..result]) <= width or text.bytes[..result].char_count() == 1
   claim if not text.has('\n') and @span(text.bytes) <= width { result == text.size }
+  claim if result == 0 { text.is_empty() or text[0] == '\n' }
+  claim @may_wrap_at(text.bytes, result, width)
 
   fitting = @fitting_size(text, width)
   if fitting == text.size or text[fitting] == '\n' { return fitting }
@@ -210,7 +228,9 @@ fn Font.line_size(self, text: Str, width: Int) -> Size {
     if before is not "" | "-" { return before.size }
   }
 
-  if fitting > 0 { fitting } else { text.first_chars(1).size }
+  size = if fitting > 0 { fitting } else { text.first_chars(1).size }
+  proof wide_number(self, text.bytes, fitting, size, width)
+  size
 }
 
 // A "-" that starts its line or follows a space may be a minus sign, so it doesn't count.
@@ -251,6 +271,9 @@ fn Font.fitting_size(self, text: Str, width: Int) -> Size {
   claim not text.bytes[..result].has('\n')
   claim result == 0 or @span(text.bytes[..result]) <= width
   claim if not text.has('\n') and @span(text.bytes) <= width { result == text.size }
+  claim if result < text.size and text[result] != '\n' {
+    @span(text.bytes[..result + utf8_width(text[result])]) > width
+  }
 
   var size = 0, room = width
   for char in text.chars {

@@ -1,6 +1,6 @@
 // Bitmap fonts. A font has one size, and one glyph for each character.
 
-part fitting, proofs/fitting
+part fitting, numbers, proofs/fitting, proofs/numbers
 
 import xxh
 import ./block { block_size }

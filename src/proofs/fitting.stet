@@ -16,6 +16,20 @@ proof fn span_of_start(font: Font, text: [u8], shorter: Int, longer: Int) {
   span_of_parts(font, text[..longer], shorter)
 }
 
+proof fn span_of_middle(font: Font, text: [u8], start: Int, from: Int, to: Int, end: Int) {
+  require is_utf8(text), start <= from <= to <= end
+  require text.is_boundary(start),
+    text.is_boundary(from),
+    text.is_boundary(to),
+    text.is_boundary(end)
+  claim font.span(text[from..to]) <= font.span(text[start..end])
+
+  utf8_part(text, start, end)
+  utf8_part(text, from, end)
+  span_of_parts(font, text[start..end], from - start)
+  span_of_parts(font, text[from..end], to - from)
+}
+
 proof fn span_of_next(font: Font, text: [u8], at: Int) {
   require is_utf8(text), text.is_boundary(at), at < text.size
 
