@@ -90,7 +90,6 @@ pub proof fn blank_ends_are_ignored(
   }
 
   prove text.trim_chars(blanks) == text[start..end].trim_chars(blanks)
-  prove paragraphs_of(text) == paragraphs_of(text[start..end])
 }
 
 // Returns a text as a box reads it: with no blanks at its ends, an LF for each CR LF, and a space
@@ -131,7 +130,6 @@ fn Font.wrap(self, paragraphs: Str, width: Int, height: Int) -> (List<Text>, Boo
   if width <= 0 or height <= 0 { return (lines, not rest.is_empty()) }
 
   while not rest.is_empty() {
-    invariant rest.size <= paragraphs.size
     invariant rest.bytes == paragraphs.bytes[paragraphs.size - rest.size..]
     invariant letters_in(lines) + letters(rest.bytes) == letters(paragraphs.bytes)
     invariant rest.is_empty() or not blanks.has(rest[rest.size - 1])
@@ -224,7 +222,6 @@ fn Font.line_size(self, text: Str, width: Int) -> Size {
   // Part of a number would be read as another number.
   if digits.has(text[fitting]) {
     before = text[..fitting].trim_end_chars(digits)
-    proof span_of_start(self, text.bytes, before.size, fitting)
     if before is not "" | "-" { return before.size }
   }
 

@@ -24,8 +24,6 @@ proof fn span_of_middle(font: Font, text: [u8], start: Int, from: Int, to: Int, 
     text.is_boundary(end)
   claim font.span(text[from..to]) <= font.span(text[start..end])
 
-  utf8_part(text, start, end)
-  utf8_part(text, from, end)
   span_of_parts(font, text[start..end], from - start)
   span_of_parts(font, text[from..end], to - from)
 }

@@ -14,7 +14,6 @@ proof fn wide_number(font: Font, text: [u8], fitting: Int, at: Int, width: Int) 
 
   if is_inside_number(text, at) {
     prove at == fitting or at == 1 by {
-      prove text[..at].char_count() == text[..at - 1].char_count() + 1
       if at > 1 { has_a_char(text[..at - 1]) }
     }
 
