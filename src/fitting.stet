@@ -115,8 +115,9 @@ fn paragraphs_of(text: Str) -> Text {
 
 // Only one character or the ellipsis can be too wide, so longer lines aren't measured again.
 fn Font.has_wider_line(self, lines: [Text], width: Int) -> Bool {
-  proved require every line in lines { @is_line_within(line.bytes, width) }
-  claim result == any line in lines { @span(line.bytes) > width }
+  claim if every line in lines { @is_line_within(line.bytes, width) } {
+    result == any line in lines { @span(line.bytes) > width }
+  }
 
   lines.any(line => line.size <= max_char_size and @line_width(line) > width)
 }
