@@ -33,7 +33,7 @@ There are none.
 - A copy of a frame that's made inside a clip keeps that clip for good. So if it's assigned inside another clip, what's drawn afterward is limited to both.
 - After `inside = Frame()`, a copy of `inside` has no clip, though all that's left on `inside` is still clipped when the closure ends.
 - Colors are blended on their stored values, with no gamma correction, and each blend rounds to the nearest value.
-- Text isn't kerned, and is only wrapped in a box. A byte order mark or a control character is drawn and measured like any character that the font lacks. Outside a box, so is a tab.
+- Text isn't kerned, and is only wrapped in a box. A tab, a byte order mark or another control character is drawn and measured like any character that the font lacks, except for a tab or a CR in a box.
 - In a box, LF or CR LF ends a paragraph. Each tab and each other CR is read as one U+0020 for every rule, even if the font has a glyph for it, and a line that keeps one holds U+0020. No other character is a space. Spaces at either end of a line are dropped, and the others are kept.
 - An empty paragraph gives an empty line, except that those at either end of the text give none. One with only spaces counts as empty.
 - A line takes the rest of its paragraph if that fits. Otherwise it takes the longest piece that fits and ends before a space, or after a "-" that neither starts the line nor follows a space. If there's none, it takes as many characters as fit, and at least one. But if that would end it between two digits (0 to 9), it ends before their run, unless that would leave it empty or just a "-". A character is a code point, so an accent that's written separately may be parted from its letter.

@@ -47,9 +47,13 @@ demo/ is a whole departures board to start from. This runs it, and saves a pictu
 | `builtin_font(scale)` | Makes a fixed-width ASCII font. Other characters are drawn as boxes. |
 | `Font(line_height, glyphs, fallback)` | Makes a font from a `Map<Char, Glyph>` of your own bitmaps, which may be antialiased. See `Glyph` in src/font.stet. |
 | `font.width_of(text)`, `font.line_height` | Measure text, for aligning it. |
-| `font.fit(text, width, height)` | Returns the `lines` that a box of that size shows, and whether the text `is_cut_short`, without drawing it. |
+| `font.fit(text, width, height)` | Returns the `lines` that a box of that size shows, whether the text `is_cut_short`, and whether it `overflows`, without drawing it. |
 
-In a box, a line breaks before a space or after a "-" where it can. A text that has too many lines is cut short with an ellipsis, and a cut between two digits moves back to before them. So in the built-in font, "Gate B12 closes" in 60 by 10 pixels is "Gate B...". NOTES.md has the exact rules. `text_box` doesn't say whether it cut a text short, since it doesn't even read one that's outside its clip, so ask `font.fit`. A box that shows is fitted again on every tick, in time and memory that are in proportion to its text's length. That's about 0.1 µs for a short field, and 3 ms for a million letters.
+In a box, a tab or a stray CR is read as a space, and spaces and line breaks at either end of the text are ignored. Where it can, a line breaks before a space, or after a "-" that neither starts the line nor follows a space. Otherwise it breaks where it's full, or before a run of digits that this would part, unless that run, with any "-" just before it, is wider than the box. A text that has too many lines is cut short with an ellipsis, and a cut between two digits moves back to before them. So in the built-in font, "Gate B12 closes" in 60 by 10 pixels is "Gate B...". NOTES.md has the exact rules.
+
+Those rules don't know every way to write a number. A wrap or a cut can still part "B12A", "1,250", "09:45", "(-5", and digits other than 0 to 9.
+
+A text overflows if its lines together are taller than the box, or any of them is wider. It's then clipped, so in 48 by 6 pixels "Gate E" looks like "Gate F". `text_box` doesn't say whether a text overflowed or was cut short, since it doesn't even read one that's outside its clip, so ask `font.fit`. A box that shows is fitted again on every tick, in time and memory that are in proportion to its text's length. That's about 0.1 µs for a short field, and 3 ms for a million letters.
 
 An opacity is a `u8`, like a color's alpha. Each pixel is blended with that many 255ths of its own alpha, to the nearest value. A faded image hides nothing, so what's beneath it is painted too. Fading a 1920×1080 photograph takes about 0.9 ms a tick on four cores and 3 ms on one, which is about what any translucent image of that size costs.
 
@@ -99,26 +103,29 @@ These are proved of describing a frame (src/frame.stet and src/color.stet):
 - `Color` and `color.with_alpha` give just the channels that you ask for.
 
 These are proved of `font.fit` (src/fitting.stet):
-- No text is lost silently. Apart from spaces and line breaks, the lines hold all of it once and in order, or else just its start, and it's reported as cut short. Then the last line, if there is one, ends with the ellipsis.
+- No text is lost silently. Apart from spaces, tabs, CRs and line breaks, the lines hold all of it once and in order, or else just its start, and it's reported as cut short. Then the last line, if there is one, ends with the ellipsis.
 - A text is only cut short if the box has no room for another line.
 - No line is wider than its box, unless it's one character or just the ellipsis. If there are several lines, they're no taller than the box. That's as `font.width_of` and `font.line_height` measure them, so ink that sticks out further, as an italic's may, can still be clipped.
+- By those same measures, you're told that a text overflows exactly when it has lines that are taller or wider than its box.
+- A line never wraps between two digits (0 to 9), or between a "-" that starts a word and a digit, unless the run of digits, with any "-" just before it, is wider than the box. That's proved of the text once its tabs and CRs have been replaced. That replacing them leaves its spaces and line breaks in the right places is only tested.
+- Spaces, tabs, CRs and line breaks at either end of a text never change the answer, and so never change what a box shows. No line holds a tab or a CR.
 
 These are only tested:
 - **Panics and hangs.** That `show`, `clipped` and `font.fit` never panic or hang, even for a position far off the screen. Also that `text_box` never hangs, and that looking up or measuring its glyphs never panics. The proofs above are about the calls that finish.
 - **Fonts.** That `Font` and `builtin_font` keep the right line height, and the right glyph for each character. Also `font.width_of` for a text of several lines.
-- **Wrapping.** Where lines break, and that each takes as much as it can, so that a text which would fit isn't cut short. Also which spaces and empty lines are kept, that the ellipsis is "…" or "...", and that it never parts two digits.
+- **Wrapping.** Where lines break, apart from the rule on numbers above, and that each takes as much as it can, so that a text which would fit isn't cut short. Also which spaces and empty lines are kept, that the ellipsis is "…" or "...", and that it never parts two digits.
 - **Clips.** That the closure is called just once, on an empty frame with the narrower clip. That's proved only as far as `call_draw`, the one-line helper that calls it.
 - **Images.** That an image isn't faded if you give no opacity, and that an opaque one then hides the changes beneath it.
 - **Rectangles.** That a box gives the same ones as its lines would, and that neighboring cells are merged into few.
 - **Needless writes.** That a pixel outside the rectangles isn't even written with the value that it already has. That's proved of the writes that go through `lend` in src/layout.stet, as all do today. Tests would only catch another in a row with no changed cell, or in a fill's loop.
 - **The built program.** Its time and memory, including that it drops the images and fonts that are no longer drawn. The proofs cover the source code for several cores and for 16 pixels at a time, but not the threads and vectors that it's compiled to.
 
-The proofs rely on definitions, which a reader has to check along with the helpers that they call. src/drawing.stet and `color.blended` say what a full redraw is, what a faded copy of an image is, what a clip leaves of a frame, and where a box's lines go. `Font.span` says how wide a line is. `Grid.cell_at` says where a cell is, and `Scene.list_in` and src/cell_list.stet say what its list is. The lemmas in src/proofs/ needn't be read.
+The proofs rely on definitions, which a reader has to check along with the helpers that they call. src/drawing.stet and `color.blended` say what a full redraw is, what a faded copy of an image is, what a clip leaves of a frame, and where a box's lines go. `Font.span` says how wide a line is, and src/numbers.stet says which wraps part a number. `Grid.cell_at` says where a cell is, and `Scene.list_in` and src/cell_list.stet say what its list is. The lemmas in src/proofs/ needn't be read.
 
 The tests are these:
 - Random runs of frames are compared with a model that works a pixel at a time, and shares no code with the package (tests/model.stet). One of them makes every fingerprint match, and two other tests use real collisions.
 - tests/closures.tests gives clips random closures, which nest, fail, keep copies and assign other frames.
-- Random texts and boxes are compared with a plain model of fitting and placing (tests/box_model.stet).
+- Random texts and boxes are compared with a plain model of fitting and placing (tests/box_model.stet). tests/fitting.tests also hides numbers in random texts to see that they stay whole, and swaps their spaces for tabs and CRs.
 - tests/fading.tests tries every alpha at every opacity against an image that's made by hand.
 - test/large_screens.sh compares the built package with the pixel model at seven cell sizes, on screens that are large enough for several cores, and at the far ends of the longest ones. test/extremes.sh does so with bitmaps that are empty or 65,535 pixels long, at every cell size, both with and without AVX-512.
 - Some of the kiosk's frames, and more random ones, are compared with a plain screen that builds every cell's list (src/plain_screen.tests). test/kiosk.sh checks every pixel that the built kiosk repaints against a checksum.

@@ -1,5 +1,7 @@
 # Reviews
 
+The owner has since changed the rules for cases 1, 2, 7, 8 and 10 below, and kept them for 3 and 11, which README.md gives as limits. Cases 4, 5, 6 and 9 are still open.
+
 ## 2027-01-08, at 970b66a
 No bug was found.
 
