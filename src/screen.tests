@@ -126,6 +126,28 @@ test "a fill that's translucent, or a pixel short on any side, hides nothing" {
   expect repainted_beneath(short, blue) == [Rect(0, 0, 20, 8)]
 }
 
+test "two fills that only cover a cell together hide nothing" {
+  (cell, left, right) = (Rect(0, 0, 8, 8), Rect(0, 0, 4, 8), Rect(4, 0, 4, 8))
+  var screen = Screen(16, 8, 8)
+  _ = screen.show(frame_of([(cell, red), (left, blue), (right, blue)]))
+  before = copy screen.pixels()
+
+  expect screen.show(frame_of([(cell, Color(0x00ff00)), (left, blue), (right, blue)])) == [cell]
+  expect screen.pixels() == before
+}
+
+test "showing a frame on a copy of a screen leaves the original as it was" {
+  cell = Rect(0, 0, 8, 8)
+  var original = Screen(16, 8, 8)
+  _ = original.show(frame_of([(cell, red)]))
+  before = copy original.pixels()
+
+  var other = copy original
+  expect other.show(frame_of([(cell, blue)])) == [cell] and other.pixels()[0] == blue.argb
+  expect original.pixels() == before and before[0] == red.argb
+  expect original.show(frame_of([(cell, red)])).is_empty()
+}
+
 fn frame_with(image: Image, x: Int) -> Frame {
   var frame = frame_of([(Rect(0, 0, 99, 99), blue)])
   frame.image(image, x, 0)

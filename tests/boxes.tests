@@ -1,5 +1,5 @@
 import random { Rng }
-import repaint { Color, Font, Frame, Horizontal, Rect, Screen, Vertical }
+import repaint { Color, Font, Frame, Glyph, Horizontal, Rect, Screen, Vertical }
 import ./box_model { TextBox }
 import ./checked_screen { CheckedScreen }
 import ./model { Item }
@@ -62,6 +62,34 @@ test "what's too large starts at the top left, and changes no pixel outside its 
 test "a line is drawn in the same way whether or not it overflows" {
   box = Rect(10, 20, 48, each(6, 9, 10))
   expect_lines(boxed("Gate E", box, :left, :top), box, [("Gate E", 10, 20)])
+}
+
+test "ink that sticks out of a box is clipped, though its text doesn't overflow" {
+  solid = Glyph { width: 4, height: 5, coverage: List.filled(20, 255), advance: 3, top: -1 }
+  font = Font(4, Map(), solid)
+  fitted = font.fit("A", 8, 4)
+  expect fitted.lines == ["A"] and not fitted.is_cut_short and not fitted.overflows
+
+  var frame = Frame(), screen = Screen(16, 8, 8)
+  frame.text_box("A", Rect(2, 2, 8, 4), font, white, :right)
+  _ = screen.show(frame)
+  expect screen.pixels().count(pixel => pixel == white.argb) == 12
+}
+
+test "the ellipsis is invisible in a font that has no dots and a blank fallback" {
+  capital = Glyph { width: 5, height: 7, coverage: List.filled(35, 255), advance: 6 }
+  blank = Glyph { width: 0, height: 0, coverage: [], advance: 6 }
+  font = Font(10, Map.of("ABCDEFGHIJKLMNOPQRSTUVWXYZ".char_list(), char => (char, capital)), blank)
+  fitted = font.fit("LONDON CITY", 54, 10)
+  expect fitted.lines == ["LONDON..."] and fitted.is_cut_short
+
+  var cut = Frame(), whole = Frame(), screen = Screen(54, 10)
+  cut.text_box("LONDON CITY", Rect(0, 0, 54, 10), font, white)
+  whole.text_box("LONDON", Rect(0, 0, 54, 10), font, white)
+  _ = screen.show(cut)
+  shown = copy screen.pixels()
+  _ = screen.show(whole)
+  expect screen.pixels() == shown and shown.has(white.argb)
 }
 
 test "only the letters that a box shows are repainted" {

@@ -82,6 +82,18 @@ test "assigning back a saved copy doesn't draw the earlier commands twice" {
   expect screen.pixels() == List.filled(12, u32(0xff80_8080))
 }
 
+test "a copy that's saved in one clip keeps it, even when it's assigned in another" {
+  var frame = Frame(), saved = Frame(), screen = Screen(16, 8, 8)
+  frame.clipped(span(0, 4), (edit inside) => { saved = copy inside })
+  frame.clipped(span(6, 10), (edit inside) => {
+    inside = copy saved
+    inside.fill(Rect(0, 0, 16, 8), Color(0xffffff))
+  })
+
+  _ = screen.show(frame)
+  expect screen.pixels().all(pixel => pixel == 0xff00_0000)
+}
+
 data NoFlights {}
 
 test "an assigned frame is limited to every clip around it, even if the closure fails" {

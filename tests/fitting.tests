@@ -165,6 +165,17 @@ test "a number that's wider than its box fills each line" {
   expect fit("1234567890", 24, 30) == whole(["1234", "5678", "90"])
 }
 
+test "a gate, a time or a number in parentheses can still be parted" {
+  expect fit("Gate B12A closes", 66, 10) == cut(["Gate B12..."])
+  expect fit("Departs 09:45 today", 84, 10) == cut(["Departs 09:..."])
+  expect fit("Oslo (-5 C)", 42, 20) == whole(["Oslo (-", "5 C)"])
+}
+
+test "a letter can be parted from an accent that's written separately" {
+  expect fit("Sa\u{303}o Paulo", 30, 10) == cut(["Sa..."])
+  expect fit("Sa\u{303}o", 12, 30) == whole(["Sa", "\u{303}o"])
+}
+
 test "in any text, a run of digits is kept whole if it fits" (seed: u64) {
   var rng = random.new(seed)
   font = random_font(edit rng)

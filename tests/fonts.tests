@@ -35,3 +35,16 @@ test "a font that's made twice is the same font, unless one pixel differs" {
   expect screen.show(departures(font, font_with(101), has_clips)) == [Rect(0, 1, 2, 2)]
   expect blues_on(screen) == [255, 100, 255, 101, 255, 101]
 }
+
+test "a change to a glyph that isn't drawn still repaints the font's text" {
+  dot = Glyph { width: 1, height: 1, coverage: [255], advance: 1 }
+  var first = Frame(), second = Frame(), screen = Screen(16, 8, 8)
+  first.text("a", 9, 0, Font(1, Map.of_pairs([('a', dot), ('b', dot)]), dot), white)
+  faint = Glyph { ..dot, coverage: [51] }
+  second.text("a", 9, 0, Font(1, Map.of_pairs([('a', dot), ('b', faint)]), dot), white)
+
+  _ = screen.show(first)
+  before = copy screen.pixels()
+  expect screen.show(second) == [Rect(8, 0, 8, 8)]
+  expect screen.pixels() == before
+}
