@@ -120,7 +120,7 @@ These are only tested:
 - **Needless writes.** That a pixel outside the rectangles isn't even written with the value that it already has. That's proved of the writes that go through `lend` in src/layout.stet, as all do today. Tests would only catch another in a row with no changed cell, or in a fill's loop.
 - **The built program.** Its time and memory, including that it drops the images and fonts that are no longer drawn. The proofs cover the source code for several cores and for 16 pixels at a time, but not the threads and vectors that it's compiled to.
 
-The proofs rely on definitions, which a reader has to check along with the helpers that they call. src/drawing.stet and `color.blended` say what a full redraw is, what a faded copy of an image is, what a clip leaves of a frame, and where a box's lines go. `Font.span` says how wide a line is, and src/numbers.stet says which wraps part a number. `Grid.cell_at` says where a cell is, and `Scene.list_in` and src/cell_list.stet say what its list is. The lemmas in src/proofs/ needn't be read.
+The proofs rely on definitions, which a reader has to check along with the helpers that they call. src/drawing.stet and `color.blended` say what a full redraw is, what a faded copy of an image is, what a clip leaves of a frame, and where a box's lines go. `Font.total_advance` says how wide a line is, and src/numbers.stet says which wraps part a number. `Grid.cell_at` says where a cell is, and `Scene.list_in` and src/cell_list.stet say what its list is. The lemmas in src/proofs/ needn't be read.
 
 The tests are these:
 - Random runs of frames are compared with a model that works a pixel at a time, and shares no code with the package (tests/model.stet). One of them makes every fingerprint match, and two other tests use real collisions.

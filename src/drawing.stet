@@ -167,7 +167,7 @@ pub spec fn Caption.label(self, row: Int) -> Label {
   require 0 <= row < @lines.size
 
   text = @lines[row].bytes
-  spare_width = max(0, @box.width - @font.span(text))
+  spare_width = max(0, @box.width - @font.total_advance(text))
   spare_height = max(0, @box.height - @lines.size * @font.line_height)
   across = match @horizontal {
     :left => 0

@@ -15,30 +15,30 @@ const digits = ascii_set("0123456789")
 const max_char_size = 4  // In bytes of UTF-8.
 
 // The bytes of all the characters but spaces, tabs, CRs and LFs.
-pub spec fn letters(text: [u8]) -> [u8] {
+pub spec fn nonblanks(text: [u8]) -> [u8] {
   text.filter(byte => byte is not ' ' | '\t' | '\r' | '\n')
 }
 
-pub spec fn letters_in(lines: [Text]) -> [u8] { lines.flat_map(line => letters(line.bytes)) }
+pub spec fn nonblanks_in(lines: [Text]) -> [u8] { lines.flat_map(line => nonblanks(line.bytes)) }
 
 // Whether a line has no line feed, and is narrow enough, or one character, or just the ellipsis.
 pub spec fn Font.is_line_within(self, line: [u8], width: Int) -> Bool {
   not line.has('\n')
-    and (@span(line) <= width or line.char_count() == 1 or line == @ellipsis().bytes)
+    and (@total_advance(line) <= width or line.char_count() == 1 or line == @ellipsis().bytes)
 }
 
 // Returns the lines that a box of this size shows. If some text is left over, it's cut short, and
 // the last line ends with an ellipsis.
 pub fn Font.fit(self, text: Str, width: Int, height: Int) -> FittedText {
-  spec all = letters(text.bytes)
+  spec all = nonblanks(text.bytes)
 
   // The lines hold all of the text, or else just its first characters and then an ellipsis.
-  claim if not result.is_cut_short { letters_in(result.lines) == all }
+  claim if not result.is_cut_short { nonblanks_in(result.lines) == all }
   claim if result.is_cut_short and result.lines.last() is some(last) {
-    shown = letters_in(result.lines).size - @ellipsis().size
+    shown = nonblanks_in(result.lines).size - @ellipsis().size
     last.ends_with(@ellipsis())
       and 0 <= shown < all.size
-      and letters_in(result.lines) == all[..shown] + @ellipsis().bytes
+      and nonblanks_in(result.lines) == all[..shown] + @ellipsis().bytes
   }
 
   claim result.lines.is_empty() == (width <= 0 or height <= 0 or all.size == 0)
@@ -60,11 +60,11 @@ pub fn Font.fit(self, text: Str, width: Int, height: Int) -> FittedText {
   claim result.overflows
     == (not result.lines.is_empty()
       and (result.lines.size * @line_height > height
-        or any line in result.lines { @span(line.bytes) > width }))
+        or any line in result.lines { @total_advance(line.bytes) > width }))
 
   // No line wraps inside a number, unless that's wider than the box.
   claim every count in 1..result.lines.size {
-    @may_wrap_after(paragraphs_of(text).bytes, letters_in(result.lines[..count]).size, width)
+    @may_wrap_after(paragraphs_of(text).bytes, nonblanks_in(result.lines[..count]).size, width)
   }
 
   (lines, is_cut_short) = @wrap(paragraphs_of(text), width, height)
@@ -95,19 +95,19 @@ pub proof fn blank_ends_are_ignored(
 // Returns a text as a box reads it: with no blanks at its ends, an LF for each CR LF, and a space
 // for each tab or other CR.
 fn paragraphs_of(text: Str) -> Text {
-  claim letters(result.bytes) == letters(text.bytes)
+  claim nonblanks(result.bytes) == nonblanks(text.bytes)
   claim not result.has('\t'), not result.has('\r')
   claim result.is_empty() or not blanks.has(result[result.size - 1])
 
   trimmed = text.trim_chars(blanks)
-  proof letters_of_trimmed(text.bytes)
+  proof nonblanks_of_trimmed(text.bytes)
 
   // Most texts have neither, and needn't be copied three times.
   if trimmed.bytes.find_in(tab_or_cr) is none { return trimmed }
   proof {
-    letters_of_replaced(trimmed.bytes, "\r\n", "\n")
-    letters_of_replaced(trimmed.bytes.replace("\r\n", "\n"), "\r", " ")
-    letters_of_replaced(trimmed.bytes.replace("\r\n", "\n").replace("\r", " "), "\t", " ")
+    nonblanks_of_replaced(trimmed.bytes, "\r\n", "\n")
+    nonblanks_of_replaced(trimmed.bytes.replace("\r\n", "\n"), "\r", " ")
+    nonblanks_of_replaced(trimmed.bytes.replace("\r\n", "\n").replace("\r", " "), "\t", " ")
   }
 
   trimmed.replace("\r\n", "\n").replace("\r", " ").replace("\t", " ")
@@ -116,7 +116,7 @@ fn paragraphs_of(text: Str) -> Text {
 // Only one character or the ellipsis can be too wide, so longer lines aren't measured again.
 fn Font.has_wider_line(self, lines: [Text], width: Int) -> Bool {
   claim if every line in lines { @is_line_within(line.bytes, width) } {
-    result == any line in lines { @span(line.bytes) > width }
+    result == any line in lines { @total_advance(line.bytes) > width }
   }
 
   lines.any(line => line.size <= max_char_size and @line_width(line) > width)
@@ -132,14 +132,14 @@ fn Font.wrap(self, paragraphs: Str, width: Int, height: Int) -> (List<Text>, Boo
 
   while not rest.is_empty() {
     invariant rest.bytes == paragraphs.bytes[paragraphs.size - rest.size..]
-    invariant letters_in(lines) + letters(rest.bytes) == letters(paragraphs.bytes)
+    invariant nonblanks_in(lines) + nonblanks(rest.bytes) == nonblanks(paragraphs.bytes)
     invariant rest.is_empty() or not blanks.has(rest[rest.size - 1])
     invariant every line in lines { @is_line_within(line.bytes, width) }
     invariant every line in lines { not line.has('\t') and not line.has('\r') }
     invariant lines.size <= 1 or lines.size * @line_height <= height
     invariant rest.is_empty() or lines.is_empty() or (lines.size + 1) * @line_height <= height
     invariant every count in 1..=lines.size {
-      @may_wrap_after(paragraphs.bytes, letters_in(lines[..count]).size, width)
+      @may_wrap_after(paragraphs.bytes, nonblanks_in(lines[..count]).size, width)
     }
 
     start = rest.trim_start_chars(" ")
@@ -149,19 +149,19 @@ fn Font.wrap(self, paragraphs: Str, width: Int, height: Int) -> (List<Text>, Boo
     if is_last_held and not after.is_empty() {
       last = @shortened_line(start, width)
       spec size = last.size - @ellipsis().size
-      proof first_letters(start.bytes, size)
-      proof letters_of_parts(last.bytes, size)
-      prove letters(@ellipsis().bytes) == @ellipsis().bytes
-      prove letters(last.bytes) == letters(start.bytes[..size]) + @ellipsis().bytes
-      proof letters_of_one_more(lines, last)
+      proof first_nonblanks(start.bytes, size)
+      proof nonblanks_of_parts(last.bytes, size)
+      prove nonblanks(@ellipsis().bytes) == @ellipsis().bytes
+      prove nonblanks(last.bytes) == nonblanks(start.bytes[..size]) + @ellipsis().bytes
+      proof nonblanks_of_one_more(lines, last)
       lines.push(last)
       return (lines, true)
     }
 
     proof {
-      letters_of_parts(paragraphs.bytes, paragraphs.size - start.size)
+      nonblanks_of_parts(paragraphs.bytes, paragraphs.size - start.size)
       wrap_in_whole_text(self, paragraphs.bytes, paragraphs.size - start.size, line.size, width)
-      letters_of_one_more(lines, line)
+      nonblanks_of_one_more(lines, line)
     }
 
     lines.push(line)
@@ -177,22 +177,22 @@ fn Font.split_line(self, text: Str, width: Int) -> (Str, Str) {
   spec line = result.0
   spec rest = result.1
 
-  claim letters(line.bytes) + letters(rest.bytes) == letters(text.bytes)
+  claim nonblanks(line.bytes) + nonblanks(rest.bytes) == nonblanks(text.bytes)
   claim @is_line_within(line.bytes, width)
   claim line.size <= text.size and line.bytes == text.bytes[..line.size]
   claim if line.is_empty() { text.is_empty() or text[0] == '\n' }
   claim @may_wrap_at(text.bytes, line.size, width)
   claim rest.size <= text.size and rest.bytes == text.bytes[text.size - rest.size..]
-  claim if not text.has('\n') and @span(text.bytes) <= width { rest.is_empty() }
+  claim if not text.has('\n') and @total_advance(text.bytes) <= width { rest.is_empty() }
 
-  size = @line_size(text, width)
+  size = @bytes_on_line(text, width)
   first = text[..size].trim_end_chars(" ")
   after = text[size..].trim_start_chars(" ").trim_prefix("\n")
   proof {
-    letters_of_parts(text.bytes, size)
+    nonblanks_of_parts(text.bytes, size)
     blank_end(text.bytes[..size], first.size)
     blank_start(text.bytes[size..], text.size - size - after.size)
-    span_of_start(self, text.bytes, first.size, size)
+    width_of_start(self, text.bytes, first.size, size)
   }
 
   (first, after)
@@ -201,21 +201,21 @@ fn Font.split_line(self, text: Str, width: Int) -> (Str, Str) {
 // Returns how many bytes of `text` go on its first line. Whatever fits and is left for the next
 // line has no place to break, so that line takes all of it but a last run of digits, and the line
 // after takes those. So nothing that fits is measured a fourth time.
-fn Font.line_size(self, text: Str, width: Int) -> Size {
+fn Font.bytes_on_line(self, text: Str, width: Int) -> Size {
   proved require width > 0, not text.starts_with(" ")
   claim result <= text.size, text.is_boundary(result)
   claim not text.bytes[..result].has('\n')
-  claim @span(text.bytes[..result]) <= width or text.bytes[..result].char_count() == 1
-  claim if not text.has('\n') and @span(text.bytes) <= width { result == text.size }
+  claim @total_advance(text.bytes[..result]) <= width or text.bytes[..result].char_count() == 1
+  claim if not text.has('\n') and @total_advance(text.bytes) <= width { result == text.size }
   claim if result == 0 { text.is_empty() or text[0] == '\n' }
   claim @may_wrap_at(text.bytes, result, width)
 
-  fitting = @fitting_size(text, width)
+  fitting = @bytes_that_fit(text, width)
   if fitting == text.size or text[fitting] == '\n' { return fitting }
 
   for end in reverse 1..=fitting {
     if text[end] == ' ' or is_hyphen(text, end - 1) {
-      proof span_of_start(self, text.bytes, end, fitting)
+      proof width_of_start(self, text.bytes, end, fitting)
       return end
     }
   }
@@ -241,20 +241,21 @@ fn Font.shortened_line(self, text: Str, width: Int) -> Text {
 
   claim 0 <= size <= text.size and result.bytes == text.bytes[..size] + @ellipsis().bytes
   claim @is_line_within(result.bytes, width)
-  claim size == 0 or (not text.bytes[..size].has('\n') and @span(text.bytes[..size]) <= width)
+  claim size == 0
+    or (not text.bytes[..size].has('\n') and @total_advance(text.bytes[..size]) <= width)
 
   // The cut is never between two of the line's digits.
   claim not (0 < size < text.size and text[size - 1].is_digit() and text[size].is_digit())
 
   ellipsis = @ellipsis()
-  fitting = @fitting_size(text, width - @width_of(ellipsis))
+  fitting = @bytes_that_fit(text, width - @width_of(ellipsis))
   var kept = text[..fitting]
 
   // Part of a number would be read as another number.
   if text.get(fitting) is some(next) and digits.has(next) { kept = kept.trim_end_chars(digits) }
 
   kept = kept.trim_end_chars(" ")
-  proof span_of_start(self, text.bytes, kept.size, fitting)
+  proof width_of_start(self, text.bytes, kept.size, fitting)
   kept + ellipsis
 }
 
@@ -264,22 +265,22 @@ fn Font.ellipsis(self) -> Str {
 
 // Returns how many bytes of `text`'s first paragraph fit, in whole characters. It reads no further
 // than that, since a long paragraph is passed again for each of its lines.
-fn Font.fitting_size(self, text: Str, width: Int) -> Size {
+fn Font.bytes_that_fit(self, text: Str, width: Int) -> Size {
   claim result <= text.size, text.is_boundary(result)
   claim not text.bytes[..result].has('\n')
-  claim result == 0 or @span(text.bytes[..result]) <= width
-  claim if not text.has('\n') and @span(text.bytes) <= width { result == text.size }
+  claim result == 0 or @total_advance(text.bytes[..result]) <= width
+  claim if not text.has('\n') and @total_advance(text.bytes) <= width { result == text.size }
   claim if result < text.size and text[result] != '\n' {
-    @span(text.bytes[..result + utf8_width(text[result])]) > width
+    @total_advance(text.bytes[..result + utf8_width(text[result])]) > width
   }
 
   var size = 0, room = width
   for char in text.chars {
     invariant 0 <= size <= text.size, text.is_boundary(size), _rest.bytes == text.bytes[size..]
     invariant not text.bytes[..size].has('\n')
-    invariant room == width - @span(text.bytes[..size]), size == 0 or room >= 0
+    invariant room == width - @total_advance(text.bytes[..size]), size == 0 or room >= 0
 
-    proof span_of_next(self, text.bytes, size)
+    proof width_of_next(self, text.bytes, size)
     advance = @advance_of(char)
     if char == '\n' or advance > room { break }
     size += char.utf8_size()

@@ -156,7 +156,7 @@ fn Tables.set_id(edit self, char: Char, id: GlyphId) {
 
 // Returns how far the pen moves over the widest line of `text`, for centering or aligning it.
 pub fn Font.width_of(self, text: Str) -> Int {
-  claim if not text.has('\n') { result == @span(text.bytes) }
+  claim if not text.has('\n') { result == @total_advance(text.bytes) }
 
   // `text.lines()` would drop a byte order mark, which a frame draws like any other character.
   var rest = text, widest = 0
@@ -169,11 +169,11 @@ pub fn Font.width_of(self, text: Str) -> Int {
 }
 
 fn Font.line_width(self, line: Str) -> Int {
-  claim result == @span(line.bytes)
+  claim result == @total_advance(line.bytes)
 
   var width = 0
   for char in line.chars {
-    invariant width + @span(_rest.bytes) == @span(line.bytes)
+    invariant width + @total_advance(_rest.bytes) == @total_advance(line.bytes)
 
     width += @advance_of(char)
   }
@@ -182,7 +182,7 @@ fn Font.line_width(self, line: Str) -> Int {
 }
 
 // How far the pen moves over a line.
-pub spec fn Font.span(self, line: [u8]) -> Int {
+pub spec fn Font.total_advance(self, line: [u8]) -> Int {
   claim result >= 0
 
   utf8_chars(line).sum(code => @glyph(code).advance)

@@ -15,7 +15,7 @@ pub type Content = fill(Color) | image(PlacedImage) | line(Line)
 // `image` is an index into the frame's images.
 pub data PlacedImage { image: Size, x: Int, y: Int, opacity: u8 }
 
-// One line of text. `font` is an index into the frame's fonts, and `start..end` into its letters.
+// One line of text. `font` is an index into the frame's fonts, and `start..end` into `all_text`.
 pub data Line { font: Size, x: Int, y: Int, color: Color, start: Size, end: Size }
 
 // `area` is the part of the content that's inside its clips, so clips need no commands of their
@@ -29,7 +29,7 @@ pub type Frame {
   internal readonly images: List<Image> = [],
   internal readonly fonts: List<Font> = [],
   // All the lines share this, so that recording one doesn't need an allocation of its own.
-  letters: Text = "",
+  all_text: Text = "",
   clip: Bounds = Bounds.of_size(max_side, max_side),
 }
   claim every command in @commands {
@@ -38,7 +38,7 @@ pub type Frame {
       :image(placed) => placed.image < @images.size
         and -max_side <= placed.x <= max_side
         and -max_side <= placed.y <= max_side
-      :line(line) => line.font < @fonts.size and line.start <= line.end <= @letters.size
+      :line(line) => line.font < @fonts.size and line.start <= line.end <= @all_text.size
     }
   }
 
@@ -71,14 +71,14 @@ internal spec fn Frame.drawing(self, command: Command) -> Drawing {
 }
 
 internal spec fn Frame.has_line(self, line: Line) -> Bool {
-  line.font < @fonts.size and line.start <= line.end <= @letters.size
+  line.font < @fonts.size and line.start <= line.end <= @all_text.size
 }
 
 internal spec fn Frame.label(self, line: Line) -> Label {
   require @has_line(line)
 
   Line { font, x, y, color, start, end } = line
-  Label { text: @letters.bytes[start..end], x, y, font: @fonts[font], color }
+  Label { text: @all_text.bytes[start..end], x, y, font: @fonts[font], color }
 }
 
 // Whether this is `earlier` with one more drawing.
@@ -98,7 +98,7 @@ pub fn Frame.new() -> Frame {
   // This is room for a typical screen, which saves growing the lists a step at a time.
   var frame = Frame {}
   frame.commands.reserve(256)
-  frame.letters.reserve(2048)
+  frame.all_text.reserve(2048)
   frame
 }
 
@@ -312,9 +312,9 @@ inline fn Frame.add_line(edit self, text: Str, x: Int, y: Int, font: Font, color
   area = Bounds { left: u16(left), top, right: @clip.right, bottom }
   if area.is_empty() { return }
 
-  start = @letters.size
-  @letters.add(text)
-  line = Line { font: @index_of_font(font), x, y, color, start, end: @letters.size }
+  start = @all_text.size
+  @all_text.add(text)
+  line = Line { font: @index_of_font(font), x, y, color, start, end: @all_text.size }
   @commands.push(Command { area, content: :line(line) })
   prove @adds_to(old self, Drawing { area, shape: :line(label) })
 }
@@ -365,10 +365,10 @@ fn Frame.index_of_font(edit self, font: Font) -> Size {
   @fonts.size - 1
 }
 
-internal fn Frame.text_of(self, line: Line) -> Str { @letters[line.start..line.end] }
+internal fn Frame.text_of(self, line: Line) -> Str { @all_text[line.start..line.end] }
 
 // This is quicker than `text_of`, which checks that it doesn't cut a character in two.
-internal fn Frame.bytes_of(self, line: Line) -> [u8] { @letters.bytes[line.start..line.end] }
+internal fn Frame.bytes_of(self, line: Line) -> [u8] { @all_text.bytes[line.start..line.end] }
 
 // Returns a command's area, without the part that a line is too short to reach.
 internal fn Frame.reach_of(self, command: Command) -> Bounds {
@@ -462,9 +462,9 @@ fn Frame.add_frame(edit self, top: Frame, clip: Bounds) {
         :image(PlacedImage { ..placed, image: @images.size - 1 })
       }
       :line(line) => {
-        start = @letters.size
-        @letters.add(top.text_of(line))
-        :line(Line { ..line, font: font_indexes[line.font], start, end: @letters.size })
+        start = @all_text.size
+        @all_text.add(top.text_of(line))
+        :line(Line { ..line, font: font_indexes[line.font], start, end: @all_text.size })
       }
     }
 

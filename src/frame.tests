@@ -46,5 +46,5 @@ test "a frame that's assigned into the next one on every tick doesn't grow" {
   }
 
   expect (frame.commands.size, frame.images.size, frame.fonts.size) == (2, 1, 1)
-  expect frame.letters == "Gate"
+  expect frame.all_text == "Gate"
 }

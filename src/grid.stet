@@ -201,7 +201,7 @@ pub inline fn Grid.rows_touching(self, area: Bounds) -> (Side, Side) {
   claim every row in 0..@rows { (result.0 <= row < result.1) == @reaches(area, row) }
 
   if area.left >= @screen.right { return (0, 0) }
-  @span(area.top, min(area.bottom, @screen.bottom))
+  @indexes_touching(area.top, min(area.bottom, @screen.bottom))
 }
 
 pub inline fn Grid.columns_touching(self, area: Bounds) -> (Side, Side) {
@@ -214,10 +214,11 @@ pub inline fn Grid.columns_touching(self, area: Bounds) -> (Side, Side) {
     result.0 == 0 and result.1 == 0
   }
 
-  @span(area.left, min(area.right, @screen.right))
+  @indexes_touching(area.left, min(area.right, @screen.right))
 }
 
-inline fn Grid.span(self, start: u16, end: u16) -> (Side, Side) {
+// Returns the range of the columns or the rows that have a pixel in `start..end`.
+inline fn Grid.indexes_touching(self, start: u16, end: u16) -> (Side, Side) {
   claim if start < end {
     result.0 == @index_of(start) and result.1 == @index_of(end - 1) + 1
   }

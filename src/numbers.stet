@@ -19,14 +19,14 @@ pub spec fn number_start(text: [u8], at: Int) -> Int {
 // Whether a wrap here would part no number, or only one that's wider than the box.
 pub spec fn Font.may_wrap_at(self, text: [u8], at: Int, width: Int) -> Bool {
   not is_inside_number(text, at)
-    or @span(text[number_start(text, at)..text.skip(at, digits)]) > width
+    or @total_advance(text[number_start(text, at)..text.skip(at, digits)]) > width
 }
 
-// The same, for a wrap that comes after `count` bytes of the text's letters.
+// The same, for a wrap that comes after `count` bytes of the text's nonblanks.
 pub spec fn Font.may_wrap_after(self, text: [u8], count: Int, width: Int) -> Bool {
   opaque
 
   every at in 0..text.size {
-    letters(text[..at]).size != count or @may_wrap_at(text, at, width)
+    nonblanks(text[..at]).size != count or @may_wrap_at(text, at, width)
   }
 }

@@ -7,7 +7,7 @@ proof fn wide_number(font: Font, text: [u8], fitting: Int, at: Int, width: Int) 
   require is_utf8(text), 0 <= fitting < text.size, at <= text.size
   require at == fitting or (fitting == 0 and at > 0 and text[..at].char_count() == 1)
   claim if is_inside_number(text, at)
-      and font.span(text[..fitting + 1]) > width
+      and font.total_advance(text[..fitting + 1]) > width
       and number_start(text, fitting) == 0 {
     font.may_wrap_at(text, at, width)
   }
@@ -17,7 +17,7 @@ proof fn wide_number(font: Font, text: [u8], fitting: Int, at: Int, width: Int) 
       if at > 1 { has_a_char(text[..at - 1]) }
     }
 
-    span_of_start(font, text, fitting + 1, text.skip(at, digits))
+    width_of_start(font, text, fitting + 1, text.skip(at, digits))
   }
 }
 
@@ -28,15 +28,15 @@ proof fn wrap_in_whole_text(font: Font, text: [u8], start: Int, size: Int, width
   require font.may_wrap_at(text[start..], size, width)
   claim font.may_wrap_after(
     text,
-    letters(text[..start]).size + letters(text[start..][..size]).size,
+    nonblanks(text[..start]).size + nonblanks(text[start..][..size]).size,
     width,
   )
 
   spec end = start + size
-  letters_of_parts(text[..end], start)
+  nonblanks_of_parts(text[..end], start)
   if is_inside_number(text, end) {
     spec rest = text[start..]
-    span_of_middle(
+    width_of_middle(
       font,
       text,
       number_start(text, end),
@@ -48,11 +48,11 @@ proof fn wrap_in_whole_text(font: Font, text: [u8], start: Int, size: Int, width
 
   prove font.may_wrap_at(text, end, width)
   prove every at in 0..text.size {
-    if is_inside_number(text, at) and letters(text[..at]).size == letters(text[..end]).size {
+    if is_inside_number(text, at) and nonblanks(text[..at]).size == nonblanks(text[..end]).size {
       at == end
     }
   } by {
-    letters_of_parts(text[..max(at, end)], min(at, end))
+    nonblanks_of_parts(text[..max(at, end)], min(at, end))
   }
 }
 
