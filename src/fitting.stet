@@ -220,11 +220,9 @@ fn Font.bytes_on_line(self, text: Str, width: Int) -> Size {
     }
   }
 
-  // Part of a number would be read as another number.
-  if digits.has(text[fitting]) {
-    before = text[..fitting].trim_end_chars(digits)
-    if before is not "" | "-" { return before.size }
-  }
+  // If a number starts the line and is too wide for it, there's no way to keep it whole.
+  before = without_parted_digits(text, fitting)
+  if before is not "" | "-" { return before.size }
 
   size = if fitting > 0 { fitting } else { text.first_chars(1).size }
   proof wide_number(self, text.bytes, fitting, size, width)
@@ -249,14 +247,20 @@ fn Font.shortened_line(self, text: Str, width: Int) -> Text {
 
   ellipsis = @ellipsis()
   fitting = @bytes_that_fit(text, width - @width_of(ellipsis))
-  var kept = text[..fitting]
-
-  // Part of a number would be read as another number.
-  if text.get(fitting) is some(next) and digits.has(next) { kept = kept.trim_end_chars(digits) }
-
-  kept = kept.trim_end_chars(" ")
+  kept = without_parted_digits(text, fitting).trim_end_chars(" ")
   proof width_of_start(self, text.bytes, kept.size, fitting)
   kept + ellipsis
+}
+
+// Returns the first `size` bytes of a text, without any run of digits that goes on past them. Part
+// of a number would be read as another number.
+fn without_parted_digits(text: Str, size: Size) -> Str {
+  start = text[..size]
+  if text.get(size) is some(next) and digits.has(next) {
+    start.trim_end_chars(digits)
+  } else {
+    start
+  }
 }
 
 fn Font.ellipsis(self) -> Str {
