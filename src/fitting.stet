@@ -12,7 +12,14 @@ pub data FittedText {
 const blanks = ascii_set(" \t\r\n")
 const tab_or_cr = ascii_set("\t\r")
 const digits = ascii_set("0123456789")
-const max_char_size = 4  // In bytes of UTF-8.
+
+const ellipsis_char = "…"
+const ellipsis_dots = "..."
+
+// Only one character or an ellipsis can be wider than its box, and those have at most this many
+// bytes of UTF-8.
+const max_char_size = 4
+const max_wide_line_size = max(max_char_size, max(ellipsis_char.size, ellipsis_dots.size))
 
 // The bytes of all the characters but spaces, tabs, CRs and LFs.
 pub spec fn nonblanks(text: [u8]) -> [u8] {
@@ -68,7 +75,7 @@ pub fn Font.fit(self, text: Str, width: Int, height: Int) -> FittedText {
   }
 
   (lines, is_cut_short) = @wrap(paragraphs_of(text), width, height)
-  is_too_tall = lines.size == 1 and @line_height > height
+  is_too_tall = not lines.is_empty() and lines.size * @line_height > height
   overflows = is_too_tall or @has_wider_line(lines, width)
   FittedText { lines, is_cut_short, overflows }
 }
@@ -113,13 +120,13 @@ fn paragraphs_of(text: Str) -> Text {
   trimmed.replace("\r\n", "\n").replace("\r", " ").replace("\t", " ")
 }
 
-// Only one character or the ellipsis can be too wide, so longer lines aren't measured again.
+// A line with more than `max_wide_line_size` bytes is known to fit, so it isn't measured again.
 fn Font.has_wider_line(self, lines: [Text], width: Int) -> Bool {
   claim if every line in lines { @is_line_within(line.bytes, width) } {
     result == any line in lines { @total_advance(line.bytes) > width }
   }
 
-  lines.any(line => line.size <= max_char_size and @line_width(line) > width)
+  lines.any(line => line.size <= max_wide_line_size and @line_width(line) > width)
 }
 
 // Returns the lines that a box shows, and whether they're cut short.
@@ -264,7 +271,7 @@ fn without_parted_digits(text: Str, size: Size) -> Str {
 }
 
 fn Font.ellipsis(self) -> Str {
-  if @has_glyph('…') { "…" } else { "..." }
+  if @has_glyph('…') { ellipsis_char } else { ellipsis_dots }
 }
 
 // Returns how many bytes of `text`'s first paragraph fit, in whole characters. It reads no further
