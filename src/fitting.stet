@@ -74,9 +74,21 @@ pub fn Font.fit(self, text: Str, width: Int, height: Int) -> FittedText {
     @may_wrap_after(paragraphs_of(text).bytes, nonblanks_in(result.lines[..count]).size, width)
   }
 
-  (lines, is_cut_short) = @wrap(paragraphs_of(text), width, height)
-  is_too_tall = not lines.is_empty() and lines.size * @line_height > height
-  overflows = is_too_tall or @has_wider_line(lines, width)
+  paragraphs = paragraphs_of(text)
+  if paragraphs.is_empty() or width <= 0 or height <= 0 {
+    return FittedText { lines: [], is_cut_short: not paragraphs.is_empty(), overflows: false }
+  }
+
+  var lines = List<Text>()
+  left_over = @wrap(paragraphs, width, @lines_held_in(height), edit lines)
+  is_cut_short = not left_over.is_empty()
+  if is_cut_short {
+    last = @shortened_line(left_over, width)
+    proof last_line_is_cut(paragraphs.bytes, lines, left_over.bytes, last, @ellipsis().bytes)
+    lines.push(last)
+  }
+
+  overflows = lines.size * @line_height > height or @has_wider_line(lines, width)
   FittedText { lines, is_cut_short, overflows }
 }
 
@@ -104,7 +116,7 @@ pub proof fn blank_ends_are_ignored(
 fn paragraphs_of(text: Str) -> Text {
   claim nonblanks(result.bytes) == nonblanks(text.bytes)
   claim not result.has('\t'), not result.has('\r')
-  claim result.is_empty() or not blanks.has(result[result.size - 1])
+  claim is_trimmed(result.bytes)
 
   trimmed = text.trim_chars(blanks)
   proof nonblanks_of_trimmed(text.bytes)
@@ -112,12 +124,17 @@ fn paragraphs_of(text: Str) -> Text {
   // Most texts have neither, and needn't be copied three times.
   if trimmed.bytes.find_in(tab_or_cr) is none { return trimmed }
   proof {
-    nonblanks_of_replaced(trimmed.bytes, "\r\n", "\n")
-    nonblanks_of_replaced(trimmed.bytes.replace("\r\n", "\n"), "\r", " ")
-    nonblanks_of_replaced(trimmed.bytes.replace("\r\n", "\n").replace("\r", " "), "\t", " ")
+    stays_trimmed(trimmed.bytes, "\r\n", "\n")
+    stays_trimmed(trimmed.bytes.replace("\r\n", "\n"), "\r", " ")
+    stays_trimmed(trimmed.bytes.replace("\r\n", "\n").replace("\r", " "), "\t", " ")
   }
 
   trimmed.replace("\r\n", "\n").replace("\r", " ").replace("\t", " ")
+}
+
+// A box holds as many whole lines as fit, and at least one.
+fn Font.lines_held_in(self, height: Int) -> Int {
+  if @line_height == 0 { Int.max_value() } else { max(height / @line_height, 1) }
 }
 
 // A line with more than `max_wide_line_size` bytes is known to fit, so it isn't measured again.
@@ -129,56 +146,35 @@ fn Font.has_wider_line(self, lines: [Text], width: Int) -> Bool {
   lines.any(line => line.size <= max_wide_line_size and @line_width(line) > width)
 }
 
-// Returns the lines that a box shows, and whether they're cut short.
-fn Font.wrap(self, paragraphs: Str, width: Int, height: Int) -> (List<Text>, Bool) {
-  proved require paragraphs.is_empty() or not blanks.has(paragraphs[paragraphs.size - 1])
-  proved require not paragraphs.has('\t'), not paragraphs.has('\r')
+// Breaks paragraphs into `lines`. If they need more than `max_lines`, it leaves room for one more
+// line, and returns the text that's left over.
+fn Font.wrap(self, paragraphs: Str, width: Int, max_lines: Int, edit lines: List<Text>) -> Str {
+  proved require width > 0, max_lines > 0, lines.is_empty()
+  proved require is_trimmed(paragraphs.bytes), not paragraphs.has('\t'), not paragraphs.has('\r')
+  claim @is_wrapped(paragraphs.bytes, lines, result.bytes, width)
+  claim every line in lines { @is_line_within(line.bytes, width) }
+  claim if result.is_empty() { lines.size <= max_lines } else { lines.size == max_lines - 1 }
 
-  var rest = paragraphs, lines = List<Text>()
-  if width <= 0 or height <= 0 { return (lines, not rest.is_empty()) }
+  // What's left over is too much for one line.
+  claim result.is_empty() or result.has('\n') or @total_advance(result.bytes) > width
 
+  var rest = paragraphs
   while not rest.is_empty() {
-    invariant rest.bytes == paragraphs.bytes[paragraphs.size - rest.size..]
-    invariant nonblanks_in(lines) + nonblanks(rest.bytes) == nonblanks(paragraphs.bytes)
-    invariant rest.is_empty() or not blanks.has(rest[rest.size - 1])
+    invariant @is_wrapped(paragraphs.bytes, lines, rest.bytes, width)
     invariant every line in lines { @is_line_within(line.bytes, width) }
-    invariant every line in lines { not line.has('\t') and not line.has('\r') }
-    invariant lines.size <= 1 or lines.size * @line_height <= height
-    invariant rest.is_empty() or lines.is_empty() or (lines.size + 1) * @line_height <= height
-    invariant every count in 1..=lines.size {
-      @may_wrap_after(paragraphs.bytes, nonblanks_in(lines[..count]).size, width)
-    }
+    invariant lines.size <= if rest.is_empty() { max_lines } else { max_lines - 1 }
 
-    start = rest.trim_start_chars(" ")
-    proof blank_start(rest.bytes, rest.size - start.size)
-    (line, after) = @split_line(start, width)
-    is_last_held = @line_height > 0 and lines.size + 1 >= height / @line_height
-    if is_last_held and not after.is_empty() {
-      last = @shortened_line(start, width)
-      spec size = last.size - @ellipsis().size
-      proof first_nonblanks(start.bytes, size)
-      proof nonblanks_of_parts(last.bytes, size)
-      prove nonblanks(@ellipsis().bytes) == @ellipsis().bytes
-      prove nonblanks(last.bytes) == nonblanks(start.bytes[..size]) + @ellipsis().bytes
-      proof nonblanks_of_one_more(lines, last)
-      lines.push(last)
-      return (lines, true)
-    }
-
-    proof {
-      nonblanks_of_parts(paragraphs.bytes, paragraphs.size - start.size)
-      wrap_in_whole_text(self, paragraphs.bytes, paragraphs.size - start.size, line.size, width)
-      nonblanks_of_one_more(lines, line)
-    }
-
+    (line, after) = @split_line(rest, width)
+    if lines.size == max_lines - 1 and not after.is_empty() { break }
+    proof one_more_line(self, paragraphs.bytes, lines, rest.bytes, line, after.bytes, width)
     lines.push(line)
     rest = after
   }
 
-  (lines, false)
+  rest
 }
 
-// Returns a text's first line, and what's left for the next ones.
+// Returns a text's first line, and what's left for the next ones, with no spaces at the break.
 fn Font.split_line(self, text: Str, width: Int) -> (Str, Str) {
   proved require width > 0, not text.starts_with(" ")
   spec line = result.0
@@ -190,11 +186,12 @@ fn Font.split_line(self, text: Str, width: Int) -> (Str, Str) {
   claim if line.is_empty() { text.is_empty() or text[0] == '\n' }
   claim @may_wrap_at(text.bytes, line.size, width)
   claim rest.size <= text.size and rest.bytes == text.bytes[text.size - rest.size..]
+  claim not rest.starts_with(" ")
   claim if not text.has('\n') and @total_advance(text.bytes) <= width { rest.is_empty() }
 
   size = @bytes_on_line(text, width)
   first = text[..size].trim_end_chars(" ")
-  after = text[size..].trim_start_chars(" ").trim_prefix("\n")
+  after = text[size..].trim_start_chars(" ").trim_prefix("\n").trim_start_chars(" ")
   proof {
     nonblanks_of_parts(text.bytes, size)
     blank_end(text.bytes[..size], first.size)

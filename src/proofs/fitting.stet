@@ -1,4 +1,4 @@
-// Lemmas about the widths and the nonblanks of a text's parts.
+// Lemmas about the widths and the nonblanks of a text's parts, and about the steps of wrapping it.
 
 part of font
 
@@ -90,4 +90,73 @@ proof fn nonblanks_of_replaced(text: [u8], part: [u8], by: [u8]) {
     nonblanks_of_replaced(text[at + part.size..], part, by)
     prove text == text[..at] + part + text[at + part.size..]
   }
+}
+
+proof fn stays_trimmed(text: [u8], part: [u8], by: [u8]) {
+  require is_trimmed(text), part.size > 0, blanks.has(part[0])
+  require nonblanks(part) == [], nonblanks(by) == []
+  claim is_trimmed(text.replace(part, by)), nonblanks(text.replace(part, by)) == nonblanks(text)
+
+  nonblanks_of_replaced(text, part, by)
+}
+
+spec fn is_trimmed(text: [u8]) -> Bool {
+  claim if result { text.is_empty() == nonblanks(text).is_empty() }
+
+  text.is_empty() or not (blanks.has(text[0]) or blanks.has(text[text.size - 1]))
+}
+
+// Whether `lines` are the first lines of `paragraphs`, and the next one starts at `rest`.
+spec fn Font.is_wrapped(self, paragraphs: [u8], lines: [Text], rest: [u8], width: Int) -> Bool {
+  rest.size <= paragraphs.size
+    and rest == paragraphs[paragraphs.size - rest.size..]
+    and rest.first() != ' '
+    and nonblanks_in(lines) + nonblanks(rest) == nonblanks(paragraphs)
+    and (every line in lines { not line.has('\t') and not line.has('\r') })
+    and every count in 1..=lines.size {
+      @may_wrap_after(paragraphs, nonblanks_in(lines[..count]).size, width)
+    }
+}
+
+proof fn one_more_line(
+  font: Font,
+  paragraphs: [u8],
+  lines: [Text],
+  rest: [u8],
+  line: Text,
+  after: [u8],
+  width: Int,
+) {
+  require is_utf8(paragraphs), not paragraphs.has('\t'), not paragraphs.has('\r')
+  require font.is_wrapped(paragraphs, lines, rest, width)
+  require line.size <= rest.size and line.bytes == rest[..line.size]
+  require after.size <= rest.size and after == rest[rest.size - after.size..], after.first() != ' '
+  require nonblanks(line.bytes) + nonblanks(after) == nonblanks(rest)
+  require line.size > 0 or rest.first() == '\n', font.may_wrap_at(rest, line.size, width)
+  claim font.is_wrapped(paragraphs, lines + [line], after, width)
+
+  spec start = paragraphs.size - rest.size
+  nonblanks_of_parts(paragraphs, start)
+  wrap_in_whole_text(font, paragraphs, start, line.size, width)
+  nonblanks_of_one_more(lines, line)
+}
+
+// With a last line that's cut short, the lines hold just the text's start and then the ellipsis.
+proof fn last_line_is_cut(paragraphs: [u8], lines: [Text], rest: [u8], last: Text, ellipsis: [u8]) {
+  spec kept = last.size - ellipsis.size
+  spec shown = nonblanks_in(lines + [last]).size - ellipsis.size
+
+  require ellipsis == ellipsis_char.bytes or ellipsis == ellipsis_dots.bytes
+  require nonblanks_in(lines) + nonblanks(rest) == nonblanks(paragraphs)
+  require 0 <= kept < rest.size and last.bytes == rest[..kept] + ellipsis
+  require not blanks.has(rest[rest.size - 1])
+
+  claim 0 <= shown < nonblanks(paragraphs).size
+  claim nonblanks_in(lines + [last]) == nonblanks(paragraphs)[..shown] + ellipsis
+
+  first_nonblanks(rest, kept)
+  nonblanks_of_parts(last.bytes, kept)
+  prove nonblanks(ellipsis) == ellipsis
+  prove nonblanks(last.bytes) == nonblanks(rest[..kept]) + ellipsis
+  nonblanks_of_one_more(lines, last)
 }
