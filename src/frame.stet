@@ -1,5 +1,7 @@
 // Records what a caller wants on the screen. Nothing is painted until a Screen shows the frame.
 
+part frame/joining, frame/meaning, frame/reading, frame/text
+
 import ./alignment { Horizontal, Vertical }
 import ./color { Color, blended, opaque_alpha }
 import ./drawing {
@@ -41,56 +43,6 @@ pub type Frame {
       :line(line) => line.font < @fonts.size and line.start <= line.end <= @all_text.size
     }
   }
-
-// The color that a full redraw of this frame gives a pixel.
-pub spec fn Frame.color_at(self, x: Int, y: Int) -> u32 { redraw(@drawings(), x, y) }
-
-// Whether the next command may draw on a pixel.
-pub spec fn Frame.is_unclipped(self, x: Int, y: Int) -> Bool { @clip.has(x, y) }
-
-internal spec fn Frame.drawings(self) -> [Drawing] {
-  opaque
-
-  claim result.size == @commands.size
-  claim every at in 0..result.size { result[at] == @drawing(@commands[at]) }
-
-  @commands.map(command => @drawing(command))
-}
-
-internal spec fn Frame.drawing(self, command: Command) -> Drawing {
-  shape: Shape = match command.content {
-    :fill(color) => :fill(color)
-    :image(PlacedImage { image, x, y, opacity }) if image < @images.size =>
-      :image(Picture { image: @images[image], x, y, opacity })
-    :line(line) if @has_line(line) => :line(@label(line))
-    // Only another frame's command has an index that's out of range.
-    else => :fill(Color { argb: 0 })
-  }
-
-  Drawing { area: command.area, shape }
-}
-
-internal spec fn Frame.has_line(self, line: Line) -> Bool {
-  line.font < @fonts.size and line.start <= line.end <= @all_text.size
-}
-
-internal spec fn Frame.label(self, line: Line) -> Label {
-  require @has_line(line)
-
-  Line { font, x, y, color, start, end } = line
-  Label { text: @all_text.bytes[start..end], x, y, font: @fonts[font], color }
-}
-
-// Whether this is `earlier` with one more drawing.
-spec fn Frame.adds_to(self, earlier: Frame, top: Drawing) -> Bool {
-  claim if result {
-    every x: Int {
-      every y: Int { @color_at(x, y) == top.over(earlier.color_at(x, y), x, y) }
-    }
-  }
-
-  @drawings() == earlier.drawings() + [top]
-}
 
 pub fn Frame.new() -> Frame {
   claim result.drawings().is_empty(), result.clip == Bounds.of_size(max_side, max_side)
@@ -223,166 +175,6 @@ pub inline fn Frame.text_box(
   if @clip.may_reach(box.y, box.height) { @add_box(text, box, font, color, horizontal, vertical) }
 }
 
-fn Frame.add_fill(edit self, rect: Rect, color: Color) {
-  area = @clip.crop(rect)
-  if area.is_empty() or color.alpha() == 0 { return }
-  @commands.push(Command { area, content: :fill(color) })
-  prove @adds_to(old self, Drawing { area, shape: :fill(color) })
-}
-
-fn Frame.add_image(edit self, image: Image, x: Int, y: Int, opacity: u8) {
-  area = @clip.crop(Rect(x, y, image.width, image.height))
-  if area.is_empty() or opacity == 0 { return }
-  @images.push(image)
-  placed = PlacedImage { image: @images.size - 1, x, y, opacity }
-  @commands.push(Command { area, content: :image(placed) })
-  prove @adds_to(old self, Drawing { area, shape: :image(Picture { image, x, y, opacity }) })
-}
-
-fn Frame.add_text(edit self, text: Str, x: Int, y: Int, font: Font, color: Color) {
-  if color.alpha() == 0 { return }
-  if text.has('\n') {
-    @add_lines(text, x, y, font, color)
-  } else {
-    @add_line(text, x, y, font, color)
-  }
-}
-
-fn Frame.add_lines(edit self, text: Str, x: Int, y: Int, font: Font, color: Color) {
-  claim @clip == old @clip
-  claim every px: Int {
-    every py: Int {
-      below = (old self).color_at(px, py)
-      @color_at(px, py)
-        == if @is_unclipped(px, py) {
-          Label { text: text.bytes, x, y, font, color }.over(below, px, py)
-        } else {
-          below
-        }
-    }
-  }
-
-  var rest = text, top = y
-  while rest.cut('\n') is (line, some(after)) {
-    invariant every px: Int {
-      every py: Int {
-        if @is_unclipped(px, py) {
-          Label { text: rest.bytes, x, y: top, font, color }.over(@color_at(px, py), px, py)
-            == Label { text: text.bytes, x, y, font, color }.over(
-              (old self).color_at(px, py),
-              px,
-              py,
-            )
-        } else {
-          @color_at(px, py) == (old self).color_at(px, py)
-        }
-      }
-    }
-
-    @add_line(line.trim_suffix("\r"), x, top, font, color)
-    rest = after
-    top = top.saturating_add(font.line_height)  // This only saturates far below every screen.
-  }
-
-  @add_line(rest, x, top, font, color)
-}
-
-// The line isn't measured, so its area goes on to the clip's right edge.
-inline fn Frame.add_line(edit self, text: Str, x: Int, y: Int, font: Font, color: Color) {
-  spec label = Label { text: text.bytes, x, y, font, color }
-
-  claim never panics
-  claim @clip == old @clip
-  claim every px: Int {
-    every py: Int {
-      below = (old self).color_at(px, py)
-      @color_at(px, py)
-        == if @is_unclipped(px, py) {
-          label.glyphs_over(below, label.length(), px, py)
-        } else {
-          below
-        }
-    }
-  }
-
-  if y >= Int(@clip.bottom) - font.ink_top or y <= Int(@clip.top) - font.ink_bottom { return }
-  top = u16(max(y + font.ink_top, Int(@clip.top)))
-  bottom = u16(min(y + font.ink_bottom, Int(@clip.bottom)))
-  left = x.clamp(Int(@clip.left) - font.ink_left, max_side - font.ink_left) + font.ink_left
-  area = Bounds { left: u16(left), top, right: @clip.right, bottom }
-  if area.is_empty() { return }
-
-  start = @all_text.size
-  @all_text.add(text)
-  line = Line { font: @index_of_font(font), x, y, color, start, end: @all_text.size }
-  @commands.push(Command { area, content: :line(line) })
-  prove @adds_to(old self, Drawing { area, shape: :line(label) })
-}
-
-fn Frame.add_box(
-  edit self,
-  text: Str,
-  box: Rect,
-  font: Font,
-  color: Color,
-  horizontal: Horizontal,
-  vertical: Vertical,
-) {
-  clip = @clip.crop(box)
-  if clip.is_empty() { return }
-  lines = font.fit(text, box.width, box.height).lines
-
-  // No closure runs here, so this needn't pay for a frame of its own, as `clipped` does.
-  outer = replace(edit @clip, clip)
-
-  // The box starts on or before the largest screen, so a sum only saturates far past its end.
-  top = box.y.saturating_add(vertical.offset(box.height, lines.size * font.line_height))
-  spec caption = Caption { lines, box, font, color, horizontal, vertical }
-  for row, line in lines {
-    invariant every px: Int {
-      every py: Int {
-        below = (old self).color_at(px, py)
-        @color_at(px, py) == if clip.has(px, py) { caption.over(below, row, px, py) } else { below }
-      }
-    }
-
-    x = box.x.saturating_add(horizontal.offset(box.width, font.width_of(line)))
-    @text(line, x, top.saturating_add(row * font.line_height), font, color)
-  }
-
-  @clip = outer
-}
-
-fn Frame.index_of_font(edit self, font: Font) -> Size {
-  if @fonts.find_last(font) is some(index) {
-    // The two are equal, but may have been made separately. The next line is probably in this one
-    // too, and a font is only quick to compare with its own copies.
-    @fonts[index] = font
-    return index
-  }
-
-  @fonts.push(font)
-  @fonts.size - 1
-}
-
-internal fn Frame.text_of(self, line: Line) -> Str { @all_text[line.start..line.end] }
-
-// This is quicker than `text_of`, which checks that it doesn't cut a character in two.
-internal fn Frame.bytes_of(self, line: Line) -> [u8] { @all_text.bytes[line.start..line.end] }
-
-// Returns a command's area, without the part that a line is too short to reach.
-internal fn Frame.reach_of(self, command: Command) -> Bounds {
-  claim if @drawing(command).shape is :line(label) {
-    right = label.x + (label.text.size - 1) * label.font.max_advance + label.font.ink_right
-    result == Bounds { ..command.area, right: u16(max(0, min(right, command.area.right))) }
-  }
-
-  :line(line) = command.content else return command.area
-  font = @fonts[line.font]
-  right = i128(line.x) + i128(line.end - line.start - 1) * font.max_advance + font.ink_right
-  Bounds { ..command.area, right: u16(max(0, min(right, i128(command.area.right)))) }
-}
-
 // Calls `draw` on an empty frame, and draws what it leaves there over this one. That only shows
 // inside `rect` and any clips around it, even if `draw` assigns another frame to its own.
 pub fn Frame.clipped<E>(edit self, rect: Rect, draw: fn(edit Frame) fails E) fails E {
@@ -430,46 +222,32 @@ pub fn Frame.clipped<E>(edit self, rect: Rect, draw: fn(edit Frame) fails E) fai
   @add_frame(inside, clip)
 }
 
-// Draws another frame's commands over this one's, wherever they're inside `clip`.
-fn Frame.add_frame(edit self, top: Frame, clip: Bounds) {
-  claim @clip == old @clip
-  claim @drawings() == (old self).drawings() + limited_to(top.drawings(), clip)
-  claim every x: Int {
-    every y: Int {
-      clip.has(x, y) or @color_at(x, y) == (old self).color_at(x, y)
-    }
-  } by {
-    outside_is_unchanged((old self).drawings(), top.drawings(), clip, x, y)
+fn Frame.add_fill(edit self, rect: Rect, color: Color) {
+  area = @clip.crop(rect)
+  if area.is_empty() or color.alpha() == 0 { return }
+  @commands.push(Command { area, content: :fill(color) })
+  prove @adds_to(old self, Drawing { area, shape: :fill(color) })
+}
+
+fn Frame.add_image(edit self, image: Image, x: Int, y: Int, opacity: u8) {
+  area = @clip.crop(Rect(x, y, image.width, image.height))
+  if area.is_empty() or opacity == 0 { return }
+  @images.push(image)
+  placed = PlacedImage { image: @images.size - 1, x, y, opacity }
+  @commands.push(Command { area, content: :image(placed) })
+  prove @adds_to(old self, Drawing { area, shape: :image(Picture { image, x, y, opacity }) })
+}
+
+fn Frame.index_of_font(edit self, font: Font) -> Size {
+  if @fonts.find_last(font) is some(index) {
+    // The two are equal, but may have been made separately. The next line is probably in this one
+    // too, and a font is only quick to compare with its own copies.
+    @fonts[index] = font
+    return index
   }
 
-  var font_indexes = List<Size>()
-  for done, font in top.fonts {
-    invariant @drawings() == (old self).drawings(), font_indexes.size == done
-    invariant every at, index in font_indexes { @fonts.get(index) == top.fonts[at] }
-
-    font_indexes.push(@index_of_font(font))
-  }
-
-  for done, command in top.commands {
-    invariant @drawings() == (old self).drawings() + limited_to(top.drawings()[..done], clip)
-
-    area = command.area.intersection(clip)
-    if area.is_empty() { continue }
-    content: Content = match command.content {
-      :fill(color) => :fill(color)
-      :image(placed) => {
-        @images.push(top.images[placed.image])
-        :image(PlacedImage { ..placed, image: @images.size - 1 })
-      }
-      :line(line) => {
-        start = @all_text.size
-        @all_text.add(top.text_of(line))
-        :line(Line { ..line, font: font_indexes[line.font], start, end: @all_text.size })
-      }
-    }
-
-    @commands.push(Command { area, content })
-  }
+  @fonts.push(font)
+  @fonts.size - 1
 }
 
 // A claim can name this function's calls, and can't name a closure's.
