@@ -59,17 +59,9 @@ pub fn Frame.new() -> Frame {
 pub inline fn Frame.fill(edit self, rect: Rect, color: Color) {
   claim never panics
   claim @clip == old @clip
-  claim every px: Int {
-    every py: Int {
-      below = (old self).color_at(px, py)
-      @color_at(px, py)
-        == if @is_unclipped(px, py) and rect.has(px, py) {
-          blended(below, color.argb, color.alpha())
-        } else {
-          below
-        }
-    }
-  }
+  claim @is_drawn_over(old self, (below, px, py) => {
+    if rect.has(px, py) { blended(below, color.argb, color.alpha()) } else { below }
+  })
 
   // An opaque fill hides each cell that it covers, in the sense that `Screen.show`'s claim needs.
   claim every cell: Bounds {
@@ -86,17 +78,10 @@ pub inline fn Frame.fill(edit self, rect: Rect, color: Color) {
 pub inline fn Frame.image(edit self, image: Image, x: Int, y: Int, opacity: u8 = 255) {
   claim never panics
   claim @clip == old @clip
-  claim every px: Int {
-    every py: Int {
-      below = (old self).color_at(px, py)
-      @color_at(px, py)
-        == if @is_unclipped(px, py) and Rect(x, y, image.width, image.height).has(px, py) {
-          Picture { image, x, y, opacity }.over(below, px, py)
-        } else {
-          below
-        }
-    }
-  }
+  claim @is_drawn_over(old self, (below, px, py) => {
+    is_inside = Rect(x, y, image.width, image.height).has(px, py)
+    if is_inside { Picture { image, x, y, opacity }.over(below, px, py) } else { below }
+  })
 
   // It gives the pixels that a copy with the faded alphas would, at their own alphas.
   claim every own: Image {
@@ -122,19 +107,11 @@ pub inline fn Frame.image(edit self, image: Image, x: Int, y: Int, opacity: u8 =
 
 // Draws text with the top left of its first line at (x, y). LF or CR LF starts a new line.
 pub inline fn Frame.text(edit self, text: Str, x: Int, y: Int, font: Font, color: Color) {
+  spec label = Label { text: text.bytes, x, y, font, color }
+
   claim never panics
   claim @clip == old @clip
-  claim every px: Int {
-    every py: Int {
-      below = (old self).color_at(px, py)
-      @color_at(px, py)
-        == if @is_unclipped(px, py) {
-          Label { text: text.bytes, x, y, font, color }.over(below, px, py)
-        } else {
-          below
-        }
-    }
-  }
+  claim @is_drawn_over(old self, (below, px, py) => label.over(below, px, py))
 
   if y >= Int(@clip.bottom) - font.ink_top { return }
 
@@ -160,17 +137,9 @@ pub inline fn Frame.text_box(
   // No position or size can panic. These only look up glyphs, and add up their advances.
   claim never panics except [Font.glyph_id, Font.metrics, Font.line_width]
   claim @clip == old @clip
-  claim every px: Int {
-    every py: Int {
-      below = (old self).color_at(px, py)
-      @color_at(px, py)
-        == if @is_unclipped(px, py) and box.has(px, py) {
-          caption.over(below, lines.size, px, py)
-        } else {
-          below
-        }
-    }
-  }
+  claim @is_drawn_over(old self, (below, px, py) => {
+    if box.has(px, py) { caption.over(below, lines.size, px, py) } else { below }
+  })
 
   if @clip.may_reach(box.y, box.height) { @add_box(text, box, font, color, horizontal, vertical) }
 }

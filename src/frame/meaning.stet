@@ -8,6 +8,17 @@ pub spec fn Frame.color_at(self, x: Int, y: Int) -> u32 { redraw(@drawings(), x,
 // Whether the next command may draw on a pixel.
 pub spec fn Frame.is_unclipped(self, x: Int, y: Int) -> Bool { @clip.has(x, y) }
 
+// Whether this is `earlier` with something drawn over it, inside its clip and nowhere else. `over`
+// is given a pixel's color and position, and returns its new color.
+pub spec fn Frame.is_drawn_over(self, earlier: Frame, over: fn(u32, Int, Int) -> u32) -> Bool {
+  every x: Int {
+    every y: Int {
+      below = earlier.color_at(x, y)
+      @color_at(x, y) == if earlier.is_unclipped(x, y) { over(below, x, y) } else { below }
+    }
+  }
+}
+
 internal spec fn Frame.drawings(self) -> [Drawing] {
   opaque
 

@@ -12,19 +12,6 @@ fn Frame.add_text(edit self, text: Str, x: Int, y: Int, font: Font, color: Color
 }
 
 fn Frame.add_lines(edit self, text: Str, x: Int, y: Int, font: Font, color: Color) {
-  claim @clip == old @clip
-  claim every px: Int {
-    every py: Int {
-      below = (old self).color_at(px, py)
-      @color_at(px, py)
-        == if @is_unclipped(px, py) {
-          Label { text: text.bytes, x, y, font, color }.over(below, px, py)
-        } else {
-          below
-        }
-    }
-  }
-
   var rest = text, top = y
   while rest.cut('\n') is (line, some(after)) {
     invariant every px: Int {
@@ -56,17 +43,10 @@ inline fn Frame.add_line(edit self, text: Str, x: Int, y: Int, font: Font, color
 
   claim never panics
   claim @clip == old @clip
-  claim every px: Int {
-    every py: Int {
-      below = (old self).color_at(px, py)
-      @color_at(px, py)
-        == if @is_unclipped(px, py) {
-          label.glyphs_over(below, label.length(), px, py)
-        } else {
-          below
-        }
-    }
-  }
+  claim @is_drawn_over(
+    old self,
+    (below, px, py) => label.glyphs_over(below, label.length(), px, py),
+  )
 
   if y >= Int(@clip.bottom) - font.ink_top or y <= Int(@clip.top) - font.ink_bottom { return }
   top = u16(max(y + font.ink_top, Int(@clip.top)))
@@ -102,12 +82,9 @@ fn Frame.add_box(
   top = box.y.saturating_add(vertical.offset(box.height, lines.size * font.line_height))
   spec caption = Caption { lines, box, font, color, horizontal, vertical }
   for row, line in lines {
-    invariant every px: Int {
-      every py: Int {
-        below = (old self).color_at(px, py)
-        @color_at(px, py) == if clip.has(px, py) { caption.over(below, row, px, py) } else { below }
-      }
-    }
+    invariant @is_drawn_over(old self, (below, px, py) => {
+      if box.has(px, py) { caption.over(below, row, px, py) } else { below }
+    })
 
     x = box.x.saturating_add(horizontal.offset(box.width, font.width_of(line)))
     @text(line, x, top.saturating_add(row * font.line_height), font, color)
