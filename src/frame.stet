@@ -54,8 +54,7 @@ pub fn Frame.new() -> Frame {
   frame
 }
 
-// Most of a long list is above or below its clip. So each command starts with a quick test for
-// that, which is inlined in the caller.
+// Fills a rectangle with a color, which is blended over what's beneath it if it's translucent.
 pub inline fn Frame.fill(edit self, rect: Rect, color: Color) {
   claim never panics
   claim @clip == old @clip
@@ -191,6 +190,8 @@ pub fn Frame.clipped<E>(edit self, rect: Rect, draw: fn(edit Frame) fails E) fai
   @add_frame(inside, clip)
 }
 
+// Most of a long list is above or below its clip. So each public command is just a quick test for
+// that, which is inlined in its caller, and an `add_` method does the rest.
 fn Frame.add_fill(edit self, rect: Rect, color: Color) {
   area = @clip.crop(rect)
   if area.is_empty() or color.alpha() == 0 { return }

@@ -51,6 +51,9 @@ inline fn Frame.add_line(edit self, text: Str, x: Int, y: Int, font: Font, color
   if y >= Int(@clip.bottom) - font.ink_top or y <= Int(@clip.top) - font.ink_bottom { return }
   top = u16(max(y + font.ink_top, Int(@clip.top)))
   bottom = u16(min(y + font.ink_bottom, Int(@clip.bottom)))
+
+  // This is where the ink may start, `x + font.ink_left`, kept between the clip's left edge and the
+  // right edge of the largest screen. It's clamped before the sum, which could otherwise overflow.
   left = x.clamp(Int(@clip.left) - font.ink_left, max_side - font.ink_left) + font.ink_left
   area = Bounds { left: u16(left), top, right: @clip.right, bottom }
   if area.is_empty() { return }
