@@ -123,9 +123,9 @@ These are only tested:
 The proofs rely on definitions, which a reader has to check along with the helpers that they call. src/drawing.stet and `color.blended` say what a full redraw is, what a faded copy of an image is, what a clip leaves of a frame, and where a box's lines go. `Font.total_advance` says how wide a line is, and src/numbers.stet says which wraps part a number. `Grid.cell_at` says where a cell is, and `Scene.list_in` and src/cell_list.stet say what its list is. The lemmas in src/proofs/ needn't be read.
 
 The tests are these:
-- Random runs of frames are compared with a model that works a pixel at a time, and shares no code with the package (tests/model.stet). One of them makes every fingerprint match, and two other tests use real collisions.
+- Random runs of frames are compared with a model that works a pixel at a time, and shares no code with the package (tests/support/model.stet). One of them makes every fingerprint match, and two other tests use real collisions.
 - tests/closures.tests gives clips random closures, which nest, fail, keep copies and assign other frames.
-- Random texts and boxes are compared with a plain model of fitting and placing (tests/box_model.stet). tests/fitting.tests also hides numbers in random texts to see that they stay whole, and swaps their spaces for tabs and CRs.
+- Random texts and boxes are compared with a plain model of fitting and placing (tests/support/box_model.stet). tests/fitting.tests also hides numbers in random texts to see that they stay whole, and swaps their spaces for tabs and CRs.
 - tests/fading.tests tries every alpha at every opacity against an image that's made by hand.
 - test/large_screens.sh compares the built package with the pixel model at seven cell sizes, on screens that are large enough for several cores, and at the far ends of the longest ones. test/extremes.sh does so with bitmaps that are empty or 65,535 pixels long, at every cell size, both with and without AVX-512.
 - Some of the kiosk's frames, and more random ones, are compared with a plain screen that builds every cell's list (src/plain_screen.tests). test/kiosk.sh checks every pixel that the built kiosk repaints against a checksum.

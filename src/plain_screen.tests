@@ -1,6 +1,10 @@
 // A plain Screen, which builds every cell's list in every frame, and paints a pixel at a time. It
-// shares Frame and Font with the real one, unlike tests/model.stet, but is quick enough for the
-// kiosk.
+// shares Frame and Font with the real one, unlike tests/support/model.stet, but is quick enough for
+// the kiosk.
+//
+// This file has no tests, and tests/against_plain.tests uses it. It's in src/ because it reads the
+// `internal` parts of frames and fonts, which only this folder can. It's a .tests file so that only
+// tests can import it, and no build includes it.
 
 import ./color { blend, opaque_alpha, scale_alpha }
 import ./font { Font, GlyphId }

@@ -1,6 +1,6 @@
 import random
-import ../tests/model { Item, Layer }
-import ../tests/scenes
+import ../tests/support/model { Item, Layer }
+import ../tests/support/scenes
 import ./geometry { Rect }
 
 test "just the changed cells are repainted, even if every fingerprint matches" (seed: u64) {

@@ -5,5 +5,5 @@ set -eu
 folder=$(mktemp -d)
 trap 'rm -rf "$folder"' EXIT
 
-stet build tests/box_times.stet -o "$folder/box_times"
+stet build tests/programs/box_times.stet -o "$folder/box_times"
 "$folder/box_times"

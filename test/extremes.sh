@@ -6,8 +6,8 @@ set -eu
 folder=$(mktemp -d)
 trap 'rm -rf "$folder"' EXIT
 
-stet build tests/extremes.stet -o "$folder/extremes"
+stet build tests/programs/extremes.stet -o "$folder/extremes"
 "$folder/extremes" 0 1000
 
-stet build tests/extremes.stet --no-avx512 -o "$folder/extremes"
+stet build tests/programs/extremes.stet --no-avx512 -o "$folder/extremes"
 "$folder/extremes" 1000 2000

@@ -5,5 +5,5 @@ set -eu
 folder=$(mktemp -d)
 trap 'rm -rf "$folder"' EXIT
 
-stet build tests/fade_times.stet -o "$folder/fade_times"
+stet build tests/programs/fade_times.stet -o "$folder/fade_times"
 "$folder/fade_times"

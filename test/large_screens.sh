@@ -6,6 +6,6 @@ set -eu
 folder=$(mktemp -d)
 trap 'rm -rf "$folder"' EXIT
 
-stet build tests/large_screens.stet -o "$folder/large_screens"
+stet build tests/programs/large_screens.stet -o "$folder/large_screens"
 "$folder/large_screens" 1 2 16 32 64 32768
 STET_CORES=2 "$folder/large_screens" 2 8 128

@@ -5,5 +5,5 @@ set -eu
 folder=$(mktemp -d)
 trap 'rm -rf "$folder"' EXIT
 
-stet build tests/twin_fonts.stet -o "$folder/twin_fonts"
+stet build tests/programs/twin_fonts.stet -o "$folder/twin_fonts"
 "$folder/twin_fonts"

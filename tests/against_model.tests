@@ -1,7 +1,7 @@
 import random
-import ./checked_screen { CheckedScreen }
-import ./model { Item }
-import ./scenes
+import ./support/checked_screen { CheckedScreen }
+import ./support/model { Item }
+import ./support/scenes
 
 test "each frame equals a full redraw, and repaints just the changed cells" (seed: u64) {
   var rng = random.new(seed)

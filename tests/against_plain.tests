@@ -2,8 +2,8 @@ import random
 import repaint { Frame, Rect, Screen }
 import ../bench/kiosk/kiosk { Kiosk }
 import ../src/plain_screen { PlainScreen }
-import ./model { Item }
-import ./scenes
+import ./support/model { Item }
+import ./support/scenes
 
 fn show_on_both(edit screen: Screen, edit plain: PlainScreen, frame: Frame) {
   expect screen.show(frame) == plain.show(frame)

@@ -1,9 +1,9 @@
 import random { Rng }
 import repaint { Color, Font, Frame, Glyph, Horizontal, Rect, Screen, Vertical }
-import ./box_model { TextBox }
-import ./checked_screen { CheckedScreen }
-import ./model { Item }
-import ./scenes { pick }
+import ./support/box_model { TextBox }
+import ./support/checked_screen { CheckedScreen }
+import ./support/model { Item }
+import ./support/scenes { pick }
 
 const white = Color(0xffffff)
 const black = 0xff00_0000

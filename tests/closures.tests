@@ -3,9 +3,9 @@
 
 import random { Rng }
 import repaint { Frame, Rect }
-import ./checked_screen { CheckedScreen }
-import ./model { Item }
-import ./scenes
+import ./support/checked_screen { CheckedScreen }
+import ./support/model { Item }
+import ./support/scenes
 
 // What a frame should hold, and the clips that limit its next command.
 data Expected { items: List<Item> = [], clips: List<Rect> = [] }

@@ -1,5 +1,5 @@
 import repaint { Color, Frame, Image, Rect, Screen }
-import ./model { Picture }
+import ./support/model { Picture }
 
 const black: u32 = 0xff00_0000
 const white: u32 = 0xffff_ffff

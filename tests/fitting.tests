@@ -1,7 +1,7 @@
 import random { Rng }
 import repaint { FittedText, Font, Glyph, Side }
-import ./box_model
-import ./scenes { pick, random_prose }
+import ./support/box_model
+import ./support/scenes { pick, random_prose }
 
 fn fit(text: Str, width: Int, height: Int) -> FittedText {
   repaint.builtin_font().fit(text, width, height)

@@ -4,9 +4,9 @@
 
 import random { Rng }
 import repaint { CellSize, Rect, Side }
-import ./checked_screen { CheckedScreen }
-import ./model { Item, Picture }
-import ./scenes
+import ../support/checked_screen { CheckedScreen }
+import ../support/model { Item, Picture }
+import ../support/scenes
 
 const frames = 8
 

@@ -2,7 +2,7 @@
 // this.
 
 import repaint { Color, Font, Frame, Glyph, Rect }
-import ./timing { Round, median_round, time_of }
+import ../support/timing { Round, median_round, time_of }
 
 const white = Color(0xffffff)
 

@@ -4,9 +4,9 @@
 
 import random { Rng }
 import repaint { CellSize, Glyph, Rect, Side }
-import ./checked_screen { CheckedScreen }
-import ./model { Item, Label, Picture, Shape, Typeface }
-import ./scenes { pick }
+import ../support/checked_screen { CheckedScreen }
+import ../support/model { Item, Label, Picture, Shape, Typeface }
+import ../support/scenes { pick }
 
 const longest = 65_535
 

@@ -2,7 +2,7 @@
 // and runs this.
 
 import repaint { Frame, Image, Screen, Side }
-import ./timing { Round, median_round, time_of }
+import ../support/timing { Round, median_round, time_of }
 
 fn main() {
   // Both cover this screen, so the same pixels are painted. Copying the large one's 64 MB would

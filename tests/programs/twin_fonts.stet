@@ -4,8 +4,8 @@
 
 import random { Rng }
 import repaint { Color, Font, Frame, Glyph, Image, Rect, Screen, Side }
-import ./scenes { pick }
-import ./timing { Round, median_round, time_of }
+import ../support/scenes { pick }
+import ../support/timing { Round, median_round, time_of }
 
 const white = Color(0xffffff)
 const large_count = 3094
