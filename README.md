@@ -129,7 +129,7 @@ The tests are these:
 - tests/fading.tests tries every alpha at every opacity against an image that's made by hand.
 - test/large_screens.sh compares the built package with the pixel model at seven cell sizes, on screens that are large enough for several cores, and at the far ends of the longest ones. test/extremes.sh does so with bitmaps that are empty or 65,535 pixels long, at every cell size, both with and without AVX-512.
 - Some of the kiosk's frames, and more random ones, are compared with a plain screen that builds every cell's list (src/plain_screen.tests). test/kiosk.sh checks every pixel that the built kiosk repaints against a checksum.
-- test/twin_fonts.sh times runs of texts, boxes and images against the limit on comparisons. test/box_times.sh times the fitting of long texts, and boxes that are outside their clip. test/fade_times.sh times a fade, to check that it doesn't copy its image.
+- test/times.sh times runs of texts, boxes and images against the limit on comparisons. It also times the fitting of long texts, and boxes that are outside their clip, and a fade, to check that it doesn't copy its image.
 
 A program that adds the package proves some of its claims again when it's released, so they mustn't depend on proofs/found/. test/importer.sh releases the example above. After changing a proof, run slow/steady_proofs.sh too, which fails if any proof only just passes.
 

@@ -1,4 +1,4 @@
-// Times the fitting of long texts, and boxes that can't be seen. test/box_times.sh builds and runs
+// Times the fitting of long texts, and boxes that can't be seen. test/times.sh builds and runs
 // this.
 
 import repaint { Color, Font, Frame, Glyph, Rect }

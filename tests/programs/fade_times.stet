@@ -1,5 +1,5 @@
-// Times the ticks of a fade, to show that it makes no copy of its image. test/fade_times.sh builds
-// and runs this.
+// Times the ticks of a fade, to show that it makes no copy of its image. test/times.sh builds and
+// runs this.
 
 import repaint { Frame, Image, Screen, Side }
 import ../support/timing { Round, median_round, time_of }

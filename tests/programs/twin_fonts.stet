@@ -1,6 +1,6 @@
-// Times unchanged ticks whose fonts were made separately. A test's clock is simulated, so
-// test/twin_fonts.sh builds and runs this. Each limit is a number of full comparisons, timed in the
-// same round, so it doesn't depend on the machine's speed.
+// Times unchanged ticks whose fonts were made separately. Each limit is a number of full
+// comparisons, timed in the same round, so it doesn't depend on the machine's speed. test/times.sh
+// builds and runs this.
 
 import random { Rng }
 import repaint { Color, Font, Frame, Glyph, Image, Rect, Screen, Side }
