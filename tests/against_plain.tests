@@ -3,6 +3,8 @@ import repaint { Frame, Rect, Screen }
 import ../bench/kiosk/kiosk { Kiosk }
 import ../src/plain_screen { PlainScreen }
 import ./support/model { Item }
+import ./support/picking { pick }
+import ./support/recording
 import ./support/scenes
 
 fn show_on_both(edit screen: Screen, edit plain: PlainScreen, frame: Frame) {
@@ -13,7 +15,7 @@ fn show_on_both(edit screen: Screen, edit plain: PlainScreen, frame: Frame) {
 test "larger random frames give the plain screen's pixels and rectangles" (seed: u64) {
   var rng = random.new(seed)
   (width, height) = (1 + rng.below(140), 1 + rng.below(100))
-  cell_size = scenes.pick(edit rng, [4, 8, 16, 32, 32, 32, 64, 128])
+  cell_size = pick(edit rng, [4, 8, 16, 32, 32, 32, 64, 128])
 
   var screen = Screen(width, height, cell_size), plain = PlainScreen(width, height, cell_size)
   var items = List<Item>()
@@ -21,7 +23,7 @@ test "larger random frames give the plain screen's pixels and rectangles" (seed:
   for _ in 0..20 {
     for _ in 0..rng.below(4) { scenes.change(edit items, edit rng, scale: 5) }
     if rng.below(3) == 0 { scenes.scroll(edit items, edit rng) }
-    show_on_both(edit screen, edit plain, scenes.record(items))
+    show_on_both(edit screen, edit plain, recording.record(items))
   }
 }
 
@@ -33,13 +35,13 @@ test "crowded rows that lose or gain many commands match the plain screen" (seed
     start = rng.below(items.size + 1)
     end = min(start + rng.below(40), items.size)
     items.replace_range(start, end, List.filled_by(rng.below(60), _ => speck(edit rng)))
-    show_on_both(edit screen, edit plain, scenes.record(items))
+    show_on_both(edit screen, edit plain, recording.record(items))
   }
 }
 
 fn speck(edit rng: random.Rng) -> Item {
   rect = Rect(rng.below(24), rng.below(16), 2, 2)
-  Item { shape: :fill(rect, scenes.pick(edit rng, [u32(0x80ff_0000), 0x8000_00ff])), clips: [] }
+  Item { shape: :fill(rect, pick(edit rng, [u32(0x80ff_0000), 0x8000_00ff])), clips: [] }
 }
 
 test "the kiosk's frames give the plain screen's pixels and rectangles" {

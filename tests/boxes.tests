@@ -3,7 +3,10 @@ import repaint { Color, Font, Frame, Glyph, Horizontal, Rect, Screen, Vertical }
 import ./support/box_model { TextBox }
 import ./support/checked_screen { CheckedScreen }
 import ./support/model { Item }
-import ./support/scenes { pick }
+import ./support/picking { pick }
+import ./support/prose { random_prose, random_prose_typeface }
+import ./support/recording
+import ./support/scenes
 
 const white = Color(0xffffff)
 const black = 0xff00_0000
@@ -144,7 +147,7 @@ test "random boxes give the pixels and rectangles of their lines in a clip" (see
 
       // The box's clip mustn't limit what comes after it.
       shape = scenes.random_shape(edit rng, 1)
-      scenes.draw(edit frame, shape, [])
+      recording.draw(edit frame, shape, [])
       items.push(Item { shape, clips: [] })
     }
 
@@ -155,9 +158,9 @@ test "random boxes give the pixels and rectangles of their lines in a clip" (see
 
 fn random_box(edit rng: Rng) -> TextBox {
   TextBox {
-    text: scenes.random_prose(edit rng),
+    text: random_prose(edit rng),
     rect: scenes.random_rect(edit rng, 1),
-    typeface: scenes.random_prose_typeface(edit rng),
+    typeface: random_prose_typeface(edit rng),
     argb: scenes.random_color(edit rng),
     horizontal: pick(edit rng, Horizontal.all),
     vertical: pick(edit rng, Vertical.all),

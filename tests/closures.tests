@@ -5,6 +5,8 @@ import random { Rng }
 import repaint { Frame, Rect }
 import ./support/checked_screen { CheckedScreen }
 import ./support/model { Item }
+import ./support/picking { pick }
+import ./support/recording
 import ./support/scenes
 
 // What a frame should hold, and the clips that limit its next command.
@@ -53,7 +55,7 @@ fn act(
       }
       else => {
         shape = scenes.random_shape(edit rng, 1)
-        scenes.draw(edit frame, shape, [])
+        recording.draw(edit frame, shape, [])
         expected.items.push(Item { shape, clips: expected.clips })
       }
     }
@@ -62,7 +64,7 @@ fn act(
 
 test "whatever a closure leaves on its frame is clipped, and drawn on top" (seed: u64) {
   var rng = random.new(seed)
-  var screen = CheckedScreen(16, 16, scenes.pick(edit rng, [1, 4, 8]))
+  var screen = CheckedScreen(16, 16, pick(edit rng, [1, 4, 8]))
   var spares = List.filled(2, Spare { frame: Frame(), expected: Expected {} })
   for _ in 0..8 {
     var frame = Frame(), expected = Expected {}

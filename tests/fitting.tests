@@ -1,7 +1,9 @@
 import random { Rng }
 import repaint { FittedText, Font, Glyph, Side }
 import ./support/box_model
-import ./support/scenes { pick, random_prose }
+import ./support/picking { pick }
+import ./support/prose { random_prose, random_prose_typeface }
+import ./support/scenes
 
 fn fit(text: Str, width: Int, height: Int) -> FittedText {
   repaint.builtin_font().fit(text, width, height)
@@ -20,7 +22,7 @@ fn overflowing(take fitted: FittedText) -> FittedText { FittedText { ..fitted, o
 fn blank(advance: Side) -> Glyph { Glyph { width: 0, height: 0, coverage: [], advance } }
 
 fn random_font(edit rng: Rng) -> Font {
-  typeface = scenes.random_prose_typeface(edit rng)
+  typeface = random_prose_typeface(edit rng)
   Font(typeface.line_height, typeface.glyphs, typeface.fallback)
 }
 
@@ -206,7 +208,7 @@ test "any text is fitted in the same way with tabs or CRs for its spaces" (seed:
 
 test "any text is fitted as the model fits it" (seed: u64) {
   var rng = random.new(seed)
-  typeface = scenes.random_prose_typeface(edit rng)
+  typeface = random_prose_typeface(edit rng)
   font = Font(typeface.line_height, typeface.glyphs, typeface.fallback)
   for _ in 0..50 {
     (text, box) = (random_prose(edit rng), scenes.random_rect(edit rng, 1))

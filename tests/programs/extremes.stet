@@ -6,7 +6,8 @@ import random { Rng }
 import repaint { CellSize, Glyph, Rect, Side }
 import ../support/checked_screen { CheckedScreen }
 import ../support/model { Item, Label, Picture, Shape, Typeface }
-import ../support/scenes { pick }
+import ../support/picking { pick }
+import ../support/scenes
 
 const longest = 65_535
 

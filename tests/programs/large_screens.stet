@@ -6,6 +6,7 @@ import random { Rng }
 import repaint { CellSize, Rect, Side }
 import ../support/checked_screen { CheckedScreen }
 import ../support/model { Item, Picture }
+import ../support/picking { pick }
 import ../support/scenes
 
 const frames = 8
@@ -32,7 +33,7 @@ fn check_frames(edit rng: Rng, cell_size: CellSize) {
   backdrop = items[0].shape
   for frame in 0..frames {
     for _ in 0..8 {
-      scenes.change(edit items, edit rng, scale: scenes.pick(edit rng, [5, 30]))
+      scenes.change(edit items, edit rng, scale: pick(edit rng, [5, 30]))
     }
 
     if frame % 4 == 1 { scenes.scroll(edit items, edit rng) }

@@ -4,7 +4,7 @@
 
 import random { Rng }
 import repaint { Color, Font, Frame, Glyph, Image, Rect, Screen, Side }
-import ../support/scenes { pick }
+import ../support/picking { pick }
 import ../support/timing { Round, median_round, time_of }
 
 const white = Color(0xffffff)

@@ -2,7 +2,7 @@
 
 import repaint { CellSize, Frame, Rect, Screen, Side }
 import ./model { Item, Layer }
-import ./scenes
+import ./recording
 
 pub type Mismatch = wrong_pixels | wrong_rectangles | stale_display
 
@@ -21,7 +21,7 @@ pub fn CheckedScreen.new(width: Side, height: Side, cell_size: CellSize) -> Chec
 
 // Returns how many pixels were repainted.
 pub fn CheckedScreen.show(edit self, items: [Item]) -> Size {
-  @show_frame(scenes.record(items), items)
+  @show_frame(recording.record(items), items)
 }
 
 // Shows a frame that should draw just these items.

@@ -1,34 +1,9 @@
 // Makes random scenes that change a little from each frame to the next, as a kiosk's do.
 
 import random { Rng }
-import repaint { Color, Font, Frame, Glyph, Image, Rect }
+import repaint { Glyph, Rect }
 import ./model { Item, Label, Picture, Shape, Typeface }
-
-pub fn record(items: [Item]) -> Frame {
-  var frame = Frame()
-  for item in items { draw(edit frame, item.shape, item.clips) }
-  frame
-}
-
-pub fn draw(edit frame: Frame, shape: Shape, clips: [Rect]) {
-  if clips.first() is some(clip) {
-    // allow(may-not-terminate): each call has one clip fewer
-    frame.clipped(clip, (edit inside) => draw(edit inside, shape, clips[1..]))
-    return
-  }
-
-  match shape {
-    :fill(rect, argb) => frame.fill(rect, Color { argb })
-    :image(picture, x, y) => {
-      image = Image(picture.width, picture.height, copy picture.pixels)
-      frame.image(image, x, y, picture.opacity)
-    }
-    :text(label) => {
-      font = Font(label.typeface.line_height, label.typeface.glyphs, label.typeface.fallback)
-      frame.text(label.text, label.x, label.y, font, Color { argb: label.argb })
-    }
-  }
-}
+import ./picking { pick }
 
 // `scale` multiplies the sizes and positions of new shapes.
 pub fn change(edit items: List<Item>, edit rng: Rng, scale: Int = 1) {
@@ -193,50 +168,8 @@ fn random_label(edit rng: Rng, scale: Int) -> Label {
 
 fn random_char(edit rng: Rng) -> Char { pick(edit rng, "aabbé東z✈\u{feff}\r\n\n".char_list()) }
 
-// Has the characters that fitting treats specially, and others that it might be mistaken to.
-pub fn random_prose(edit rng: Rng) -> Text {
-  pieces: List<Text> = [
-    "a",
-    "a",
-    "b",
-    "é",
-    "東",
-    "0",
-    "9",
-    "12",
-    "/",
-    ":",
-    "٣",
-    " ",
-    " ",
-    "  ",
-    "-",
-    "-",
-    "\n",
-    "\r\n",
-    "\r",
-    "\t",
-    "\u{a0}",
-    "\u{feff}",
-    ".",
-    "…",
-  ]
-
-  List.filled_by(rng.below(20), _ => pick(edit rng, pieces)).join("")
-}
-
-// Any of these may be missing, or have no width.
-pub fn random_prose_typeface(edit rng: Rng) -> Typeface {
-  var glyphs = Map<Char, Glyph>()
-  for char in "a東0 -\n\r\t.…".chars {
-    if rng.below(3) > 0 { glyphs[char] = random_glyph(edit rng, 1) }
-  }
-
-  Typeface { line_height: rng.below(7), glyphs, fallback: random_glyph(edit rng, 1) }
-}
-
 // Glyphs may be empty, overlap each other, and reach outside their line.
-fn random_glyph(edit rng: Rng, scale: Int) -> Glyph {
+pub fn random_glyph(edit rng: Rng, scale: Int) -> Glyph {
   widest = pick(edit rng, [6, 20])
   (width, height) = (rng.below(widest * scale), rng.below(8 * scale))
   coverage = List.filled_by(width * height, _ => pick(edit rng, [u8(0), 1, 100, 254, 255]))
@@ -271,5 +204,3 @@ pub fn random_color(edit rng: Rng) -> u32 {
   alpha = pick(edit rng, [0, 1, 128, 254, 255, 255, 255])
   u32((alpha << 24) | pick(edit rng, [0x000000, 0xffffff, 0x20c040, 0x20c041, 0xe01090]))
 }
-
-pub fn pick<T: Copy + Owned>(edit rng: Rng, choices: [T]) -> T { choices[rng.below(choices.size)] }
