@@ -142,12 +142,12 @@ test "random boxes give the pixels and rectangles of their lines in a clip" (see
     var frame = Frame(), items = List<Item>()
     for _ in 0..=rng.below(3) {
       (box, clips) = (random_box(edit rng), scenes.random_clips(edit rng, 1))
-      draw(edit frame, box, clips)
+      recording.in_clips(edit frame, clips, (edit inside) => recording.draw_box(edit inside, box))
       items.append(box_model.items_of(box, clips))
 
       // The box's clip mustn't limit what comes after it.
       shape = scenes.random_shape(edit rng, 1)
-      recording.draw(edit frame, shape, [])
+      recording.draw(edit frame, shape)
       items.push(Item { shape, clips: [] })
     }
 
@@ -165,16 +165,4 @@ fn random_box(edit rng: Rng) -> TextBox {
     horizontal: pick(edit rng, Horizontal.all),
     vertical: pick(edit rng, Vertical.all),
   }
-}
-
-fn draw(edit frame: Frame, box: TextBox, clips: [Rect]) {
-  max_depth 3
-
-  if clips.first() is some(clip) {
-    frame.clipped(clip, (edit inside) => draw(edit inside, box, clips[1..]))
-    return
-  }
-
-  font = Font(box.typeface.line_height, box.typeface.glyphs, box.typeface.fallback)
-  frame.text_box(box.text, box.rect, font, Color { argb: box.argb }, box.horizontal, box.vertical)
 }

@@ -55,7 +55,7 @@ fn act(
       }
       else => {
         shape = scenes.random_shape(edit rng, 1)
-        recording.draw(edit frame, shape, [])
+        recording.draw(edit frame, shape)
         expected.items.push(Item { shape, clips: expected.clips })
       }
     }

@@ -3,6 +3,7 @@ import repaint { FittedText, Font, Glyph, Side }
 import ./support/box_model
 import ./support/picking { pick }
 import ./support/prose { random_prose, random_prose_typeface }
+import ./support/recording { make_font }
 import ./support/scenes
 
 fn fit(text: Str, width: Int, height: Int) -> FittedText {
@@ -21,10 +22,7 @@ fn overflowing(take fitted: FittedText) -> FittedText { FittedText { ..fitted, o
 
 fn blank(advance: Side) -> Glyph { Glyph { width: 0, height: 0, coverage: [], advance } }
 
-fn random_font(edit rng: Rng) -> Font {
-  typeface = random_prose_typeface(edit rng)
-  Font(typeface.line_height, typeface.glyphs, typeface.fallback)
-}
+fn random_font(edit rng: Rng) -> Font { make_font(random_prose_typeface(edit rng)) }
 
 test "a box holds as many whole lines as fit" {
   notice = "Flight KL 1008 is cancelled. Go to desk T4."
@@ -209,7 +207,7 @@ test "any text is fitted in the same way with tabs or CRs for its spaces" (seed:
 test "any text is fitted as the model fits it" (seed: u64) {
   var rng = random.new(seed)
   typeface = random_prose_typeface(edit rng)
-  font = Font(typeface.line_height, typeface.glyphs, typeface.fallback)
+  font = make_font(typeface)
   for _ in 0..50 {
     (text, box) = (random_prose(edit rng), scenes.random_rect(edit rng, 1))
     expect font.fit(text, box.width, box.height)
