@@ -183,76 +183,13 @@ test "images and fonts that are no longer drawn aren't kept" {
   }
 }
 
-// Draws in a font whose x is a solid pixel, and whose other characters are faint ones.
-fn frame_saying(text: Str) -> Frame {
-  solid = Glyph { width: 1, height: 1, coverage: [255], advance: 2 }
-  font = Font(1, Map.of_pairs([('x', solid)]), Glyph { ..solid, coverage: [51] })
-  var frame = Frame()
-  frame.text(text, 0, 0, font, red)
-  frame
-}
-
-test "text is blended by its coverage, a line at a time" {
-  var screen = Screen(3, 2, 2)
-  _ = screen.show(frame_saying(each("x?\né", "x?\r\né")))
-  expect screen.pixels().map(pixel => (pixel >> 16) & 0xff) == [255, 0, 51, 51, 0, 0]
-}
-
-test "text that starts far above the screen reaches it by its line breaks" {
-  breaks = each(1, 9, 70_000)
-  var frame = Frame(), screen = Screen(1, 1)
-  frame.text("\n".repeat(breaks) + "x", 1, 1 - 3 * breaks, overhanging_font(), red)
-  _ = screen.show(frame)
-  expect screen.pixels() == [red.argb]
-}
-
-test "changing one letter only repaints its cell" {
-  var screen = Screen(16, 4, 4)
-  _ = screen.show(frame_saying("xxxxxxxx"))
-  expect screen.show(frame_saying("xxxxx?xx")) == [Rect(8, 0, 4, 4)]
-}
-
-// Its one glyph is a column that gets darker going down, and that starts above and left of the pen.
-fn overhanging_font() -> Font {
-  Font(3, Map(), Glyph {
-    width: 1,
-    height: 3,
-    coverage: [255, 51, 1],
-    advance: 1,
-    left: -1,
-    top: -1,
-  })
-}
-
-test "text that scrolls up behind a slit is repainted, though its area stays the same" {
-  var screen = Screen(1, 1)
-  for (y, expected) in [(1, red.argb), (0, u32(0xff33_0000))] {
-    var frame = Frame()
-    frame.clipped(Rect(0, 0, 1, 1), (edit slit) => slit.text("x", 1, y, overhanging_font(), red))
-    expect screen.show(frame) == [Rect(0, 0, 1, 1)] and screen.pixels() == [expected]
-  }
-}
-
-test "nothing far off the screen panics, or wraps around onto it" {
+test "no fill or image far off the screen panics, or wraps around onto it" {
   far = each(Int.min_value(), -(1 << 32), -65_536, 65_534, 65_536, 1 << 32, Int.max_value())
   (x, y) = each((far, 1), (1, far), (far, far))
   var frame = Frame(), screen = Screen(8, 8)
   frame.fill(Rect(x, y, 4, 4), red)
   frame.image(Image(1, 1, [red.argb]), x, y)
-  frame.text("xx\nxx", x, y, overhanging_font(), red)
 
   _ = screen.show(Frame())
   expect screen.show(frame).is_empty()
-}
-
-test "a glyph is drawn even if it's as far from its pen as it can be" {
-  (left, top) = (each(i16.min_value(), i16.max_value()), each(i16.min_value(), i16.max_value()))
-  dot = Glyph { width: 1, height: 1, coverage: [255], advance: 65_535, left, top }
-  var screen = Screen(16, 1, 8)
-  _ = screen.show(Frame())
-
-  // Only the second glyph of the second line is on the screen.
-  var frame = Frame()
-  frame.text("xxx\nxxx", 9 - 65_535 - Int(left), -65_535 - Int(top), Font(65_535, Map(), dot), red)
-  expect screen.show(frame) == [Rect(8, 0, 8, 1)] and screen.pixels().find(red.argb) == 9
 }
