@@ -1,6 +1,6 @@
+import ../tests/support/colors { red }
 import ./font { Glyph }
 
-const red = Color(0xff0000)
 const everywhere = Rect(0, 0, 100, 100)
 
 fn Frame.areas(self) -> List<Rect> { @commands.map(command => command.area.rect()) }

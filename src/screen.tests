@@ -1,11 +1,9 @@
+import ../tests/support/colors { blue, green, red }
 import ./color { Color }
 import ./font { Font, Glyph }
 import ./image { Image }
 
-const red = Color(0xff0000)
-const blue = Color(0x0000ff)
-
-fn frame_of(fills: [(Rect, Color)]) -> Frame {
+fn with_fills(fills: [(Rect, Color)]) -> Frame {
   var frame = Frame()
   for (rect, color) in fills { frame.fill(rect, color) }
   frame
@@ -18,7 +16,7 @@ test "the first frame repaints the whole screen, even if it's empty" {
 }
 
 test "an unchanged frame writes no pixels" {
-  frame = frame_of([(Rect(0, 0, 20, 10), red), (Rect(3, 3, 9, 9), blue.with_alpha(99))])
+  frame = with_fills([(Rect(0, 0, 20, 10), red), (Rect(3, 3, 9, 9), blue.with_alpha(99))])
   var screen = Screen(20, 10, 8)
   _ = screen.show(frame)
 
@@ -30,33 +28,37 @@ test "an unchanged frame writes no pixels" {
 test "a hidden change writes no pixels, though its cells are compared" {
   cover = (Rect(0, 0, 20, 8), blue)
   var screen = Screen(20, 8, 8)
-  _ = screen.show(frame_of([(Rect(1, 1, 18, 3), red), cover]))
+  _ = screen.show(with_fills([(Rect(1, 1, 18, 3), red), cover]))
 
   // The one row is given an empty buffer, so here too any write would panic.
   screen.buffer = []
-  expect screen.show(frame_of([(Rect(2, 4, 17, 3), red), cover])).is_empty()
+  expect screen.show(with_fills([(Rect(2, 4, 17, 3), red), cover])).is_empty()
 }
 
 test "a move repaints where the shape was and where it is" {
   var screen = Screen(32, 8, 8)
-  _ = screen.show(frame_of([(Rect(1, 0, 2, 2), red)]))
-  expect screen.show(frame_of([(Rect(25, 0, 2, 2), red)])) == [Rect(0, 0, 8, 8), Rect(24, 0, 8, 8)]
+  _ = screen.show(with_fills([(Rect(1, 0, 2, 2), red)]))
+  expect screen.show(with_fills([(Rect(25, 0, 2, 2), red)]))
+    == [Rect(0, 0, 8, 8), Rect(24, 0, 8, 8)]
   expect screen.pixels()[1] == 0xff00_0000 and screen.pixels()[25] == red.argb
 }
 
 test "a growing bar only repaints its end" {
   var screen = Screen(32, 8, 8)
-  _ = screen.show(frame_of([(Rect(0, 2, 18, 3), red)]))
-  expect screen.show(frame_of([(Rect(0, 2, 19, 3), red)])) == [Rect(16, 0, 8, 8)]
+  _ = screen.show(with_fills([(Rect(0, 2, 18, 3), red)]))
+  expect screen.show(with_fills([(Rect(0, 2, 19, 3), red)])) == [Rect(16, 0, 8, 8)]
 }
 
 test "a change is repainted even if its fingerprint is the same" {
   all = Rect(0, 0, 4, 4)
   var screen = Screen(4, 4, 4)
-  _ = screen.show(frame_of([(all, Color { argb: 0x8c3afde0 }), (all, Color { argb: 0xb86b1264 })]))
+  _ = screen.show(with_fills([
+    (all, Color { argb: 0x8c3afde0 }),
+    (all, Color { argb: 0xb86b1264 }),
+  ]))
   before = screen
 
-  frame = frame_of([(all, Color { argb: 0x5b7024a0 }), (all, Color { argb: 0x69b6bf65 })])
+  frame = with_fills([(all, Color { argb: 0x5b7024a0 }), (all, Color { argb: 0x69b6bf65 })])
   expect screen.show(frame) == [all]
   expect screen.rows[0].fingerprints == before.rows[0].fingerprints
   expect screen.pixels() != before.pixels()
@@ -96,13 +98,13 @@ test "fonts with the same fingerprint are told apart" {
 
 test "a screen with no pixels has nothing to repaint" {
   var screen = each(Screen(0, 9), Screen(9, 0))
-  expect screen.show(frame_of([(Rect(0, 0, 5, 5), red)])).is_empty()
+  expect screen.show(with_fills([(Rect(0, 0, 5, 5), red)])).is_empty()
 }
 
 test "the longest screens are painted to their last pixel" {
   (width, height) = each((65_535, 1), (1, 65_535))
   var screen = Screen(width, height, each(64, 32_768))
-  frame = frame_of([(Rect(width - 1, height - 1, 9, 9), red)])
+  frame = with_fills([(Rect(width - 1, height - 1, 9, 9), red)])
   expect screen.show(frame) == [Rect(0, 0, width, height)]
   expect screen.pixels().find(red.argb) == 65_534
 }
@@ -110,8 +112,8 @@ test "the longest screens are painted to their last pixel" {
 // Changes the color of a whole 20 by 8 screen beneath a cover, and returns what's repainted.
 fn repainted_beneath(cover: Rect, color: Color) -> List<Rect> {
   var screen = Screen(20, 8, 8)
-  _ = screen.show(frame_of([(Rect(0, 0, 20, 8), red), (cover, color)]))
-  screen.show(frame_of([(Rect(0, 0, 20, 8), Color(0x00ff00)), (cover, color)]))
+  _ = screen.show(with_fills([(Rect(0, 0, 20, 8), red), (cover, color)]))
+  screen.show(with_fills([(Rect(0, 0, 20, 8), green), (cover, color)]))
 }
 
 test "a change beneath an opaque fill of a whole cell doesn't repaint that cell" {
@@ -129,42 +131,42 @@ test "a fill that's translucent, or a pixel short on any side, hides nothing" {
 test "two fills that only cover a cell together hide nothing" {
   (cell, left, right) = (Rect(0, 0, 8, 8), Rect(0, 0, 4, 8), Rect(4, 0, 4, 8))
   var screen = Screen(16, 8, 8)
-  _ = screen.show(frame_of([(cell, red), (left, blue), (right, blue)]))
+  _ = screen.show(with_fills([(cell, red), (left, blue), (right, blue)]))
   before = copy screen.pixels()
 
-  expect screen.show(frame_of([(cell, Color(0x00ff00)), (left, blue), (right, blue)])) == [cell]
+  expect screen.show(with_fills([(cell, green), (left, blue), (right, blue)])) == [cell]
   expect screen.pixels() == before
 }
 
 test "showing a frame on a copy of a screen leaves the original as it was" {
   cell = Rect(0, 0, 8, 8)
   var original = Screen(16, 8, 8)
-  _ = original.show(frame_of([(cell, red)]))
+  _ = original.show(with_fills([(cell, red)]))
   before = copy original.pixels()
 
   var other = copy original
-  expect other.show(frame_of([(cell, blue)])) == [cell] and other.pixels()[0] == blue.argb
+  expect other.show(with_fills([(cell, blue)])) == [cell] and other.pixels()[0] == blue.argb
   expect original.pixels() == before and before[0] == red.argb
-  expect original.show(frame_of([(cell, red)])).is_empty()
+  expect original.show(with_fills([(cell, red)])).is_empty()
 }
 
-fn frame_with(image: Image, x: Int) -> Frame {
-  var frame = frame_of([(Rect(0, 0, 99, 99), blue)])
+fn with_image(image: Image, x: Int) -> Frame {
+  var frame = with_fills([(Rect(0, 0, 99, 99), blue)])
   frame.image(image, x, 0)
   frame
 }
 
 test "an image is blended by the alpha of each pixel" {
   var screen = Screen(4, 1, 2)
-  _ = screen.show(frame_with(Image(4, 1, [0xffff_ffff, 0xffff_0000, 0x33ff_0000, 0x00ff_0000]), -1))
+  _ = screen.show(with_image(Image(4, 1, [0xffff_ffff, 0xffff_0000, 0x33ff_0000, 0x00ff_0000]), -1))
   expect screen.pixels() == [red.argb, 0xff33_00cc, blue.argb, blue.argb]
 }
 
 test "an image is repainted when its pixels change, and not when it's just made again" {
   var screen = Screen(16, 8, 8)
-  _ = screen.show(frame_with(Image(1, 1, [red.argb]), 9))
-  expect screen.show(frame_with(Image(1, 1, [red.argb]), 9)).is_empty()
-  expect screen.show(frame_with(Image(1, 1, [0xffff_0001]), 9)) == [Rect(8, 0, 8, 8)]
+  _ = screen.show(with_image(Image(1, 1, [red.argb]), 9))
+  expect screen.show(with_image(Image(1, 1, [red.argb]), 9)).is_empty()
+  expect screen.show(with_image(Image(1, 1, [0xffff_0001]), 9)) == [Rect(8, 0, 8, 8)]
   expect screen.pixels()[9] == 0xffff_0001
 }
 
@@ -173,7 +175,7 @@ test "images and fonts that are no longer drawn aren't kept" {
   var screen = Screen(8, 8)
   for tick in 0..100 {
     (image, font) = (Image(1, 1, [u32(tick)]), Font(tick, Map(), dot))
-    var frame = frame_with(image, 0)
+    var frame = with_image(image, 0)
     frame.text("x", 0, 0, font, red)
     _ = screen.show(frame)
 

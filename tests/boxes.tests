@@ -1,15 +1,13 @@
 import random { Rng }
-import repaint { Color, Font, Frame, Glyph, Horizontal, Rect, Screen, Vertical }
+import repaint { Font, Frame, Glyph, Horizontal, Rect, Screen, Vertical }
 import ./support/box_model { TextBox }
 import ./support/checked_screen { CheckedScreen }
+import ./support/colors { black, white }
 import ./support/model { Item }
 import ./support/picking { pick }
 import ./support/prose { random_prose, random_prose_typeface }
 import ./support/recording
 import ./support/scenes
-
-const white = Color(0xffffff)
-const black = 0xff00_0000
 
 fn boxed(text: Str, box: Rect, horizontal: Horizontal, vertical: Vertical) -> Frame {
   var frame = Frame()
@@ -58,7 +56,7 @@ test "what's too large starts at the top left, and changes no pixel outside its 
   var screen = Screen(32, 32)
   _ = screen.show(frame)
   for at, pixel in screen.pixels() {
-    expect pixel == black or model.is_inside(box, at % 32, at / 32)
+    expect pixel == black.argb or model.is_inside(box, at % 32, at / 32)
   }
 }
 

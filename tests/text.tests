@@ -1,10 +1,8 @@
 // Tests of drawing and measuring text, and of telling fonts apart. Text in a box is tested in
 // fitting.tests and boxes.tests.
 
-import repaint { Color, Font, Frame, Glyph, Rect, Screen }
-
-const red = Color(0xff0000)
-const white = Color(0xffffff)
+import repaint { Font, Frame, Glyph, Rect, Screen }
+import ./support/colors { red, white }
 
 // Draws in a font whose x is a solid pixel, and whose other characters are faint ones.
 fn frame_saying(text: Str) -> Frame {
@@ -103,9 +101,9 @@ test "a text is as wide as what's drawn for it" (pieces: List<Piece>) {
   // Each glyph inks all of its advance, and each line is drawn over the one before.
   font = Font(0, Map.of_pairs([(' ', bar(1)), ('\r', bar(2))]), bar(3))
   var frame = Frame(), screen = Screen(3 * pieces.size + 1, 1)
-  frame.text(text, 0, 0, font, Color(0xffffff))
+  frame.text(text, 0, 0, font, white)
   _ = screen.show(frame)
-  expect font.width_of(text) == screen.pixels().count(pixel => pixel == 0xffff_ffff)
+  expect font.width_of(text) == screen.pixels().count(pixel => pixel == white.argb)
 }
 
 // Its x has two pixels, and `coverage` is the second one's.

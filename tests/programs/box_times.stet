@@ -1,10 +1,9 @@
 // Times the fitting of long texts, and boxes that can't be seen. test/times.sh builds and runs
 // this.
 
-import repaint { Color, Font, Frame, Glyph, Rect }
+import repaint { Font, Frame, Glyph, Rect }
+import ../support/colors { white }
 import ../support/timing { Round, median_round, time_of }
-
-const white = Color(0xffffff)
 
 fn main() {
   font = repaint.builtin_font()

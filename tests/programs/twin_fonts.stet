@@ -3,11 +3,11 @@
 // builds and runs this.
 
 import random { Rng }
-import repaint { Color, Font, Frame, Glyph, Image, Rect, Screen, Side }
+import repaint { Font, Frame, Glyph, Image, Rect, Screen, Side }
+import ../support/colors { white }
 import ../support/picking { pick }
 import ../support/timing { Round, median_round, time_of }
 
-const white = Color(0xffffff)
 const large_count = 3094
 
 fn main() {
@@ -79,12 +79,12 @@ fn check_random_runs() {
   var rng = random.new(1)
   for _ in 0..150 {
     runs = List.filled_by(1 + rng.below(4), _ => random_run(edit rng))
-    var large_screen = screen_showing(frame_of(runs, large))
-    var tiny_screen = screen_showing(frame_of(runs, tiny))
+    var large_screen = screen_showing(with_runs(runs, large))
+    var tiny_screen = screen_showing(with_runs(runs, tiny))
     round = median_round(() => {
       comparison = comparison_time(large[0], large[1])
-      time = tick_time(edit large_screen, () => frame_of(runs, large))
-      tiny_time = tick_time(edit tiny_screen, () => frame_of(runs, tiny))
+      time = tick_time(edit large_screen, () => with_runs(runs, large))
+      tiny_time = tick_time(edit tiny_screen, () => with_runs(runs, tiny))
       Round { time, limit: tiny_time * 2 + comparison * 2 * runs.size }
     })
 
@@ -105,7 +105,7 @@ fn random_run(edit rng: Rng) -> Run {
 
 const everywhere = Rect(0, 0, 1920, 1080)
 
-fn frame_of(runs: [Run], styles: [Style]) -> Frame {
+fn with_runs(runs: [Run], styles: [Style]) -> Frame {
   var frame = Frame()
   for run in runs {
     if run.shares_a_clip {
