@@ -92,10 +92,11 @@ proof fn divides_each_sum(red_blue: u32, green: u32, red_sum: Int, green_sum: In
   prove ((red_blue >> 8) & 0xff_00ff) == (red_sum + 128) / 256 * 65_536 + (blue_sum + 128) / 256
 }
 
-// Returns `coverage` 255ths of `alpha`, to the nearest value.
-pub inline fn scale_alpha(alpha: u8, coverage: u8) -> u8 {
-  claim result == (alpha * coverage + 127) / 255
+// Returns `factor` 255ths of `alpha`, to the nearest value. The factor is a glyph's coverage, or
+// an image's opacity.
+pub inline fn scale_alpha(alpha: u8, factor: u8) -> u8 {
+  claim result == (alpha * factor + 127) / 255
 
-  product = u32(alpha) * coverage + 128
+  product = u32(alpha) * factor + 128
   u8((product + (product >> 8)) >> 8)
 }
