@@ -1,4 +1,5 @@
-// Sorts marks into the cells of a strip, which is some neighboring cells in one row.
+// Fingerprints the lists of the cells in a strip, which is some neighboring cells in one row. The
+// lists themselves are only built to confirm a fingerprint that hasn't changed.
 
 part proofs/cell
 
@@ -128,26 +129,25 @@ inline fn add_part(fingerprint: u32, look: u32, sides: u32) -> u32 {
   (fingerprint.rotate_left(13) ^ look ^ sides) *% 0x9e37_79b1
 }
 
-// One cell's list, in the order that it's painted.
-pub data Cell { marks: List<Mark> = [] }
-
-pub fn sort(marks: [Mark], strip: Bounds, grid: Grid) -> List<Cell> {
+// Returns the list of each of a strip's cells, from left to right. This is much slower than
+// `summarize`, so it's only for the cells whose fingerprints can't tell whether they've changed.
+pub fn build_lists(marks: [Mark], strip: Bounds, grid: Grid) -> List<List<Mark>> {
   proved require grid.is_strip(strip), every mark in marks { mark.area.is_part_of(strip) }
-  claim every at, cell in result {
-    cell.marks == list_in(marks, grid.cell_in(strip, grid.index_of(strip.left) + at))
+  claim every at, list in result {
+    list == list_in(marks, grid.cell_in(strip, grid.index_of(strip.left) + at))
   }
 
   (first, end) = grid.columns_touching(strip)
-  var cells = List.filled(end - first, Cell {})
+  var lists = List.filled(end - first, List<Mark>())
   for index, mark in marks {
     invariant every at in first..end {
-      cells[at - first].marks == list_in(marks[..index], grid.cell_in(strip, at))
+      lists[at - first] == list_in(marks[..index], grid.cell_in(strip, at))
     }
 
     prove marks[..index + 1][..index] == marks[..index]
     grid.each_part(mark.area, (column, area) => {
       invariant every at in first..end {
-        cells[at - first].marks
+        lists[at - first]
           == if at < column {
             list_in(marks[..index + 1], grid.cell_in(strip, at))
           } else {
@@ -155,20 +155,23 @@ pub fn sort(marks: [Mark], strip: Bounds, grid: Grid) -> List<Cell> {
           }
       }
 
-      cells[column - first].add(Mark { ..mark, area }, grid.strip_of(strip, column, column + 1))
+      cell_area = grid.strip_of(strip, column, column + 1)
+      add_to_list(edit lists[column - first], Mark { ..mark, area }, cell_area)
+      prove cell_area == grid.cell_in(strip, column)
+      prove lists[column - first] == list_in(marks[..index + 1], cell_area)
     })
   }
 
-  cells
+  lists
 }
 
 // Adds a mark on top. If it hides the whole cell, the marks beneath it are forgotten, so that
 // changes to them aren't noticed.
-inline fn Cell.add(edit self, mark: Mark, cell_area: Bounds) {
+inline fn add_to_list(edit list: List<Mark>, mark: Mark, cell_area: Bounds) {
   spec hides_cell = mark.area == cell_area and mark.paint.is_opaque()
 
-  claim @marks == if hides_cell { [mark] } else { old @marks + [mark] }
+  claim list == if hides_cell { [mark] } else { old list + [mark] }
 
-  if mark.paint.is_opaque() and mark.area == cell_area { @marks.clear() }
-  @marks.push(mark)
+  if mark.paint.is_opaque() and mark.area == cell_area { list.clear() }
+  list.push(mark)
 }

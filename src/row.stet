@@ -267,6 +267,7 @@ fn Update.confirmed(self, row: Side, take columns: List<Side>) -> List<Side> {
 
   if before == after { return columns }
 
-  (old_cells, new_cells) = (cell.sort(before, strip, @grid), cell.sort(after, strip, @grid))
-  columns.filter(column => old_cells[column - first] == new_cells[column - first])
+  old_lists = cell.build_lists(before, strip, @grid)
+  new_lists = cell.build_lists(after, strip, @grid)
+  columns.filter(column => old_lists[column - first] == new_lists[column - first])
 }
