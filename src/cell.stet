@@ -55,68 +55,100 @@ pub simd fn summarize(marks: [Mark], strip: Bounds, grid: Grid) -> Summary {
   proved require grid.is_strip(strip), every mark in marks { mark.area.is_part_of(strip) }
   claim result.has_columns(grid), result.is_of(marks, strip, grid)
 
-  var fingerprints = List.filled(grid.columns, u32(0))
-  var bases = List.filled(grid.columns, u32(0)), inks = List.filled(grid.columns, u32(0))
-  for index, mark in marks {
-    invariant Summary { fingerprints, bases, inks }.is_of(marks[..index], strip, grid)
-
-    area = mark.area
-    (first, end) = grid.columns_touching(area)
-    look = look_of(mark)
-    spec before = Summary { fingerprints, bases, inks }
-    if mark.paint is :glyph(_) {
-      slices = grid.slices_touching(area)
-      var column = first
-      loop {
-        invariant first <= column < end
-        invariant every at in 0..grid.columns {
-          if first <= at < column {
-            fingerprints[at] == add_part(before.fingerprints[at], look, grid.sides_in(at, area))
-              and inks[at] == (before.inks[at] | slices)
-          } else {
-            fingerprints[at] == before.fingerprints[at] and inks[at] == before.inks[at]
-          }
-        }
-
-        fingerprints[column] = add_part(fingerprints[column], look, grid.sides_in(column, area))
-        inks[column] |= slices
-        column += 1
-        if column >= end { break }
-      }
-
-      spec after = Summary { fingerprints, bases, inks }
-      proof summarize_mark(marks, index, strip, grid, before, after)
-
-      continue
-    }
-
-    if mark.paint.is_opaque() and area.top == strip.top and area.bottom == strip.bottom {
-      (first_hidden, end_hidden) = grid.columns_touching(grid.whole_slices_in(area))
-      base = u32(index)
-      for column in first_hidden..end_hidden {
-        (fingerprints[column], bases[column], inks[column]) = (0, base, 0)
-      }
-    }
-
-    prove every at in 0..grid.columns {
-      if hides(mark, grid.cell_in(strip, at)) {
-        fingerprints[at] == 0 and bases[at] == index
-      } else {
-        fingerprints[at] == before.fingerprints[at]
-          and bases[at] == before.bases[at]
-          and inks[at] == before.inks[at]
-      }
-    }
-
-    for column in first..end {
-      fingerprints[column] = add_part(fingerprints[column], look, grid.sides_in(column, area))
-    }
-
-    spec after = Summary { fingerprints, bases, inks }
-    proof summarize_mark(marks, index, strip, grid, before, after)
+  var summary = Summary {
+    fingerprints: List.filled(grid.columns, 0),
+    bases: List.filled(grid.columns, 0),
+    inks: List.filled(grid.columns, 0),
   }
 
-  Summary { fingerprints, bases, inks }
+  for index, mark in marks {
+    invariant summary.has_columns(grid), summary.is_of(marks[..index], strip, grid)
+
+    spec before = summary
+    if mark.paint is :glyph(_) {
+      summary.add_glyph(mark, grid)
+
+      // Without this step, the lemma below takes a long search.
+      prove every column in 0..grid.columns {
+        adds_mark(mark, strip, column, grid, before, summary)
+      }
+    } else {
+      summary.restart_hidden_cells(mark, index, strip, grid)
+      summary.add_fill_or_image(mark, grid)
+    }
+
+    proof summarize_mark(marks, index, strip, grid, before, summary)
+  }
+
+  summary
+}
+
+// Adds a glyph to the cells that it touches, and notes the slices that it inks.
+inline fn Summary.add_glyph(edit self, mark: Mark, grid: Grid) {
+  proved require @has_columns(grid), mark.area.is_part_of(grid.screen)
+
+  area = mark.area
+  (first, end) = grid.columns_touching(area)
+  look = look_of(mark)
+  slices = grid.slices_touching(area)
+
+  // A `for` would be turned into vector code, and a glyph usually touches just one or two cells, so
+  // that would never repay the cost of starting it. There's always at least one.
+  var column = first
+  loop {
+    invariant first <= column < end
+    invariant every at in 0..grid.columns {
+      if first <= at < column {
+        @fingerprints[at] == add_part((old @fingerprints)[at], look, grid.sides_in(at, area))
+          and @inks[at] == ((old @inks)[at] | slices)
+      } else {
+        @fingerprints[at] == (old @fingerprints)[at] and @inks[at] == (old @inks)[at]
+      }
+    }
+
+    @fingerprints[column] = add_part(@fingerprints[column], look, grid.sides_in(column, area))
+    @inks[column] |= slices
+    column += 1
+    if column >= end { break }
+  }
+}
+
+// Empties the list of each cell that the mark at `index` hides, so that it starts from that mark.
+inline fn Summary.restart_hidden_cells(
+  edit self,
+  mark: Mark,
+  index: Size,
+  strip: Bounds,
+  grid: Grid,
+) {
+  proved require @has_columns(grid), grid.is_strip(strip), mark.area.is_part_of(strip)
+  claim every at in 0..grid.columns {
+    if hides(mark, grid.cell_in(strip, at)) {
+      @fingerprints[at] == 0 and @bases[at] == index
+    } else {
+      @fingerprints[at] == (old @fingerprints)[at]
+        and @bases[at] == (old @bases)[at]
+        and @inks[at] == (old @inks)[at]
+    }
+  }
+
+  area = mark.area
+  if mark.paint.is_opaque() and area.top == strip.top and area.bottom == strip.bottom {
+    (first, end) = grid.columns_touching(grid.whole_slices_in(area))
+    base = u32(index)
+    for column in first..end {
+      (@fingerprints[column], @bases[column], @inks[column]) = (0, base, 0)
+    }
+  }
+}
+
+// A fill or an image may be as wide as the screen, and this loop adds it to many cells at once.
+inline fn Summary.add_fill_or_image(edit self, mark: Mark, grid: Grid) {
+  (first, end) = grid.columns_touching(mark.area)
+  look = look_of(mark)
+  for column in first..end {
+    @fingerprints[column] = add_part(@fingerprints[column], look, grid.sides_in(column, mark.area))
+  }
 }
 
 // Hashes what a mark's parts have in common, which is all but their sides.
