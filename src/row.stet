@@ -120,7 +120,8 @@ pub simd fn Row.repaint(edit self, row: Side, update: Update, edit pixels: [u32]
   marks = update.next.marks_in(row, strip)
   summary = cell.summarize(marks, strip, grid)
   proof marks_give_lists(marks, update.next, strip)
-  stale = @find_stale(row, update, changes, strip, summary)
+  var stale = @find_stale(row, update, changes, strip, summary)
+  @clear_unchanged(row, update, strip, summary, edit stale)
 
   (first, end) = grid.columns_touching(strip)
   if stale[first..end].all(slices => slices == 0) { return [] }
@@ -134,7 +135,8 @@ pub simd fn Row.repaint(edit self, row: Side, update: Update, edit pixels: [u32]
   damage.join_across(stale_cells(stale, strip, grid))
 }
 
-// Returns the slices to paint in each column. A cell has some just if its list has changed.
+// Returns the slices in each column where a pixel may have changed. A cell may have some even if
+// its list is the same, as when a change is hidden.
 inline fn Row.find_stale(
   self,
   row: Side,
@@ -150,23 +152,18 @@ inline fn Row.find_stale(
     has_changes(changes, update),
     changes.strip() == strip
   proved require if update.last is some(last) { @describes(last, row) }
-  proved require summary.has_columns(grid),
-    every column in 0..grid.columns {
-      list = update.next.list_in(grid.cell(column, row))
-      if grid.has_column(strip, column) {
-        summary.fingerprints[column] == list_fingerprint(list)
-          and is_inked(list, summary.inks[column], grid)
-      }
-    }
-
+  proved require is_new_summary(summary, update, row, strip)
   claim result.size == grid.columns
-  claim every column, slices in result { (slices != 0) == update.changes(grid.cell(column, row)) }
   claim every column, slices in result {
-    slices == 0 or has_changed_lines(slices, update, grid.cell(column, row))
+    if slices == 0 {
+      not update.changes(grid.cell(column, row))
+    } else {
+      grid.has_column(strip, column) and has_changed_lines(slices, update, grid.cell(column, row))
+    }
   }
 
   (first, end) = update.grid.columns_touching(strip)
-  var stale = List<Slices>.filled(update.grid.columns, 0), matches = List<Side>()
+  var stale = List<Slices>.filled(update.grid.columns, 0)
   for column in first..end {
     invariant every at, slices in stale {
       if first <= at < column {
@@ -180,7 +177,32 @@ inline fn Row.find_stale(
     stale[column] = changes.stale_slices(column, @inks[column] | summary.inks[column])
   }
 
-  // Different fingerprints settle it at once. Equal ones could be chance, so they're confirmed.
+  proof changes_are_in_strip(changes, update)
+  stale
+}
+
+// Clears the stale slices of each cell whose list hasn't changed. A different fingerprint shows at
+// once that it has. An equal one could be chance, so it's confirmed against the lists.
+inline fn Row.clear_unchanged(
+  self,
+  row: Side,
+  update: Update,
+  strip: Bounds,
+  summary: Summary,
+  edit stale: [Slices],
+) {
+  spec grid = update.grid
+
+  proved require update.is_valid(), row < grid.rows, grid.is_strip(strip)
+  proved require if update.last is some(last) { @describes(last, row) }
+  proved require is_new_summary(summary, update, row, strip), stale.size == grid.columns
+  proved require every column, slices in stale { slices == 0 or grid.has_column(strip, column) }
+  claim every column, slices in stale {
+    slices == if update.changes(grid.cell(column, row)) { (old stale)[column] } else { 0 }
+  }
+
+  (first, end) = update.grid.columns_touching(strip)
+  var matches = List<Side>()
   for column in first..end {
     invariant every at in matches {
       matches[0] <= at <= matches[matches.size - 1] and at < column
@@ -197,19 +219,15 @@ inline fn Row.find_stale(
     }
   }
 
-  spec suspected = stale
   unchanged = update.confirmed(row, matches)
   for done, column in unchanged {
     invariant every at in 0..done { stale[unchanged[at]] == 0 }
     invariant every at, slices in stale {
-      slices == suspected[at] or (slices == 0 and not update.changes(grid.cell(at, row)))
+      slices == (old stale)[at] or (slices == 0 and not update.changes(grid.cell(at, row)))
     }
 
     stale[column] = 0
   }
-
-  proof changes_are_in_strip(changes, update)
-  stale
 }
 
 inline fn stale_cells(stale: [Slices], strip: Bounds, grid: Grid) -> List<Bounds> {

@@ -9,6 +9,18 @@ spec fn has_changes(changes: Changes, update: Update) -> Bool {
     }
 }
 
+// Whether a summary is of the next frame's cells in a strip.
+spec fn is_new_summary(summary: Summary, update: Update, row: Int, strip: Bounds) -> Bool {
+  grid = update.grid
+  summary.has_columns(grid) and every column in 0..grid.columns {
+    list = update.next.list_in(grid.cell(column, row))
+    if grid.has_column(strip, column) {
+      summary.fingerprints[column] == list_fingerprint(list)
+        and is_inked(list, summary.inks[column], grid)
+    }
+  }
+}
+
 // Whether it's enough to paint these slices of a cell, and they're not empty if it has changed.
 spec fn has_changed_lines(slices: Slices, update: Update, area: Bounds) -> Bool {
   opaque
