@@ -100,25 +100,23 @@ pub simd fn paint(
     invariant canvas.is_up_to(index, marks, old pixels, pixels)
 
     mark = marks[index]
-    var next = index
-    if mark.paint is :glyph(style) and style.color.is_opaque() {
-      next = canvas.paint_whole_glyphs(edit pixels, marks, index, style, proof_only(old pixels))
-    }
-
-    if next == index {
+    if mark.paint is :glyph(style)
+        and style.color.is_opaque()
+        and canvas.is_whole(mark.area, index) {
+      index = canvas.paint_whole_glyphs(edit pixels, marks, index, style, proof_only(old pixels))
+    } else {
       spec (before, was) = (canvas, pixels)
       canvas.paint_mark(edit pixels, mark, u32(index))
       proof one_more_mark(before, was, canvas, pixels, marks, index, old pixels)
+      index += 1
     }
-
-    index = max(next, index + 1)
   }
 
   canvas.paint_backdrop(edit pixels, backdrop.area)
 }
 
-// Paints the marks from `start` on, for as long as they're glyphs in the same style that show in
-// full. Returns the index of the first that isn't.
+// The quick way to paint text. It paints the whole glyph at `start`, and the marks after it for as
+// long as they're whole glyphs in the same style. Returns the index of the first that isn't.
 simd fn Canvas.paint_whole_glyphs(
   self,
   edit pixels: [u32],
@@ -127,11 +125,12 @@ simd fn Canvas.paint_whole_glyphs(
   style: GlyphPaint,
   original: ProofOnly<List<u32>>,
 ) -> Size {
-  proved require 0 < start <= marks.size and marks[0] == @backdrop, style.color.is_opaque()
+  proved require 0 < start < marks.size and marks[0] == @backdrop, style.color.is_opaque()
   proved require every mark in marks { @can_draw(mark) }
+  proved require marks[start].paint == :glyph(style), @is_whole(marks[start].area, start)
   proved require are_bases(@bases, @stale, marks, @grid)
   proved require @can_draw_on(pixels), @is_up_to(start, marks, original, pixels)
-  claim start <= result <= marks.size,
+  claim start < result <= marks.size,
     @can_draw_on(pixels),
     @is_up_to(result, marks, original, pixels)
 
@@ -143,17 +142,14 @@ simd fn Canvas.paint_whole_glyphs(
     Mark { area, paint: look } = marks[index]
     :glyph(glyph) = look else return index
     if glyph.font != style.font or glyph.color != style.color { return index }
+    if not @is_whole(area, index) { return index }
 
-    if not @shows_in_full(area, index) { return index }
-
-    cells = @grid.widen(area)
-    if cells.width() < block_size { return index }
     spec was = pixels
     patch.blend_whole_glyph(
       edit pixels,
       @buffer,
       area,
-      cells,
+      @grid.widen(area),
       Bitmap { values: coverage, placement: glyph.placement },
       proof_only(style.color),
       above,
@@ -168,6 +164,13 @@ simd fn Canvas.paint_whole_glyphs(
   }
 
   marks.size
+}
+
+// Whether a glyph shows in full, and its cells are wide enough to paint it in blocks.
+inline fn Canvas.is_whole(self, area: Bounds, index: Size) -> Bool {
+  proved require area.is_part_of(@backdrop.area)
+
+  @shows_in_full(area, index) and @grid.widen(area).width() >= block_size
 }
 
 // Whether all of a mark is to be painted, and the backdrop is already beneath it.
