@@ -12,23 +12,36 @@ const amber = Color(0xffc533)
 const green = Color(0x168a4f)
 
 const margin = 48
-const columns = [margin, 264, 864, 1224, 1464]
-const column_widths = [192, 576, 336, 200, 408]
 const row_height = 64
+
+// How far the bar behind a boarding flight's status reaches to the left of its column.
+const bar_padding = 16
+
 const cancellation_box = Rect(margin, 960, width - 2 * margin, 64)
 
-const flights: List<[Str; 4]> = [
-  ["09:45", "Amsterdam", "KL 1008", "B12"],
-  ["09:50", "Singapore", "SQ 305", "C3"],
-  ["10:05", "Nairobi", "KQ 101", "A7"],
-  ["10:10", "Reykjavik", "FI 451", "B4"],
-  ["10:25", "Buenos Aires", "AR 1133", "C18"],
-  ["10:30", "Tokyo Haneda", "NH 212", "C9"],
-  ["10:40", "Santiago de Compostela", "IB 3875", "A21"],
-  ["10:55", "Vancouver", "AC 861", "C6"],
-  ["11:00", "Copenhagen", "SK 502", "B8"],
-  ["11:15", "Johannesburg", "SA 235", "C14"],
-  ["11:20", "Istanbul", "TK 1980", "A2"],
+// The board has a column for each row here, and `Flight.field` says what goes in it.
+table Column  | title: Str    | left: Int | width: Int {
+  time        | "Time"        | margin    | 192
+  destination | "Destination" | 264       | 576
+  flight      | "Flight"      | 864       | 336
+  gate        | "Gate"        | 1224      | 200
+  status      | "Status"      | 1464      | 408
+}
+
+data Flight { time: Str, destination: Str, number: Str, gate: Str }
+
+const flights: List<Flight> = [
+  Flight { time: "09:45", destination: "Amsterdam", number: "KL 1008", gate: "B12" },
+  Flight { time: "09:50", destination: "Singapore", number: "SQ 305", gate: "C3" },
+  Flight { time: "10:05", destination: "Nairobi", number: "KQ 101", gate: "A7" },
+  Flight { time: "10:10", destination: "Reykjavik", number: "FI 451", gate: "B4" },
+  Flight { time: "10:25", destination: "Buenos Aires", number: "AR 1133", gate: "C18" },
+  Flight { time: "10:30", destination: "Tokyo Haneda", number: "NH 212", gate: "C9" },
+  Flight { time: "10:40", destination: "Santiago de Compostela", number: "IB 3875", gate: "A21" },
+  Flight { time: "10:55", destination: "Vancouver", number: "AC 861", gate: "C6" },
+  Flight { time: "11:00", destination: "Copenhagen", number: "SK 502", gate: "B8" },
+  Flight { time: "11:15", destination: "Johannesburg", number: "SA 235", gate: "C14" },
+  Flight { time: "11:20", destination: "Istanbul", number: "TK 1980", gate: "A2" },
 ]
 
 const notice = "Please keep your bags with you. Gates close 15 minutes before departure.   "
@@ -71,8 +84,8 @@ fn Board.draw_heading(self, edit frame: Frame, seconds: Size) {
 }
 
 fn Board.draw_flights(self, edit frame: Frame, boarding_count: Size) {
-  for column, title in ["Time", "Destination", "Flight", "Gate", "Status"] {
-    frame.text_box(title, field_box(column, 204), @small, white.with_alpha(150))
+  for column in Column.all {
+    frame.text_box(column.title, column.box_at(204), @small, white.with_alpha(150))
   }
 
   for row, flight in flights {
@@ -81,24 +94,32 @@ fn Board.draw_flights(self, edit frame: Frame, boarding_count: Size) {
       frame.fill(Rect(0, top, width, row_height), white.with_alpha(16))
     }
 
-    for column, field in flight {
-      color = if column == 1 { amber } else { white }
-      frame.text_box(field, field_box(column, top + 14), @medium, color)
-    }
-
     is_boarding = row < boarding_count
-    if is_boarding {
-      frame.fill(Rect(columns[4] - 16, top + 4, 424, row_height - 6), green)
-    }
+    if is_boarding { frame.fill(Column.status.bar_at(top), green) }
 
-    status = if is_boarding { "Boarding" } else { "On time" }
-    frame.text_box(status, field_box(4, top + 14), @medium, white)
+    for column in Column.all {
+      color = if column is :destination { amber } else { white }
+      frame.text_box(flight.field(column, is_boarding), column.box_at(top + 14), @medium, color)
+    }
+  }
+}
+
+fn Flight.field(self, column: Column, is_boarding: Bool) -> Str {
+  match column {
+    :time => @time
+    :destination => @destination
+    :flight => @number
+    :gate => @gate
+    :status => if is_boarding { "Boarding" } else { "On time" }
   }
 }
 
 // This holds one line, so a field that's too long is cut short before the next column.
-fn field_box(column: Size, top: Int) -> Rect {
-  Rect(columns[column], top, column_widths[column], 50)
+fn Column.box_at(self, top: Int) -> Rect { Rect(@left, top, @width, 50) }
+
+// The bar that's behind this column's field, in the row that starts at `top`.
+fn Column.bar_at(self, top: Int) -> Rect {
+  Rect(@left - bar_padding, top + 4, @width + bar_padding, row_height - 6)
 }
 
 // The notice scrolls by a pixel on every other tick.

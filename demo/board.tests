@@ -14,12 +14,12 @@ test "at its real size, the board equals a redraw from scratch in one cell" {
 }
 
 test "just one field is cut short, and the cancellation is wrapped in full" {
-  board = Board()
+  (board, is_boarding) = (Board(), each(false, true))
   var cut_lines = List<Text>()
   for flight in flights {
-    for column, field in flight {
-      box = field_box(column, 0)
-      fitted = board.medium.fit(field, box.width, box.height)
+    for column in Column.all {
+      box = column.box_at(0)
+      fitted = board.medium.fit(flight.field(column, is_boarding), box.width, box.height)
       if fitted.is_cut_short { cut_lines.append(fitted.lines) }
     }
   }
