@@ -18,27 +18,21 @@ There are none.
 12. A line never wraps between two digits, unless their run, with any "-" just before it, is wider than the box.
 
 ## Other rules
-### Cells
-- A cell at the right or bottom edge counts as covered when the part of it that's on the screen is.
-- Several fills that only cover a cell together don't hide what's beneath them.
-- An image hides what's beneath it only if every one of its pixels is opaque, and its opacity is 255.
-- A command whose color is fully transparent, or whose area is empty, is left out of the cells' lists.
-- Lists are compared, and not pixels. So a cell is repainted if its commands change, even when they'd give the same colors, and a new opacity, or one new pixel in an image, repaints every cell where that image shows. Likewise, any change to a font repaints all the text that's drawn in it.
+README.md's limits are rules too, and aren't repeated here.
 
 ### Drawing
-- Callers supply bitmaps that are already decoded. The package doesn't read TrueType or PNG files, kern text, or shape scripts such as Arabic.
+- A cell at the right or bottom edge counts as covered when the part of it that's on the screen is.
+- A command whose color is fully transparent, or whose area is empty, is left out of the cells' lists.
 - Colors are blended on their stored values, with no gamma correction.
 - A tab, a byte order mark or another control character is drawn and measured like any character that the font lacks, except for a tab or a CR in a box.
-- A copy of a frame that's made inside a clip keeps that clip for good. So if it's assigned inside another clip, what's drawn afterward is limited to both.
 - After `inside = Frame()`, a copy of `inside` has no clip, though all that's left on `inside` is still clipped when the closure ends.
 
 ### Boxes
 - LF or CR LF ends a paragraph. Each tab and each other CR is read as one U+0020 for every rule, even if the font has a glyph for it, and a line that keeps one holds U+0020. No other character is a space.
 - Spaces at either end of a line are dropped, and the others are kept. Between two other paragraphs, one that's empty or has only spaces gives an empty line.
 - A line takes the rest of its paragraph if that fits. Otherwise it takes the longest piece that fits and ends before a space, or after a "-" that neither starts the line nor follows a space. If there's none, it takes as many characters as fit, and at least one. But if that would end it between two digits (0 to 9), it ends before their run, unless that would leave it empty or just a "-".
-- A character is a code point, so a wrap or a cut can part a letter from an accent that's written separately.
 - A box holds as many whole line heights as fit, and at least one line. With a line height of zero, it holds them all. One whose width or height isn't positive has no lines, and its text counts as cut short if it would have had any.
 - If lines are left over, the last one that's held is made again, from as many characters of the rest of its paragraph as fit together with an ellipsis. A cut between two digits (0 to 9) moves back to before that run of digits, or to the line's start. Then spaces before the ellipsis are dropped.
-- The ellipsis is "…" if the font has a glyph of its own for that, and otherwise "...". If even that doesn't fit, it's alone on its line. It's invisible in a font with no "." or "…" and a blank fallback.
+- The ellipsis is "…" if the font has a glyph of its own for that, and otherwise "...". If even that doesn't fit, it's alone on its line.
 - Each line is aligned by itself, and the lines go at the top, middle or bottom together. Centering puts an odd spare pixel on the right, or below. What's too wide or too tall starts at the left or top edge.
 - A box that's outside its clip costs about as little as ordinary text there.

@@ -1,7 +1,14 @@
 # repaint
-A Stet package that lets a kiosk describe its whole screen on every tick, and repaints only the cells whose drawing commands have changed. You get a pixel buffer and the rectangles to copy to your display, and never track a change yourself.
+This is a Stet package for kiosks whose computers are too slow to redraw the whole screen on every tick. Your program still describes its whole screen each time, as fills, text and images. The package divides the screen into square cells, and repaints only those whose drawing commands have changed. You get a pixel buffer and the rectangles to copy to your display, and you never track a change yourself.
 
-Add it to your program with `stet add PATH/TO/repaint kiosk/repaint`.
+## Getting started
+Make a program, and add the package to it:
+
+    stet new kiosk tool empty
+    cd kiosk
+    stet add PATH/TO/repaint kiosk/repaint
+
+Put this in src/main.stet, and run it with `stet run src/main.stet`:
 
 ```stet
 import kiosk/repaint { Color, Frame, Rect, Screen }
@@ -20,22 +27,25 @@ fn main() {
   }
 }
 ```
+
+The first frame repaints the whole screen, the second repaints nothing, and the third repaints only the cell where the "2" became a "4":
+
 ```text
 [Rect { x: 0, y: 0, width: 640, height: 480 }]
 []
 [Rect { x: 192, y: 32, width: 32, height: 32 }]
 ```
 
-demo/ is a whole departures board to start from. This runs it, and saves a picture of it:
+demo/ is a whole departures board to start from. From this package's folder, this command runs it and saves a picture of it:
 
     stet build demo/main.stet -o tmp/demo && tmp/demo tmp/board.ppm
 
 ## Calls
 | Call | What it does |
 |-|-|
-| `Screen(width, height, cell_size: 32)` | Makes a screen of up to 65,535 pixels a side. The cell size is a power of two. |
+| `Screen(width, height, cell_size: 32)` | Makes a screen, which is divided into cells of that size. |
 | `screen.show(frame)` | Updates the buffer, and returns the repainted rectangles. The first frame repaints everything. |
-| `screen.pixels()` | The buffer, as rows of `0xFFRRGGBB` from the top, with no padding. |
+| `screen.pixels()` | Returns the buffer, as rows of `0xFFRRGGBB` from the top, with no padding. |
 | `Frame()` | Starts describing a screen, which is black. Each command draws over the ones before it. |
 | `frame.fill(rect, color)` | Fills a rectangle. Positions may be off the screen. |
 | `frame.text(text, x, y, font, color)` | Draws text from its top left corner. LF or CR LF starts a new line. |
@@ -44,22 +54,46 @@ demo/ is a whole departures board to start from. This runs it, and saves a pictu
 | `frame.clipped(rect, (edit inside) => …)` | Limits the closure's commands to a rectangle. Clips nest. |
 | `Color(0xRRGGBB)`, `color.with_alpha(a)` | Makes an opaque color, or a translucent one. |
 | `Image(width, height, pixels)` | Makes an image from `0xAARRGGBB` pixels, whose alpha isn't premultiplied. |
-| `builtin_font(scale)` | Makes a fixed-width ASCII font. Other characters are drawn as boxes. |
+| `builtin_font(scale)` | Makes a fixed-width ASCII font, whose characters are 6 by 10 pixels at scale 1. |
 | `Font(line_height, glyphs, fallback)` | Makes a font from a `Map<Char, Glyph>` of your own bitmaps, which may be antialiased. See `Glyph` in src/font.stet. |
-| `font.width_of(text)`, `font.line_height` | Measure text, for aligning it. |
+| `font.width_of(text)`, `font.line_height` | These measure text, for aligning it. |
 | `font.fit(text, width, height)` | Returns the `lines` that a box of that size shows, whether the text `is_cut_short`, and whether it `overflows`, without drawing it. |
 
-In a box, a tab or a stray CR is read as a space, and spaces and line breaks at either end of the text are ignored. Where it can, a line breaks before a space, or after a "-" that neither starts the line nor follows a space. Otherwise it breaks where it's full, or before a run of digits that this would part, unless that run, with any "-" just before it, is wider than the box. A text that has too many lines is cut short with an ellipsis, and a cut between two digits moves back to before them. So in the built-in font, "Gate B12 closes" in 60 by 10 pixels is "Gate B...". NOTES.md has the exact rules.
+`Image` and `Font` fail with `WrongSize` if a bitmap has the wrong number of pixels.
 
-Those rules don't know every way to write a number. A wrap or a cut can still part "B12A", "1,250", "09:45", "(-5", and digits other than 0 to 9.
+### Text in a box
+A box wraps its text at spaces and hyphens where it can, and tries to keep each number whole. It reads a tab or a stray CR as a space, and ignores spaces and line breaks at either end of the text. NOTES.md has the exact rules.
 
-A text overflows if its lines together are taller than the box, or any of them is wider. It's then clipped, so in 48 by 6 pixels "Gate E" looks like "Gate F". `text_box` doesn't say whether a text overflowed or was cut short, since it doesn't even read one that's outside its clip, so ask `font.fit`. A box that shows is fitted again on every tick, in time and memory that are in proportion to its text's length. That's about 0.1 µs for a short field, and 3 ms for a million letters.
+A text that has too many lines is *cut short* with an ellipsis. In the built-in font, "Gate B12 closes" in 60 by 10 pixels becomes "Gate B...".
 
-An opacity is a `u8`, like a color's alpha. Each pixel is blended with that many 255ths of its own alpha, to the nearest value. A faded image hides nothing, so what's beneath it is painted too. Fading a 1920×1080 photograph takes about 0.9 ms a tick on four cores and 3 ms on one, which is about what any translucent image of that size costs.
+A text *overflows* if its lines are still too tall or too wide for the box, as when the box is lower than one line. It's then clipped, so in 48 by 6 pixels "Gate E" looks like "Gate F".
 
-In a clip, `inside` starts empty. What's on it when the closure returns or fails is drawn over the earlier commands, limited to that clip and any around it. So `inside = copy panel` shows a ready-made frame in one part of the screen, with what's beneath showing wherever the panel drew nothing. That replaces only what the closure has drawn so far, which is also all that a copy of `inside` holds.
+`text_box` doesn't tell you about either, since it doesn't even read a text that's outside its clip. To find out, ask `font.fit`.
 
-`Image` and `Font` fail with `WrongSize` if a bitmap has the wrong number of pixels. Both are compared by their contents, so to change a picture, just draw a new one. Making either takes time in proportion to its size, and so does comparing two equal ones that were made separately, which is about 0.2 ms for a font of 3,000 glyphs. A run of texts or boxes in one font, or in copies of it, costs at most a couple of those comparisons in a tick, however many lines and clips it has. But a frame that keeps switching between two equal fonts or images may pay for one at each switch. So make each once, share copies of it, and keep it between ticks.
+### Fading an image
+An opacity is a `u8`, like a color's alpha. Each pixel is blended with that many 255ths of its own alpha. The opacity belongs to that one command, so a frame can draw the same image at several.
+
+### Clips
+The frame that a clip's closure is given, `inside`, starts empty. What's on it when the closure returns or fails is drawn over the earlier commands, limited to that clip and any around it.
+
+So `inside = copy panel` shows a ready-made frame in one part of the screen, and what's beneath shows wherever the panel drew nothing. The assignment replaces only what the closure has drawn so far, which is also all that a copy of `inside` holds.
+
+### Sharing fonts and images
+Make each font and image once, share copies of it, and keep it between ticks. They're compared by their contents, so to change a picture, just draw a new one.
+
+Making one takes time in proportion to its size, and so does comparing two equal ones that were made separately. That's about 0.2 ms for a font of 3,000 glyphs. A run of texts or boxes in one font, or in copies of it, costs at most a couple of those comparisons in a tick, however many lines and clips it has. But a frame that keeps switching between two equal fonts or images may pay for one at each switch.
+
+## Limits
+- **Sizes.** A screen, an image or a glyph has at most 65,535 pixels a side. A cell's size is a power of two up to 32,768, and the built-in font's scale is from 1 to 256. A size or a color that's out of range panics. Positions and rectangles have no limit.
+- **Bitmaps.** You supply bitmaps that are already decoded, since the package doesn't read TrueType or PNG files. The built-in font has only ASCII, and draws other characters as boxes.
+- **Text.** Text isn't kerned, scripts such as Arabic aren't shaped, and lines only wrap in a box.
+- **Repainting.** Commands are compared, and not pixels. So a cell is repainted if its commands change, even when they give the same colors. A new opacity, or one new pixel in an image, repaints every cell where that image shows, and any change to a font repaints all the text that's drawn in it.
+- **Hidden changes.** A change is only ignored beneath a single opaque fill or image that covers its whole cell. Several that only cover the cell together don't hide it, and nor does an image that's faded or has any pixel that isn't opaque.
+- **Numbers.** A box doesn't know every way to write a number. A wrap or a cut can still part "B12A", "1,250", "09:45", "(-5", and digits other than 0 to 9.
+- **Accents.** A character is a code point, so a wrap or a cut can part a letter from an accent that's written separately. With its tilde written as U+0303, "São Paulo" can be cut short to "Sa...".
+- **Ink that sticks out.** A box measures text by the font's advances and line height. Ink that reaches past those, as an italic's may, can be clipped even though the text doesn't overflow.
+- **The ellipsis.** It's invisible in a font that has no "." or "…" and a blank fallback. `font.fit` still says that the text is cut short, but nothing on the screen does.
+- **Copies of a clipped frame.** A copy of `inside` keeps its clip for good. If you assign it inside another clip, what you draw afterward is limited to both, so it may not show at all.
 
 ## How it works
 1. The commands are compared with the last frame's, to skip the cells that no change reaches.
@@ -87,7 +121,13 @@ These are its times for a whole tick, including describing the frame. They're fr
 
 It peaks at 25 MB, of which 20 MB is the buffer, the images and the font. bench/main.stet times some other screens.
 
-## What's proved, and what's tested
+A box that shows is fitted again on every tick, in time and memory that are in proportion to its text's length. That's about 0.1 µs for a short field, and 3 ms for a million letters.
+
+Fading a 1920×1080 photograph takes about 0.9 ms a tick on four cores and 3 ms on one. That's about what any translucent image of that size costs, since what's beneath it is painted too.
+
+## What's proved
+Stet's prover shows that these statements hold for every input. Except where they rule out a panic, they're about the calls that finish.
+
 These are proved of `screen.show`, for every screen, cell size and run of frames (src/screen.stet). A cell's list is the parts of the commands that fall in it, starting from the last opaque fill or image that covers all of it.
 - The buffer equals a full redraw of the frame, even if two fingerprints match by chance. Each blend rounds to the nearest value.
 - Each cell whose list has changed is in exactly one rectangle, and nothing else is in any.
@@ -105,32 +145,35 @@ These are proved of describing a frame (src/frame.stet and src/color.stet):
 These are proved of `font.fit` (src/fitting.stet):
 - No text is lost silently. Apart from spaces, tabs, CRs and line breaks, the lines hold all of it once and in order, or else just its start, and it's reported as cut short. Then the last line, if there is one, ends with the ellipsis.
 - A text is only cut short if the box has no room for another line.
-- No line is wider than its box, unless it's one character or just the ellipsis. If there are several lines, they're no taller than the box. That's as `font.width_of` and `font.line_height` measure them, so ink that sticks out further, as an italic's may, can still be clipped.
+- No line is wider than its box, unless it's one character or just the ellipsis. If there are several lines, they're no taller than the box. That's as `font.width_of` and `font.line_height` measure them.
 - By those same measures, you're told that a text overflows exactly when it has lines that are taller or wider than its box.
-- A line never wraps between two digits (0 to 9), or between a "-" that starts a word and a digit, unless the run of digits, with any "-" just before it, is wider than the box. That's proved of the text once its tabs and CRs have been replaced. That replacing them leaves its spaces and line breaks in the right places is only tested.
+- A line never wraps between two digits (0 to 9), or between a "-" that starts a word and a digit, unless the run of digits, with any "-" just before it, is wider than the box. That's proved of the text once its tabs and CRs have been replaced. It's only tested that this leaves its spaces and line breaks in the right places.
 - Spaces, tabs, CRs and line breaks at either end of a text never change the answer, and so never change what a box shows. No line holds a tab or a CR.
 
-These are only tested:
-- **Panics and hangs.** That `show`, `clipped` and `font.fit` never panic or hang, even for a position far off the screen. Also that `text_box` never hangs, and that looking up or measuring its glyphs never panics. The proofs above are about the calls that finish.
-- **Fonts.** That `Font` and `builtin_font` keep the right line height, and the right glyph for each character. Also `font.width_of` for a text of several lines.
-- **Wrapping.** Where lines break, apart from the rule on numbers above, and that each takes as much as it can, so that a text which would fit isn't cut short. Also which spaces and empty lines are kept, that the ellipsis is "…" or "...", and that it never parts two digits.
-- **Clips.** That the closure is called just once, on an empty frame with the narrower clip. That's proved only as far as `call_draw`, the one-line helper that calls it.
-- **Images.** That an image isn't faded if you give no opacity, and that an opaque one then hides the changes beneath it.
-- **Rectangles.** That a box gives the same ones as its lines would, and that neighboring cells are merged into few.
-- **Needless writes.** That a pixel outside the rectangles isn't even written with the value that it already has. That's proved of the writes that go through `lend` in src/layout.stet, as all do today. Tests would only catch another in a row with no changed cell, or in a fill's loop.
-- **The built program.** Its time and memory, including that it drops the images and fonts that are no longer drawn. The proofs cover the source code for several cores and for 16 pixels at a time, but not the threads and vectors that it's compiled to.
+The proofs rely on these definitions, which a reader has to check along with the helpers that they call. The lemmas in src/proofs/ needn't be read.
+- src/drawing.stet and `color.blended` say what a full redraw is, what a faded copy of an image is, what a clip leaves of a frame, and where a box's lines go.
+- src/frame/meaning.stet says what a frame's commands draw, and what it means to draw over a frame.
+- `Font.total_advance` says how wide a line is, the top of src/fitting.stet says which characters a box has to keep and which lines fit, and src/numbers.stet says which wraps part a number.
+- `Grid.cell_at` says where a cell is, and `Scene.list_in` and src/cell_list.stet say what its list is.
 
-The proofs rely on definitions, which a reader has to check along with the helpers that they call. src/drawing.stet and `color.blended` say what a full redraw is, what a faded copy of an image is, what a clip leaves of a frame, and where a box's lines go. `Font.total_advance` says how wide a line is, and src/numbers.stet says which wraps part a number. `Grid.cell_at` says where a cell is, and `Scene.list_in` and src/cell_list.stet say what its list is. The lemmas in src/proofs/ needn't be read.
+## What's only tested
+- **Panics and hangs.** Tests check that `show`, `clipped` and `font.fit` never panic or hang, even for a position far off the screen. They also check that `text_box` never hangs, and that looking up or measuring its glyphs never panics. An index that the compiler can't prove safe is checked at run time.
+- **Fonts.** Tests check that `Font` and `builtin_font` keep the right line height, and the right glyph for each character. They also check `font.width_of` for a text of several lines.
+- **Wrapping.** Tests check where lines break, apart from the rule on numbers above, and that each takes as much as it can, so that a text which would fit isn't cut short. They also check which spaces and empty lines are kept, that the ellipsis is "…" or "...", and that it never parts two digits.
+- **Clips.** Tests check that the closure is called just once, on an empty frame with the narrower clip. That's proved only as far as `call_draw`, the one-line helper that calls it.
+- **Images.** Tests check that an image isn't faded if you give no opacity, and that an opaque one then hides the changes beneath it.
+- **Rectangles.** Tests check that a box gives the same ones as its lines would, and that neighboring cells are merged into few.
+- **Needless writes.** A pixel outside the rectangles shouldn't even be written with the value that it already has. That's proved of the writes that go through `lend` in src/layout.stet, as all do today. Tests would only catch another in a row with no changed cell, or in a fill's loop.
+- **The built program.** Tests check its time and memory, including that it drops the images and fonts that are no longer drawn. The proofs cover the source code for several cores and for 16 pixels at a time, but not the threads and vectors that it's compiled to.
 
-The tests are these:
-- Random runs of frames are compared with a model that works a pixel at a time, and shares no code with the package (tests/support/model.stet). One of them makes every fingerprint match, and two other tests use real collisions.
-- tests/closures.tests gives clips random closures, which nest, fail, keep copies and assign other frames.
-- Random texts and boxes are compared with a plain model of fitting and placing (tests/support/box_model.stet). tests/fitting.tests also hides numbers in random texts to see that they stay whole, and swaps their spaces for tabs and CRs.
-- tests/fading.tests tries every alpha at every opacity against an image that's made by hand.
-- test/large_screens.sh compares the built package with the pixel model at seven cell sizes, on screens that are large enough for several cores, and at the far ends of the longest ones. test/extremes.sh does so with bitmaps that are empty or 65,535 pixels long, at every cell size, both with and without AVX-512.
-- Some of the kiosk's frames, and more random ones, are compared with a plain screen that builds every cell's list (src/plain_screen.tests). test/kiosk.sh checks every pixel that the built kiosk repaints against a checksum.
-- test/times.sh times runs of texts, boxes and images against the limit on comparisons. It also times the fitting of long texts, and boxes that are outside their clip, and a fade, to check that it doesn't copy its image.
+## Running the proofs and the tests
+From this package's folder, these run them all in a few minutes:
 
-A program that adds the package proves some of its claims again when it's released, so they mustn't depend on proofs/found/. test/importer.sh releases the example above. After changing a proof, run slow/steady_proofs.sh too, which fails if any proof only just passes.
+    stet prove --thorough
+    stet test --thorough --scripts
 
-The ranges of sizes and colors are checked at run time, where they come in, as are the indexes that the compiler can't prove safe. One that's out of range panics.
+Besides trying examples, the tests compare the package with slow, plain models. Random runs of frames have to give the pixels and rectangles of a model that works a pixel at a time, and shares no code with the package. Those runs include clips whose closures nest, fail and assign other frames, and cells whose fingerprints all match. Random texts are compared with a model of fitting, and the kiosk's frames with a screen that builds every cell's list.
+
+Scripts then check the package as it's really built. They compare it with the pixel model on large screens and at its limits, on several cores, and with and without AVX-512. They also check the kiosk's pixels against a checksum, time long texts, fades and fonts that were made twice, and run the example above.
+
+A program that adds the package proves some of its claims again when it's released, so they mustn't depend on the searches that are saved in proofs/found/. After changing a proof, run slow/steady_proofs.sh too, which fails if any proof only just passes. AGENTS.md says where each kind of test goes.
