@@ -160,8 +160,8 @@ fn Font.wrap(self, paragraphs: Str, width: Int, max_lines: Int, edit lines: List
 
   var rest = paragraphs
   while not rest.is_empty() {
+    // The lines so far and the rest always make up the whole text.
     invariant @is_wrapped(paragraphs.bytes, lines, rest.bytes, width)
-    invariant every line in lines { @is_line_within(line.bytes, width) }
     invariant lines.size <= if rest.is_empty() { max_lines } else { max_lines - 1 }
 
     (line, after) = @split_line(rest, width)

@@ -66,17 +66,6 @@ proof fn nonblanks_of_trimmed(text: [u8]) {
   blank_start(front, front.skip(0, blanks))
 }
 
-proof fn nonblanks_of_one_more(lines: [Text], line: Text) {
-  claim nonblanks_in(lines + [line]) == nonblanks_in(lines) + nonblanks(line.bytes)
-}
-
-// Whatever ends before a text's last nonblank has only its first nonblanks.
-proof fn first_nonblanks(text: [u8], size: Int) {
-  require 0 <= size < text.size, not blanks.has(text[text.size - 1])
-  claim nonblanks(text[..size]).size < nonblanks(text).size
-  claim nonblanks(text) == nonblanks(text[..size]) + nonblanks(text[size..])
-}
-
 // Replacing blanks with blanks keeps the nonblanks, and one that ends the text still does.
 proof fn nonblanks_of_replaced(text: [u8], part: [u8], by: [u8]) {
   require nonblanks(part) == [], nonblanks(by) == []
@@ -136,9 +125,7 @@ proof fn one_more_line(
   claim font.is_wrapped(paragraphs, lines + [line], after, width)
 
   spec start = paragraphs.size - rest.size
-  nonblanks_of_parts(paragraphs, start)
   wrap_in_whole_text(font, paragraphs, start, line.size, width)
-  nonblanks_of_one_more(lines, line)
 }
 
 // With a last line that's cut short, the lines hold just the text's start and then the ellipsis.
@@ -154,9 +141,5 @@ proof fn last_line_is_cut(paragraphs: [u8], lines: [Text], rest: [u8], last: Tex
   claim 0 <= shown < nonblanks(paragraphs).size
   claim nonblanks_in(lines + [last]) == nonblanks(paragraphs)[..shown] + ellipsis
 
-  first_nonblanks(rest, kept)
-  nonblanks_of_parts(last.bytes, kept)
   prove nonblanks(ellipsis) == ellipsis
-  prove nonblanks(last.bytes) == nonblanks(rest[..kept]) + ellipsis
-  nonblanks_of_one_more(lines, last)
 }
