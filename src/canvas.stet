@@ -103,7 +103,7 @@ pub simd fn paint(
     if mark.paint is :glyph(style)
         and style.color.is_opaque()
         and canvas.is_whole(mark.area, index) {
-      index = canvas.paint_whole_glyphs(edit pixels, marks, index, style, proof_only(old pixels))
+      index += canvas.paint_whole_glyphs(edit pixels, marks, index, style, proof_only(old pixels))
     } else {
       spec (before, was) = (canvas, pixels)
       canvas.paint_mark(edit pixels, mark, u32(index))
@@ -115,8 +115,11 @@ pub simd fn paint(
   canvas.paint_backdrop(edit pixels, backdrop.area)
 }
 
+// This is never 0, which shows the compiler that the loop in `paint` ends.
+type GlyphCount = Size where it > 0
+
 // The quick way to paint text. It paints the whole glyph at `start`, and the marks after it for as
-// long as they're whole glyphs in the same style. Returns the index of the first that isn't.
+// long as they're whole glyphs in the same style. Returns how many it painted.
 simd fn Canvas.paint_whole_glyphs(
   self,
   edit pixels: [u32],
@@ -124,15 +127,15 @@ simd fn Canvas.paint_whole_glyphs(
   start: Size,
   style: GlyphPaint,
   original: ProofOnly<List<u32>>,
-) -> Size {
+) -> GlyphCount {
   proved require 0 < start < marks.size and marks[0] == @backdrop, style.color.is_opaque()
   proved require every mark in marks { @can_draw(mark) }
   proved require marks[start].paint == :glyph(style), @is_whole(marks[start].area, start)
   proved require are_bases(@bases, @stale, marks, @grid)
   proved require @can_draw_on(pixels), @is_up_to(start, marks, original, pixels)
-  claim start < result <= marks.size,
+  claim start + result <= marks.size,
     @can_draw_on(pixels),
-    @is_up_to(result, marks, original, pixels)
+    @is_up_to(start + result, marks, original, pixels)
 
   coverage = @assets.fonts.get(style.font).coverage()
   above = block.channels_of([style.color.argb; block_size])
@@ -140,9 +143,9 @@ simd fn Canvas.paint_whole_glyphs(
     invariant @can_draw_on(pixels), @is_up_to(index, marks, original, pixels)
 
     Mark { area, paint: look } = marks[index]
-    :glyph(glyph) = look else return index
-    if glyph.font != style.font or glyph.color != style.color { return index }
-    if not @is_whole(area, index) { return index }
+    :glyph(glyph) = look else return index - start
+    if glyph.font != style.font or glyph.color != style.color { return index - start }
+    if not @is_whole(area, index) { return index - start }
 
     spec was = pixels
     patch.blend_whole_glyph(
@@ -163,7 +166,7 @@ simd fn Canvas.paint_whole_glyphs(
     proof one_more_mark(self, was, self, pixels, marks, index, original)
   }
 
-  marks.size
+  marks.size - start
 }
 
 // Whether a glyph shows in full, and its cells are wide enough to paint it in blocks.
